@@ -1,0 +1,14 @@
+# Notes
+
+## Open questions about the spec
+- **May capacity shrink?** The spec speaks of capacity changes, but only gives a rule for adding slots. Jump hashing can only drop its last slots, so a slot that's given up elsewhere is handed to the last slot's shard. That keeps the balance exact, but moves up to twice as many first copies as the shard gave up.
+- **Is the limit on moves for the whole wave, or for each shard in it?** It's taken to be for the whole wave.
+- **Should weights hold for replicas too?** They can't always, since a shard holds at most one copy of a key. First copies follow the weights, and each replica follows the weights of the shards that the key isn't on yet.
+
+## Rules that must always hold
+1. A key is found where it was put: placing it in bulk gives the same shards as placing it alone.
+2. Adding slots moves a key's first copy only into a new slot.
+3. A key gets all the copies that were asked for, and no two of them share a shard.
+4. No wave has more moves than the caller's limit.
+5. Carrying out every wave leaves each key on exactly the shards that the new layout gives it, and no copy is moved that could have stayed.
+6. A shard gets first copies in proportion to its weight, and a shard of weight 0 gets no copies at all.
