@@ -1,0 +1,94 @@
+// Says which shard owns each slot. A shard of weight w owns w slots.
+
+part of shards
+
+// The order of the slots depends on how the layout came about, and not just on its weights. So
+// change a copy of the layout that's in use, and don't make a new one from the new weights.
+pub type Layout {
+  // Each shard's weight.
+  pub readonly weights: List<Size> = [],
+  // Each slot's shard.
+  pub readonly owners: List<Shard> = [],
+} where owners.size <= max_slots
+
+// Makes a layout in which shard i has `weights[i]`.
+pub fn Layout.new(weights: [Int]) -> Layout fails Problem {
+  var layout = Layout {}
+  for weight in weights { _ = layout.add_shard(weight) }
+  layout
+}
+
+// Rebuilds a layout from its `weights.size` and its `owners`, which are all that need be saved.
+pub fn Layout.restore(shard_count: Size, owners: [Shard]) -> Layout fails Problem {
+  if shard_count > u32.max_value() { fail :too_many_shards }
+  if owners.size > max_slots { fail :too_many_slots }
+
+  var weights = List<Size>.filled(shard_count, 0)
+  for owner in owners {
+    if owner >= shard_count { fail :unknown_shard(owner) }
+    weights[owner] += 1
+  }
+
+  Layout { weights, owners }
+}
+
+// Adds a shard, and returns its number. The only first copies that move are those that go to it.
+pub fn Layout.add_shard(edit self, weight: Int) -> Shard fails Problem {
+  claim if succeeds {
+    result == old @weights.size and @weights == old @weights + [weight]
+  }
+
+  claim if succeeds { only_gained(old @owners, @owners, result) }
+  claim if succeeds { @owners.size == old @owners.size + weight } else { identical(self, old self) }
+
+  if @weights.size >= u32.max_value() { fail :too_many_shards }
+  check_weight(weight, others: @owners.size)
+
+  shard = u32(@weights.size)
+  @weights.push(weight)
+  @owners.grow_by(weight, shard)
+  shard
+}
+
+// Changes a shard's weight. A weight of 0 drains the shard, which keeps its number.
+//
+// If the weight rises, the only first copies that move are those that go to this shard. If it
+// falls, other shards trade some too, though on average no more than this one gives up.
+pub fn Layout.set_weight(edit self, shard: Shard, weight: Int) fails Problem {
+  claim if succeeds { @weights == (old @weights).with_item_at(shard, weight) }
+  claim if succeeds and weight >= (old @weights)[shard] { only_gained(old @owners, @owners, shard) }
+  claim if fails { identical(self, old self) }
+
+  current = @weights.get(shard) else fail :unknown_shard(shard)
+  check_weight(weight, others: @owners.size - current)
+
+  @weights[shard] = weight
+  if weight >= current {
+    @owners.grow_by(weight - current, shard)
+  } else {
+    give_up_slots(edit @owners, shard, current - weight)
+  }
+}
+
+// The slots are as they were, apart from any new ones at the end, which all belong to `shard`.
+spec fn only_gained(before: [Shard], after: [Shard], shard: Shard) -> Bool {
+  before.is_prefix_of(after) and every slot in before.size..after.size { after[slot] == shard }
+}
+
+fn check_weight(weight: Int, others: Int) fails Problem {
+  if weight < 0 { fail :negative_weight(weight) }
+  if weight > max_slots - others { fail :too_many_slots }
+}
+
+// Jump hashing can only drop its last slot, so that slot's owner takes over the one that's given
+// up. The shard gives up its highest slots, so that undoing the latest growth restores the old
+// layout.
+fn give_up_slots(edit owners: List<Shard>, shard: Shard, count: Size) {
+  var end = owners.size
+  for _ in 0..count {
+    end = owners[..end].find_last_where(owner => owner == shard)
+      else panic("a shard owns as many slots as its weight")
+
+    _ = owners.swap_remove(end)
+  }
+}

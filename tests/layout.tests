@@ -1,0 +1,56 @@
+import shards { Layout, max_slots }
+
+test "new slots go at the end" {
+  var layout = Layout([2, 0, 1])
+  expect layout.add_shard(2) == 3
+  layout.set_weight(0, 3)
+  expect layout.owners == [0, 0, 2, 3, 3, 0]
+  expect layout.weights == [3, 0, 1, 2]
+}
+
+test "the last slots' owners take over the slots that a shard gives up" {
+  var layout = Layout([3, 2, 1])
+  layout.set_weight(0, 1)
+  expect layout.owners == [0, 1, 2, 1]
+}
+
+test "a change that's refused leaves the layout as it was" {
+  var layout = Layout([2, 1])
+  expect layout.add_shard(-1) fails :negative_weight(-1)
+  expect layout.add_shard(max_slots - 2) fails :too_many_slots
+  expect layout.add_shard(Int.max_value()) fails :too_many_slots
+  expect layout.set_weight(0, -3) fails :negative_weight(-3)
+  expect layout.set_weight(0, max_slots) fails :too_many_slots
+  expect layout.set_weight(2, 1) fails :unknown_shard(2)
+  expect layout.owners == [0, 0, 1] and layout.weights == [2, 1]
+}
+
+expect Layout([1, -2]) fails :negative_weight(-2)
+expect Layout.restore(2, [0, 2]) fails :unknown_shard(2)
+expect Layout.restore(1 << 32, []) fails :too_many_shards
+
+type Few = u8 where it < 5
+
+test "a shard owns as many slots as its weight, and a layout can be restored" (
+  changes: [(Few, u8)],
+) {
+  var layout = Layout([3, 0, 1, 4, 2])
+  for (shard, weight) in changes {
+    layout.set_weight(shard, weight)
+    expect layout.weights[shard] == weight
+    for each_shard, each_weight in layout.weights {
+      expect layout.owners.count(owner => owner == each_shard) == each_weight
+    }
+  }
+
+  restored = Layout.restore(layout.weights.size, layout.owners)
+  expect restored.owners == layout.owners and restored.weights == layout.weights
+}
+
+test "undoing the latest growth restores the slots" (shard: Few, extra: u8) {
+  before = Layout([3, 0, 1, 4, 2])
+  var layout = copy before
+  layout.set_weight(shard, before.weights[shard] + extra)
+  layout.set_weight(shard, before.weights[shard])
+  expect layout.owners == before.owners
+}
