@@ -9,7 +9,15 @@ pub type Layout {
   pub readonly weights: List<Size> = [],
   // Each slot's shard.
   pub readonly owners: List<Shard> = [],
+  // How many shards have any weight, which is the most copies that a key can have.
+  pub readonly active_shards: Size = 0,
+  // The same slots as `owners`, in a form that's quicker to walk through.
+  runs: List<Run> = [],
 } where owners.size <= max_slots
+  claim @active_shards == @weights.count(weight => weight > 0)
+
+// Some slots in a row that have the same owner.
+type Run { shard: Shard, slots: Size }
 
 // Makes a layout in which shard i has `weights[i]`.
 pub fn Layout.new(weights: [Int]) -> Layout fails Problem {
@@ -29,7 +37,12 @@ pub fn Layout.restore(shard_count: Size, owners: [Shard]) -> Layout fails Proble
     weights[owner] += 1
   }
 
-  Layout { weights, owners }
+  Layout {
+    active_shards: weights.count(weight => weight > 0),
+    weights,
+    owners,
+    runs: runs_of(owners),
+  }
 }
 
 // Adds a shard, and returns its number. The only first copies that move are those that go to it.
@@ -46,7 +59,9 @@ pub fn Layout.add_shard(edit self, weight: Int) -> Shard fails Problem {
 
   shard = u32(@weights.size)
   @weights.push(weight)
+  @active_shards += Int(weight > 0)
   @owners.grow_by(weight, shard)
+  add_run(edit @runs, shard, weight)
   shard
 }
 
@@ -63,10 +78,13 @@ pub fn Layout.set_weight(edit self, shard: Shard, weight: Int) fails Problem {
   check_weight(weight, others: @owners.size - current)
 
   @weights[shard] = weight
+  @active_shards += Int(weight > 0) - Int(current > 0)
   if weight >= current {
     @owners.grow_by(weight - current, shard)
+    add_run(edit @runs, shard, weight - current)
   } else {
     give_up_slots(edit @owners, shard, current - weight)
+    @runs = runs_of(@owners)
   }
 }
 
@@ -90,5 +108,19 @@ fn give_up_slots(edit owners: List<Shard>, shard: Shard, count: Size) {
       else panic("a shard owns as many slots as its weight")
 
     _ = owners.swap_remove(end)
+  }
+}
+
+fn runs_of(owners: [Shard]) -> List<Run> {
+  var runs = List<Run>()
+  for owner in owners { add_run(edit runs, owner, 1) }
+  runs
+}
+
+fn add_run(edit runs: List<Run>, shard: Shard, slots: Size) {
+  if runs.last()?.shard == shard {
+    runs[runs.size - 1].slots += slots
+  } else if slots > 0 {
+    runs.push(Run { shard, slots })
   }
 }

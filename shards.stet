@@ -2,7 +2,7 @@
 
 pub module
 
-part layout
+part layout, one_key
 
 import ./jump/jump
 
@@ -12,7 +12,15 @@ pub type Shard = u32
 // The most that a layout's weights can add up to, which is jump hashing's own limit.
 pub const max_slots = jump.max_slots
 
-pub type Problem = negative_weight(Int) | too_many_slots | too_many_shards | unknown_shard(Shard)
+pub type Problem =
+  | negative_weight(Int)
+  | too_many_slots
+  | too_many_shards
+  | unknown_shard(Shard)
+  | no_copies
+  | too_few_shards(Shortage)
+
+pub data Shortage { copies: Int, active_shards: Size }
 
 Problem is Shown {
   fn text(self) -> Text {
@@ -21,6 +29,11 @@ Problem is Shown {
       :too_many_slots => "the weights add up to more than {max_slots}"
       :too_many_shards => "a layout has at most {u32.max_value()} shards"
       :unknown_shard(shard) => "the layout has no shard {shard}"
+      :no_copies => "a key needs at least one copy"
+      :too_few_shards(shortage) => {
+        copies = shortage.copies.with_noun("copy", "copies")
+        "there's no room for {copies} on {shortage.active_shards.with_noun("active shard", "active shards")}"
+      }
     }
   }
 }

@@ -1,0 +1,76 @@
+// A slow, plain version of placement, which shares no code with the package, and inputs for tests.
+
+import random
+import shards { Layout, Shard }
+
+// The paper's own code, line for line.
+fn jump(seed: u64, buckets: Int) -> Int {
+  var key = seed, b = -1, j = 0
+  while j < buckets {
+    b = j
+    key = key *% 2862933555777941757 +% 1
+    j = (F64(b + 1) * (F64(1 << 31) / F64(Int(key >> 33) + 1))).to_int() else panic("too far")
+  }
+
+  b
+}
+
+fn splitmix(seed: u64, outputs: Int) -> u64 {
+  var z = seed
+  for _ in 0..outputs { z = z +% 0x9e3779b97f4a7c15 }
+  z = (z ^ (z >> 30)) *% 0xbf58476d1ce4e5b9
+  z = (z ^ (z >> 27)) *% 0x94d049bb133111eb
+  z ^ (z >> 31)
+}
+
+pub fn place(owners: [Shard], key: u64, copies: Int) -> List<Shard> {
+  var chosen: List<Shard> = [owners[jump(key, owners.size)]], draw = 1
+  while chosen.size < copies {
+    if draw < 64 {
+      shard = owners[jump(splitmix(key, draw), owners.size)]
+      if not chosen.has(shard) { chosen.push(shard) }
+      draw += 1
+    } else {
+      unused = owners.filter(owner => not chosen.has(owner))
+      chosen.push(unused[jump(splitmix(key, 64 + chosen.size), unused.size)])
+    }
+  }
+
+  chosen
+}
+
+pub fn random_keys(seed: u8, count: Size) -> List<u64> {
+  var rng = random.new(seed)
+  List.filled_by(count, _ => (u64(rng.below(1 << 32)) << 32) | u64(rng.below(1 << 32)))
+}
+
+// The heavy weight makes draws run out.
+pub table Weight | slots: Int {
+  drained        | 0
+  tiny           | 1
+  small          | 3
+  medium         | 10
+  heavy          | 700
+}
+
+pub type Pick = u8 where it < 12
+pub type Change = add(Weight) | set(Pick, Weight)
+
+pub fn apply(edit layout: Layout, changes: [Change]) {
+  for change in changes {
+    match change {
+      :add(weight) => _ = layout.add_shard(weight.slots)
+      :set(pick, weight) => layout.set_weight(u32(pick % layout.weights.size), weight.slots)
+    }
+  }
+}
+
+// Returns a layout that has been through the changes, and has at least one active shard.
+pub fn layout_after(changes: [Change]) -> Layout {
+  var layout = Layout([2, 1, 4])
+  apply(edit layout, changes)
+  if layout.active_shards == 0 { layout.set_weight(1, 1) }
+  layout
+}
+
+pub fn copies_for(layout: Layout, pick: Pick) -> Int { 1 + pick % layout.active_shards }
