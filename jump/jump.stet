@@ -44,7 +44,7 @@ pub fn slot_of(key: u64, slots: SlotCount) -> Slot {
 // Where a key that has come as far as `slot` ends up.
 pub spec fn landing(state: u64, slot: Slot, slots: SlotCount) -> Int {
   decreases max_slots - slot
-  claim result >= slot
+  claim slot <= result and (result == slot or result < slots)
 
   next = hop(slot, advance(state))
   if next >= slots { slot } else { landing(advance(state), next, slots) }
