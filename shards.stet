@@ -2,9 +2,10 @@
 
 pub module
 
-part layout, one_key
+part layout, one_key, bulk
 
 import ./jump/jump
+import ./jump/lanes
 
 // Shards are numbered from 0, in the order that they were added.
 pub type Shard = u32

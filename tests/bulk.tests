@@ -1,0 +1,33 @@
+import shards { Layout, Shortage }
+import ./model { Change, Pick }
+
+fn expect_as_if_placed_alone(layout: Layout, keys: [u64], copies: Int) {
+  placements = layout.place_all(keys, copies)
+  expect placements.key_count() == keys.size
+  for i, key in keys { expect placements.shards_of(i) == layout.place(key, copies) }
+}
+
+test "keys in bulk go where the model says" (changes: [Change], seed: u8, count: u8, pick: Pick) {
+  layout = model.layout_after(changes)
+  copies = model.copies_for(layout, pick)
+  keys = model.random_keys(seed, count)
+  expected = keys.flat_map(key => model.place(layout.owners, key, copies))
+  expect layout.place_all(keys, copies).shards == expected
+}
+
+test "keys on each side of a block's edge are placed as they would be alone" {
+  keys = model.random_keys(1, each(0, 1, 4095, 4096, 4097, 8300))
+  expect_as_if_placed_alone(Layout([5, 1, 0, 9, 3, 3]), keys, each(1, 3))
+}
+
+test "so are keys whose draws run out" {
+  expect_as_if_placed_alone(Layout([1, 300, 2, 0, 1, 1]), model.random_keys(2, 200), each(2, 5))
+}
+
+test "so are repeated keys" {
+  expect_as_if_placed_alone(Layout([1, 2, 3]), List.filled(70, each(u64(0), u64.max_value())), 3)
+}
+
+expect Layout([1]).place_all([], 0) fails :no_copies
+expect Layout([1]).place_all([], 2) fails :too_few_shards(Shortage { copies: 2, active_shards: 1 })
+expect Layout([1]).place_all([1, 2], Int.max_value()) fails :too_few_shards(_)
