@@ -1,0 +1,49 @@
+// Times the package on millions of keys, and fails if a key placed in bulk isn't where it would be
+// alone. The one argument is the number of keys, which is ten million by default.
+
+import shards { Layout }
+
+data Disagreement { key: u64 }
+
+fn per_key(since: MonotonicTime, keys: [u64]) -> Text {
+  nanoseconds = (Clock.monotonic() - since).float_seconds() * 1e9 / F64(keys.size)
+  nanoseconds.to_fixed(1).pad_start(9)
+}
+
+fn time_case(keys: [u64], shard_count: Int, weight: Int, copies: Int) {
+  layout = Layout(List.filled(shard_count, weight))
+
+  var start = Clock.monotonic()
+  placements = layout.place_all(keys, copies)
+  in_bulk = per_key(start, keys)
+
+  start = Clock.monotonic()
+  for i, key in keys {
+    if layout.place(key, copies) != placements.shards_of(i) { fail Disagreement { key } }
+  }
+
+  alone = per_key(start, keys)
+
+  columns = [shard_count, layout.owners.size, copies].map(n => n.with_commas().pad_start(10))
+  Console.print("{columns.join("")}{alone}{in_bulk}")
+}
+
+fn usage() -> u8 {
+  Log.line("the argument has to be a number of keys")
+  2
+}
+
+fn main() -> u8 {
+  requested = if Env.args().first() is some(arg) { arg.to_int() } else { 10_000_000 }
+  key_count = requested else return usage()
+  if key_count < 1 { return usage() }
+
+  keys = List.filled_by(key_count, i => u64(i) *% 0x9e37_79b9_7f4a_7c15)
+  Console.print("Nanoseconds for each of {key_count.with_commas()} keys")
+  Console.print("    shards     slots    copies    alone  in bulk")
+  for (shard_count, weight) in [(8, 2), (100, 10), (1000, 100), (1000, 2000)] {
+    for copies in [1, 3] { time_case(keys, shard_count, weight, copies) }
+  }
+
+  0
+}
