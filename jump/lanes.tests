@@ -1,9 +1,11 @@
 import random
 
 fn expect_plain_answers(keys: [u64], slots: SlotCount) {
-  var found = List<u32>.filled(keys.size, 0)
+  expected = keys.map(key => u32(jump.slot_of(key, slots)))
+  var found = List<u32>.filled(keys.size, 0), exact = List<u32>.filled(keys.size, 0)
   find_slots(keys, slots, edit found)
-  expect found == keys.map(key => u32(jump.slot_of(key, slots)))
+  find_exactly(keys, slots, edit exact)
+  expect found == expected and exact == expected
 }
 
 // Returns a key whose hop number `hops` is stretched by 2^31 / divisor.
@@ -35,4 +37,24 @@ test "lanes agree on hops that end on a slot's very edge, and on the longest and
   }
 
   expect_plain_answers(keys, each(1, 2, 3, 4, 10, 1000, 1024, 65_537, 1 << 30, jump.max_slots))
+}
+
+expect F64(short_two_to_31) == two_to_31 * (1.0 - 5.0 / F64(1 << 24))
+expect F64(past_exact) == 1.0 + 12.0 / F64(1 << 24)
+
+test "the stream is the same in halves" (state: u64) {
+  (high, low) = halves(state)
+  expect advance_halves(high, low) == halves(advance(state))
+}
+
+test "lanes agree on each side of the limit on estimates" {
+  keys = List.filled_by(20_000, i => u64(i))
+  expect_plain_answers(keys, each(max_estimated_slots, max_estimated_slots + 1))
+}
+
+test "few keys are in doubt in a layout of ordinary size" {
+  keys = List.filled_by(6400, i => u64(i))
+  var found = List<u32>.filled(keys.size, 0)
+  estimate(keys, 10_000, edit found)
+  expect 0 < indexes_in_doubt(found).size < keys.size / 100
 }
