@@ -10,6 +10,8 @@ pub type Placements {
   pub readonly copies: Int where it >= 1,
   // Each key's shards in turn, so the first key's are `shards[..copies]`.
   pub readonly shards: List<Shard>,
+  // The layout's weights at the time, which the balance is measured against.
+  weights: List<Size>,
 }
 
 pub fn Placements.key_count(self) -> Size { @shards.size / @copies }
@@ -35,7 +37,7 @@ pub fn Layout.place_all(self, keys: [u64], copies: Int = 1) -> Placements fails 
     @place_block(keys[start / copies..(start + block.size) / copies], copies, edit block)
   })
 
-  Placements { copies, shards }
+  Placements { copies, shards, weights: @weights }
 }
 
 // A key that needs more copies: where it is in its block, and how many it has so far.

@@ -2,7 +2,7 @@
 
 pub module
 
-part layout, one_key, bulk
+part layout, one_key, bulk, balance
 
 import ./jump/jump
 import ./jump/lanes

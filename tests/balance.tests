@@ -1,0 +1,51 @@
+import shards { Layout, Load, Spread }
+import ./model { Change, Pick }
+
+test "the figures for a small case, worked out by hand" {
+  // Key 0 never leaves slot 0. Its two copies are on both active shards, whose shares are 1/4 and
+  // 3/4.
+  balance = Layout([1, 0, 3]).place_all([0, 0], 2).balance()
+  expect balance.loads == [
+    Load { weight: 1, first_copies: 2, all_copies: 2 },
+    Load { weight: 0 },
+    Load { weight: 3, first_copies: 0, all_copies: 2 },
+  ]
+
+  expect balance.first_copies == Spread { lowest: 0.0, highest: 4.0, deviation: 5.0.sqrt() }
+  expect balance.all_copies.lowest == 2.0 / 3.0 and balance.all_copies.highest == 2.0
+  expect balance.all_copies.deviation.is_near((5.0 / 9.0).sqrt(), 1e-12)
+}
+
+test "no keys are perfectly balanced" {
+  balance = Layout([1, 2]).place_all([]).balance()
+  expect balance.all_copies == Spread { lowest: 1.0, highest: 1.0, deviation: 0.0 }
+}
+
+test "every copy is counted once" (changes: [Change], seed: u8, count: u8, pick: Pick) {
+  layout = model.layout_after(changes)
+  copies = model.copies_for(layout, pick)
+  keys = model.random_keys(seed, count % 40)
+  placed = keys.map(key => layout.place(key, copies))
+  loads = layout.place_all(keys, copies).balance().loads
+  expect loads.map(load => load.weight) == layout.weights
+  for shard, load in loads {
+    expect load.first_copies == placed.count(chosen => chosen[0] == shard)
+    expect load.all_copies == placed.count(chosen => chosen.has(u32(shard)))
+  }
+}
+
+// The lightest shard's share is 2,000 keys, so 8% is over three standard deviations.
+test "first copies follow the weights, even for keys that aren't random" {
+  var layout = Layout([4, 9, 2, 7])
+  layout.set_weight(1, 3)
+  _ = layout.add_shard(4)
+  stride = each(u64(1), 1000, 1 << 32, 1 << 48)
+  spread = layout.place_all(List.filled_by(20_000, i => u64(i) * stride)).balance().first_copies
+  expect spread.lowest > 0.92 and spread.highest < 1.08
+}
+
+test "replicas follow the weights of the other shards, even when draws run out" {
+  loads = Layout([1, each(60, 5000), 3]).place_all(model.random_keys(3, 2000), 2).balance().loads
+  share = F64(loads[2].all_copies) / F64(loads[0].all_copies + loads[2].all_copies)
+  expect share.is_near(0.75, 0.03)
+}
