@@ -1,7 +1,7 @@
 // Laws that span several calls. This file has no "pub module" line, so users can't import it.
 
 import ./jump/jump
-import ./shards { Layout, Shard }
+import ./shards { Layout, Move, Plan, Shard }
 
 // Adding slots moves a key's first copy only into a new slot.
 pub proof fn first_copy_stays_or_takes_new_slot(
@@ -49,4 +49,18 @@ pub fn grow_and_place(
   proof jump.stays_or_lands_in_new_slot(key, 0, slots_before, layout.owners.size)
   now = layout.place(key, copies)[0]
   now == was or now == shard
+}
+
+// Going through the waves makes each of a plan's moves once.
+pub fn moves_of_all_waves(plan: Plan) -> List<Move> {
+  claim result == plan.moves
+
+  var made = List<Move>()
+  for number in 0..plan.wave_count() {
+    invariant made == plan.moves[..min(number * plan.wave_limit, plan.moves.size)]
+
+    made.extend(plan.wave(number))
+  }
+
+  made
 }

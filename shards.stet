@@ -1,9 +1,11 @@
-// Assigns keys to weighted shards by jump consistent hashing.
+// Assigns keys to weighted shards by jump consistent hashing, and plans the moves that are needed
+// when capacity changes.
 
 pub module
 
-part layout, one_key, bulk, balance
+part layout, one_key, bulk, balance, moves
 
+import parallel
 import ./jump/jump
 import ./jump/lanes
 
@@ -20,6 +22,7 @@ pub type Problem =
   | unknown_shard(Shard)
   | no_copies
   | too_few_shards(Shortage)
+  | wave_limit_too_low(Int)
 
 pub data Shortage { copies: Int, active_shards: Size }
 
@@ -30,6 +33,8 @@ Problem is Shown {
       :too_many_slots => "the weights add up to more than {max_slots}"
       :too_many_shards => "a layout has at most {u32.max_value()} shards"
       :unknown_shard(shard) => "the layout has no shard {shard}"
+      :wave_limit_too_low(limit) =>
+        "a wave needs room for at least one move, but the limit is {limit}"
       :no_copies => "a key needs at least one copy"
       :too_few_shards(shortage) => {
         copies = shortage.copies.with_noun("copy", "copies")

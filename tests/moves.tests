@@ -1,0 +1,88 @@
+import shards { Layout, Shortage }
+import ./model { Change, Pick }
+
+// Carries the plan out on a pretend cluster, and checks each move as it's made.
+fn expect_sound_plan(before: Layout, after: Layout, keys: [u64], copies: Int, wave_limit: Int) {
+  plan = before.plan_moves(after, keys, copies, wave_limit)
+  var holders = keys.map(key => before.place(key, copies))
+  wanted = keys.map(key => after.place(key, copies))
+
+  var missing = 0
+  for i, chosen in wanted { missing += chosen.count(shard => not holders[i].has(shard)) }
+  expect plan.moves.size == missing
+
+  for number in 0..plan.wave_count() {
+    wave = plan.wave(number)
+    expect wave.size == wave_limit
+      or (number == plan.wave_count() - 1 and 0 < wave.size < wave_limit)
+    for move in wave {
+      edit held = holders[move.key_index]
+      expect not held.has(move.to)
+      at = held.find(move.from) else panic("a copy was moved from a shard that doesn't hold it")
+      held[at] = move.to
+    }
+  }
+
+  for i, held in holders { expect held.sorted() == wanted[i].sorted() }
+}
+
+test "a plan takes every key to its new shards, in the fewest moves" (
+  earlier: [Change],
+  changes: [Change],
+  seed: u8,
+  pick: Pick,
+  limit: u8,
+) {
+  before = model.layout_after(earlier)
+  after = model.layout_after(earlier + changes)
+  copies = min(model.copies_for(before, pick), after.active_shards)
+  expect_sound_plan(before, after, model.random_keys(seed, 70), copies, Int(limit) + 1)
+}
+
+test "so does a plan of several blocks, whether capacity grows or shrinks" {
+  before = Layout([6, 3, 5, 4])
+  var after = copy before
+  after.set_weight(each(u32(1), 3), each(0, 8))
+  expect_sound_plan(before, after, model.random_keys(4, 8300), each(1, 3), 500)
+}
+
+test "so does a plan between layouts that have nothing in common" {
+  keys = model.random_keys(5, 300)
+  expect_sound_plan(
+    Layout([1, 2, 3]),
+    Layout([0, 0, 0, 2, 2, 2]),
+    keys,
+    3,
+    each(1, 900, Int.max_value()),
+  )
+}
+
+test "a plan with nothing to move has no waves" {
+  layout = Layout([1, 2, 3])
+  expect layout.plan_moves(layout, model.random_keys(6, 100), 2, 10).wave_count() == 0
+  expect layout.plan_moves(Layout([1, 1]), [], 2, 10).wave_count() == 0
+}
+
+test "a new shard with a tenth of the weight takes a tenth of the keys, and nothing else moves" {
+  before = Layout([5, 10, 3])
+  var after = copy before
+  added = after.add_shard(2)
+  moves = before.plan_moves(after, model.random_keys(7, 10_000), 1, 100).moves
+  expect moves.all(move => move.to == added) and 900 < moves.size < 1100
+}
+
+test "draining a shard with a tenth of the weight moves at most a fifth of the keys" {
+  before = Layout([2, 5, 10, 3])
+  var after = copy before
+  after.set_weight(0, 0)
+  expect before.plan_moves(after, model.random_keys(8, 10_000), 1, 100).moves.size < 2000
+}
+
+test "a plan is refused if a wave could hold nothing, or either layout is too small" {
+  (one, two) = (Layout([1]), Layout([1, 1]))
+  shortage = Shortage { copies: 2, active_shards: 1 }
+  expect one.plan_moves(two, [7], 1, 0) fails :wave_limit_too_low(0)
+  expect one.plan_moves(two, [7], 0, 1) fails :no_copies
+  expect one.plan_moves(two, [7], 2, 1) fails :too_few_shards(shortage)
+  expect two.plan_moves(one, [7], 2, 1) fails :too_few_shards(shortage)
+}
