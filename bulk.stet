@@ -34,7 +34,7 @@ pub fn Layout.place_all(self, keys: [u64], copies: Int = 1) -> Placements fails 
 
   var shards = List<Shard>.filled(keys.size * copies, 0)
   shards.parallel_chunks(block_size * copies, (start, edit block) => {
-    @place_block(keys[start / copies..(start + block.size) / copies], copies, edit block)
+    _ = @place_block(keys[start / copies..(start + block.size) / copies], copies, edit block)
   })
 
   Placements { copies, shards, weights: @weights }
@@ -44,14 +44,16 @@ pub fn Layout.place_all(self, keys: [u64], copies: Int = 1) -> Placements fails 
 type Waiting { index: u32, placed: u32 }
 
 // Makes one draw for all the keys, and then each further draw for just those that still need it.
-fn Layout.place_block(self, keys: [u64], copies: Int, edit shards: [Shard]) {
+// Returns the highest slot that each key's shards depend on.
+fn Layout.place_block(self, keys: [u64], copies: Int, edit shards: [Shard]) -> List<u32> {
   require shards.size == keys.size * copies
 
   var slots = List<u32>.filled(keys.size, 0)
   lanes.find_slots(keys, @owners.size, edit slots)
   for i, slot in slots { shards[i * copies] = @owners[slot] }
-  if copies == 1 { return }
+  if copies == 1 { return slots }
 
+  var highest = copy slots
   var waiting = List.filled_by(keys.size, i => Waiting { index: u32(i), placed: 1 })
   var seeds = List<u64>.filled(keys.size, 0)
   for draw in 1..max_draws {
@@ -61,15 +63,19 @@ fn Layout.place_block(self, keys: [u64], copies: Int, edit shards: [Shard]) {
     for i, key in waiting { seeds[i] = keys[key.index] }
     turn_into_seeds(edit seeds[..count], draw)
     lanes.find_slots(seeds[..count], @owners.size, edit slots[..count])
+    for i, key in waiting { highest[key.index] = max(highest[key.index], slots[i]) }
     accept_draws(@owners, slots[..count], copies, edit waiting, edit shards)
   }
 
   for key in waiting {
+    highest[key.index] = u32(@owners.size - 1)
     edit chosen = shards.chunk(key.index, copies)
     for placed in Int(key.placed)..copies {
       chosen[placed] = @draw_unused_shard(keys[key.index], chosen[..placed])
     }
   }
+
+  highest
 }
 
 simd fn turn_into_seeds(edit keys: [u64], draw: Size) {

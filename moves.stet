@@ -39,32 +39,65 @@ pub fn Layout.plan_moves(self, after: Layout, keys: [u64], copies: Int, wave_lim
   @check_copies(copies)
   after.check_copies(copies)
 
+  shared_slots = common_prefix_size(@owners, after.owners)
   blocks = parallel.filled_by(keys.size.ceil_div(block_size), number => {
     start = number * block_size
-    moves_of_block(self, after, keys[start..].first_items(block_size), start, copies)
+    moves_of_block(self, after, shared_slots, keys[start..].first_items(block_size), start, copies)
   })
 
   Plan { moves: blocks.flatten(), wave_limit }
 }
 
+fn common_prefix_size(a: [Shard], b: [Shard]) -> Size {
+  var size: Size = 0
+  while size < min(a.size, b.size) and a[size] == b[size] { size += 1 }
+  size
+}
+
+// A draw that lands in the slots that both layouts start with lands in the same one if there are
+// fewer slots. So every key is placed in the larger layout, but only those that drew a slot beyond
+// the shared ones have to be placed in the smaller.
 fn moves_of_block(
   before: Layout,
   after: Layout,
+  shared_slots: Size,
   keys: [u64],
   start: Size,
   copies: Int,
 ) -> List<Move> {
-  var was = List<Shard>.filled(keys.size * copies, 0)
-  var now = List<Shard>.filled(keys.size * copies, 0)
-  before.place_block(keys, copies, edit was)
-  after.place_block(keys, copies, edit now)
+  is_growing = after.owners.size >= before.owners.size
+  larger = if is_growing { after } else { before }
+  smaller = if is_growing { before } else { after }
+
+  var in_larger = List<Shard>.filled(keys.size * copies, 0)
+  highest = larger.place_block(keys, copies, edit in_larger)
+  affected = indexes_from(highest, shared_slots)
+
+  var in_smaller = List<Shard>.filled(affected.size * copies, 0)
+  _ = smaller.place_block(affected.map(i => keys[i]), copies, edit in_smaller)
 
   var moves = List<Move>()
-  for i in 0..keys.size {
-    add_moves(edit moves, start + i, was.chunk(i, copies), now.chunk(i, copies))
+  for n, i in affected {
+    if is_growing {
+      add_moves(edit moves, start + i, in_smaller.chunk(n, copies), in_larger.chunk(i, copies))
+    } else {
+      add_moves(edit moves, start + i, in_larger.chunk(i, copies), in_smaller.chunk(n, copies))
+    }
   }
 
   moves
+}
+
+// Returns the indexes of the slots that are at least `limit`, without a branch for each.
+fn indexes_from(slots: [u32], limit: Size) -> List<Size> {
+  var indexes = List<Size>.filled(slots.size, 0), count: Size = 0
+  for i, slot in slots {
+    indexes[count] = i
+    count += Int(slot >= limit)
+  }
+
+  indexes.truncate(count)
+  indexes
 }
 
 // Pairs the shards that a key leaves with those that it joins, in order.

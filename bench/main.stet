@@ -1,7 +1,8 @@
-// Times the package on millions of keys, and fails if a key placed in bulk isn't where it would be
-// alone. The one argument is the number of keys, which is ten million by default.
+// Times the package on millions of keys, and fails if a key that's placed in bulk or moved by a
+// plan isn't where it would be alone. The one argument is the number of keys, which is ten million
+// by default.
 
-import shards { Layout }
+import shards { Layout, Placements }
 
 data Disagreement { key: u64 }
 
@@ -24,8 +25,36 @@ fn time_case(keys: [u64], shard_count: Int, weight: Int, copies: Int) {
 
   alone = per_key(start, keys)
 
+  planning = time_plan(layout, keys, placements)
   columns = [shard_count, layout.owners.size, copies].map(n => n.with_commas().pad_start(10))
-  Console.print("{columns.join("")}{alone}{in_bulk}")
+  Console.print("{columns.join("")}{alone}{in_bulk}{planning}")
+}
+
+// Plans for a tenth more shards, and checks that the plan leaves each key where it then belongs.
+fn time_plan(before: Layout, keys: [u64], placements: Placements) -> Text {
+  copies = placements.copies
+  var after = copy before
+  for _ in 0..before.weights.size.ceil_div(10) { _ = after.add_shard(before.weights[0]) }
+
+  start = Clock.monotonic()
+  plan = before.plan_moves(after, keys, copies, wave_limit: 10_000)
+  planning = per_key(start, keys)
+
+  var holders = copy placements.shards
+  for move in plan.moves {
+    edit held = holders.chunk(move.key_index, copies)
+    at = held.find(move.from) else fail Disagreement { key: keys[move.key_index] }
+    held[at] = move.to
+  }
+
+  wanted = after.place_all(keys, copies)
+  for i, key in keys {
+    if not wanted.shards_of(i).all(shard => holders.chunk(i, copies).has(shard)) {
+      fail Disagreement { key }
+    }
+  }
+
+  planning
 }
 
 fn usage() -> u8 {
@@ -40,7 +69,7 @@ fn main() -> u8 {
 
   keys = List.filled_by(key_count, i => u64(i) *% 0x9e37_79b9_7f4a_7c15)
   Console.print("Nanoseconds for each of {key_count.with_commas()} keys")
-  Console.print("    shards     slots    copies    alone  in bulk")
+  Console.print("    shards     slots    copies    alone  in bulk     plan")
   for (shard_count, weight) in [(8, 2), (100, 10), (1000, 100), (1000, 2000)] {
     for copies in [1, 3] { time_case(keys, shard_count, weight, copies) }
   }

@@ -57,6 +57,15 @@ test "so does a plan between layouts that have nothing in common" {
   )
 }
 
+test "so does a plan for keys whose draws run out before they reach a slot that changed" {
+  before = Layout([2000, 1, 1])
+  var after = copy before
+  _ = after.add_shard(1)
+  keys = model.random_keys(9, 100)
+  expect_sound_plan(before, after, keys, 2, 10)
+  expect_sound_plan(after, before, keys, 2, 10)
+}
+
 test "a plan with nothing to move has no waves" {
   layout = Layout([1, 2, 3])
   expect layout.plan_moves(layout, model.random_keys(6, 100), 2, 10).wave_count() == 0
