@@ -12,3 +12,12 @@
 4. No wave has more moves than the caller's limit.
 5. Carrying out every wave leaves each key on exactly the shards that the new layout gives it, and no copy is moved that could have stayed.
 6. A shard gets first copies in proportion to its weight, and a shard of weight 0 gets no copies at all.
+
+## Other rules
+- A key's shards in a given layout never change from one version of the package to the next.
+- Asking for more copies keeps the shards that a key already had.
+- A drained shard keeps its number, and can be given weight again.
+- Undoing a layout's latest growth puts every key back where it was.
+- A key that's listed twice counts as two records, in the balance and in a plan.
+- A plan lists its moves in the keys' order, and two copies of one key may move in the same wave. It has no move for two copies that only trade ranks.
+- With no keys, the balance reports every shard as having exactly its share.
