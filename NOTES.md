@@ -1,7 +1,7 @@
 # Notes
 
 ## Open questions about the spec
-- **May capacity shrink?** The spec speaks of capacity changes, but only gives a rule for adding slots. Jump hashing can only drop its last slots, so a slot that's given up elsewhere is handed to the last slot's shard. That keeps the balance exact, but moves up to twice as many first copies as the shard gave up.
+- **May capacity shrink?** The spec speaks of capacity changes, but only gives a rule for adding slots. Jump hashing can only drop its last slots, so a slot that's given up elsewhere is handed to the last slot's shard. That keeps the balance exact, but moves up to about twice as many first copies as the shard gave up.
 - **Is the limit on moves for the whole wave, or for each shard in it?** It's taken to be for the whole wave.
 - **Should weights hold for replicas too?** They can't always, since a shard holds at most one copy of a key. First copies follow the weights, and each replica follows the weights of the shards that the key isn't on yet.
 

@@ -45,7 +45,7 @@ A shard of weight w owns w slots, and new slots go at the end. A slot takes four
 
 A key's first copy goes to the slot that Lamping and Veach's algorithm gives it. For each replica, the key is drawn again with another seed, until it lands on a shard that it isn't on yet. After 64 draws, it draws among just the other shards' slots. That takes a walk through the layout, so it's slow where one shard outweighs thousands of others together.
 
-When slots are added, first copies only move into them, but some replicas move between the old shards too. In the example, that's 5% of the moves. Shrinking a shard moves up to twice as many first copies as it gives up, because jump hashing can only drop its last slots.
+When slots are added, first copies only move into them, but some replicas move between the old shards too. In the example, that's 5% of the moves. Shrinking a shard moves up to about twice as many first copies as it gives up, because jump hashing can only drop its last slots.
 
 ## Speed
 These are nanoseconds for each of ten million keys, on a 2 GHz Xeon with AVX-512. The plan is for a tenth more shards. With only AVX2, the bulk calls take up to twice as long. To measure your own machine, build with `stet build bench/main.stet -o tmp/bench`, and run `tmp/bench`.

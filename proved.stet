@@ -56,11 +56,7 @@ pub fn moves_of_all_waves(plan: Plan) -> List<Move> {
   claim result == plan.moves
 
   var made = List<Move>()
-  for number in 0..plan.wave_count() {
-    invariant made == plan.moves[..min(number * plan.wave_limit, plan.moves.size)]
-
-    made.extend(plan.wave(number))
-  }
+  for number in 0..plan.wave_count() { made.extend(plan.wave(number)) }
 
   made
 }

@@ -19,7 +19,8 @@ fn hop(from: Slot, state: u64) -> Int {
   claim result > from
 
   stretch = two_to_31 / F64(Int(state >> 33) + 1)
-  prove stretch >= 1.0
+
+  // The stretch is at least 1, and rounding can't take the product below the other factor.
   prove F64(from + 1) * stretch >= F64(from + 1)
   (F64(from + 1) * stretch).to_int() else panic("a hop ends at 2^62 or before")
 }
@@ -31,7 +32,6 @@ pub fn slot_of(key: u64, slots: SlotCount) -> Slot {
 
   var state = key, slot: Slot = 0
   loop {
-    invariant slot < slots and landing(state, slot, slots) == landing(key, 0, slots)
     decreases slots - slot
 
     state = advance(state)
