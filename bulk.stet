@@ -48,8 +48,8 @@ type Waiting { index: u32, placed: u32 }
 fn Layout.place_block(self, keys: [u64], copies: Int, edit shards: [Shard]) -> List<u32> {
   require shards.size == keys.size * copies
 
-  var slots = List<u32>.filled(keys.size, 0)
-  lanes.find_slots(keys, @owners.size, edit slots)
+  var slots = List<u32>.filled(keys.size, 0), estimator = Estimator()
+  lanes.find_slots(keys, @owners.size, edit slots, edit estimator)
   for i, slot in slots { shards[i * copies] = @owners[slot] }
   if copies == 1 { return slots }
 
@@ -62,7 +62,7 @@ fn Layout.place_block(self, keys: [u64], copies: Int, edit shards: [Shard]) -> L
 
     for i, key in waiting { seeds[i] = keys[key.index] }
     turn_into_seeds(edit seeds[..count], draw)
-    lanes.find_slots(seeds[..count], @owners.size, edit slots[..count])
+    lanes.find_slots(seeds[..count], @owners.size, edit slots[..count], edit estimator)
     for i, key in waiting { highest[key.index] = max(highest[key.index], slots[i]) }
     accept_draws(@owners, slots[..count], copies, edit waiting, edit shards)
   }

@@ -6,6 +6,7 @@ pub module
 part layout, one_key, bulk, balance, moves
 
 import parallel
+import ./jump/estimate { Estimator }
 import ./jump/jump
 import ./jump/lanes
 
