@@ -15,6 +15,7 @@ pub type Layout {
   runs: List<Run> = [],
 } where owners.size <= max_slots
   claim @active_shards == @weights.count(weight => weight > 0)
+  claim @weights.size <= u32.max_value() and every owner in @owners { owner < @weights.size }
 
 // Some slots in a row that have the same owner.
 type Run { shard: Shard, slots: Size }

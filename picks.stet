@@ -2,6 +2,7 @@
 
 import masks
 import cpu/filters
+import cpu/simd
 import cpu/simd512
 
 const lanes = 16
@@ -37,6 +38,24 @@ pub simd fn indexes_of(items: [u32], wanted: u32) -> List<u32> {
 }
 
 pub fn picked<T: Plain>(items: [T], indexes: [u32]) -> List<T> { indexes.map(i => items[i]) }
+
+// The same, into a list that's there already.
+pub simd fn pick(items: [u32], indexes: [u32], edit to: [u32]) {
+  require to.size == indexes.size
+
+  simd512.enable()
+  simd.enable_gathers()
+  var at: Size = 0
+  while at + lanes <= indexes.size {
+    var row = [u32(0); lanes], found = [u32(0); lanes]
+    for k in 0..lanes { row[k] = indexes[at + k] }
+    for k in 0..lanes { found[k] = items[Int(row[k])] }
+    for k in 0..lanes { to[at + k] = found[k] }
+    at += lanes
+  }
+
+  for n in at..indexes.size { to[n] = items[indexes[n]] }
+}
 
 pub fn put_back(results: [u32], indexes: [u32], edit items: [u32]) {
   require results.size == indexes.size

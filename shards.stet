@@ -6,9 +6,12 @@ pub module
 part layout, one_key, bulk, balance, moves
 
 import parallel
+import cpu/simd512
+import ./columns { Columns, blank }
 import ./jump/estimate { Estimator }
 import ./jump/jump
 import ./jump/lanes
+import ./picks
 
 // Shards are numbered from 0, in the order that they were added.
 pub type Shard = u32

@@ -88,6 +88,8 @@ fn Round.make_room(edit self, keys: Size) {
 
 // Takes the `count` keys that went on from `rounds[0]` to their last slots.
 fn finish(count: Size, hops: [Leap], slots: SlotCount, edit queue: Queue, edit rounds: [Round]) {
+  decreases hops.size
+
   if count == 0 { return }
   if hops.size < hops_in_later_round { return rounds[0].slots[..count].fill(in_doubt) }
 
@@ -102,6 +104,8 @@ fn finish(count: Size, hops: [Leap], slots: SlotCount, edit queue: Queue, edit r
     edit queue,
     edit rounds[1],
   )
+
+  // allow(deep-input): there are at most `max_hops` hops, and each call uses some up
   finish(left, hops[hops_in_later_round..], slots, edit queue, edit rounds[1..])
   rounds[1].put_back(edit rounds[0].slots[..size])
 }

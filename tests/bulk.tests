@@ -24,6 +24,10 @@ test "so are keys whose draws run out" {
   expect_as_if_placed_alone(Layout([1, 300, 2, 0, 1, 1]), model.random_keys(2, 200), each(2, 5))
 }
 
+test "so are keys with more copies than there are draws" {
+  expect_as_if_placed_alone(Layout(List.filled(70, 1)), model.random_keys(3, 35), each(64, 65, 70))
+}
+
 test "so are repeated keys" {
   expect_as_if_placed_alone(Layout([1, 2, 3]), List.filled(70, each(u64(0), u64.max_value())), 3)
 }
