@@ -14,13 +14,63 @@ pub data Load { weight: Size, first_copies: Size = 0, all_copies: Size = 0 }
 pub data Spread { lowest: F64, highest: F64, deviation: F64 }
 
 pub fn Placements.balance(self) -> Balance {
-  var loads = @weights.map(weight => Load { weight })
-  for shard in @shards { loads[shard].all_copies += 1 }
-  for at in 0..@shards.size by @copies { loads[@shards[at]].first_copies += 1 }
+  tally = @tally()
+  loads = List.filled_by(@weights.size, shard => {
+    first_copies = tally.first_copies[shard]
+    Load { weight: @weights[shard], first_copies, all_copies: first_copies + tally.replicas[shard] }
+  })
 
   first_copies = spread_of(loads, load => load.first_copies)
   all_copies = spread_of(loads, load => load.all_copies)
   Balance { loads, first_copies, all_copies }
+}
+
+// Counting waits on memory unless it's asked for this many items ahead.
+const prefetch_distance = 1024
+
+// How many copies each shard holds.
+type Tally { first_copies: List<Int>, replicas: List<Int> }
+
+// Each part of the keys has a tally of its own, so there are only as many parts as pay for one.
+fn Placements.tally(self) -> Tally {
+  parts = (@shards.size / max(1 << 16, 16 * @weights.size)).clamp(1, 64)
+  part_size = @key_count().ceil_div(parts) * @copies
+  none_yet = List<Int>.filled(@weights.size, 0)
+  parallel.fold(
+    parts,
+    parts,
+    Tally { first_copies: none_yet, replicas: none_yet },
+    (edit tally, part) => {
+      shards = @shards.chunk_up_to(part, part_size)
+      count_copies(shards, @copies, edit tally.first_copies, edit tally.replicas)
+    },
+    (edit tally, take later) => {
+      for shard, count in later.first_copies { tally.first_copies[shard] += count }
+      for shard, count in later.replicas { tally.replicas[shard] += count }
+    },
+  )
+}
+
+fn count_copies(shards: [Shard], copies: Int, edit first_copies: [Int], edit replicas: [Int]) {
+  require copies >= 1, replicas.size == first_copies.size
+
+  // The usual numbers of copies each get a loop of their own, with no loop inside it.
+  match copies {
+    1 => count_each(shards, 1, edit first_copies, edit replicas)
+    2 => count_each(shards, 2, edit first_copies, edit replicas)
+    3 => count_each(shards, 3, edit first_copies, edit replicas)
+    else => count_each(shards, copies, edit first_copies, edit replicas)
+  }
+}
+
+inline fn count_each(shards: [Shard], copies: Int, edit first_copies: [Int], edit replicas: [Int]) {
+  var at: Size = 0
+  while at + copies <= shards.size {
+    shards.prefetch(at + prefetch_distance)
+    first_copies[shards[at]] += 1
+    for number in 1..copies { replicas[shards[at + number]] += 1 }
+    at += copies
+  }
 }
 
 fn spread_of(loads: [Load], held: fn(Load) -> Size) -> Spread {

@@ -49,3 +49,13 @@ test "replicas follow the weights of the other shards, even when draws run out" 
   share = F64(loads[2].all_copies) / F64(loads[0].all_copies + loads[2].all_copies)
   expect share.is_near(0.75, 0.03)
 }
+
+test "every copy is counted once when the count is split between cores" {
+  copies = each(1, 2, 3, 4)
+  placements = Layout([3, 1, 0, 4, 2]).place_all(model.random_keys(5, 140_001 / copies), copies)
+  firsts = List.filled_by(placements.key_count(), i => placements.shards_of(i)[0])
+  for shard, load in placements.balance().loads {
+    expect load.first_copies == firsts.count(holder => holder == shard)
+    expect load.all_copies == placements.shards.count(holder => holder == shard)
+  }
+}
