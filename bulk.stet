@@ -3,7 +3,7 @@
 part of shards
 
 // A block's working lists fit in one core's cache.
-const block_size = 4096
+const block_size = 8192
 
 // The shards of each of a list of keys.
 pub type Placements {
@@ -133,75 +133,4 @@ simd fn make_seeds(keys: [u64], draw: Size, edit seeds: [u64]) {
 
   simd512.enable()
   for i, key in keys { seeds[i] = seed_of(key, draw) }
-}
-
-// A key that needs more copies: where it is in its block, and how many it has so far.
-type Waiting { index: u32, placed: u32 }
-
-// Makes one draw for all the keys, and then each further draw for just those that still need it.
-// Returns the highest slot that each key's shards depend on.
-fn Layout.place_block(self, keys: [u64], copies: Int, edit shards: [Shard]) -> List<u32> {
-  require shards.size == keys.size * copies
-
-  var slots = List<u32>.filled(keys.size, 0), estimator = Estimator()
-  lanes.find_slots(keys, @owners.size, edit slots, edit estimator)
-  for i, slot in slots { shards[i * copies] = @owners[slot] }
-  if copies == 1 { return slots }
-
-  var highest = copy slots
-  var waiting = List.filled_by(keys.size, i => Waiting { index: u32(i), placed: 1 })
-  var seeds = List<u64>.filled(keys.size, 0)
-  for draw in 1..max_draws {
-    count = waiting.size
-    if count == 0 { break }
-
-    for i, key in waiting { seeds[i] = keys[key.index] }
-    turn_into_seeds(edit seeds[..count], draw)
-    lanes.find_slots(seeds[..count], @owners.size, edit slots[..count], edit estimator)
-    for i, key in waiting { highest[key.index] = max(highest[key.index], slots[i]) }
-    accept_draws(@owners, slots[..count], copies, edit waiting, edit shards)
-  }
-
-  for key in waiting {
-    highest[key.index] = u32(@owners.size - 1)
-    edit chosen = shards.chunk(key.index, copies)
-    for placed in Int(key.placed)..copies {
-      chosen[placed] = @draw_unused_shard(keys[key.index], chosen[..placed])
-    }
-  }
-
-  highest
-}
-
-simd fn turn_into_seeds(edit keys: [u64], draw: Size) {
-  for edit key in keys { key = seed_of(key, draw) }
-}
-
-// Gives each waiting key the shard that it drew, unless it's on that one already, and leaves only
-// the keys that still need more. Whether a draw is wasted can't be predicted, so nothing branches
-// on it: a wasted one is stored too, where the next draw will overwrite it.
-fn accept_draws(
-  owners: [Shard],
-  slots: [u32],
-  copies: Int,
-  edit waiting: List<Waiting>,
-  edit shards: [Shard],
-) {
-  require slots.size == waiting.size
-
-  var kept: Size = 0
-  for i, slot in slots {
-    key = waiting[i]
-    shard = owners[slot]
-    first = key.index * copies
-    var is_new = true
-    for earlier in shards[first..first + key.placed] { is_new = is_new & (earlier != shard) }
-
-    shards[first + key.placed] = shard
-    placed = key.placed + u32(Int(is_new))
-    waiting[kept] = Waiting { index: key.index, placed }
-    kept += Int(placed < copies)
-  }
-
-  waiting.truncate(kept)
 }

@@ -61,6 +61,31 @@ simd fn offer(edit drawn: [u32], edit column: [u32]) {
   }
 }
 
+// Returns a copy that's blank wherever `other` has the same item for that key.
+pub simd fn Columns.without(self, other: Columns) -> Columns {
+  require other.key_count == @key_count
+
+  simd512.enable()
+  var rest = copy self
+  for number in 0..@copies {
+    edit column = rest.column(number)
+    for other_number in 0..other.copies {
+      unwanted = other.column(other_number)
+      for i in 0..column.size {
+        column[i] = if column[i] == unwanted[i] { blank } else { column[i] }
+      }
+    }
+  }
+
+  rest
+}
+
+pub fn Columns.interleaved(self) -> List<u32> {
+  var rows = List<u32>.filled(@key_count * @copies, 0)
+  @interleave(edit rows)
+  rows
+}
+
 // Writes each key's items in turn.
 pub simd fn Columns.interleave(self, edit rows: [u32]) {
   require rows.size == @key_count * @copies

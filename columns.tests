@@ -8,12 +8,6 @@ fn columns_of(rows: [List<u32>]) -> Columns {
   made
 }
 
-fn Columns.interleaved(self) -> List<u32> {
-  var rows = List<u32>.filled(@key_count * @copies, 0)
-  @interleave(edit rows)
-  rows
-}
-
 test "each key's items come out in turn, for any number of copies" {
   copies = each(1..=5)
   rows = List.filled_by(37, i => List.filled_by(copies, number => u32(10 * i + number)))
@@ -31,4 +25,9 @@ test "so does a draw that's in the next column" {
   var chosen = columns_of([[1, blank, 7], [1, 2, 7], [1, 2, 1]])
   chosen.accept_column(2)
   expect chosen.interleaved() == [1, 7, blank, 1, 2, 7, 1, 2, blank]
+}
+
+test "without another's shards, a key keeps just those that it alone has" {
+  rest = columns_of([[1, 2, 3], [4, 5, 6]]).without(columns_of([[3, 4, 1], [6, 5, 4]]))
+  expect rest.interleaved() == [blank, 2, blank, blank, blank, blank]
 }

@@ -39,74 +39,141 @@ pub fn Layout.plan_moves(self, after: Layout, keys: [u64], copies: Int, wave_lim
   @check_copies(copies)
   after.check_copies(copies)
 
-  shared_slots = common_prefix_size(@owners, after.owners)
-  blocks = parallel.filled_by(keys.size.ceil_div(block_size), number => {
-    start = number * block_size
-    moves_of_block(self, after, shared_slots, keys[start..].first_items(block_size), start, copies)
-  })
-
-  Plan { moves: blocks.flatten(), wave_limit }
-}
-
-fn common_prefix_size(a: [Shard], b: [Shard]) -> Size {
-  var size: Size = 0
-  while size < min(a.size, b.size) and a[size] == b[size] { size += 1 }
-  size
-}
-
-// A draw that lands in the slots that both layouts start with lands in the same one if there are
-// fewer slots. So every key is placed in the larger layout, but only those that drew a slot beyond
-// the shared ones have to be placed in the smaller.
-fn moves_of_block(
-  before: Layout,
-  after: Layout,
-  shared_slots: Size,
-  keys: [u64],
-  start: Size,
-  copies: Int,
-) -> List<Move> {
-  is_growing = after.owners.size >= before.owners.size
-  larger = if is_growing { after } else { before }
-  smaller = if is_growing { before } else { after }
-
-  var in_larger = List<Shard>.filled(keys.size * copies, 0)
-  highest = larger.place_block(keys, copies, edit in_larger)
-  affected = indexes_from(highest, shared_slots)
-
-  var in_smaller = List<Shard>.filled(affected.size * copies, 0)
-  _ = smaller.place_block(affected.map(i => keys[i]), copies, edit in_smaller)
-
+  change = Change.between(self, after)
   var moves = List<Move>()
-  for n, i in affected {
-    if is_growing {
-      add_moves(edit moves, start + i, in_smaller.chunk(n, copies), in_larger.chunk(i, copies))
+  for start in 0..keys.size by keys_in_stage {
+    stage = keys[start..].first_items(keys_in_stage)
+    size = batch_size(stage.size)
+    batches = parallel.filled_by(stage.size.ceil_div(size), number => {
+      change.moves_of_batch(stage.chunk_up_to(number, size), copies)
+    })
+
+    var bounds: List<Int> = [moves.size]
+    for batch in batches { bounds.push(bounds[bounds.size - 1] + batch.from.size) }
+    moves.grow_to(bounds[batches.size], Move { key_index: 0, from: 0, to: 0 })
+    parallel.parts(edit moves, bounds, (number, edit part) => {
+      batches[number].write(start + number * size, edit part)
+    })
+  }
+
+  Plan { moves, wave_limit }
+}
+
+// Nobody knows how many moves there are until they're found. They're found for this many keys at a
+// time, and then copied into the plan, so that few are ever in memory twice.
+const keys_in_stage = 1 << 23
+
+// Two layouts, by their numbers of slots. Of the slots that they both have, only those from
+// `first_changed` up to `end_changed` may have different owners.
+type Change {
+  smaller: read Layout,
+  larger: read Layout,
+  is_growing: Bool,
+  first_changed: u32,
+  end_changed: u32,
+}
+
+fn Change.between(before: Layout, after: Layout) -> Change {
+  is_growing = after.owners.size >= before.owners.size
+  smaller = if is_growing { before } else { after }
+  larger = if is_growing { after } else { before }
+
+  first = smaller.owners.common_prefix(larger.owners).size
+  same_after = smaller.owners[first..].common_suffix(larger.owners[first..smaller.owners.size]).size
+  Change {
+    smaller,
+    larger,
+    is_growing,
+    first_changed: u32(first),
+    end_changed: u32(smaller.owners.size - same_after),
+  }
+}
+
+// Some moves, with a list for each field. The indexes count from the batch's first key.
+type Batch { key_indexes: List<u32> = [], from: List<Shard> = [], to: List<Shard> = [] }
+
+fn Batch.write(self, start: Size, edit moves: [Move]) {
+  require moves.size == @key_indexes.size, moves.size == @from.size, moves.size == @to.size
+
+  for i in 0..moves.size {
+    moves[i] = Move { key_index: start + @key_indexes[i], from: @from[i], to: @to[i] }
+  }
+}
+
+// A draw that lands in a slot that both layouts have lands in the same one if there are fewer
+// slots. So every key makes its first draws in the larger layout, and most need no more than that.
+fn Change.moves_of_batch(self, keys: [u64], copies: Size) -> Batch {
+  var batch = Batch {}, scratch = Scratch(), slots = Columns(), chosen = Columns()
+  for start in 0..keys.size by block_size {
+    block = keys[start..].first_items(block_size)
+    @larger.draw_first_slots(block, copies, edit slots, edit scratch)
+    @larger.accept_first_slots(slots, copies, edit chosen)
+
+    indexes = @keys_that_may_move(slots, chosen)
+    suspects = picks.picked(block, indexes)
+    var in_larger = chosen.picked(indexes)
+    @larger.draw_further(suspects, slots.copies, edit in_larger, edit scratch)
+    in_smaller = @place_in_smaller(suspects, slots.picked(indexes), copies, edit scratch)
+    if @is_growing {
+      batch.add_moves(start, indexes, in_smaller, in_larger)
     } else {
-      add_moves(edit moves, start + i, in_larger.chunk(i, copies), in_smaller.chunk(n, copies))
+      batch.add_moves(start, indexes, in_larger, in_smaller)
     }
   }
 
-  moves
+  batch
 }
 
-// Returns the indexes of the slots that are at least `limit`, without a branch for each.
-fn indexes_from(slots: [u32], limit: Size) -> List<Size> {
-  var indexes = List<Size>.filled(slots.size, 0), count: Size = 0
-  for i, slot in slots {
-    indexes[count] = i
-    count += Int(slot >= limit)
+// Those are the keys that drew a slot which changed, or that need more draws.
+simd fn Change.keys_that_may_move(self, slots: Columns, chosen: Columns) -> List<u32> {
+  simd512.enable()
+  (first, end, shared) = (@first_changed, @end_changed, u32(@smaller.owners.size))
+  var marks = copy chosen.column(chosen.copies - 1)
+  for draw in 0..slots.copies {
+    drawn = slots.column(draw)
+    for i in 0..drawn.size {
+      has_changed = ((first <= drawn[i]) & (drawn[i] < end)) | (drawn[i] >= shared)
+      marks[i] = if has_changed { blank } else { marks[i] }
+    }
   }
 
-  indexes.truncate(count)
-  indexes
+  picks.indexes_of(marks, blank)
 }
 
-// Pairs the shards that a key leaves with those that it joins, in order.
-fn add_moves(edit moves: List<Move>, key_index: Size, was: [Shard], now: [Shard]) {
-  var joined: Size = 0
-  for from in was {
-    if now.has(from) { continue }
-    while was.has(now[joined]) { joined += 1 }
-    moves.push(Move { key_index, from, to: now[joined] })
-    joined += 1
+// `slots` has the keys' first draws in the larger layout. Only those past the smaller one's end are
+// made again.
+fn Change.place_in_smaller(
+  self,
+  keys: [u64],
+  take slots: Columns,
+  copies: Size,
+  edit scratch: Scratch,
+) -> Columns {
+  for draw in 0..slots.copies {
+    past_end = picks.indexes_from(slots.column(draw), u32(@smaller.owners.size))
+    var again = List<u32>.filled(past_end.size, 0)
+    @smaller.draw_slots(picks.picked(keys, past_end), draw, edit again, edit scratch)
+    picks.put_back(again, past_end, edit slots.column(draw))
   }
+
+  var chosen = Columns()
+  @smaller.accept_first_slots(slots, copies, edit chosen)
+  @smaller.draw_further(keys, slots.copies, edit chosen, edit scratch)
+  chosen
+}
+
+// Pairs the shards that a key leaves with those that it joins, in order. There are as many of one
+// as of the other, so the two lists stay in step.
+fn Batch.add_moves(edit self, start: Size, indexes: [u32], was: Columns, now: Columns) {
+  var owners = Columns()
+  owners.reshape(indexes.size, was.copies)
+  for number in 0..was.copies {
+    for i, edit item in owners.column(number) { item = u32(start) + indexes[i] }
+  }
+
+  leaving = was.without(now).interleaved()
+  joining = now.without(was).interleaved()
+  picks.extend_unless(edit @key_indexes, owners.interleaved(), leaving, blank)
+  picks.extend_unless(edit @from, leaving, leaving, blank)
+  picks.extend_unless(edit @to, joining, joining, blank)
 }

@@ -37,6 +37,35 @@ pub simd fn indexes_of(items: [u32], wanted: u32) -> List<u32> {
   indexes_where(items.size, i => items[i] == wanted)
 }
 
+// Finds the items that are at least `limit`.
+pub simd fn indexes_from(items: [u32], limit: u32) -> List<u32> {
+  indexes_where(items.size, i => items[i] >= limit)
+}
+
+// Appends each item whose mark isn't `unwanted`.
+pub simd fn extend_unless(edit list: List<u32>, items: [u32], marks: [u32], unwanted: u32) {
+  require marks.size == items.size
+
+  simd512.enable()
+  var size = list.size, at: Size = 0
+  list.grow_by(items.size, 0)
+  while at + lanes <= items.size {
+    wanted = masks.bitmask_x16(k => marks[at + k] != unwanted)
+    var row = [u32(0); lanes]
+    for k in 0..lanes { row[k] = items[at + k] }
+    list[size..size + lanes].copy_from(filters.compress_u32(row, wanted))
+    size += wanted.count_ones()
+    at += lanes
+  }
+
+  for i in at..items.size {
+    list[size] = items[i]
+    size += Int(marks[i] != unwanted)
+  }
+
+  list.truncate(size)
+}
+
 pub fn picked<T: Plain>(items: [T], indexes: [u32]) -> List<T> { indexes.map(i => items[i]) }
 
 // The same, into a list that's there already.
