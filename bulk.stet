@@ -41,7 +41,7 @@ pub fn Layout.place_all(self, keys: [u64], copies: Int = 1) -> Placements fails 
 }
 
 // One core takes a batch of blocks at a time, and uses the same working memory for them all.
-fn batch_size(key_count: Size) -> Size { block_size * (key_count / block_size / 256).clamp(1, 64) }
+fn batch_size(key_count: Size) -> Size { block_size * (key_count / block_size / 128).clamp(1, 64) }
 
 type Scratch { estimator: Estimator, seeds: List<u64> }
 
@@ -89,7 +89,7 @@ fn Layout.draw_further(self, keys: [u64], draw: Size, edit chosen: Columns, edit
   decreases max_draws - draw
 
   if chosen.copies == 1 { return }
-  indexes = picks.indexes_of(chosen.column(chosen.copies - 1), blank)
+  indexes = picks.equal_to(chosen.column(chosen.copies - 1), blank).indexes()
   if indexes.is_empty() { return }
 
   waiting = picks.picked(keys, indexes)

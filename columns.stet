@@ -61,29 +61,22 @@ simd fn offer(edit drawn: [u32], edit column: [u32]) {
   }
 }
 
-// Returns a copy that's blank wherever `other` has the same item for that key.
-pub simd fn Columns.without(self, other: Columns) -> Columns {
-  require other.key_count == @key_count
+// Blanks the shards that a key has in both.
+pub simd fn blank_shared(edit a: Columns, edit b: Columns) {
+  require a.key_count == b.key_count
 
   simd512.enable()
-  var rest = copy self
-  for number in 0..@copies {
-    edit column = rest.column(number)
-    for other_number in 0..other.copies {
-      unwanted = other.column(other_number)
-      for i in 0..column.size {
-        column[i] = if column[i] == unwanted[i] { blank } else { column[i] }
+  for a_number in 0..a.copies {
+    for b_number in 0..b.copies {
+      edit left = a.column(a_number)
+      edit right = b.column(b_number)
+      for i in 0..left.size {
+        is_shared = left[i] == right[i]
+        left[i] = if is_shared { blank } else { left[i] }
+        right[i] = if is_shared { blank } else { right[i] }
       }
     }
   }
-
-  rest
-}
-
-pub fn Columns.interleaved(self) -> List<u32> {
-  var rows = List<u32>.filled(@key_count * @copies, 0)
-  @interleave(edit rows)
-  rows
 }
 
 // Writes each key's items in turn.

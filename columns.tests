@@ -8,6 +8,12 @@ fn columns_of(rows: [List<u32>]) -> Columns {
   made
 }
 
+fn Columns.interleaved(self) -> List<u32> {
+  var rows = List<u32>.filled(@key_count * @copies, 0)
+  @interleave(edit rows)
+  rows
+}
+
 test "each key's items come out in turn, for any number of copies" {
   copies = each(1..=5)
   rows = List.filled_by(37, i => List.filled_by(copies, number => u32(10 * i + number)))
@@ -27,7 +33,9 @@ test "so does a draw that's in the next column" {
   expect chosen.interleaved() == [1, 7, blank, 1, 2, 7, 1, 2, blank]
 }
 
-test "without another's shards, a key keeps just those that it alone has" {
-  rest = columns_of([[1, 2, 3], [4, 5, 6]]).without(columns_of([[3, 4, 1], [6, 5, 4]]))
-  expect rest.interleaved() == [blank, 2, blank, blank, blank, blank]
+test "a key keeps just the shards that it doesn't have in both" {
+  var was = columns_of([[1, 2, 3], [4, 5, 6]]), now = columns_of([[3, 4, 1], [6, 5, 4]])
+  blank_shared(edit was, edit now)
+  expect was.interleaved() == [blank, 2, blank, blank, blank, blank]
+  expect now.interleaved() == [blank, 4, blank, blank, blank, blank]
 }

@@ -39,29 +39,12 @@ pub fn Layout.plan_moves(self, after: Layout, keys: [u64], copies: Int, wave_lim
   @check_copies(copies)
   after.check_copies(copies)
 
-  change = Change.between(self, after)
-  var moves = List<Move>()
-  for start in 0..keys.size by keys_in_stage {
-    stage = keys[start..].first_items(keys_in_stage)
-    size = batch_size(stage.size)
-    batches = parallel.filled_by(stage.size.ceil_div(size), number => {
-      change.moves_of_batch(stage.chunk_up_to(number, size), copies)
-    })
-
-    var bounds: List<Int> = [moves.size]
-    for batch in batches { bounds.push(bounds[bounds.size - 1] + batch.from.size) }
-    moves.grow_to(bounds[batches.size], Move { key_index: 0, from: 0, to: 0 })
-    parallel.parts(edit moves, bounds, (number, edit part) => {
-      batches[number].write(start + number * size, edit part)
-    })
-  }
-
-  Plan { moves, wave_limit }
+  Plan { moves: Change.between(self, after).moves(keys, copies, keys_in_stage), wave_limit }
 }
 
 // Nobody knows how many moves there are until they're found. They're found for this many keys at a
 // time, and then copied into the plan, so that few are ever in memory twice.
-const keys_in_stage = 1 << 23
+const keys_in_stage = 1 << 24
 
 // Two layouts, by their numbers of slots. Of the slots that they both have, only those from
 // `first_changed` up to `end_changed` may have different owners.
@@ -89,21 +72,67 @@ fn Change.between(before: Layout, after: Layout) -> Change {
   }
 }
 
-// Some moves, with a list for each field. The indexes count from the batch's first key.
-type Batch { key_indexes: List<u32> = [], from: List<Shard> = [], to: List<Shard> = [] }
+fn Change.moves(self, keys: [u64], copies: Size, stage_size: Size) -> List<Move> {
+  require stage_size > 0
 
-fn Batch.write(self, start: Size, edit moves: [Move]) {
-  require moves.size == @key_indexes.size, moves.size == @from.size, moves.size == @to.size
+  var moves = List<Move>(), count: Size = 0
+  for start in 0..keys.size by stage_size {
+    stage = keys[start..].first_items(stage_size)
+    size = batch_size(stage.size)
+    found = parallel.filled_by(stage.size.ceil_div(size), number => {
+      @moves_of_batch(stage.chunk_up_to(number, size), start + number * size, copies)
+    })
 
-  for i in 0..moves.size {
-    moves[i] = Move { key_index: start + @key_indexes[i], from: @from[i], to: @to[i] }
+    var bounds: List<Int> = [count]
+    for batch in found {
+      count += batch.sum(block => block.from.size)
+      bounds.push(count)
+    }
+
+    make_room(edit moves, count, keys_done: start + stage.size, key_count: keys.size)
+    parallel.parts(edit moves, bounds, (number, edit part) => write_moves(found[number], edit part))
+  }
+
+  guessed_far_too_many = moves.size > 2 * count
+  moves.truncate(count)
+  if guessed_far_too_many { moves.shrink_to_fit() }
+  moves
+}
+
+// Growing a list clears its new items on one core, while a new list's memory isn't touched until
+// it's written. So the first moves that are found are used to guess how many there will be in all.
+fn make_room(edit moves: List<Move>, count: Size, keys_done: Size, key_count: Size) {
+  require 0 < keys_done <= key_count
+
+  unwritten = Move { key_index: 0, from: 0, to: 0 }
+  if moves.is_empty() {
+    to_come = Int(i128(count) * i128(key_count - keys_done) / i128(keys_done))
+    moves = List.filled(count + to_come + to_come / 16, unwritten)
+  } else {
+    moves.grow_to(count, unwritten)
+  }
+}
+
+// A block's moves, with a list for each field. The indexes count from `first_key`.
+type BlockMoves { first_key: Size, key_indexes: List<u32>, from: List<Shard>, to: List<Shard> }
+
+fn write_moves(blocks: [BlockMoves], edit moves: [Move]) {
+  var at: Size = 0
+  for block in blocks {
+    edit part = moves[at..at + block.from.size]
+    (key_indexes, to) = (block.key_indexes[..part.size], block.to[..part.size])
+    for i, from in block.from {
+      part[i] = Move { key_index: block.first_key + key_indexes[i], from, to: to[i] }
+    }
+
+    at += part.size
   }
 }
 
 // A draw that lands in a slot that both layouts have lands in the same one if there are fewer
 // slots. So every key makes its first draws in the larger layout, and most need no more than that.
-fn Change.moves_of_batch(self, keys: [u64], copies: Size) -> Batch {
-  var batch = Batch {}, scratch = Scratch(), slots = Columns(), chosen = Columns()
+fn Change.moves_of_batch(self, keys: [u64], first_key: Size, copies: Size) -> List<BlockMoves> {
+  var batch = List<BlockMoves>(), scratch = Scratch(), slots = Columns(), chosen = Columns()
   for start in 0..keys.size by block_size {
     block = keys[start..].first_items(block_size)
     @larger.draw_first_slots(block, copies, edit slots, edit scratch)
@@ -115,9 +144,9 @@ fn Change.moves_of_batch(self, keys: [u64], copies: Size) -> Batch {
     @larger.draw_further(suspects, slots.copies, edit in_larger, edit scratch)
     in_smaller = @place_in_smaller(suspects, slots.picked(indexes), copies, edit scratch)
     if @is_growing {
-      batch.add_moves(start, indexes, in_smaller, in_larger)
+      batch.push(moves_between(in_smaller, in_larger, first_key + start, indexes))
     } else {
-      batch.add_moves(start, indexes, in_larger, in_smaller)
+      batch.push(moves_between(in_larger, in_smaller, first_key + start, indexes))
     }
   }
 
@@ -128,16 +157,17 @@ fn Change.moves_of_batch(self, keys: [u64], copies: Size) -> Batch {
 simd fn Change.keys_that_may_move(self, slots: Columns, chosen: Columns) -> List<u32> {
   simd512.enable()
   (first, end, shared) = (@first_changed, @end_changed, u32(@smaller.owners.size))
-  var marks = copy chosen.column(chosen.copies - 1)
+  var suspects = picks.equal_to(chosen.column(chosen.copies - 1), blank)
   for draw in 0..slots.copies {
     drawn = slots.column(draw)
-    for i in 0..drawn.size {
-      has_changed = ((first <= drawn[i]) & (drawn[i] < end)) | (drawn[i] >= shared)
-      marks[i] = if has_changed { blank } else { marks[i] }
-    }
+    changed = picks.select(drawn.size, i => {
+      ((first <= drawn[i]) & (drawn[i] < end)) | (drawn[i] >= shared)
+    })
+
+    suspects.add(changed)
   }
 
-  picks.indexes_of(marks, blank)
+  suspects.indexes()
 }
 
 // `slots` has the keys' first draws in the larger layout. Only those past the smaller one's end are
@@ -150,7 +180,7 @@ fn Change.place_in_smaller(
   edit scratch: Scratch,
 ) -> Columns {
   for draw in 0..slots.copies {
-    past_end = picks.indexes_from(slots.column(draw), u32(@smaller.owners.size))
+    past_end = picks.at_least(slots.column(draw), u32(@smaller.owners.size)).indexes()
     var again = List<u32>.filled(past_end.size, 0)
     @smaller.draw_slots(picks.picked(keys, past_end), draw, edit again, edit scratch)
     picks.put_back(again, past_end, edit slots.column(draw))
@@ -164,16 +194,22 @@ fn Change.place_in_smaller(
 
 // Pairs the shards that a key leaves with those that it joins, in order. There are as many of one
 // as of the other, so the two lists stay in step.
-fn Batch.add_moves(edit self, start: Size, indexes: [u32], was: Columns, now: Columns) {
-  var owners = Columns()
-  owners.reshape(indexes.size, was.copies)
-  for number in 0..was.copies {
-    for i, edit item in owners.column(number) { item = u32(start) + indexes[i] }
-  }
+fn moves_between(
+  take was: Columns,
+  take now: Columns,
+  first_key: Size,
+  indexes: [u32],
+) -> BlockMoves {
+  columns.blank_shared(edit was, edit now)
+  var rows = List<u32>.filled(was.key_count * was.copies, 0)
+  now.interleave(edit rows)
+  to = picks.all_but(rows, blank).of(rows)
 
-  leaving = was.without(now).interleaved()
-  joining = now.without(was).interleaved()
-  picks.extend_unless(edit @key_indexes, owners.interleaved(), leaving, blank)
-  picks.extend_unless(edit @from, leaving, leaving, blank)
-  picks.extend_unless(edit @to, joining, joining, blank)
+  was.interleave(edit rows)
+  leaving = picks.all_but(rows, blank)
+  from = leaving.of(rows)
+
+  for number in 0..was.copies { was.column(number).copy_from(indexes) }
+  was.interleave(edit rows)
+  BlockMoves { first_key, key_indexes: leaving.of(rows), from, to }
 }

@@ -7,63 +7,93 @@ import cpu/simd512
 
 const lanes = 16
 
-// Returns the numbers below `count` that pass the test, without a branch for each. The test runs in
-// SIMD lanes if the caller is a `simd fn`.
-pub inline fn indexes_where(count: Size, test: fn(Size) -> Bool) -> List<u32> {
-  require count <= u32.max_value()
+// Which items of a list passed a test, as a bit for each.
+pub type Selection { words: List<u64>, pub readonly count: Size }
 
+// The test runs in SIMD lanes if the caller is a `simd fn`.
+pub inline fn select(size: Size, test: fn(Size) -> Bool) -> Selection {
   simd512.enable()
-  var indexes = List<u32>.filled(count, 0), found: Size = 0, at: Size = 0
-  while at + lanes <= count {
-    passed = masks.bitmask_x16(k => test(at + k))
-    var row = [u32(0); lanes]
-    for k in 0..lanes { row[k] = u32(at + k) }
-    indexes[found..found + lanes].copy_from(filters.compress_u32(row, passed))
-    found += passed.count_ones()
-    at += lanes
+  var words = List<u64>.filled(size.ceil_div(64), 0), count: Size = 0, at: Size = 0
+  while at + 64 <= size {
+    word = masks.bitmask_x64(k => test(at + k))
+    words[at / 64] = word
+    count += word.count_ones()
+    at += 64
   }
 
-  for i in at..count {
-    indexes[found] = u32(i)
-    found += Int(test(i))
+  for i in at..size {
+    words[i / 64] |= u64(Int(test(i))) << (i % 64)
+    count += Int(test(i))
   }
 
-  indexes.truncate(found)
-  indexes
+  Selection { words, count }
 }
 
-// Finds the items that equal `wanted`.
-pub simd fn indexes_of(items: [u32], wanted: u32) -> List<u32> {
-  indexes_where(items.size, i => items[i] == wanted)
+// Also selects what `other` does.
+pub simd fn Selection.add(edit self, other: Selection) {
+  require other.words.size == @words.size
+
+  var count: Size = 0
+  for i, edit word in @words {
+    word |= other.words[i]
+    count += word.count_ones()
+  }
+
+  @count = count
 }
 
-// Finds the items that are at least `limit`.
-pub simd fn indexes_from(items: [u32], limit: u32) -> List<u32> {
-  indexes_where(items.size, i => items[i] >= limit)
-}
-
-// Appends each item whose mark isn't `unwanted`.
-pub simd fn extend_unless(edit list: List<u32>, items: [u32], marks: [u32], unwanted: u32) {
-  require marks.size == items.size
-
+// Returns `item(i)` for each selected i. The first `whole_words` are done a row at a time, so there
+// `item` is also asked about those that aren't selected.
+inline fn Selection.gather(self, whole_words: Size, item: fn(Size) -> u32) -> List<u32> {
   simd512.enable()
-  var size = list.size, at: Size = 0
-  list.grow_by(items.size, 0)
-  while at + lanes <= items.size {
-    wanted = masks.bitmask_x16(k => marks[at + k] != unwanted)
-    var row = [u32(0); lanes]
-    for k in 0..lanes { row[k] = items[at + k] }
-    list[size..size + lanes].copy_from(filters.compress_u32(row, wanted))
-    size += wanted.count_ones()
-    at += lanes
+  var kept = List<u32>.filled(@count + lanes, 0), size: Size = 0
+  for number, word in @words[..whole_words] {
+    if word == 0 { continue }
+    for quarter in 0..4 {
+      selected = u16.wrap(word >> (lanes * quarter))
+      var row = [u32(0); lanes]
+      for k in 0..lanes { row[k] = item(64 * number + lanes * quarter + k) }
+      kept[size..size + lanes].copy_from(filters.compress_u32(row, selected))
+      size += selected.count_ones()
+    }
   }
 
-  for i in at..items.size {
-    list[size] = items[i]
-    size += Int(marks[i] != unwanted)
+  if whole_words < @words.size {
+    var word = @words[whole_words]
+    while word != 0 {
+      kept[size] = item(64 * whole_words + masks.first_set_bit(word))
+      size += 1
+      word = masks.clear_first_set_bit(word)
+    }
   }
 
-  list.truncate(size)
+  kept.truncate(@count)
+  kept
+}
+
+pub simd fn Selection.indexes(self) -> List<u32> {
+  require @words.size <= 1 << 26
+
+  @gather(@words.size, i => u32(i))
+}
+
+// Returns the selected items of a list that's as long as the one that was tested.
+pub simd fn Selection.of(self, items: [u32]) -> List<u32> {
+  require items.size.ceil_div(64) == @words.size
+
+  @gather(items.size / 64, i => items[i])
+}
+
+pub simd fn equal_to(items: [u32], wanted: u32) -> Selection {
+  select(items.size, i => items[i] == wanted)
+}
+
+pub simd fn at_least(items: [u32], limit: u32) -> Selection {
+  select(items.size, i => items[i] >= limit)
+}
+
+pub simd fn all_but(items: [u32], unwanted: u32) -> Selection {
+  select(items.size, i => items[i] != unwanted)
 }
 
 pub fn picked<T: Plain>(items: [T], indexes: [u32]) -> List<T> { indexes.map(i => items[i]) }

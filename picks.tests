@@ -1,9 +1,14 @@
 type Few = u32 where it < 3
 
+// Long enough to fill some words of a selection, and to end anywhere in the next.
+fn stretched(pattern: [Few]) -> List<u32> { pattern.repeat(13).map(item => u32(item)) }
+
+fn numbers_below(size: Size) -> List<u32> { List.filled_by(size, i => u32(i)) }
+
 test "the wanted items are found, and their results go back in their places" (pattern: [Few]) {
-  items = pattern.repeat(5).map(item => u32(item))
-  indexes = indexes_of(items, 1)
-  expect indexes == List.filled_by(items.size, i => u32(i)).filter(i => items[i] == 1)
+  items = stretched(pattern)
+  indexes = equal_to(items, 1).indexes()
+  expect indexes == numbers_below(items.size).filter(i => items[i] == 1)
 
   var changed = copy items
   put_back(picked(items, indexes).map(item => item + 6), indexes, edit changed)
@@ -11,12 +16,17 @@ test "the wanted items are found, and their results go back in their places" (pa
 }
 
 test "items are picked by a limit or by their marks, in order" (pattern: [Few]) {
-  marks = pattern.repeat(5).map(item => u32(item))
-  numbers = List.filled_by(marks.size, i => u32(i))
+  marks = stretched(pattern)
+  numbers = numbers_below(marks.size)
   expected = numbers.filter(i => marks[i] >= 1)
-  expect indexes_from(marks, 1) == expected
+  expect at_least(marks, 1).indexes() == expected
+  expect all_but(marks, 0).of(numbers) == expected
 
-  var list: List<u32> = [9]
-  extend_unless(edit list, numbers, marks, 0)
-  expect list == [9] + expected
+  var either = equal_to(marks, 1)
+  either.add(equal_to(marks, 2))
+  expect either.indexes() == expected
+
+  var found = List<u32>.filled(expected.size, 0)
+  pick(marks, expected, edit found)
+  expect found == picked(marks, expected)
 }

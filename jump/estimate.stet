@@ -24,6 +24,9 @@ pub const in_doubt: u32 = 0xffff_ffff
 const max_hops = 48
 const hops_in_later_round = 3
 
+// The first round waits on memory unless it asks for keys this far ahead.
+const prefetch_distance = 256
+
 // At a given hop, the stream's state is `key * factor` plus a constant, whose top half is `offset`.
 // So no hop has to wait for the one before.
 type Leap { factor: u64, offset: u32 }
@@ -131,6 +134,7 @@ simd fn first_round(
     var group = [[u64(0); lanes]; 2]
     for row in 0..2 {
       for k in 0..lanes { group[row][k] = keys[at + row * lanes + k] }
+      for k in 0..lanes by 8 { keys.prefetch(at + row * lanes + k + prefetch_distance) }
     }
 
     (reached, going) = hop_group(group, [[F32(1); lanes]; 2], hops, F32(slots))

@@ -4,18 +4,17 @@
 // slots are first estimated, and only the keys for which rounding could have changed a hop are done
 // again.
 
-import masks
 import cpu/simd512
 import ../picks
 import ./estimate { Estimator, in_doubt }
 import ./jump { SlotCount, advance, two_to_31 }
 
 // A group is two rows of keys, so that one row can work while the other waits for a result.
-const lanes = 16
+const lanes = 8
 const group_size = 2 * lanes
 
 // This many keys take about as long one at a time as a whole group does.
-const keys_worth_a_group = 6
+const keys_worth_a_group = 3
 
 // From 2^52 up, an F64's low bits are those of the whole number that it holds. That converts
 // numbers in both directions, which AVX2 has no instruction for.
@@ -27,12 +26,12 @@ pub fn find_slots(keys: [u64], slots: SlotCount, edit found: [u32], edit estimat
   require found.size == keys.size, keys.size <= u32.max_value()
   tested claim every i, key in keys { found[i] == jump.slot_of(key, slots) }
 
-  if slots > estimate.max_slots or keys.size < group_size {
+  if slots > estimate.max_slots or keys.size < estimate.group_size {
     return find_exactly(keys, slots, edit found)
   }
 
   estimator.estimate(keys, slots, edit found)
-  doubtful = picks.indexes_of(found, in_doubt)
+  doubtful = picks.equal_to(found, in_doubt).indexes()
   var again = picks.picked(keys, doubtful)
   if again.size % group_size >= keys_worth_a_group {
     again.grow_to(again.size.round_up(group_size), 0)
@@ -68,7 +67,12 @@ simd fn find_exactly(keys: [u64], slots: SlotCount, edit found: [u32]) {
         }
       }
 
-      if masks.bitmask_x16(k => (next[0][k] < end) | (next[1][k] < end)) == 0 { break }
+      var going: u64 = 0
+      for k in 0..lanes {
+        going |= if (next[0][k] < end) | (next[1][k] < end) { u64(1) << k } else { 0 }
+      }
+
+      if going == 0 { break }
     }
 
     for row in 0..2 {
