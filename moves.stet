@@ -61,15 +61,29 @@ fn Change.between(before: Layout, after: Layout) -> Change {
   smaller = if is_growing { before } else { after }
   larger = if is_growing { after } else { before }
 
-  first = smaller.owners.common_prefix(larger.owners).size
-  same_after = smaller.owners[first..].common_suffix(larger.owners[first..smaller.owners.size]).size
-  Change {
-    smaller,
-    larger,
-    is_growing,
-    first_changed: u32(first),
-    end_changed: u32(smaller.owners.size - same_after),
+  (first, end) = changed_slots(smaller.runs, larger.runs)
+  Change { smaller, larger, is_growing, first_changed: u32(first), end_changed: u32(end) }
+}
+
+// Returns the shortest range that has every slot whose owners differ, which may be empty.
+fn changed_slots(smaller: [Run], larger: [Run]) -> (Size, Size) {
+  var first: Size = 0, end: Size = 0, at: Size = 0, other: Size = 0, other_start: Size = 0
+  for run in smaller {
+    run_end = at + run.slots
+    while at < run_end {
+      other_end = other_start + larger[other].slots
+      next = min(run_end, other_end)
+      if run.shard != larger[other].shard {
+        if end == 0 { first = at }
+        end = next
+      }
+
+      if next == other_end { (other, other_start) = (other + 1, other_end) }
+      at = next
+    }
   }
+
+  (first, end)
 }
 
 fn Change.moves(self, keys: [u64], copies: Size, stage_size: Size) -> List<Move> {
