@@ -216,12 +216,41 @@ simd fn Round.put_back(self, edit found: [u32]) {
   simd512.enable()
   var used: Size = 0
   for row, went_on in @went_on[..found.size / lanes] {
-    var later = [u32(0); lanes], earlier = [u32(0); lanes]
-    later.copy_from(@slots[used..used + lanes])
+    var earlier = [u32(0); lanes]
     earlier.copy_from(found.chunk(row, lanes))
-    found.chunk(row, lanes).copy_from(filters.expand_u32(later, went_on, earlier))
+    found.chunk(row, lanes).copy_from(unpack(@slots[used..used + lanes], went_on, earlier))
     used += went_on.count_ones()
   }
+}
+
+// Spreads the first items of `packed` over the selected lanes. AVX2 can only do half a row at once.
+inline fn unpack(packed: [u32], selected: u16, others: [u32; lanes]) -> [u32; lanes] {
+  require packed.size == lanes
+  claim same as unpack_whole_row
+
+  if has_avx512() { return unpack_whole_row(packed, selected, others) }
+
+  var row = copy others
+  for half in 0..2 {
+    start = if half == 0 { 0 } else { u8.wrap(selected).count_ones() }
+    var some_packed = [u32(0); 8], some_others = [u32(0); 8]
+    for k in 0..8 {
+      (some_packed[k], some_others[k]) = (packed[start + k], others[8 * half + k])
+    }
+
+    spread = filters.expand_u32(some_packed, u8.wrap(selected >> (8 * half)), some_others)
+    for k in 0..8 { row[8 * half + k] = spread[k] }
+  }
+
+  row
+}
+
+inline fn unpack_whole_row(packed: [u32], selected: u16, others: [u32; lanes]) -> [u32; lanes] {
+  require packed.size == lanes
+
+  var row = [u32(0); lanes]
+  for k in 0..lanes { row[k] = packed[k] }
+  filters.expand_u32(row, selected, others)
 }
 
 // From 2^23 up, an F32 holds only whole numbers, and they're its low bits.

@@ -36,3 +36,8 @@ test "a key that runs out of hops is left in doubt" {
   finish(1, [], max_slots, edit estimator.queue, edit estimator.rounds)
   expect estimator.rounds[0].slots[0] == in_doubt
 }
+
+test "a row is unpacked the same way in halves" (selected: u16) {
+  packed = List.filled_by(lanes, k => u32(k))
+  expect unpack(packed, selected, [99; lanes]) == unpack_whole_row(packed, selected, [99; lanes])
+}
