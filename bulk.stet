@@ -2,8 +2,12 @@
 
 part of shards
 
-// A block's working lists fit in one core's cache.
-const block_size = 8192
+// How many keys are worked on together. A block's working lists fit in one core's cache.
+fn block_size(copies: Size) -> Size {
+  claim result > 0
+
+  if copies <= 4 { 8192 } else { 2048 }
+}
 
 // The shards of each of a list of keys.
 pub type Placements {
@@ -33,7 +37,7 @@ pub fn Layout.place_all(self, keys: [u64], copies: Int = 1) -> Placements fails 
   @check_copies(copies)
 
   var shards = List<Shard>.filled(keys.size * copies, 0)
-  shards.parallel_chunks(batch_size(keys.size) * copies, (start, edit batch) => {
+  shards.parallel_chunks(batch_size(keys.size, copies) * copies, (start, edit batch) => {
     @place_batch(keys[start / copies..(start + batch.size) / copies], copies, edit batch)
   })
 
@@ -41,7 +45,9 @@ pub fn Layout.place_all(self, keys: [u64], copies: Int = 1) -> Placements fails 
 }
 
 // One core takes a batch of blocks at a time, and uses the same working memory for them all.
-fn batch_size(key_count: Size) -> Size { block_size * (key_count / block_size / 128).clamp(1, 64) }
+fn batch_size(key_count: Size, copies: Size) -> Size {
+  block_size(copies) * (key_count / block_size(copies) / 128).clamp(1, 64)
+}
 
 type Scratch { estimator: Estimator, seeds: List<u64> }
 
@@ -49,8 +55,8 @@ fn Scratch.new() -> Scratch { Scratch { estimator: Estimator(), seeds: [] } }
 
 fn Layout.place_batch(self, keys: [u64], copies: Size, edit shards: [Shard]) {
   var scratch = Scratch(), slots = Columns(), chosen = Columns()
-  for start in 0..keys.size by block_size {
-    block = keys[start..].first_items(block_size)
+  for start in 0..keys.size by block_size(copies) {
+    block = keys[start..].first_items(block_size(copies))
     @draw_first_slots(block, copies, edit slots, edit scratch)
     @accept_first_slots(slots, copies, edit chosen)
     @draw_further(block, slots.copies, edit chosen, edit scratch)

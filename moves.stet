@@ -92,7 +92,7 @@ fn Change.moves(self, keys: [u64], copies: Size, stage_size: Size) -> List<Move>
   var moves = List<Move>(), count: Size = 0
   for start in 0..keys.size by stage_size {
     stage = keys[start..].first_items(stage_size)
-    size = batch_size(stage.size)
+    size = batch_size(stage.size, copies)
     found = parallel.filled_by(stage.size.ceil_div(size), number => {
       @moves_of_batch(stage.chunk_up_to(number, size), start + number * size, copies)
     })
@@ -147,8 +147,8 @@ fn write_moves(blocks: [BlockMoves], edit moves: [Move]) {
 // slots. So every key makes its first draws in the larger layout, and most need no more than that.
 fn Change.moves_of_batch(self, keys: [u64], first_key: Size, copies: Size) -> List<BlockMoves> {
   var batch = List<BlockMoves>(), scratch = Scratch(), slots = Columns(), chosen = Columns()
-  for start in 0..keys.size by block_size {
-    block = keys[start..].first_items(block_size)
+  for start in 0..keys.size by block_size(copies) {
+    block = keys[start..].first_items(block_size(copies))
     @larger.draw_first_slots(block, copies, edit slots, edit scratch)
     @larger.accept_first_slots(slots, copies, edit chosen)
 

@@ -17,7 +17,7 @@ test "keys in bulk go where the model says" (changes: [Change], seed: u8, count:
 
 test "keys on each side of a block's edge are placed as they would be alone" {
   keys = model.random_keys(1, each(0, 1, 4095, 4096, 4097, 8191, 8192, 8193, 8300))
-  expect_as_if_placed_alone(Layout([5, 1, 0, 9, 3, 3]), keys, each(1, 3))
+  expect_as_if_placed_alone(Layout([5, 1, 0, 9, 3, 3]), keys, each(1, 3, 5))
 }
 
 test "so are keys whose draws run out" {
