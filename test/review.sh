@@ -1,5 +1,6 @@
 #!/bin/sh
-# A tenth of the capacity review, built, gives the answers that the package has always given.
+# A fifth of the capacity review, built, gives the answers that the package has always given.
+# That's enough keys for a plan to take two stages.
 set -e
 stet build bench/review.stet --quiet -o tmp/review
-tmp/review 10 | diff - test/review.txt
+tmp/review 5 | diff - test/review.txt

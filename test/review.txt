@@ -1,12 +1,12 @@
-medium, 3 copies: first copies Spread { lowest: 0.98335, highest: 1.013875, deviation: 0.004566534916743039 }, all copies Spread { lowest: 0.9926, highest: 1.0111333333333334, deviation: 0.003986528022138605 }
-medium, 1 copy: first copies Spread { lowest: 0.98335, highest: 1.013875, deviation: 0.004566534916743039 }, all copies Spread { lowest: 0.98335, highest: 1.013875, deviation: 0.004566534916743039 }
-medium, grown: 4154015 moves in 42 waves, checksum aaaa491877d3fb09
-medium, drained: 120399 moves in 2 waves, checksum 777be1fb29243157
-small, 3 copies: first copies Spread { lowest: 0.996078, highest: 1.005738, deviation: 0.002585139454652296 }, all copies Spread { lowest: 0.997126, highest: 1.002302, deviation: 0.0013138508286712081 }
-small, 1 copy: first copies Spread { lowest: 0.996078, highest: 1.005738, deviation: 0.002585139454652296 }, all copies Spread { lowest: 0.996078, highest: 1.005738, deviation: 0.002585139454652296 }
-small, grown: 485393 moves in 5 waves, checksum ad6fd5dc62622d32
-small, drained: 887762 moves in 9 waves, checksum 89bd03bf0eabf770
-large, 3 copies: first copies Spread { lowest: 0.8371610909090909, highest: 1.125367172413793, deviation: 0.03490561468674827 }, all copies Spread { lowest: 0.9071517575757576, highest: 1.0848553333333333, deviation: 0.019492966932180795 }
-large, 1 copy: first copies Spread { lowest: 0.8371610909090909, highest: 1.125367172413793, deviation: 0.03490561468674827 }, all copies Spread { lowest: 0.8371610909090909, highest: 1.125367172413793, deviation: 0.03490561468674827 }
-large, grown: 547696 moves in 6 waves, checksum 34e3bbd5a4750a81
-large, drained: 8364 moves in 1 waves, checksum 3b27f737041b3897
+medium, 3 copies: first copies Spread { lowest: 0.9901875, highest: 1.01385, deviation: 0.0035605901831377586 }, all copies Spread { lowest: 0.9936458333333333, highest: 1.0089083333333333, deviation: 0.003406799232605986 }
+medium, 1 copy: first copies Spread { lowest: 0.9901875, highest: 1.01385, deviation: 0.0035605901831377586 }, all copies Spread { lowest: 0.9901875, highest: 1.01385, deviation: 0.0035605901831377586 }
+medium, grown: 8308324 moves in 84 waves, checksum 17383244a72cb7fd
+medium, drained: 240346 moves in 3 waves, checksum 80faaa68f92d7cbc
+small, 3 copies: first copies Spread { lowest: 0.996495, highest: 1.003965, deviation: 0.002199530404427261 }, all copies Spread { lowest: 0.997011, highest: 1.001688, deviation: 0.0011874186989712765 }
+small, 1 copy: first copies Spread { lowest: 0.996495, highest: 1.003965, deviation: 0.002199530404427261 }, all copies Spread { lowest: 0.996495, highest: 1.003965, deviation: 0.002199530404427261 }
+small, grown: 971291 moves in 10 waves, checksum 7508668e6716baa2
+small, drained: 1775528 moves in 18 waves, checksum 74910504f109d1ed
+large, 3 copies: first copies Spread { lowest: 0.8685205454545455, highest: 1.102353, deviation: 0.02529475510951516 }, all copies Spread { lowest: 0.9435105454545455, highest: 1.0484965454545454, deviation: 0.014057577836229896 }
+large, 1 copy: first copies Spread { lowest: 0.8685205454545455, highest: 1.102353, deviation: 0.02529475510951516 }, all copies Spread { lowest: 0.8685205454545455, highest: 1.102353, deviation: 0.02529475510951516 }
+large, grown: 1094657 moves in 11 waves, checksum 8e1182f21758b8cd
+large, drained: 16814 moves in 1 waves, checksum 3c882f195fee175e

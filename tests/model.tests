@@ -1,7 +1,7 @@
 // A slow, plain version of placement, which shares no code with the package, and inputs for tests.
 
 import random
-import shards { Layout, Shard }
+import shards { Layout, Move, Shard }
 
 // The paper's own code, line for line.
 fn jump(seed: u64, buckets: Int) -> Int {
@@ -37,6 +37,20 @@ pub fn place(owners: [Shard], key: u64, copies: Int) -> List<Shard> {
   }
 
   chosen
+}
+
+// Pairs the shards that each key leaves with those that it joins, in order.
+pub fn moves(before: [Shard], after: [Shard], keys: [u64], copies: Int) -> List<Move> {
+  var all = List<Move>()
+  for key_index, key in keys {
+    (was, now) = (place(before, key, copies), place(after, key, copies))
+    joined = now.filter(shard => not was.has(shard))
+    for n, from in was.filter(shard => not now.has(shard)) {
+      all.push(Move { key_index, from, to: joined[n] })
+    }
+  }
+
+  all
 }
 
 pub fn random_keys(seed: u8, count: Size) -> List<u64> {

@@ -66,6 +66,36 @@ test "so does a plan for keys whose draws run out before they reach a slot that 
   expect_sound_plan(after, before, keys, 2, 10)
 }
 
+test "a plan has the model's moves, in the model's order" (
+  earlier: [Change],
+  changes: [Change],
+  seed: u8,
+  count: u8,
+  pick: Pick,
+) {
+  before = model.layout_after(earlier)
+  after = model.layout_after(earlier + changes)
+  copies = min(model.copies_for(before, pick), after.active_shards)
+  keys = model.random_keys(seed, count)
+  expected = model.moves(before.owners, after.owners, keys, copies)
+  expect before.plan_moves(after, keys, copies, 10).moves == expected
+}
+
+test "so does a plan for the capacity review's middle cluster, or for more copies than draws" {
+  before = Layout(List.filled_by(200, i => 4 + 4 * (i % 4)))
+  var after = copy before
+  if each(true, false) {
+    for _ in 0..20 { _ = after.add_shard(16) }
+  } else {
+    after.set_weight(100, 0)
+  }
+
+  (count, copies) = each((4200, 3), (8, 66))
+  keys = model.random_keys(10, count)
+  expected = model.moves(before.owners, after.owners, keys, copies)
+  expect before.plan_moves(after, keys, copies, 10).moves == expected
+}
+
 test "a plan with nothing to move has no waves" {
   layout = Layout([1, 2, 3])
   expect layout.plan_moves(layout, model.random_keys(6, 100), 2, 10).wave_count() == 0
