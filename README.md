@@ -48,15 +48,17 @@ A key's first copy goes to the slot that Lamping and Veach's algorithm gives it.
 When slots are added, first copies only move into them, but some replicas move between the old shards too. In the example, that's 5% of the moves. Shrinking a shard moves up to about twice as many first copies as it gives up, because jump hashing can only drop its last slots.
 
 ## Speed
-These are nanoseconds for each of ten million keys, on a 2 GHz Xeon with AVX-512. The plan is for a tenth more shards. With only AVX2, the bulk calls take up to twice as long. To measure your own machine, build with `stet build bench/main.stet -o tmp/bench`, and run `tmp/bench`.
+These are nanoseconds for each of ten million keys, at best of a few runs on a 2.7 GHz Xeon with AVX-512. The plan is for a tenth more shards. With only AVX2, the bulk calls take about twice as long. To measure your own machine, build with `stet build bench/main.stet -o tmp/bench`, and run `tmp/bench`.
 
 | Slots | Copies | One at a time | In bulk, one core | In bulk, four cores | A plan, four cores |
 |-:|-:|-:|-:|-:|-:|
-| 1,000 | 1 | 84 | 9 | 4 | 4 |
-| 1,000 | 3 | 217 | 41 | 17 | 22 |
-| 100,000 | 1 | 122 | 15 | 6 | 8 |
-| 100,000 | 3 | 310 | 56 | 23 | 31 |
-| 2,000,000 | 3 | 492 | 128 | 37 | 53 |
+| 1,000 | 1 | 50 | 3.4 | 1.0 | 1.3 |
+| 1,000 | 3 | 131 | 11 | 3.1 | 4.1 |
+| 100,000 | 1 | 73 | 5.4 | 1.5 | 1.9 |
+| 100,000 | 3 | 189 | 17 | 4.3 | 5.9 |
+| 2,000,000 | 3 | 283 | 51 | 12 | 16 |
+
+bench/review.stet times a whole capacity review: placements, balance figures and two plans for 100 million keys on 200 shards, and for 20 million on 12 and on 2,000. It takes a little over 2 seconds on those four cores, and 1.9 GiB, which is nearly all the keys and their placements. Placements take 4 bytes for each copy, and a plan takes 16 for each move.
 
 ## What's proved
 These hold for every call that returns. That calls don't panic is only tested.
@@ -67,5 +69,5 @@ These hold for every call that returns. That calls don't panic is only tested.
 
 ## What's only tested
 - `place_all` gives the same shards as `place`, and so keeps the same rules. It's compared with a separate slow model, on keys made to fall on the edges of rounding, and on millions of keys in a built program.
-- A plan's moves leave every key on exactly its new shards, and no copy moves that could have stayed.
+- A plan's moves leave every key on exactly its new shards, and no copy moves that could have stayed. They're compared with the slow model's too.
 - The hash is the paper's, first copies follow the weights, a drained shard gets nothing, and the balance figures are right.
