@@ -16,24 +16,65 @@ pub type Layout {
 } where owners.size <= max_slots
   claim @active_shards == @weights.count(weight => weight > 0)
   claim @weights.size <= u32.max_value() and every owner in @owners { owner < @weights.size }
+  // A shard owns as many slots as its weight.
+  claim every shard, weight in @weights { weight == slots_owned(@owners, shard) }
+  claim are_runs_of(@runs, @owners)
 
 // Some slots in a row that have the same owner.
 type Run { shard: Shard, slots: Size }
 
+pub spec fn slots_owned(owners: [Shard], shard: Int) -> Int {
+  owners.count(owner => owner == shard)
+}
+
+// The slot at which run `number` starts.
+spec fn run_start(runs: [Run], number: Int) -> Int {
+  require 0 <= number <= runs.size
+
+  runs[..number].sum(run => run.slots)
+}
+
+spec fn are_runs_of(runs: [Run], owners: [Shard]) -> Bool {
+  run_start(runs, runs.size) == owners.size and every number, run in runs {
+    start = run_start(runs, number)
+    0 <= start
+      and start + run.slots <= owners.size
+      and every slot in start..start + run.slots { owners[slot] == run.shard }
+  }
+}
+
 // Makes a layout in which shard i has `weights[i]`.
 pub fn Layout.new(weights: [Int]) -> Layout fails Problem {
+  claim if succeeds { result.weights == weights }
+
   var layout = Layout {}
-  for weight in weights { _ = layout.add_shard(weight) }
+  for at, weight in weights {
+    invariant layout.weights == weights[..at]
+
+    _ = layout.add_shard(weight)
+  }
+
   layout
 }
 
 // Rebuilds a layout from its `weights.size` and its `owners`, which are all that need be saved.
 pub fn Layout.restore(shard_count: Size, owners: [Shard]) -> Layout fails Problem {
+  claim succeeds
+    == (shard_count <= u32.max_value()
+      and owners.size <= max_slots
+      and every owner in owners { owner < shard_count })
+  claim if succeeds {
+    result.weights.size == shard_count and result.owners == owners
+  }
+
   if shard_count > u32.max_value() { fail :too_many_shards }
   if owners.size > max_slots { fail :too_many_slots }
 
   var weights = List<Size>.filled(shard_count, 0)
-  for owner in owners {
+  for at, owner in owners {
+    invariant weights.size == shard_count
+    invariant every shard, weight in weights { weight == slots_owned(owners[..at], shard) }
+
     if owner >= shard_count { fail :unknown_shard(owner) }
     weights[owner] += 1
   }
@@ -48,6 +89,8 @@ pub fn Layout.restore(shard_count: Size, owners: [Shard]) -> Layout fails Proble
 
 // Adds a shard, and returns its number. The only first copies that move are those that go to it.
 pub fn Layout.add_shard(edit self, weight: Int) -> Shard fails Problem {
+  claim succeeds
+    == (0 <= weight <= max_slots - old @owners.size and old @weights.size < u32.max_value())
   claim if succeeds {
     result == old @weights.size and @weights == old @weights + [weight]
   }
@@ -61,8 +104,7 @@ pub fn Layout.add_shard(edit self, weight: Int) -> Shard fails Problem {
   shard = u32(@weights.size)
   @weights.push(weight)
   @active_shards += Int(weight > 0)
-  @owners.grow_by(weight, shard)
-  add_run(edit @runs, shard, weight)
+  add_slots(edit @owners, edit @runs, shard, weight)
   shard
 }
 
@@ -71,6 +113,14 @@ pub fn Layout.add_shard(edit self, weight: Int) -> Shard fails Problem {
 // If the weight rises, the only first copies that move are those that go to this shard. If it
 // falls, other shards trade some too, though on average no more than this one gives up.
 pub fn Layout.set_weight(edit self, shard: Shard, weight: Int) fails Problem {
+  claim succeeds
+    == (shard < old @weights.size
+      and 0 <= weight <= max_slots - old @owners.size + (old @weights)[shard])
+  claim if succeeds {
+    @owners.size == old @owners.size + weight - (old @weights)[shard]
+  }
+
+  claim if succeeds and weight <= (old @weights)[shard] { only_lost(old @owners, @owners, shard) }
   claim if succeeds { @weights == (old @weights).with_item_at(shard, weight) }
   claim if succeeds and weight >= (old @weights)[shard] { only_gained(old @owners, @owners, shard) }
   claim if fails { identical(self, old self) }
@@ -81,8 +131,7 @@ pub fn Layout.set_weight(edit self, shard: Shard, weight: Int) fails Problem {
   @weights[shard] = weight
   @active_shards += Int(weight > 0) - Int(current > 0)
   if weight >= current {
-    @owners.grow_by(weight - current, shard)
-    add_run(edit @runs, shard, weight - current)
+    add_slots(edit @owners, edit @runs, shard, weight - current)
   } else {
     give_up_slots(edit @owners, shard, current - weight)
     @runs = runs_of(@owners)
@@ -94,6 +143,59 @@ spec fn only_gained(before: [Shard], after: [Shard], shard: Shard) -> Bool {
   before.is_prefix_of(after) and every slot in before.size..after.size { after[slot] == shard }
 }
 
+// There are no more slots than there were, and each that's left has the same owner, unless that
+// was `shard`.
+spec fn only_lost(before: [Shard], after: [Shard], shard: Shard) -> Bool {
+  after.size <= before.size
+    and every slot, owner in after { owner == before[slot] or before[slot] == shard }
+}
+
+fn add_slots(edit owners: List<Shard>, edit runs: List<Run>, shard: Shard, count: Size) {
+  proved require are_runs_of(runs, owners)
+  claim are_runs_of(runs, owners)
+  claim owners.size == old owners.size + count and only_gained(old owners, owners, shard)
+  claim every other: Int {
+    slots_owned(owners, other)
+      == slots_owned(old owners, other) + if other == shard { count } else { 0 }
+  }
+
+  spec before = owners
+  spec runs_before = runs
+  owners.grow_by(count, shard)
+  add_run(edit runs, shard, count)
+  proof runs_grow(runs_before, before, runs, owners, shard)
+}
+
+proof fn runs_grow(
+  runs: [Run],
+  owners: [Shard],
+  more_runs: [Run],
+  more_owners: [Shard],
+  shard: Shard,
+) {
+  require are_runs_of(runs, owners), only_gained(owners, more_owners, shard)
+  require has_run_added(runs, more_runs, shard, more_owners.size - owners.size)
+  claim are_runs_of(more_runs, more_owners)
+
+  prove every number in 0..runs.size {
+    run_start(more_runs, number) == run_start(runs, number)
+  } by {
+    prove more_runs[..number] == runs[..number]
+  }
+}
+
+spec fn has_run_added(before: [Run], after: [Run], shard: Shard, slots: Int) -> Bool {
+  last = after.last() else return slots == 0 and before.is_empty()
+  earlier = after[..after.size - 1]
+  (slots == 0 and after == before)
+    or (last.shard == shard and last.slots == slots and earlier == before)
+    or (last.shard == shard
+      and after.size == before.size
+      and earlier == before[..before.size - 1]
+      and before[before.size - 1].shard == shard
+      and last.slots == before[before.size - 1].slots + slots)
+}
+
 fn check_weight(weight: Int, others: Int) fails Problem {
   if weight < 0 { fail :negative_weight(weight) }
   if weight > max_slots - others { fail :too_many_slots }
@@ -103,8 +205,20 @@ fn check_weight(weight: Int, others: Int) fails Problem {
 // up. The shard gives up its highest slots, so that undoing the latest growth restores the old
 // layout.
 fn give_up_slots(edit owners: List<Shard>, shard: Shard, count: Size) {
+  claim owners.size == old owners.size - count and only_lost(old owners, owners, shard)
+  claim every other: Int {
+    slots_owned(owners, other)
+      == slots_owned(old owners, other) - if other == shard { count } else { 0 }
+  }
+
   var end = owners.size
-  for _ in 0..count {
+  for given_up in 0..count {
+    invariant owners.size == old owners.size - given_up and only_lost(old owners, owners, shard)
+    invariant every other: Int {
+      slots_owned(owners, other)
+        == slots_owned(old owners, other) - if other == shard { given_up } else { 0 }
+    }
+
     end = owners[..end].find_last_where(owner => owner == shard)
       else panic("a shard owns as many slots as its weight")
 
@@ -113,12 +227,23 @@ fn give_up_slots(edit owners: List<Shard>, shard: Shard, count: Size) {
 }
 
 fn runs_of(owners: [Shard]) -> List<Run> {
+  claim are_runs_of(result, owners)
+
   var runs = List<Run>()
-  for owner in owners { add_run(edit runs, owner, 1) }
+  for slot, owner in owners {
+    invariant are_runs_of(runs, owners[..slot])
+
+    spec before = runs
+    add_run(edit runs, owner, 1)
+    proof runs_grow(before, owners[..slot], runs, owners[..slot + 1], owner)
+  }
+
   runs
 }
 
 fn add_run(edit runs: List<Run>, shard: Shard, slots: Size) {
+  claim has_run_added(old runs, runs, shard, slots)
+
   if runs.last()?.shard == shard {
     runs[runs.size - 1].slots += slots
   } else if slots > 0 {
