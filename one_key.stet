@@ -11,25 +11,40 @@ const max_draws = 64
 // only adds to the end of the list.
 pub fn Layout.place(self, key: u64, copies: Int = 1) -> List<Shard> fails Problem {
   claim succeeds == (1 <= copies <= @active_shards)
-  claim if succeeds { result.size == copies and all_different(result) }
+  claim if succeeds {
+    has_slots(@owners) and result == placement(@owners, key, copies)
+  }
+
+  claim if succeeds { @is_spread_over(result, copies) }
   claim if succeeds { result[0] == @owners[jump.landing(key, 0, @owners.size)] }
 
   @check_copies(copies)
+  proof placement_is_spread(self, key, copies)
 
   var chosen: List<Shard> = [@draw_shard(key, 0)]
   for draw in 1..max_draws {
-    if chosen.size == copies { break }
+    invariant chosen == after_draws(@owners, key, copies, draw)
+
+    if chosen.size == copies {
+      proof enough_draws(@owners, key, copies, draw)
+      break
+    }
+
     chosen.push_unique(@draw_shard(key, draw))
   }
 
-  while chosen.size < copies { chosen.push(@draw_unused_shard(key, chosen)) }
-  chosen
-}
+  spec drawn = after_draws(@owners, key, copies, max_draws)
+  prove chosen == drawn
+  proof draws_are_spread(self, key, copies, max_draws)
+  while chosen.size < copies {
+    invariant drawn.size <= chosen.size <= copies
+    invariant chosen == topped_up(@owners, key, drawn, chosen.size)
 
-spec fn all_different(chosen: [Shard]) -> Bool {
-  every later in 0..chosen.size {
-    every earlier in 0..later { chosen[earlier] != chosen[later] }
+    proof top_up_is_spread(self, key, drawn, chosen.size)
+    chosen.push(@draw_unused_shard(key, chosen))
   }
+
+  chosen
 }
 
 fn Layout.check_copies(self, copies: Int) fails Problem {
@@ -40,17 +55,35 @@ fn Layout.check_copies(self, copies: Int) fails Problem {
 }
 
 fn Layout.draw_shard(self, key: u64, draw: Size) -> Shard {
+  proved require has_slots(@owners)
+  claim result == @owners[drawn_slot(key, draw, @owners.size)]
+
   @owners[jump.slot_of(seed_of(key, draw), @owners.size)]
 }
 
 // Draws among just the slots whose shards aren't chosen yet. That can't miss, but it walks the
 // whole layout, and its answer changes more often with the layout than an ordinary draw's does.
 fn Layout.draw_unused_shard(self, key: u64, chosen: [Shard]) -> Shard {
+  spec is_valid =
+    has_slots(@owners) and chosen.size < @active_shards and @is_spread_over(chosen, chosen.size)
   claim not chosen.has(result)
+  claim if is_valid { result == last_resort(@owners, key, chosen) }
 
-  unused_slots = @owners.size - chosen.sum(shard => @weights[shard])
-  var to_skip: Int = jump.slot_of(seed_of(key, max_draws + chosen.size), unused_slots)
-  for run in @runs {
+  unused_count = @owners.size - chosen.sum(shard => @weights[shard])
+  proof if is_valid { unused_slots_add_up(self, chosen) }
+  prove if is_valid { unused_count == unused_slots(@owners, chosen).size }
+  var to_skip: Int = jump.slot_of(seed_of(key, max_draws + chosen.size), unused_count)
+  spec target = drawn_slot(key, max_draws + chosen.size, unused_count)
+  prove if is_valid {
+    last_resort(@owners, key, chosen) == unused_slots(@owners, chosen)[target]
+  }
+
+  for number, run in @runs {
+    invariant 0 <= run_start(@runs, number) <= @owners.size
+    invariant to_skip >= 0
+      and to_skip == target - unused_slots(@owners[..run_start(@runs, number)], chosen).size
+
+    proof run_is_unused(@owners, chosen, run_start(@runs, number), run)
     if chosen.has(run.shard) { continue }
     if to_skip < run.slots { return run.shard }
     to_skip -= run.slots

@@ -20,6 +20,38 @@ pub proof fn first_copy_stays_or_takes_new_slot(
   jump.stays_or_lands_in_new_slot(key, 0, before.owners.size, after.owners.size)
 }
 
+// A shard of weight 0 gets no copies.
+pub proof fn drained_shard_gets_nothing(layout: Layout, shard: Shard, key: u64, copies: Int) {
+  require shard < layout.weights.size, layout.weights[shard] == 0
+  claim if layout.place(key, copies) returns chosen { not chosen.has(shard) }
+}
+
+// A layout that's saved and restored has the same weights, and places every key as before.
+pub proof fn restored_layout_is_the_same(layout: Layout, key: u64, copies: Int) {
+  claim Layout.restore(layout.weights.size, layout.owners) succeeds
+  claim if Layout.restore(layout.weights.size, layout.owners) returns restored {
+    restored.weights == layout.weights and restored.active_shards == layout.active_shards
+  }
+
+  claim if Layout.restore(layout.weights.size, layout.owners) returns restored
+      and layout.place(key, copies) returns was
+      and restored.place(key, copies) returns now {
+    now == was
+  }
+}
+
+// Asking for more copies keeps the shards that a key already had.
+pub proof fn more_copies_keep_earlier_ones(layout: Layout, key: u64, fewer: Int, more: Int) {
+  require fewer <= more
+  claim if layout.place(key, fewer) returns few and layout.place(key, more) returns many {
+    few.is_prefix_of(many)
+  }
+
+  if layout.owners.size > 0 and fewer >= 0 {
+    shards.placement_only_grows(layout.owners, key, fewer, more)
+  }
+}
+
 // When a shard is added, no first copy moves between the shards that were already there.
 pub fn add_and_place(edit layout: Layout, weight: Int, key: u64, copies: Int) -> Bool {
   claim if succeeds { result }

@@ -3,7 +3,8 @@
 
 pub module
 
-part layout, one_key, bulk, balance, moves
+part layout, placement, one_key, bulk, balance, moves
+part proofs/placement
 
 import parallel
 import cpu/simd512
