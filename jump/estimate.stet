@@ -7,10 +7,10 @@
 import masks
 import cpu/filters
 import cpu/simd512
+import ../packing { lanes, pack }
 import ./jump { advance, multiplier }
 
 // A group is two rows of keys, which share each division.
-const lanes = 16
 pub const group_size = 2 * lanes
 
 // About one key in three is in doubt with this many slots, and estimates gain little with more.
@@ -204,11 +204,6 @@ simd fn later_round(
   }
 
   count
-}
-
-// Writes the row's selected items at `at`, and may overwrite the rest of a row's length.
-inline fn pack(row: [u32; lanes], selected: u16, edit to: [u32], at: Size) {
-  to[at..at + lanes].copy_from(filters.compress_u32(row, selected))
 }
 
 // Replaces the slots of the keys that went on with the ones where they ended.
