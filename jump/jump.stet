@@ -15,7 +15,7 @@ pub inline fn advance(state: u64) -> u64 { state *% multiplier +% 1 }
 
 // Returns the slot that a key hops to, which may be far past the end. Dividing before multiplying
 // is part of the definition, since the other order rounds differently.
-fn hop(from: Slot, state: u64) -> Int {
+pub fn hop(from: Slot, state: u64) -> Int {
   claim result > from
 
   stretch = two_to_31 / F64(Int(state >> 33) + 1)
