@@ -4,11 +4,14 @@
 // Keys need very different numbers of hops. So they hop in rounds, and after each round those that
 // are still inside are packed together for the next.
 
+part hops
+part proofs/hops, proofs/rounding
+
 import masks
 import cpu/filters
 import cpu/simd512
 import ../packing { lanes, pack }
-import ./jump { advance, multiplier }
+import ./jump { Slot, advance, landing, multiplier }
 
 // A group is two rows of keys, which share each division.
 pub const group_size = 2 * lanes
@@ -26,25 +29,6 @@ const hops_in_later_round = 3
 
 // The first round waits on memory unless it asks for keys this far ahead.
 const prefetch_distance = 256
-
-// At a given hop, the stream's state is `key * factor` plus a constant, whose top half is `offset`.
-// So no hop has to wait for the one before.
-type Leap { factor: u64, offset: u32 }
-
-const leaps: List<Leap> = first_leaps(max_hops)
-
-fn first_leaps(count: Size) -> List<Leap> {
-  var made = List<Leap>(), factor: u64 = 1, constant: u64 = 0
-  for _ in 0..count {
-    (factor, constant) = (factor *% multiplier, advance(constant))
-    made.push(Leap { factor, offset: u32(constant >> 32) })
-  }
-
-  made
-}
-
-// The top half of the state, or one less, since the bottom half's carry is left out.
-inline fn Leap.top_half(self, key: u64) -> u32 { u32((key *% @factor) >> 32) +% @offset }
 
 // Working memory, which is worth keeping from one call to the next.
 pub type Estimator { queue: Queue, rounds: List<Round> }
@@ -71,13 +55,13 @@ pub fn Estimator.estimate(edit self, keys: [u64], slots: SlotCount, edit found: 
   @rounds[0].make_room(size)
   count = first_round(
     keys[..size],
-    leaps[..hops],
+    stream.leaps[..hops],
     slots,
     edit found[..size],
     edit @queue,
     edit @rounds[0],
   )
-  finish(count, leaps[hops..], slots, edit @queue, edit @rounds)
+  finish(count, stream.leaps[hops..], slots, edit @queue, edit @rounds)
   @rounds[0].put_back(edit found[..size])
 }
 
@@ -91,6 +75,7 @@ fn Round.make_room(edit self, keys: Size) {
 
 // Takes the `count` keys that went on from `rounds[0]` to their last slots.
 fn finish(count: Size, hops: [Leap], slots: SlotCount, edit queue: Queue, edit rounds: [Round]) {
+  proved require hops.size <= max_hops, are_leaps(hops, max_hops - hops.size)
   decreases hops.size
 
   if count == 0 { return }
@@ -106,6 +91,7 @@ fn finish(count: Size, hops: [Leap], slots: SlotCount, edit queue: Queue, edit r
     edit rounds[0].slots[..size],
     edit queue,
     edit rounds[1],
+    proof_only(max_hops - hops.size),
   )
 
   // allow(deep-input): there are at most `max_hops` hops, and each call uses some up
@@ -123,6 +109,7 @@ simd fn first_round(
   edit round: Round,
 ) -> Size {
   require found.size == keys.size
+  proved require are_leaps(hops, 0)
 
   simd512.enable()
   edit low = queue.low[..found.size + lanes]
@@ -137,7 +124,7 @@ simd fn first_round(
       for k in 0..lanes by 8 { keys.prefetch(at + row * lanes + k + prefetch_distance) }
     }
 
-    (reached, going) = hop_group(group, [[F32(1); lanes]; 2], hops, F32(slots))
+    (reached, going) = hop_group(group, [[u32(0); lanes]; 2], hops, slots, proof_only(0))
     for row in 0..2 {
       var lows = [u32(0); lanes], highs = [u32(0); lanes]
       for k in 0..lanes {
@@ -165,8 +152,10 @@ simd fn later_round(
   edit found: [u32],
   edit queue: Queue,
   edit round: Round,
+  made: ProofOnly<Size>,
 ) -> Size {
   require hops.size == hops_in_later_round
+  proved require are_leaps(hops, made)
 
   simd512.enable()
   edit low = queue.low[..found.size + lanes]
@@ -175,7 +164,7 @@ simd fn later_round(
   edit went_on = round.went_on[..found.size / lanes]
   var at: Size = 0, count: Size = 0
   while at + group_size <= found.size {
-    var group = [[u64(0); lanes]; 2], from = [[F32(0); lanes]; 2]
+    var group = [[u64(0); lanes]; 2], from = [[u32(0); lanes]; 2]
     var lows = [[u32(0); lanes]; 2], highs = [[u32(0); lanes]; 2]
     for row in 0..2 {
       start = at + row * lanes
@@ -187,10 +176,10 @@ simd fn later_round(
         group[row][k] = (u64(highs[row][k]) << 32) | u64(lows[row][k])
       }
 
-      for k in 0..lanes { from[row][k] = F32(i32.wrap(found[start + k])) + 1.0 }
+      for k in 0..lanes { from[row][k] = found[start + k] }
     }
 
-    (reached, going) = hop_group(group, from, hops[..hops_in_later_round], F32(slots))
+    (reached, going) = hop_group(group, from, hops[..hops_in_later_round], slots, made)
     for row in 0..2 {
       for k in 0..lanes { found[at + row * lanes + k] = reached[row][k] }
       went_on[at / lanes + row] = going[row]
@@ -246,72 +235,4 @@ inline fn unpack_whole_row(packed: [u32], selected: u16, others: [u32; lanes]) -
   var row = [u32(0); lanes]
   for k in 0..lanes { row[k] = packed[k] }
   filters.expand_u32(row, selected, others)
-}
-
-// From 2^23 up, an F32 holds only whole numbers, and they're its low bits.
-const two_to_23: F32 = 8_388_608.0
-
-const short_two_to_32: F32 = 4_294_966_272.0  // 2^32 * (1 - 4 / 2^24)
-const short_two_to_minus_32 = F32((1.0 - 2.0 / 16_777_216.0) / 4_294_967_296.0)
-const slack: F32 = 17_179_869_184.0  // 4 * 2^32
-
-// Makes some hops, and returns the slots that were reached and the keys that can go on. `from`
-// counts slots from 1, since that's the number that a hop multiplies. Keys that pass the end keep
-// hopping, and what they then do is ignored.
-//
-// The exact hop from p goes to floor(p / u) + 1, where u is between `top / 2^32` and
-// `(top + 3) / 2^32`. The estimate `to` is bounded from each side:
-// - It's never too far. `stretch` is rounded four times, each by less than one part in 2^24, and is
-//   scaled down by four such parts. `slack` makes up for the 3. So a key that seems to pass the end
-//   really does.
-// - It's far enough if `to * u > p`. That's tested with a u that's rounded twice and scaled down by
-//   two parts, and the key is in doubt if it fails.
-// A hop that doesn't go forward fails the test. That covers a key that comes back from past the
-// end, and a `top` that should have been 0 but wrapped.
-inline fn hop_group(
-  keys: [[u64; lanes]; 2],
-  from: [[F32; lanes]; 2],
-  hops: [Leap],
-  end: F32,
-) -> ([[u32; lanes]; 2], [u16; 2]) {
-  var latest = copy from, inside = copy from, margin = [[F32(1); lanes]; 2]
-  for leap in hops {
-    var top = [[F32(0); lanes]; 2], stretch = [[F32(0); lanes]; 2]
-    for row in 0..2 {
-      for k in 0..lanes { top[row][k] = F32(leap.top_half(keys[row][k])) }
-    }
-
-    // Dividing is slow, so 1 / a and 1 / b are both found from 1 / (a * b).
-    for k in 0..lanes {
-      both = short_two_to_32 / top[0][k].mul_add(top[1][k], slack)
-      (stretch[0][k], stretch[1][k]) = (both * top[1][k], both * top[0][k])
-    }
-
-    for row in 0..2 {
-      for k in 0..lanes {
-        to = latest[row][k].mul_add(stretch[row][k], two_to_23 - 0.5) - (two_to_23 - 1.0)
-        spare = to.mul_add(top[row][k] * short_two_to_minus_32, -latest[row][k])
-        margin[row][k] = if to <= end { lower(spare, margin[row][k]) } else { margin[row][k] }
-        inside[row][k] = if to <= end { to } else { inside[row][k] }
-        latest[row][k] = to
-      }
-    }
-  }
-
-  var reached = [[u32(0); lanes]; 2], going = [u16(0); 2]
-  for row in 0..2 {
-    for k in 0..lanes {
-      from_zero = (inside[row][k] + (two_to_23 - 1.0)).bits() & 0x7f_ffff
-      reached[row][k] = if margin[row][k] > 0.0 { from_zero } else { in_doubt }
-    }
-
-    going[row] = masks.bitmask_x16(k => (latest[row][k] <= end) & (margin[row][k] > 0.0))
-  }
-
-  (reached, going)
-}
-
-// Unlike `min`, this takes no care over NaN, so it's one instruction.
-inline fn lower(a: F32, b: F32) -> F32 {
-  if a < b { a } else { b }
 }

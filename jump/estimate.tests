@@ -4,7 +4,7 @@ expect F64(slack) == 4.0 * F64(1 << 32)
 
 test "a leap gives the top half of the stream's state, or one less" (key: u64) {
   var state = key
-  for leap in leaps {
+  for leap in stream.leaps {
     state = advance(state)
     expect u32(state >> 32) -% leap.top_half(key) <= 1
   }
