@@ -26,7 +26,8 @@ const two_to_52_bits: u64 = 0x4330_0000_0000_0000
 // Sets each item of `found` to the slot of the key at the same index.
 pub fn find_slots(keys: [u64], slots: SlotCount, edit found: [u32], edit estimator: Estimator) {
   require found.size == keys.size, keys.size <= u32.max_value()
-  tested claim every i, key in keys { found[i] == jump.slot_of(key, slots) }
+  claim every i, key in keys { found[i] == landing(key, 0, slots) }
+  claim every i, key in keys { found[i] == jump.slot_of(key, slots) }
 
   if slots > estimate.max_slots or keys.size < estimate.group_size {
     return find_exactly(keys, slots, edit found)
