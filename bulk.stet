@@ -17,6 +17,7 @@ pub type Placements {
   // The layout's weights at the time, which the balance is measured against.
   weights: List<Size>,
 }
+  claim @shards.size % @copies == 0
 
 pub fn Placements.key_count(self) -> Size { @shards.size / @copies }
 
@@ -29,17 +30,43 @@ pub fn Placements.shards_of(self, index: Int) -> [Shard] {
 
 // Gives each key the same shards as `place` does.
 pub fn Layout.place_all(self, keys: [u64], copies: Int = 1) -> Placements fails Problem {
-  tested claim if succeeds {
-    result.key_count() == keys.size
-      and every i, key in keys { @place(key, copies) == result.shards_of(i) }
+  claim succeeds == (1 <= copies <= @active_shards)
+  claim if succeeds {
+    result.copies == copies and result.weights == @weights and result.key_count() == keys.size
+  }
+
+  claim if succeeds {
+    every i, key in keys { @place(key, copies) == result.shards_of(i) }
+  }
+
+  claim if succeeds {
+    has_slots(@owners)
+      and every i, key in keys { result.shards_of(i) == placement(@owners, key, copies) }
+  }
+
+  claim if succeeds {
+    every i in 0..keys.size { @is_spread_over(result.shards_of(i), copies) }
   }
 
   @check_copies(copies)
+  proof active_layout_has_slots(self)
 
   var shards = List<Shard>.filled(keys.size * copies, 0)
-  shards.parallel_chunks(batch_size(keys.size, copies) * copies, (start, edit batch) => {
+  size = batch_size(keys.size, copies)
+  shards.parallel_chunks(size * copies, (start, edit batch) => {
+    invariant @has_rows(keys, copies, shards, min(start / copies, keys.size))
+
     @place_batch(keys[start / copies..(start + batch.size) / copies], copies, edit batch)
   })
+
+  prove @has_rows(keys, copies, shards, keys.size)
+  prove every i, key in keys {
+    shards[i * copies..(i + 1) * copies] == placement(@owners, key, copies)
+  }
+
+  prove every key in keys { @is_spread_over(placement(@owners, key, copies), copies) } by {
+    placement_is_spread(self, key, copies)
+  }
 
   Placements { copies, shards, weights: @weights }
 }
@@ -54,13 +81,26 @@ type Scratch { estimator: Estimator, seeds: List<u64> }
 fn Scratch.new() -> Scratch { Scratch { estimator: Estimator(), seeds: [] } }
 
 fn Layout.place_batch(self, keys: [u64], copies: Size, edit shards: [Shard]) {
+  proved require @has_room_for(copies), shards.size == keys.size * copies
+  claim @has_rows(keys, copies, shards, keys.size)
+
   var scratch = Scratch(), slots = Columns(), chosen = Columns()
   for start in 0..keys.size by block_size(copies) {
+    invariant @has_rows(keys, copies, shards, min(start, keys.size))
+
     block = keys[start..].first_items(block_size(copies))
     @draw_first_slots(block, copies, edit slots, edit scratch)
-    @accept_first_slots(slots, copies, edit chosen)
+    @accept_first_slots(proof_only(block), slots, copies, edit chosen)
     @draw_further(block, slots.copies, edit chosen, edit scratch)
+    spec before = shards
     chosen.interleave(edit shards[start * copies..(start + block.size) * copies])
+    proof block_gives_rows(
+      self,
+      block,
+      chosen,
+      shards[start * copies..(start + block.size) * copies],
+    )
+    proof rows_join(self, keys, copies, before, shards, start, start + block.size)
   }
 }
 
@@ -72,51 +112,118 @@ fn Layout.draw_first_slots(
   edit slots: Columns,
   edit scratch: Scratch,
 ) {
+  proved require has_slots(@owners)
+  claim slots.has_shape(keys.size, min(copies, max_draws)) and @are_draws(keys, slots, slots.copies)
+
   slots.reshape(keys.size, min(copies, max_draws))
   for draw in 0..slots.copies {
+    invariant slots.has_shape(keys.size, min(copies, max_draws)) and @are_draws(keys, slots, draw)
+
     @draw_slots(keys, draw, edit slots.column(draw), edit scratch)
   }
 }
 
 // Sets `chosen` to the shards that those draws give. It's blank where they were wasted.
-fn Layout.accept_first_slots(self, slots: Columns, copies: Size, edit chosen: Columns) {
+fn Layout.accept_first_slots(
+  self,
+  keys: ProofOnly<List<u64>>,
+  slots: Columns,
+  copies: Size,
+  edit chosen: Columns,
+) {
+  proved require @has_room_for(copies), slots.has_shape(keys.size, min(copies, max_draws))
+  proved require @are_draws(keys, slots, slots.copies)
+  claim chosen.has_shape(keys.size, copies) and @has_drawn(keys, chosen, slots.copies, copies)
+
   chosen.reshape(slots.key_count, copies)
   for draw in 0..slots.copies {
+    invariant chosen.has_shape(keys.size, copies) and @has_drawn(keys, chosen, draw, draw)
+
+    spec before = chosen
     picks.pick(@owners, slots.column(draw), edit chosen.column(draw))
+    spec offered = chosen
+    prove every number in 0..draw { offered.has_column_of(before, number) }
+    prove every i, key in keys { offered.column(draw)[i] == @drawn_shard(key, draw) }
     chosen.accept_column(draw)
+    proof column_is_accepted(self, keys, offered, chosen, draw)
   }
 
-  for number in slots.copies..copies { chosen.column(number).fill(blank) }
+  for number in slots.copies..copies {
+    invariant chosen.has_shape(keys.size, copies) and @has_drawn(keys, chosen, slots.copies, number)
+
+    spec before = chosen
+    chosen.column(number).fill(blank)
+    prove every earlier in 0..number { chosen.has_column_of(before, earlier) }
+    prove every i in 0..keys.size { chosen.at(number, i) == blank }
+  }
 }
 
 // Fills in the blanks, from draw number `draw` on. Each draw is made for just the keys that need
 // it.
 fn Layout.draw_further(self, keys: [u64], draw: Size, edit chosen: Columns, edit scratch: Scratch) {
+  proved require @has_room_for(chosen.copies), chosen.key_count == keys.size, 1 <= draw <= max_draws
+  proved require @has_drawn(keys, chosen, draw, chosen.copies)
   decreases max_draws - draw
+  claim chosen.has_shape(keys.size, old chosen.copies) and @has_placed(keys, chosen)
+
+  prove every i, key in keys {
+    if chosen.copies == 1 or chosen.at(chosen.copies - 1, i) != blank { @is_placed(key, chosen, i) }
+  } by {
+    full_row_is_placed(self, key, chosen, i, draw)
+  }
 
   if chosen.copies == 1 { return }
   indexes = picks.equal_to(chosen.column(chosen.copies - 1), blank).indexes()
+  prove every i, key in keys { @is_placed(key, chosen, i) or indexes.has(u32(i)) }
   if indexes.is_empty() { return }
 
   waiting = picks.picked(keys, indexes)
   var theirs = chosen.picked(indexes)
+  prove @has_drawn(waiting, theirs, draw, theirs.copies)
   if draw < max_draws {
     var slots = List<u32>.filled(waiting.size, 0), drawn = List<Shard>.filled(waiting.size, 0)
     @draw_slots(waiting, draw, edit slots, edit scratch)
     picks.pick(@owners, slots, edit drawn)
+    spec (before, offers) = (theirs, drawn)
     theirs.accept(edit drawn)
+    proof draw_is_accepted(self, waiting, before, offers, theirs, draw)
     @draw_further(waiting, draw + 1, edit theirs, edit scratch)
   } else {
     @draw_unused_shards(waiting, edit theirs)
   }
 
+  spec before_put_back = chosen
   chosen.put_back(theirs, indexes)
+  proof all_are_put_back(self, keys, before_put_back, waiting, theirs, indexes, chosen)
 }
 
 fn Layout.draw_unused_shards(self, keys: [u64], edit chosen: Columns) {
+  proved require @has_room_for(chosen.copies), chosen.key_count == keys.size
+  proved require @has_drawn(keys, chosen, max_draws, chosen.copies)
+  spec copies = old chosen.copies
+  claim chosen.has_shape(keys.size, copies) and @has_placed(keys, chosen)
+
   var shards = List<Shard>.filled(chosen.copies, 0)
   for i, key in keys {
+    invariant chosen.has_shape(keys.size, copies) and shards.size == copies
+    invariant every done in 0..i { @is_placed(keys[done], chosen, done) }
+    invariant every later in i..keys.size {
+      every n in 0..copies { chosen.at(n, later) == (old chosen).at(n, later) }
+    }
+
+    spec (before, wanted) = (chosen, placement(@owners, key, copies))
     for number in 0..chosen.copies {
+      invariant chosen.has_shape(keys.size, copies)
+        and shards.size == copies
+        and shards[..number] == wanted[..number]
+      invariant every n in 0..copies {
+        every other in 0..keys.size {
+          chosen.at(n, other)
+            == if other == i and n < number { wanted[n] } else { before.at(n, other) }
+        }
+      }
+
+      proof next_copy(self, key, copies, number)
       edit shard = chosen.column(number)[i]
       if shard == blank { shard = @draw_unused_shard(key, shards[..number]) }
       shards[number] = shard
@@ -125,6 +232,10 @@ fn Layout.draw_unused_shards(self, keys: [u64], edit chosen: Columns) {
 }
 
 fn Layout.draw_slots(self, keys: [u64], draw: Size, edit slots: [u32], edit scratch: Scratch) {
+  proved require has_slots(@owners)
+  claim slots.size == keys.size
+    and every i, key in keys { slots[i] == drawn_slot(key, draw, @owners.size) }
+
   if draw == 0 {
     return lanes.find_slots(keys, @owners.size, edit slots, edit scratch.estimator)
   }
@@ -136,6 +247,7 @@ fn Layout.draw_slots(self, keys: [u64], draw: Size, edit slots: [u32], edit scra
 
 simd fn make_seeds(keys: [u64], draw: Size, edit seeds: [u64]) {
   require seeds.size == keys.size, draw > 0
+  claim every i, key in keys { seeds[i] == seed_of(key, draw) }
 
   simd512.enable()
   for i, key in keys { seeds[i] = seed_of(key, draw) }

@@ -150,7 +150,7 @@ fn Change.moves_of_batch(self, keys: [u64], first_key: Size, copies: Size) -> Li
   for start in 0..keys.size by block_size(copies) {
     block = keys[start..].first_items(block_size(copies))
     @larger.draw_first_slots(block, copies, edit slots, edit scratch)
-    @larger.accept_first_slots(slots, copies, edit chosen)
+    @larger.accept_first_slots(proof_only(block), slots, copies, edit chosen)
 
     indexes = @keys_that_may_move(slots, chosen)
     suspects = picks.picked(block, indexes)
@@ -201,7 +201,7 @@ fn Change.place_in_smaller(
   }
 
   var chosen = Columns()
-  @smaller.accept_first_slots(slots, copies, edit chosen)
+  @smaller.accept_first_slots(proof_only(keys), slots, copies, edit chosen)
   @smaller.draw_further(keys, slots.copies, edit chosen, edit scratch)
   chosen
 }

@@ -10,6 +10,8 @@ const max_draws = 64
 // Returns the shards for a key's copies, with the first copy's shard first. Asking for more copies
 // only adds to the end of the list.
 pub fn Layout.place(self, key: u64, copies: Int = 1) -> List<Shard> fails Problem {
+  claim never panics
+  claim terminates
   claim succeeds == (1 <= copies <= @active_shards)
   claim if succeeds {
     has_slots(@owners) and result == placement(@owners, key, copies)
@@ -64,20 +66,20 @@ fn Layout.draw_shard(self, key: u64, draw: Size) -> Shard {
 // Draws among just the slots whose shards aren't chosen yet. That can't miss, but it walks the
 // whole layout, and its answer changes more often with the layout than an ordinary draw's does.
 fn Layout.draw_unused_shard(self, key: u64, chosen: [Shard]) -> Shard {
-  spec is_valid =
-    has_slots(@owners) and chosen.size < @active_shards and @is_spread_over(chosen, chosen.size)
+  proved require has_slots(@owners),
+    chosen.size < @active_shards,
+    @is_spread_over(chosen, chosen.size)
+  claim never panics
   claim not chosen.has(result)
-  claim if is_valid { result == last_resort(@owners, key, chosen) }
+  claim result == last_resort(@owners, key, chosen)
 
+  proof unused_slots_add_up(self, chosen)
+  proof some_slot_is_unused(self, chosen)
   unused_count = @owners.size - chosen.sum(shard => @weights[shard])
-  proof if is_valid { unused_slots_add_up(self, chosen) }
-  prove if is_valid { unused_count == unused_slots(@owners, chosen).size }
+  prove unused_count == unused_slots(@owners, chosen).size
   var to_skip: Int = jump.slot_of(seed_of(key, max_draws + chosen.size), unused_count)
   spec target = drawn_slot(key, max_draws + chosen.size, unused_count)
-  prove if is_valid {
-    last_resort(@owners, key, chosen) == unused_slots(@owners, chosen)[target]
-  }
-
+  prove last_resort(@owners, key, chosen) == unused_slots(@owners, chosen)[target]
   for number, run in @runs {
     invariant 0 <= run_start(@runs, number) <= @owners.size
     invariant to_skip >= 0

@@ -4,7 +4,7 @@
 pub module
 
 part layout, placement, one_key, bulk, balance, moves
-part proofs/placement
+part proofs/placement, proofs/bulk
 
 import parallel
 import cpu/simd512

@@ -1,0 +1,257 @@
+// Says what a block's columns hold at each stage of placing it, and why that's so.
+
+part of shards
+
+spec fn Layout.has_room_for(self, copies: Int) -> Bool {
+  has_slots(@owners) and 1 <= copies <= @active_shards
+}
+
+spec fn Layout.drawn_shard(self, key: u64, draw: Size) -> Shard {
+  require has_slots(@owners)
+
+  @owners[drawn_slot(key, draw, @owners.size)]
+}
+
+// The first columns have the slots of the keys' first draws.
+spec fn Layout.are_draws(self, keys: [u64], slots: Columns, draws: Size) -> Bool {
+  has_slots(@owners) and every draw in 0..draws {
+    every i, key in keys { slots.at(draw, i) == drawn_slot(key, draw, @owners.size) }
+  }
+}
+
+// The first `width` columns have the shards of the key at `index`, and then blanks.
+spec fn holds(chosen: Columns, index: Int, shards: [Shard], width: Int) -> Bool {
+  every number in 0..width {
+    chosen.at(number, index) == if number < shards.size { shards[number] } else { blank }
+  }
+}
+
+spec fn Layout.has_drawn(self, keys: [u64], chosen: Columns, draws: Int, width: Int) -> Bool {
+  has_slots(@owners) and 0 <= draws <= max_draws and every i, key in keys {
+    holds(chosen, i, after_draws(@owners, key, chosen.copies, draws), width)
+  }
+}
+
+spec fn Layout.is_placed(self, key: u64, chosen: Columns, index: Int) -> Bool {
+  has_slots(@owners) and every number in 0..chosen.copies {
+    chosen.at(number, index) == placement(@owners, key, chosen.copies)[number]
+  }
+}
+
+spec fn Layout.has_placed(self, keys: [u64], chosen: Columns) -> Bool {
+  every i, key in keys { @is_placed(key, chosen, i) }
+}
+
+// The first `count` keys' shards are in `shards`, one key after another.
+spec fn Layout.has_rows(self, keys: [u64], copies: Int, shards: [Shard], count: Int) -> Bool {
+  has_slots(@owners) and count <= keys.size and every i in 0..count {
+    every number in 0..copies {
+      shards.get(i * copies + number) == placement(@owners, keys[i], copies)[number]
+    }
+  }
+}
+
+proof fn what_is_passed_on(
+  chosen: Columns,
+  index: Int,
+  shards: [Shard],
+  number: Int,
+  shard: Shard,
+) {
+  require number >= 0, holds(chosen, index, shards, number), not shards.has(blank)
+  decreases number
+  claim chosen.passed_on(number, index, shard)
+    == if number > shards.size or shards[..number].has(shard) { blank } else { shard }
+
+  if number > 0 { what_is_passed_on(chosen, index, shards, number - 1, shard) }
+}
+
+proof fn draws_are_not_blank(layout: Layout, key: u64, copies: Int, draws: Int) {
+  require layout.has_room_for(copies), 0 <= draws <= max_draws
+  claim not after_draws(layout.owners, key, copies, draws).has(blank)
+
+  draws_are_spread(layout, key, copies, draws)
+}
+
+// What a column holds once a key's next draw has been offered to it.
+proof fn offer_is_a_draw(
+  layout: Layout,
+  key: u64,
+  chosen: Columns,
+  index: Int,
+  draw: Size,
+  number: Int,
+) {
+  require layout.has_room_for(chosen.copies), draw < max_draws, 0 <= number < chosen.copies
+
+  spec before = after_draws(layout.owners, key, chosen.copies, draw)
+  spec after = after_draws(layout.owners, key, chosen.copies, draw + 1)
+
+  require holds(chosen, index, before, number)
+
+  claim if number < before.size {
+    before[number] != blank and number < after.size and after[number] == before[number]
+  } else {
+    chosen.passed_on(number, index, layout.drawn_shard(key, draw))
+      == if number < after.size { after[number] } else { blank }
+  }
+
+  draws_are_not_blank(layout, key, chosen.copies, draw)
+  what_is_passed_on(chosen, index, before, number, layout.drawn_shard(key, draw))
+}
+
+proof fn column_is_accepted(
+  layout: Layout,
+  keys: [u64],
+  before: Columns,
+  after: Columns,
+  draw: Size,
+) {
+  require layout.has_room_for(before.copies), draw < min(before.copies, max_draws)
+  require before.key_count == keys.size,
+    after.has_shape(keys.size, before.copies),
+    layout.has_drawn(keys, before, draw, draw)
+
+  spec drawn = before.column(draw)
+
+  require every i, key in keys { drawn[i] == layout.drawn_shard(key, draw) }
+  require every earlier in 0..draw { after.has_accepted(before, drawn, earlier) }
+  require every i, shard in drawn { after.at(draw, i) == before.passed_on(draw, i, shard) }
+
+  claim layout.has_drawn(keys, after, draw + 1, draw + 1)
+
+  prove every i, key in keys {
+    every number in 0..draw + 1 {
+      shards = after_draws(layout.owners, key, before.copies, draw + 1)
+      after.at(number, i) == if number < shards.size { shards[number] } else { blank }
+    }
+  } by {
+    offer_is_a_draw(layout, key, before, i, draw, number)
+  }
+}
+
+proof fn draw_is_accepted(
+  layout: Layout,
+  keys: [u64],
+  before: Columns,
+  drawn: [Shard],
+  after: Columns,
+  draw: Size,
+) {
+  require layout.has_room_for(before.copies), draw < max_draws, drawn.size == keys.size
+  require after.copies == before.copies, layout.has_drawn(keys, before, draw, before.copies)
+  require every i, key in keys { drawn[i] == layout.drawn_shard(key, draw) }
+  require every number in 0..before.copies { after.has_accepted(before, drawn, number) }
+  claim layout.has_drawn(keys, after, draw + 1, after.copies)
+
+  prove every i, key in keys {
+    every number in 0..before.copies {
+      shards = after_draws(layout.owners, key, before.copies, draw + 1)
+      after.at(number, i) == if number < shards.size { shards[number] } else { blank }
+    }
+  } by {
+    offer_is_a_draw(layout, key, before, i, draw, number)
+  }
+}
+
+proof fn full_row_is_placed(layout: Layout, key: u64, chosen: Columns, index: Int, draws: Int) {
+  require layout.has_room_for(chosen.copies), 1 <= draws <= max_draws
+
+  spec drawn = after_draws(layout.owners, key, chosen.copies, draws)
+
+  require holds(chosen, index, drawn, chosen.copies)
+
+  claim if chosen.copies == 1 or chosen.at(chosen.copies - 1, index) != blank {
+    drawn.size == chosen.copies and layout.is_placed(key, chosen, index)
+  }
+
+  draws_are_spread(layout, key, chosen.copies, draws)
+  if drawn.size == chosen.copies { enough_draws(layout.owners, key, chosen.copies, draws) }
+}
+
+proof fn all_are_put_back(
+  layout: Layout,
+  keys: [u64],
+  before: Columns,
+  waiting: [u64],
+  part: Columns,
+  indexes: [u32],
+  after: Columns,
+) {
+  require before.key_count == keys.size,
+    after.has_shape(keys.size, before.copies),
+    part.copies == before.copies
+  require has_slots(layout.owners), picks.is_increasing(indexes), waiting.size == indexes.size
+  require every n, index in indexes { index < keys.size and waiting[n] == keys[index] }
+  require every i, key in keys {
+    layout.is_placed(key, before, i) or any index in indexes { index == i }
+  }
+
+  require layout.has_placed(waiting, part)
+  require every number in 0..after.copies { after.is_put_back(before, part, indexes, number) }
+  claim layout.has_placed(keys, after)
+
+  prove every index in indexes { layout.is_placed(keys[index], after, index) }
+}
+
+// Each of a key's copies comes either from its draws or from the last resort.
+proof fn next_copy(layout: Layout, key: u64, copies: Int, number: Int) {
+  require layout.has_room_for(copies), 0 <= number < copies
+
+  spec drawn = after_draws(layout.owners, key, copies, max_draws)
+  spec all = placement(layout.owners, key, copies)
+  claim layout.is_spread_over(all[..number], number)
+  claim if number < drawn.size {
+    all[number] == drawn[number] and drawn[number] != blank
+  } else {
+    all[number] == last_resort(layout.owners, key, all[..number])
+  }
+
+  placement_is_spread(layout, key, copies)
+  unfold placement(layout.owners, key, copies)
+  top_up_only_grows(layout.owners, key, drawn, number + 1, copies)
+  if number >= drawn.size {
+    prove all[..number] == topped_up(layout.owners, key, drawn, number)
+  }
+}
+
+proof fn block_gives_rows(layout: Layout, keys: [u64], chosen: Columns, rows: [Shard]) {
+  require has_slots(layout.owners),
+    layout.has_placed(keys, chosen),
+    rows.size == keys.size * chosen.copies
+  require every number in 0..chosen.copies {
+    every i in 0..keys.size { rows.get(i * chosen.copies + number) == chosen.at(number, i) }
+  }
+
+  claim layout.has_rows(keys, chosen.copies, rows, keys.size)
+}
+
+proof fn rows_join(
+  layout: Layout,
+  keys: [u64],
+  copies: Size,
+  before: [Shard],
+  after: [Shard],
+  start: Size,
+  end: Size,
+) {
+  require start <= end <= keys.size, after.size == keys.size * copies, before.size == after.size
+  require layout.has_rows(keys, copies, before, start),
+    after[..start * copies] == before[..start * copies]
+  require layout.has_rows(
+    keys[start..end],
+    copies,
+    after[start * copies..end * copies],
+    end - start,
+  )
+  claim layout.has_rows(keys, copies, after, end)
+
+  prove every i in start..end {
+    every number in 0..copies {
+      after.get(i * copies + number) == placement(layout.owners, keys[i], copies)[number]
+    }
+  } by {
+    prove after[start * copies..end * copies].get((i - start) * copies + number)
+      == placement(layout.owners, keys[start..end][i - start], copies)[number]
+  }
+}
