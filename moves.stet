@@ -38,6 +38,8 @@ pub fn Layout.plan_moves(self, after: Layout, keys: [u64], copies: Int, wave_lim
   if wave_limit < 1 { fail :wave_limit_too_low(wave_limit) }
   @check_copies(copies)
   after.check_copies(copies)
+  proof active_layout_has_slots(self)
+  proof active_layout_has_slots(after)
 
   Plan { moves: Change.between(self, after).moves(keys, copies, keys_in_stage), wave_limit }
 }
@@ -55,25 +57,52 @@ type Change {
   first_changed: u32,
   end_changed: u32,
 }
+  claim @smaller.owners.size <= @larger.owners.size
+  claim only_differ_in(@smaller.owners, @larger.owners, @first_changed, @end_changed)
 
 fn Change.between(before: Layout, after: Layout) -> Change {
+  claim result.before() == before.owners and result.after() == after.owners
+  claim min(result.smaller.active_shards, result.larger.active_shards)
+    == min(before.active_shards, after.active_shards)
+
   is_growing = after.owners.size >= before.owners.size
   smaller = if is_growing { before } else { after }
   larger = if is_growing { after } else { before }
 
-  (first, end) = changed_slots(smaller.runs, larger.runs)
+  (first, end) = changed_slots(smaller, larger)
   Change { smaller, larger, is_growing, first_changed: u32(first), end_changed: u32(end) }
 }
 
 // Returns the shortest range that has every slot whose owners differ, which may be empty.
-fn changed_slots(smaller: [Run], larger: [Run]) -> (Size, Size) {
+fn changed_slots(smaller: Layout, larger: Layout) -> (Size, Size) {
+  claim only_differ_in(smaller.owners, larger.owners, result.0, result.1)
+
   var first: Size = 0, end: Size = 0, at: Size = 0, other: Size = 0, other_start: Size = 0
-  for run in smaller {
+  for number, run in smaller.runs {
+    invariant at == run_start(smaller.runs, number) and first <= end <= at <= smaller.owners.size
+    invariant other <= larger.runs.size
+      and other_start == run_start(larger.runs, other)
+      and other_start <= at
+    invariant other == larger.runs.size or at <= other_start + larger.runs[other].slots
+    invariant only_differ_in(smaller.owners[..at], larger.owners, first, end)
+
     run_end = at + run.slots
     while at < run_end {
-      other_end = other_start + larger[other].slots
+      invariant run_start(smaller.runs, number) <= at <= run_end and first <= end <= at
+      invariant other <= larger.runs.size
+        and other_start == run_start(larger.runs, other)
+        and other_start <= at
+      invariant other == larger.runs.size or at <= other_start + larger.runs[other].slots
+      invariant only_differ_in(smaller.owners[..at], larger.owners, first, end)
+
+      other_run = larger.runs[other]
+      other_end = other_start + other_run.slots
       next = min(run_end, other_end)
-      if run.shard != larger[other].shard {
+      prove every slot in at..next {
+        smaller.owners[slot] == run.shard and larger.owners[slot] == other_run.shard
+      }
+
+      if run.shard != other_run.shard {
         if end == 0 { first = at }
         end = next
       }
@@ -88,6 +117,7 @@ fn changed_slots(smaller: [Run], larger: [Run]) -> (Size, Size) {
 
 fn Change.moves(self, keys: [u64], copies: Size, stage_size: Size) -> List<Move> {
   require stage_size > 0
+  proved require @has_room_for(copies)
 
   var moves = List<Move>(), count: Size = 0
   for start in 0..keys.size by stage_size {
@@ -146,6 +176,8 @@ fn write_moves(blocks: [BlockMoves], edit moves: [Move]) {
 // A draw that lands in a slot that both layouts have lands in the same one if there are fewer
 // slots. So every key makes its first draws in the larger layout, and most need no more than that.
 fn Change.moves_of_batch(self, keys: [u64], first_key: Size, copies: Size) -> List<BlockMoves> {
+  proved require @has_room_for(copies)
+
   var batch = List<BlockMoves>(), scratch = Scratch(), slots = Columns(), chosen = Columns()
   for start in 0..keys.size by block_size(copies) {
     block = keys[start..].first_items(block_size(copies))
@@ -153,6 +185,10 @@ fn Change.moves_of_batch(self, keys: [u64], first_key: Size, copies: Size) -> Li
     @larger.accept_first_slots(proof_only(block), slots, copies, edit chosen)
 
     indexes = @keys_that_may_move(slots, chosen)
+    prove every i, key in block { indexes.has(u32(i)) or @stays(key, copies) } by {
+      if not indexes.has(u32(i)) { passed_over_key_stays(self, key, slots, chosen, i) }
+    }
+
     suspects = picks.picked(block, indexes)
     var in_larger = chosen.picked(indexes)
     @larger.draw_further(suspects, slots.copies, edit in_larger, edit scratch)
@@ -169,10 +205,21 @@ fn Change.moves_of_batch(self, keys: [u64], first_key: Size, copies: Size) -> Li
 
 // Those are the keys that drew a slot which changed, or that need more draws.
 simd fn Change.keys_that_may_move(self, slots: Columns, chosen: Columns) -> List<u32> {
+  proved require slots.key_count == chosen.key_count
+  claim picks.is_increasing(result) and every index in result { index < chosen.key_count }
+  claim every i in 0..chosen.key_count {
+    (any index in result { index == i }) or @can_pass_over(slots, chosen, i, slots.copies)
+  }
+
   simd512.enable()
   (first, end, shared) = (@first_changed, @end_changed, u32(@smaller.owners.size))
   var suspects = picks.equal_to(chosen.column(chosen.copies - 1), blank)
   for draw in 0..slots.copies {
+    invariant suspects.size == chosen.key_count
+    invariant every i in 0..chosen.key_count {
+      suspects.has(i) or @can_pass_over(slots, chosen, i, draw)
+    }
+
     drawn = slots.column(draw)
     changed = picks.select(drawn.size, i => {
       ((first <= drawn[i]) & (drawn[i] < end)) | (drawn[i] >= shared)
@@ -193,11 +240,31 @@ fn Change.place_in_smaller(
   copies: Size,
   edit scratch: Scratch,
 ) -> Columns {
+  proved require @has_room_for(copies), slots.has_shape(keys.size, min(copies, max_draws))
+  proved require @larger.are_draws(keys, slots, slots.copies)
+  claim result.has_shape(keys.size, copies) and @smaller.has_placed(keys, result)
+
+  spec in_larger = slots
   for draw in 0..slots.copies {
+    invariant slots.has_shape(keys.size, min(copies, max_draws))
+      and @smaller.are_draws(keys, slots, draw)
+    invariant every later in draw..slots.copies { slots.has_column_of(in_larger, later) }
+
+    spec before = slots
     past_end = picks.at_least(slots.column(draw), u32(@smaller.owners.size)).indexes()
     var again = List<u32>.filled(past_end.size, 0)
     @smaller.draw_slots(picks.picked(keys, past_end), draw, edit again, edit scratch)
     picks.put_back(again, past_end, edit slots.column(draw))
+    prove every number in 0..slots.copies { number == draw or slots.has_column_of(before, number) }
+    prove every index in past_end {
+      slots.at(draw, index) == drawn_slot(keys[index], draw, @smaller.owners.size)
+    }
+
+    prove every i, key in keys {
+      slots.at(draw, i) == drawn_slot(key, draw, @smaller.owners.size)
+    } by {
+      shared_slot_is_drawn_in_both(key, draw, @smaller.owners.size, @larger.owners.size)
+    }
   }
 
   var chosen = Columns()

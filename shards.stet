@@ -4,7 +4,7 @@
 pub module
 
 part layout, placement, one_key, bulk, balance, moves
-part proofs/placement, proofs/bulk
+part proofs/placement, proofs/bulk, proofs/change
 
 import parallel
 import cpu/simd512
