@@ -73,6 +73,8 @@ pub fn Layout.place_all(self, keys: [u64], copies: Int = 1) -> Placements fails 
 
 // One core takes a batch of blocks at a time, and uses the same working memory for them all.
 fn batch_size(key_count: Size, copies: Size) -> Size {
+  claim result > 0
+
   block_size(copies) * (key_count / block_size(copies) / 128).clamp(1, 64)
 }
 

@@ -34,6 +34,11 @@ pub fn Layout.plan_moves(self, after: Layout, keys: [u64], copies: Int, wave_lim
     fails Problem {
   claim succeeds == (wave_limit >= 1 and 1 <= copies <= min(@active_shards, after.active_shards))
   claim if succeeds { result.wave_limit == wave_limit }
+  claim if succeeds {
+    has_slots(@owners)
+      and has_slots(after.owners)
+      and result.moves == planned(@owners, after.owners, keys, copies, 0)
+  }
 
   if wave_limit < 1 { fail :wave_limit_too_low(wave_limit) }
   @check_copies(copies)
@@ -118,23 +123,14 @@ fn changed_slots(smaller: Layout, larger: Layout) -> (Size, Size) {
 fn Change.moves(self, keys: [u64], copies: Size, stage_size: Size) -> List<Move> {
   require stage_size > 0
   proved require @has_room_for(copies)
+  claim result == @planned(keys, copies, 0, keys.size)
 
   var moves = List<Move>(), count: Size = 0
   for start in 0..keys.size by stage_size {
-    stage = keys[start..].first_items(stage_size)
-    size = batch_size(stage.size, copies)
-    found = parallel.filled_by(stage.size.ceil_div(size), number => {
-      @moves_of_batch(stage.chunk_up_to(number, size), start + number * size, copies)
-    })
+    invariant count <= moves.size
+      and moves[..count] == @planned(keys, copies, 0, min(start, keys.size))
 
-    var bounds: List<Int> = [count]
-    for batch in found {
-      count += batch.sum(block => block.from.size)
-      bounds.push(count)
-    }
-
-    make_room(edit moves, count, keys_done: start + stage.size, key_count: keys.size)
-    parallel.parts(edit moves, bounds, (number, edit part) => write_moves(found[number], edit part))
+    count = @add_stage(keys, start, min(start + stage_size, keys.size), copies, edit moves, count)
   }
 
   guessed_far_too_many = moves.size > 2 * count
@@ -143,10 +139,64 @@ fn Change.moves(self, keys: [u64], copies: Size, stage_size: Size) -> List<Move>
   moves
 }
 
+// Writes the moves of the keys in `start..end` after the first `written`, and returns how many
+// there are then.
+fn Change.add_stage(
+  self,
+  keys: [u64],
+  start: Size,
+  end: Size,
+  copies: Size,
+  edit moves: List<Move>,
+  written: Size,
+) -> Size {
+  proved require @has_room_for(copies), start < end <= keys.size
+  proved require written <= moves.size, moves[..written] == @planned(keys, copies, 0, start)
+  claim result <= moves.size and moves[..result] == @planned(keys, copies, 0, end)
+
+  stage = keys[start..end]
+  size = batch_size(stage.size, copies)
+  found = parallel.filled_by(stage.size.ceil_div(size), number => {
+    @moves_of_batch(stage.chunk_up_to(number, size), start + number * size, copies)
+  })
+
+  spec edges = batch_edges(start, end, size)
+  prove every number, batch in found {
+    all_moves(batch) == @planned(keys, copies, edges[number], edges[number + 1])
+  }
+
+  prove every number, batch in found {
+    @planned(keys, copies, 0, edges[number + 1])
+      == @planned(keys, copies, 0, edges[number]) + all_moves(batch)
+  } by {
+    plans_join(self, keys, copies, 0, edges[number], edges[number + 1])
+  }
+
+  var bounds: List<Int> = [written], count = written
+  for number, batch in found {
+    invariant bounds.size == number + 1 and bounds[number] == count and written <= count
+    invariant every n, bound in bounds { bound == @planned(keys, copies, 0, edges[n]).size }
+
+    count += batch.sum(block => block.from.size)
+    bounds.push(count)
+  }
+
+  make_room(edit moves, count, keys_done: end, key_count: keys.size)
+  parallel.parts(edit moves, bounds, (number, edit part) => {
+    invariant 0 <= bounds[number] <= moves.size
+      and moves[..bounds[number]] == @planned(keys, copies, 0, edges[number])
+
+    write_moves(found[number], edit part)
+  })
+
+  count
+}
+
 // Growing a list clears its new items on one core, while a new list's memory isn't touched until
 // it's written. So the first moves that are found are used to guess how many there will be in all.
 fn make_room(edit moves: List<Move>, count: Size, keys_done: Size, key_count: Size) {
   require 0 < keys_done <= key_count
+  claim moves.size >= count and (old moves).is_prefix_of(moves)
 
   unwritten = Move { key_index: 0, from: 0, to: 0 }
   if moves.is_empty() {
@@ -159,13 +209,20 @@ fn make_room(edit moves: List<Move>, count: Size, keys_done: Size, key_count: Si
 
 // A block's moves, with a list for each field. The indexes count from `first_key`.
 type BlockMoves { first_key: Size, key_indexes: List<u32>, from: List<Shard>, to: List<Shard> }
+  claim @key_indexes.size == @from.size and @to.size == @from.size
 
 fn write_moves(blocks: [BlockMoves], edit moves: [Move]) {
+  claim all_moves(blocks).is_prefix_of(moves)
+
   var at: Size = 0
-  for block in blocks {
+  for number, block in blocks {
+    invariant at <= moves.size and moves[..at] == all_moves(blocks[..number])
+
     edit part = moves[at..at + block.from.size]
     (key_indexes, to) = (block.key_indexes[..part.size], block.to[..part.size])
     for i, from in block.from {
+      invariant part[..i] == block.listed()[..i]
+
       part[i] = Move { key_index: block.first_key + key_indexes[i], from, to: to[i] }
     }
 
@@ -176,31 +233,61 @@ fn write_moves(blocks: [BlockMoves], edit moves: [Move]) {
 // A draw that lands in a slot that both layouts have lands in the same one if there are fewer
 // slots. So every key makes its first draws in the larger layout, and most need no more than that.
 fn Change.moves_of_batch(self, keys: [u64], first_key: Size, copies: Size) -> List<BlockMoves> {
-  proved require @has_room_for(copies)
+  proved require @has_room_for(copies), first_key + keys.size <= 1 << 56
+  spec before = @before()
+  spec after = @after()
+  claim all_moves(result) == planned(before, after, keys, copies, first_key)
 
   var batch = List<BlockMoves>(), scratch = Scratch(), slots = Columns(), chosen = Columns()
   for start in 0..keys.size by block_size(copies) {
+    invariant all_moves(batch)
+      == planned(before, after, keys[..min(start, keys.size)], copies, first_key)
+
     block = keys[start..].first_items(block_size(copies))
     @larger.draw_first_slots(block, copies, edit slots, edit scratch)
     @larger.accept_first_slots(proof_only(block), slots, copies, edit chosen)
-
-    indexes = @keys_that_may_move(slots, chosen)
-    prove every i, key in block { indexes.has(u32(i)) or @stays(key, copies) } by {
-      if not indexes.has(u32(i)) { passed_over_key_stays(self, key, slots, chosen, i) }
-    }
-
-    suspects = picks.picked(block, indexes)
-    var in_larger = chosen.picked(indexes)
-    @larger.draw_further(suspects, slots.copies, edit in_larger, edit scratch)
-    in_smaller = @place_in_smaller(suspects, slots.picked(indexes), copies, edit scratch)
-    if @is_growing {
-      batch.push(moves_between(in_smaller, in_larger, first_key + start, indexes))
-    } else {
-      batch.push(moves_between(in_larger, in_smaller, first_key + start, indexes))
-    }
+    batch.push(@moves_of_block(block, first_key + start, slots, chosen, edit scratch))
+    proof planned_joins(before, after, keys[..start + block.size], copies, first_key, start)
   }
 
   batch
+}
+
+// `slots` has the keys' first draws in the larger layout, and `chosen` has the shards that those
+// give.
+fn Change.moves_of_block(
+  self,
+  keys: [u64],
+  first_key: Size,
+  slots: Columns,
+  chosen: Columns,
+  edit scratch: Scratch,
+) -> BlockMoves {
+  spec copies = chosen.copies
+  proved require @has_room_for(copies), first_key + keys.size <= 1 << 56
+  proved require slots.has_shape(keys.size, min(copies, max_draws)), chosen.key_count == keys.size
+  proved require @larger.are_draws(keys, slots, slots.copies),
+    @larger.has_drawn(keys, chosen, slots.copies, copies)
+  claim result.listed() == planned(@before(), @after(), keys, copies, first_key)
+
+  indexes = @keys_that_may_move(slots, chosen)
+  prove every i, key in keys {
+    (any index in indexes { index == i }) or @stays(key, copies)
+  } by {
+    if @can_pass_over(slots, chosen, i, slots.copies) {
+      passed_over_key_stays(self, key, slots, chosen, i)
+    }
+  }
+
+  suspects = picks.picked(keys, indexes)
+  var in_larger = chosen.picked(indexes)
+  @larger.draw_further(suspects, slots.copies, edit in_larger, edit scratch)
+  in_smaller = @place_in_smaller(suspects, slots.picked(indexes), chosen.copies, edit scratch)
+  proof rows_are_placements(@larger, suspects, in_larger)
+  proof rows_are_placements(@smaller, suspects, in_smaller)
+  (was, now) = if @is_growing { (in_smaller, in_larger) } else { (in_larger, in_smaller) }
+  proof suspects_have_every_move(@before(), @after(), keys, copies, first_key, was, now, indexes)
+  moves_between(was, now, first_key, indexes)
 }
 
 // Those are the keys that drew a slot which changed, or that need more draws.
@@ -281,16 +368,38 @@ fn moves_between(
   first_key: Size,
   indexes: [u32],
 ) -> BlockMoves {
+  proved require was.key_count == indexes.size, now.has_shape(was.key_count, was.copies)
+  proved require has_whole_rows(was),
+    has_whole_rows(now),
+    every index in indexes { first_key + index < 1 << 56 }
+  claim result.listed() == moves_of_rows(was, now, first_key, indexes)
+
+  spec (had, has) = (was, now)
   columns.blank_shared(edit was, edit now)
   var rows = List<u32>.filled(was.key_count * was.copies, 0)
   now.interleave(edit rows)
-  to = picks.all_but(rows, blank).of(rows)
+  joining = picks.all_but(rows, blank)
+  to = joining.of(rows)
+  proof unshared_are_marked(has, had, now, rows, joining)
+  spec now_rows = rows
 
   was.interleave(edit rows)
   leaving = picks.all_but(rows, blank)
   from = leaving.of(rows)
+  proof unshared_are_marked(had, has, was, rows, leaving)
+  spec was_rows = rows
 
-  for number in 0..was.copies { was.column(number).copy_from(indexes) }
+  for number in 0..was.copies {
+    invariant was.has_shape(had.key_count, had.copies)
+    invariant every done in 0..number {
+      every i, index in indexes { was.at(done, i) == index }
+    }
+
+    was.column(number).copy_from(indexes)
+  }
+
   was.interleave(edit rows)
-  BlockMoves { first_key, key_indexes: leaving.of(rows), from, to }
+  key_indexes = leaving.of(rows)
+  proof lists_stay_in_step(had, has, first_key, indexes, leaving, was_rows, joining, now_rows, rows)
+  BlockMoves { first_key, key_indexes, from, to }
 }

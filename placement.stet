@@ -1,5 +1,6 @@
-// Says where a key belongs, in the terms that claims use. None of this is ever run. It only
-// depends on the slots' owners, so a layout that's restored from those places every key as before.
+// Says where a key belongs and how it moves, in the terms that claims use. None of this is ever
+// run. It only depends on the slots' owners, so a layout that's restored from those places every
+// key as before.
 
 part of shards
 
@@ -74,4 +75,42 @@ spec fn all_different(chosen: [Shard]) -> Bool {
   every later in 0..chosen.size {
     every earlier in 0..later { chosen[earlier] != chosen[later] }
   }
+}
+
+// The moves of some keys, in the keys' order. The first key has the index `first_key`.
+pub spec fn planned(
+  before: [Shard],
+  after: [Shard],
+  keys: [u64],
+  copies: Int,
+  first_key: Int,
+) -> [Move] {
+  require has_slots(before), has_slots(after)
+
+  key = keys.last() else return []
+  earlier = keys[..keys.size - 1]
+  planned(before, after, earlier, copies, first_key) + moves_of_key(
+    first_key + earlier.size,
+    placement(before, key, copies),
+    placement(after, key, copies),
+  )
+}
+
+// Pairs the shards that a key leaves with those that it joins, in order.
+spec fn moves_of_key(index: Int, was: [Shard], now: [Shard]) -> [Move] {
+  opaque
+  spec left = without(was, now)
+  spec joined = without(now, was)
+  claim result.size == if Size.of(index) is not none { min(left.size, joined.size) } else { 0 }
+  claim every n, move in result {
+    move.key_index == index and move.from == left[n] and move.to == joined[n]
+  }
+
+  key_index = Size.of(index) else return []
+  (from, to) = (without(was, now), without(now, was))
+  range_list(0, min(from.size, to.size)).map(n => Move { key_index, from: from[n], to: to[n] })
+}
+
+spec fn without(shards: [Shard], others: [Shard]) -> [Shard] {
+  shards.filter(shard => not others.has(shard))
 }

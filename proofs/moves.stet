@@ -1,0 +1,397 @@
+// Says why a plan has exactly the moves that `planned` gives, and what follows from that.
+
+part of shards
+
+// The moves of the keys in `start..end`.
+spec fn Change.planned(self, keys: [u64], copies: Int, start: Int, end: Int) -> [Move] {
+  if not (@has_room_for(copies) and 0 <= start <= end <= keys.size) { return [] }
+  planned(@before(), @after(), keys[start..end], copies, start)
+}
+
+proof fn planned_joins(
+  before: [Shard],
+  after: [Shard],
+  keys: [u64],
+  copies: Int,
+  first_key: Int,
+  middle: Int,
+) {
+  require has_slots(before), has_slots(after), 0 <= middle <= keys.size
+  decreases keys.size
+  claim planned(before, after, keys, copies, first_key)
+    == planned(before, after, keys[..middle], copies, first_key)
+      + planned(before, after, keys[middle..], copies, first_key + middle)
+
+  if middle < keys.size {
+    planned_joins(before, after, keys[..keys.size - 1], copies, first_key, middle)
+  }
+}
+
+proof fn plans_join(change: Change, keys: [u64], copies: Int, start: Int, middle: Int, end: Int) {
+  require change.has_room_for(copies), 0 <= start <= middle <= end <= keys.size
+  claim change.planned(keys, copies, start, end)
+    == change.planned(keys, copies, start, middle) + change.planned(keys, copies, middle, end)
+
+  planned_joins(change.before(), change.after(), keys[start..end], copies, start, middle - start)
+}
+
+// The key at which each batch starts, and then the end of the last.
+spec fn batch_edges(start: Int, end: Int, size: Int) -> [Int] {
+  opaque
+
+  require start < end, size > 0
+  claim result.size == (end - start + size - 1) / size + 1
+  claim every number, edge in result { edge == min(start + number * size, end) }
+  claim result[0] == start and result[result.size - 1] == end
+  claim every number in 1..result.size { start <= result[number - 1] < result[number] <= end }
+
+  range_list(0, (end - start + size - 1) / size + 1).map(number => min(start + number * size, end))
+}
+
+spec fn BlockMoves.listed(self) -> [Move] {
+  claim result.size == @from.size
+
+  zipped(@first_key, @key_indexes, @from, @to)
+}
+
+spec fn zipped(first_key: Int, key_indexes: [u32], from: [Shard], to: [Shard]) -> [Move] {
+  opaque
+
+  require key_indexes.size == from.size, to.size == from.size
+  claim result.size == from.size
+  claim every n, move in result {
+    move.key_index == (Size.of(first_key + key_indexes[n]) else 0)
+      and move.from == from[n]
+      and move.to == to[n]
+  }
+
+  range_list(0, from.size).map(n => Move {
+    key_index: Size.of(first_key + key_indexes[n]) else 0,
+    from: from[n],
+    to: to[n],
+  })
+}
+
+spec fn all_moves(blocks: [BlockMoves]) -> [Move] {
+  claim result.size == blocks.sum(block => block.from.size)
+
+  last = blocks.last() else return []
+  all_moves(blocks[..blocks.size - 1]) + last.listed()
+}
+
+// The shards of the key at `index`.
+spec fn row_of(chosen: Columns, index: Int) -> [Shard] {
+  opaque
+
+  claim result.size == chosen.copies
+    and every number, shard in result { shard == chosen.at(number, index) }
+
+  range_list(0, chosen.copies).map(number => chosen.at(number, index))
+}
+
+spec fn has_whole_rows(chosen: Columns) -> Bool {
+  every i in 0..chosen.key_count {
+    all_different(row_of(chosen, i)) and not row_of(chosen, i).has(blank)
+  }
+}
+
+spec fn moves_of_rows(was: Columns, now: Columns, first_key: Int, indexes: [u32]) -> [Move] {
+  index = indexes.last() else return []
+  n = indexes.size - 1
+  moves_of_rows(was, now, first_key, indexes[..n])
+    + moves_of_key(first_key + index, row_of(was, n), row_of(now, n))
+}
+
+proof fn rows_are_placements(layout: Layout, keys: [u64], chosen: Columns) {
+  require layout.has_room_for(chosen.copies),
+    chosen.key_count == keys.size,
+    layout.has_placed(keys, chosen)
+  claim every i, key in keys {
+    row_of(chosen, i) == placement(layout.owners, key, chosen.copies)
+  }
+
+  claim has_whole_rows(chosen)
+
+  prove every i, key in keys {
+    row_of(chosen, i) == placement(layout.owners, key, chosen.copies)
+  }
+
+  prove every i, key in keys {
+    all_different(row_of(chosen, i)) and not row_of(chosen, i).has(blank)
+  } by {
+    placement_is_spread(layout, key, chosen.copies)
+  }
+}
+
+proof fn suspects_have_every_move(
+  before: [Shard],
+  after: [Shard],
+  keys: [u64],
+  copies: Int,
+  first_key: Int,
+  was: Columns,
+  now: Columns,
+  indexes: [u32],
+) {
+  require has_slots(before), has_slots(after), picks.is_increasing(indexes)
+  require every n, index in indexes {
+    index < keys.size
+      and row_of(was, n) == placement(before, keys[index], copies)
+      and row_of(now, n) == placement(after, keys[index], copies)
+  }
+
+  require every i, key in keys {
+    (any index in indexes { index == i })
+      or placement(before, key, copies) == placement(after, key, copies)
+  }
+
+  decreases keys.size
+  claim moves_of_rows(was, now, first_key, indexes)
+    == planned(before, after, keys, copies, first_key)
+
+  if keys.last() is some(key) {
+    earlier = keys[..keys.size - 1]
+    if indexes.size > 0 and indexes[indexes.size - 1] == earlier.size {
+      suspects_have_every_move(
+        before,
+        after,
+        earlier,
+        copies,
+        first_key,
+        was,
+        now,
+        indexes[..indexes.size - 1],
+      )
+    } else {
+      suspects_have_every_move(before, after, earlier, copies, first_key, was, now, indexes)
+      prove placement(before, key, copies) == placement(after, key, copies)
+      prove without(placement(before, key, copies), placement(after, key, copies)).size == 0
+    }
+  }
+}
+
+// `rows` has each key's shards in turn, and `marks` selects those that `theirs` doesn't have.
+spec fn marks_unshared(
+  marks: picks.Selection,
+  rows: [u32],
+  mine: Columns,
+  theirs: Columns,
+) -> Bool {
+  rows.size == mine.key_count * mine.copies and every i in 0..mine.key_count {
+    marks_row(marks, rows, i * mine.copies, row_of(mine, i), row_of(theirs, i))
+  }
+}
+
+spec fn marks_row(
+  marks: picks.Selection,
+  rows: [u32],
+  start: Int,
+  mine: [Shard],
+  theirs: [Shard],
+) -> Bool {
+  every number, shard in mine {
+    marks.has(start + number) == not theirs.has(shard)
+      and (theirs.has(shard) or rows.get(start + number) == shard)
+  }
+}
+
+proof fn unshared_are_marked(
+  mine: Columns,
+  theirs: Columns,
+  blanked: Columns,
+  rows: [u32],
+  marks: picks.Selection,
+) {
+  require has_whole_rows(mine),
+    has_whole_rows(theirs),
+    theirs.has_shape(mine.key_count, mine.copies)
+  require blanked.has_shape(mine.key_count, mine.copies), rows.size == mine.key_count * mine.copies
+  require every number in 0..mine.copies {
+    blanked.lost_shared(mine, number, theirs, theirs.copies)
+  }
+
+  require every number in 0..mine.copies {
+    every i in 0..mine.key_count { rows[i * mine.copies + number] == blanked.at(number, i) }
+  }
+
+  require every at, item in rows { marks.has(at) == (item != blank) }
+  claim marks_unshared(marks, rows, mine, theirs)
+
+  prove every i in 0..mine.key_count { mine.has_no_repeats(i) and theirs.has_no_repeats(i) } by {
+    row_has_no_repeats(mine, i)
+    row_has_no_repeats(theirs, i)
+  }
+
+  prove every i in 0..mine.key_count {
+    every number, shard in row_of(mine, i) {
+      shard != blank
+        and blanked.at(number, i) == if row_of(theirs, i).has(shard) { blank } else { shard }
+    }
+  } by {
+    row_has(theirs, i, shard)
+  }
+}
+
+proof fn row_has_no_repeats(chosen: Columns, index: Int) {
+  require all_different(row_of(chosen, index))
+  claim chosen.has_no_repeats(index)
+
+  prove every number in 0..chosen.copies {
+    chosen.at(number, index) == row_of(chosen, index)[number]
+  }
+}
+
+proof fn row_has(chosen: Columns, index: Int, shard: Shard) {
+  claim row_of(chosen, index).has(shard)
+    == any number in 0..chosen.copies { chosen.at(number, index) == shard }
+
+  prove every number in 0..chosen.copies {
+    chosen.at(number, index) == row_of(chosen, index)[number]
+  }
+}
+
+proof fn row_keeps_unshared(
+  marks: picks.Selection,
+  rows: [u32],
+  start: Int,
+  mine: [Shard],
+  theirs: [Shard],
+) {
+  require 0 <= start, start + mine.size <= rows.size, marks_row(marks, rows, start, mine, theirs)
+  decreases mine.size
+  claim marks.kept(rows[..start + mine.size]) == marks.kept(rows[..start]) + without(mine, theirs)
+
+  if mine.size > 0 {
+    row_keeps_unshared(marks, rows, start, mine[..mine.size - 1], theirs)
+  }
+}
+
+proof fn row_keeps_index(
+  marks: picks.Selection,
+  rows: [u32],
+  start: Int,
+  mine: [Shard],
+  theirs: [Shard],
+  labels: [u32],
+  index: u32,
+) {
+  require 0 <= start, start + mine.size <= labels.size, marks_row(marks, rows, start, mine, theirs)
+  require every number in 0..mine.size { labels[start + number] == index }
+  decreases mine.size
+  claim marks.kept(labels[..start + mine.size])
+    == marks.kept(labels[..start]) + without(mine, theirs).map(_ => index)
+
+  if mine.size > 0 {
+    row_keeps_index(marks, rows, start, mine[..mine.size - 1], theirs, labels, index)
+  }
+}
+
+// A key leaves as many shards as it joins.
+proof fn leaves_as_many_as_it_joins(was: [Shard], now: [Shard]) {
+  require all_different(was), all_different(now)
+  decreases was.size
+  claim was.size - without(was, now).size == now.size - without(now, was).size
+
+  if was.last() is some(last) {
+    earlier = was[..was.size - 1]
+    leaves_as_many_as_it_joins(earlier, now)
+    choosing_uses_slots(now, earlier, last)
+    is_there_once(now, last)
+    prove earlier + [last] == was
+  }
+}
+
+proof fn is_there_once(shards: [Shard], shard: Shard) {
+  require all_different(shards)
+  decreases shards.size
+  claim slots_owned(shards, shard) == Int(shards.has(shard))
+
+  if shards.size > 0 { is_there_once(shards[..shards.size - 1], shard) }
+}
+
+// `labels` has each key's index once for each of its copies.
+proof fn lists_stay_in_step(
+  was: Columns,
+  now: Columns,
+  first_key: Size,
+  indexes: [u32],
+  leaving: picks.Selection,
+  was_rows: [u32],
+  joining: picks.Selection,
+  now_rows: [u32],
+  labels: [u32],
+) {
+  require indexes.size <= was.key_count,
+    now.has_shape(was.key_count, was.copies),
+    labels.size == was_rows.size
+  require has_whole_rows(was),
+    has_whole_rows(now),
+    every index in indexes { first_key + index < 1 << 56 }
+  require marks_unshared(leaving, was_rows, was, now), marks_unshared(joining, now_rows, now, was)
+  require every number in 0..was.copies {
+    every i, index in indexes { labels[i * was.copies + number] == index }
+  }
+
+  decreases indexes.size
+
+  spec end = indexes.size * was.copies
+  spec key_indexes = leaving.kept(labels[..end])
+  spec from = leaving.kept(was_rows[..end])
+  spec to = joining.kept(now_rows[..end])
+  claim key_indexes.size == from.size
+    and to.size == from.size
+    and zipped(first_key, key_indexes, from, to) == moves_of_rows(was, now, first_key, indexes)
+
+  if indexes.last() is some(index) {
+    n = indexes.size - 1
+    start = n * was.copies
+    (had, has) = (row_of(was, n), row_of(now, n))
+    lists_stay_in_step(
+      was,
+      now,
+      first_key,
+      indexes[..n],
+      leaving,
+      was_rows,
+      joining,
+      now_rows,
+      labels,
+    )
+    prove every number in 0..was.copies { labels[n * was.copies + number] == indexes[n] }
+
+    row_keeps_unshared(leaving, was_rows, start, had, has)
+    row_keeps_unshared(joining, now_rows, start, has, had)
+    row_keeps_index(leaving, was_rows, start, had, has, labels, index)
+    leaves_as_many_as_it_joins(had, has)
+    zip_adds_key(
+      first_key,
+      leaving.kept(labels[..start]),
+      leaving.kept(was_rows[..start]),
+      joining.kept(now_rows[..start]),
+      index,
+      had,
+      has,
+    )
+  }
+}
+
+proof fn zip_adds_key(
+  first_key: Size,
+  key_indexes: [u32],
+  from: [Shard],
+  to: [Shard],
+  index: u32,
+  was: [Shard],
+  now: [Shard],
+) {
+  spec left = without(was, now)
+  spec joined = without(now, was)
+
+  require key_indexes.size == from.size,
+    to.size == from.size,
+    left.size == joined.size,
+    first_key + index < 1 << 56
+
+  claim zipped(first_key, key_indexes + left.map(_ => index), from + left, to + joined)
+    == zipped(first_key, key_indexes, from, to) + moves_of_key(first_key + index, was, now)
+}
