@@ -83,6 +83,77 @@ pub fn grow_and_place(
   now == was or now == shard
 }
 
+// Adding slots moves a first copy that was placed in bulk only into a new slot.
+pub proof fn first_copy_in_bulk_stays_or_takes_new_slot(
+  before: Layout,
+  after: Layout,
+  keys: [u64],
+  copies: Int,
+  index: Size,
+) {
+  require before.owners.size > 0, before.owners.is_prefix_of(after.owners), index < keys.size
+
+  spec slot = jump.landing(keys[index], 0, after.owners.size)
+  claim if before.place_all(keys, copies) returns was
+      and after.place_all(keys, copies) returns now {
+    first = now.shards_of(index)[0]
+    first == after.owners[slot] and (first == was.shards_of(index)[0] or slot >= before.owners.size)
+  }
+
+  jump.stays_or_lands_in_new_slot(keys[index], 0, before.owners.size, after.owners.size)
+  if 1 <= copies <= min(before.active_shards, after.active_shards) {
+    shards.placement_is_spread(before, keys[index], copies)
+    shards.placement_is_spread(after, keys[index], copies)
+  }
+}
+
+// A plan takes a key off each shard that no longer holds it, and onto each that newly does, once.
+// It has no other move for that key. So the key ends up on exactly its new shards, no copy moves
+// that could have stayed, and no move depends on another.
+pub proof fn plan_makes_just_the_needed_moves(
+  before: Layout,
+  after: Layout,
+  keys: [u64],
+  copies: Int,
+  wave_limit: Int,
+  index: Size,
+  shard: Shard,
+) {
+  require index < keys.size
+  claim if before.plan_moves(after, keys, copies, wave_limit) returns plan {
+    held = before.place(keys[index], copies).has(shard)
+    holds = after.place(keys[index], copies).has(shard)
+    plan.moves.count(move => move.key_index == index and move.from == shard)
+        == Int(held and not holds)
+      and plan.moves.count(move => move.key_index == index and move.to == shard)
+        == Int(holds and not held)
+  }
+
+  if 1 <= copies <= min(before.active_shards, after.active_shards) {
+    shards.placement_is_spread(before, keys[index], copies)
+    shards.placement_is_spread(after, keys[index], copies)
+    shards.planned_moves_are_needed(before, after, keys, copies, index, shard)
+  }
+}
+
+// Each of a plan's moves is for one of the keys, and they're in the keys' order.
+pub proof fn plan_is_in_order(
+  before: Layout,
+  after: Layout,
+  keys: [u64],
+  copies: Int,
+  wave_limit: Int,
+) {
+  claim if before.plan_moves(after, keys, copies, wave_limit) returns plan {
+    (every move in plan.moves { move.key_index < keys.size })
+      and every n in 1..plan.moves.size { plan.moves[n - 1].key_index <= plan.moves[n].key_index }
+  }
+
+  if before.owners.size > 0 and after.owners.size > 0 {
+    shards.planned_moves_are_in_order(before.owners, after.owners, keys, copies)
+  }
+}
+
 // Going through the waves makes each of a plan's moves once.
 pub fn moves_of_all_waves(plan: Plan) -> List<Move> {
   claim result == plan.moves

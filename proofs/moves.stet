@@ -395,3 +395,94 @@ proof fn zip_adds_key(
   claim zipped(first_key, key_indexes + left.map(_ => index), from + left, to + joined)
     == zipped(first_key, key_indexes, from, to) + moves_of_key(first_key + index, was, now)
 }
+
+pub spec fn times_left(moves: [Move], index: Int, shard: Shard) -> Int {
+  moves.count(move => move.key_index == index and move.from == shard)
+}
+
+pub spec fn times_joined(moves: [Move], index: Int, shard: Shard) -> Int {
+  moves.count(move => move.key_index == index and move.to == shard)
+}
+
+pub proof fn planned_moves_are_in_order(before: [Shard], after: [Shard], keys: [u64], copies: Int) {
+  require has_slots(before), has_slots(after)
+  decreases keys.size
+
+  spec moves = planned(before, after, keys, copies, 0)
+  claim every move in moves { move.key_index < keys.size }
+  claim every n in 1..moves.size { moves[n - 1].key_index <= moves[n].key_index }
+
+  if keys.size > 0 {
+    planned_moves_are_in_order(before, after, keys[..keys.size - 1], copies)
+  }
+}
+
+pub proof fn planned_moves_are_needed(
+  before: Layout,
+  after: Layout,
+  keys: [u64],
+  copies: Int,
+  index: Size,
+  shard: Shard,
+) {
+  require before.has_room_for(copies), after.has_room_for(copies), index < keys.size
+  decreases keys.size
+
+  spec moves = planned(before.owners, after.owners, keys, copies, 0)
+  spec was = placement(before.owners, keys[index], copies)
+  spec now = placement(after.owners, keys[index], copies)
+  claim times_left(moves, index, shard) == Int(was.has(shard) and not now.has(shard))
+  claim times_joined(moves, index, shard) == Int(now.has(shard) and not was.has(shard))
+
+  last = keys.size - 1
+  earlier = planned(before.owners, after.owners, keys[..last], copies, 0)
+  added = moves_of_key(
+    last,
+    placement(before.owners, keys[last], copies),
+    placement(after.owners, keys[last], copies),
+  )
+  prove moves == earlier + added
+  if index < last {
+    planned_moves_are_needed(before, after, keys[..last], copies, index, shard)
+    prove times_left(added, index, shard) == 0 and times_joined(added, index, shard) == 0
+  } else {
+    planned_moves_are_in_order(before.owners, after.owners, keys[..last], copies)
+    prove times_left(earlier, index, shard) == 0 and times_joined(earlier, index, shard) == 0
+    placement_is_spread(before, keys[index], copies)
+    placement_is_spread(after, keys[index], copies)
+    leaves_as_many_as_it_joins(was, now)
+    moves_are_counted(added, index, without(was, now), without(now, was), shard)
+    is_left_once(was, now, shard)
+    is_left_once(now, was, shard)
+  }
+}
+
+proof fn moves_are_counted(
+  moves: [Move],
+  index: Int,
+  left: [Shard],
+  joined: [Shard],
+  shard: Shard,
+) {
+  require left.size == moves.size, joined.size == moves.size
+  require every n, move in moves {
+    move.key_index == index and move.from == left[n] and move.to == joined[n]
+  }
+
+  decreases moves.size
+  claim times_left(moves, index, shard) == slots_owned(left, shard)
+  claim times_joined(moves, index, shard) == slots_owned(joined, shard)
+
+  n = moves.size - 1
+  if n >= 0 {
+    moves_are_counted(moves[..n], index, left[..n], joined[..n], shard)
+  }
+}
+
+proof fn is_left_once(was: [Shard], now: [Shard], shard: Shard) {
+  require all_different(was)
+  decreases was.size
+  claim slots_owned(without(was, now), shard) == Int(was.has(shard) and not now.has(shard))
+
+  if was.size > 0 { is_left_once(was[..was.size - 1], now, shard) }
+}
