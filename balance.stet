@@ -33,12 +33,13 @@ type Tally { first_copies: List<Int>, replicas: List<Int> }
 
 // Each part of the keys has a tally of its own, so there are only as many parts as pay for one.
 fn Placements.tally(self) -> Tally {
-  parts = (@shards.size / max(1 << 16, 16 * @weights.size)).clamp(1, 64)
-  part_size = @key_count().ceil_div(parts) * @copies
+  most_parts = (@shards.size / max(1 << 16, 16 * @weights.size)).clamp(1, 64)
+  keys_in_part = max(@key_count().ceil_div(most_parts), 1)
+  part_size = keys_in_part * @copies
   none_yet = List<Int>.filled(@weights.size, 0)
   parallel.fold(
-    parts,
-    parts,
+    @key_count().ceil_div(keys_in_part),
+    most_parts,
     Tally { first_copies: none_yet, replicas: none_yet },
     (edit tally, part) => {
       shards = @shards.chunk_up_to(part, part_size)
