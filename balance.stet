@@ -14,6 +14,13 @@ pub data Load { weight: Size, first_copies: Size = 0, all_copies: Size = 0 }
 pub data Spread { lowest: F64, highest: F64, deviation: F64 }
 
 pub fn Placements.balance(self) -> Balance {
+  claim result.loads.size == @weights.size
+  claim every shard, load in result.loads {
+    load.weight == @weights[shard]
+      and load.first_copies == first_copies_on(@shards, @copies, @key_count(), shard)
+      and load.all_copies == @shards.count(holder => holder == shard)
+  }
+
   tally = @tally()
   loads = List.filled_by(@weights.size, shard => {
     first_copies = tally.first_copies[shard]
@@ -25,6 +32,11 @@ pub fn Placements.balance(self) -> Balance {
   Balance { loads, first_copies, all_copies }
 }
 
+// How many of the first `keys` keys have their first copy on a shard.
+pub spec fn first_copies_on(shards: [Shard], copies: Int, keys: Int, shard: Int) -> Int {
+  range_list(0, keys).count(i => shards.get(i * copies) is some(holder) and holder == shard)
+}
+
 // Counting waits on memory unless it's asked for this many items ahead.
 const prefetch_distance = 1024
 
@@ -33,27 +45,65 @@ type Tally { first_copies: List<Int>, replicas: List<Int> }
 
 // Each part of the keys has a tally of its own, so there are only as many parts as pay for one.
 fn Placements.tally(self) -> Tally {
+  claim result.counts(@shards, @copies, @key_count(), @weights.size)
+
   most_parts = (@shards.size / max(1 << 16, 16 * @weights.size)).clamp(1, 64)
   keys_in_part = max(@key_count().ceil_div(most_parts), 1)
-  part_size = keys_in_part * @copies
-  none_yet = List<Int>.filled(@weights.size, 0)
-  parallel.fold(
-    @key_count().ceil_div(keys_in_part),
-    most_parts,
-    Tally { first_copies: none_yet, replicas: none_yet },
-    (edit tally, part) => {
-      shards = @shards.chunk_up_to(part, part_size)
-      count_copies(shards, @copies, edit tally.first_copies, edit tally.replicas)
-    },
-    (edit tally, take later) => {
-      for shard, count in later.first_copies { tally.first_copies[shard] += count }
-      for shard, count in later.replicas { tally.replicas[shard] += count }
-    },
+  parts = parallel.filled_by(@key_count().ceil_div(keys_in_part), number => {
+    @tally_of(number * keys_in_part, min((number + 1) * keys_in_part, @key_count()))
+  })
+
+  var tally = Tally.new(@weights.size)
+  for number, part in parts {
+    spec done = min(number * keys_in_part, @key_count())
+
+    invariant tally.counts(@shards, @copies, done, @weights.size)
+
+    spec before = tally
+    tally.add(part)
+    proof tallies_add_up(
+      self,
+      number * keys_in_part,
+      min((number + 1) * keys_in_part, @key_count()),
+      before,
+      part,
+      tally,
+    )
+  }
+
+  tally
+}
+
+fn Placements.tally_of(self, start: Size, end: Size) -> Tally {
+  proved require start <= end <= @key_count()
+  claim result.counts(@shards[start * @copies..end * @copies], @copies, end - start, @weights.size)
+
+  var tally = Tally.new(@weights.size)
+  count_copies(
+    @shards[start * @copies..end * @copies],
+    @copies,
+    edit tally.first_copies,
+    edit tally.replicas,
   )
+  tally
+}
+
+fn Tally.new(shard_count: Size) -> Tally {
+  Tally { first_copies: List.filled(shard_count, 0), replicas: List.filled(shard_count, 0) }
+}
+
+fn Tally.add(edit self, other: Tally) {
+  claim is_sum_of(@first_copies, old @first_copies, other.first_copies)
+  claim is_sum_of(@replicas, old @replicas, other.replicas)
+
+  for shard, edit count in @first_copies { count += other.first_copies[shard] }
+  for shard, edit count in @replicas { count += other.replicas[shard] }
 }
 
 fn count_copies(shards: [Shard], copies: Int, edit first_copies: [Int], edit replicas: [Int]) {
   require copies >= 1, replicas.size == first_copies.size
+  proved require are_counts(first_copies, replicas, shards, copies, 0)
+  claim are_counts(first_copies, replicas, shards, copies, shards.size / copies)
 
   // The usual numbers of copies each get a loop of their own, with no loop inside it.
   match copies {
@@ -65,12 +115,28 @@ fn count_copies(shards: [Shard], copies: Int, edit first_copies: [Int], edit rep
 }
 
 inline fn count_each(shards: [Shard], copies: Int, edit first_copies: [Int], edit replicas: [Int]) {
+  proved require copies >= 1, are_counts(first_copies, replicas, shards, copies, 0)
+  claim are_counts(first_copies, replicas, shards, copies, shards.size / copies)
+
   var at: Size = 0
+  spec var keys = 0
   while at + copies <= shards.size {
+    invariant keys >= 0
+      and at == keys * copies
+      and are_counts(first_copies, replicas, shards, copies, keys)
+
     shards.prefetch(at + prefetch_distance)
     first_copies[shards[at]] += 1
-    for number in 1..copies { replicas[shards[at + number]] += 1 }
+    for number in 1..copies {
+      invariant every shard, count in first_copies {
+        count + replicas[shard] == slots_owned(shards[..at + number], shard)
+      }
+
+      replicas[shards[at + number]] += 1
+    }
+
     at += copies
+    spec keys += 1
   }
 }
 

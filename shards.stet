@@ -4,7 +4,7 @@
 pub module
 
 part layout, placement, one_key, bulk, balance, moves
-part proofs/placement, proofs/bulk, proofs/change, proofs/moves
+part proofs/placement, proofs/bulk, proofs/balance, proofs/change, proofs/moves
 
 import parallel
 import cpu/simd512
