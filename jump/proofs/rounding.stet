@@ -246,19 +246,18 @@ const two_to_23_bits = 0x4b00_0000
 fn shifted(n: Size) -> F32 { F32(n) + (two_to_23 - 1.0) }
 
 // Adds (1 + 2^-20) * (1 - 2^-20) / 2, with one rounding.
-fn plus_nearly_half(x: F32) -> F32 {
+inline fn plus_nearly_half(x: F32) -> F32 {
   F32(1.00000095367431640625).mul_add(0.499999523162841796875, x)
 }
 
-fn is_exact(n: Size) -> Bool {
-  F64(F32(n)) == F64(n)
-    and F32(n).to_int() == n
-    and F32(n) + 1.0 == F32(n + 1)
-    and (n == 0
-      or (F64(shifted(n)) == F64(n + 8_388_607)
-        and shifted(n) - (two_to_23 - 1.0) == F32(n)
-        and shifted(n).bits() == two_to_23_bits + n - 1
-        and plus_nearly_half(shifted(n)) == shifted(n)))
+inline fn is_exact(n: Size) -> Bool {
+  x = F32(n)
+  high = x + (two_to_23 - 1.0)
+  F64(x) == F64(n)
+    and x + 1.0 == F32(n + 1)
+    and F64(high) == F64(n + 8_388_607)
+    and high - (two_to_23 - 1.0) == x
+    and (n == 0 or (high.bits() == n + (two_to_23_bits - 1) and plus_nearly_half(high) == high))
 }
 
 type ExactNumbers { count: Size }
