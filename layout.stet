@@ -45,11 +45,15 @@ spec fn are_runs_of(runs: [Run], owners: [Shard]) -> Bool {
 
 // Makes a layout in which shard i has `weights[i]`.
 pub fn Layout.new(weights: [Int]) -> Layout fails Problem {
+  claim succeeds
+    == (weights.size <= u32.max_value()
+      and weights.sum() <= max_slots
+      and every weight in weights { weight >= 0 })
   claim if succeeds { result.weights == weights }
 
   var layout = Layout {}
   for at, weight in weights {
-    invariant layout.weights == weights[..at]
+    invariant layout.weights == weights[..at] and layout.owners.size == weights[..at].sum()
 
     _ = layout.add_shard(weight)
   }

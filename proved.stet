@@ -83,6 +83,27 @@ pub fn grow_and_place(
   now == was or now == shard
 }
 
+// Undoing a layout's latest growth restores its slots, and so puts every key back where it was.
+pub fn grow_and_undo(edit layout: Layout, shard: Shard, weight: Int) {
+  require shard < layout.weights.size, weight >= layout.weights[shard]
+  claim if succeeds { layout.owners == old layout.owners }
+
+  before = layout.weights[shard]
+  layout.set_weight(shard, weight)
+  layout.set_weight(shard, before)
+  proof keeps_slots_or_has_fewer(old layout.owners, layout.owners, shard)
+}
+
+proof fn keeps_slots_or_has_fewer(before: [Shard], after: [Shard], shard: Shard) {
+  require after.size == before.size,
+    every slot, owner in before { owner == shard or after[slot] == owner }
+  decreases before.size
+  claim after == before or shards.slots_owned(after, shard) < shards.slots_owned(before, shard)
+
+  n = before.size - 1
+  if n >= 0 { keeps_slots_or_has_fewer(before[..n], after[..n], shard) }
+}
+
 // Adding slots moves a first copy that was placed in bulk only into a new slot.
 pub proof fn first_copy_in_bulk_stays_or_takes_new_slot(
   before: Layout,
