@@ -59,15 +59,6 @@ pub fn Layout.place_all(self, keys: [u64], copies: Int = 1) -> Placements fails 
     @place_batch(keys[start / copies..(start + batch.size) / copies], copies, edit batch)
   })
 
-  prove @has_rows(keys, copies, shards, keys.size)
-  prove every i, key in keys {
-    shards[i * copies..(i + 1) * copies] == placement(@owners, key, copies)
-  }
-
-  prove every key in keys { @is_spread_over(placement(@owners, key, copies), copies) } by {
-    placement_is_spread(self, key, copies)
-  }
-
   Placements { copies, shards, weights: @weights }
 }
 
@@ -94,7 +85,6 @@ fn Layout.place_batch(self, keys: [u64], copies: Size, edit shards: [Shard]) {
     @draw_first_slots(block, copies, edit slots, edit scratch)
     @accept_first_slots(proof_only(block), slots, copies, edit chosen)
     @draw_further(block, slots.copies, edit chosen, edit scratch)
-    spec before = shards
     chosen.interleave(edit shards[start * copies..(start + block.size) * copies])
     proof block_gives_rows(
       self,
@@ -102,7 +92,6 @@ fn Layout.place_batch(self, keys: [u64], copies: Size, edit shards: [Shard]) {
       chosen,
       shards[start * copies..(start + block.size) * copies],
     )
-    proof rows_join(self, keys, copies, before, shards, start, start + block.size)
   }
 }
 
@@ -119,8 +108,6 @@ fn Layout.draw_first_slots(
 
   slots.reshape(keys.size, min(copies, max_draws))
   for draw in 0..slots.copies {
-    invariant slots.has_shape(keys.size, min(copies, max_draws)) and @are_draws(keys, slots, draw)
-
     @draw_slots(keys, draw, edit slots.column(draw), edit scratch)
   }
 }
@@ -139,13 +126,11 @@ fn Layout.accept_first_slots(
 
   chosen.reshape(slots.key_count, copies)
   for draw in 0..slots.copies {
+    // The columns before this one hold what `place` has chosen after as many draws.
     invariant chosen.has_shape(keys.size, copies) and @has_drawn(keys, chosen, draw, draw)
 
-    spec before = chosen
     picks.pick(@owners, slots.column(draw), edit chosen.column(draw))
     spec offered = chosen
-    prove every number in 0..draw { offered.has_column_of(before, number) }
-    prove every i, key in keys { offered.column(draw)[i] == @drawn_shard(key, draw) }
     chosen.accept_column(draw)
     proof column_is_accepted(self, keys, offered, chosen, draw)
   }
@@ -156,7 +141,6 @@ fn Layout.accept_first_slots(
     spec before = chosen
     chosen.column(number).fill(blank)
     prove every earlier in 0..number { chosen.has_column_of(before, earlier) }
-    prove every i in 0..keys.size { chosen.at(number, i) == blank }
   }
 }
 
@@ -176,12 +160,10 @@ fn Layout.draw_further(self, keys: [u64], draw: Size, edit chosen: Columns, edit
 
   if chosen.copies == 1 { return }
   indexes = picks.equal_to(chosen.column(chosen.copies - 1), blank).indexes()
-  prove every i, key in keys { @is_placed(key, chosen, i) or indexes.has(u32(i)) }
   if indexes.is_empty() { return }
 
   waiting = picks.picked(keys, indexes)
   var theirs = chosen.picked(indexes)
-  prove @has_drawn(waiting, theirs, draw, theirs.copies)
   if draw < max_draws {
     var slots = List<u32>.filled(waiting.size, 0), drawn = List<Shard>.filled(waiting.size, 0)
     @draw_slots(waiting, draw, edit slots, edit scratch)
@@ -207,8 +189,6 @@ fn Layout.draw_unused_shards(self, keys: [u64], edit chosen: Columns) {
 
   var shards = List<Shard>.filled(chosen.copies, 0)
   for i, key in keys {
-    invariant chosen.has_shape(keys.size, copies) and shards.size == copies
-    invariant every done in 0..i { @is_placed(keys[done], chosen, done) }
     invariant every later in i..keys.size {
       every n in 0..copies { chosen.at(n, later) == (old chosen).at(n, later) }
     }

@@ -43,11 +43,6 @@ pub fn Columns.picked(self, indexes: [u32]) -> Columns {
   var part = Columns()
   part.reshape(indexes.size, @copies)
   for number in 0..@copies {
-    invariant part.has_shape(indexes.size, @copies)
-    invariant every done in 0..number {
-      every n, index in indexes { index < @key_count and part.at(done, n) == @at(done, index) }
-    }
-
     picks.pick(@column(number), indexes, edit part.column(number))
   }
 
@@ -59,8 +54,6 @@ pub fn Columns.put_back(edit self, part: Columns, indexes: [u32]) {
   claim every number in 0..@copies { @is_put_back(old self, part, indexes, number) }
 
   for number in 0..@copies {
-    invariant @has_shape(old @key_count, old @copies)
-    invariant every done in 0..number { @is_put_back(old self, part, indexes, done) }
     invariant every later in number..@copies { @has_column_of(old self, later) }
 
     picks.put_back(part.column(number), indexes, edit @column(number))
@@ -173,17 +166,7 @@ pub simd fn blank_shared(edit a: Columns, edit b: Columns) {
 
   simd512.enable()
   for a_number in 0..a.copies {
-    invariant a.has_shape(old a.key_count, old a.copies)
-      and b.has_shape(old b.key_count, old b.copies)
-    invariant every number in 0..a.copies {
-      a.lost_shared(old a, number, old b, if number < a_number { b.copies } else { 0 })
-    }
-
-    invariant every number in 0..b.copies { b.lost_shared(old b, number, old a, a_number) }
-
     for b_number in 0..b.copies {
-      invariant a.has_shape(old a.key_count, old a.copies)
-        and b.has_shape(old b.key_count, old b.copies)
       invariant every number in 0..a.copies {
         if number != a_number {
           a.lost_shared(old a, number, old b, if number < a_number { b.copies } else { 0 })

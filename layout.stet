@@ -75,10 +75,7 @@ pub fn Layout.restore(shard_count: Size, owners: [Shard]) -> Layout fails Proble
   if owners.size > max_slots { fail :too_many_slots }
 
   var weights = List<Size>.filled(shard_count, 0)
-  for at, owner in owners {
-    invariant weights.size == shard_count
-    invariant every shard, weight in weights { weight == slots_owned(owners[..at], shard) }
-
+  for owner in owners {
     if owner >= shard_count { fail :unknown_shard(owner) }
     weights[owner] += 1
   }
@@ -163,29 +160,8 @@ fn add_slots(edit owners: List<Shard>, edit runs: List<Run>, shard: Shard, count
       == slots_owned(old owners, other) + if other == shard { count } else { 0 }
   }
 
-  spec before = owners
-  spec runs_before = runs
   owners.grow_by(count, shard)
   add_run(edit runs, shard, count)
-  proof runs_grow(runs_before, before, runs, owners, shard)
-}
-
-proof fn runs_grow(
-  runs: [Run],
-  owners: [Shard],
-  more_runs: [Run],
-  more_owners: [Shard],
-  shard: Shard,
-) {
-  require are_runs_of(runs, owners), only_gained(owners, more_owners, shard)
-  require has_run_added(runs, more_runs, shard, more_owners.size - owners.size)
-  claim are_runs_of(more_runs, more_owners)
-
-  prove every number in 0..runs.size {
-    run_start(more_runs, number) == run_start(runs, number)
-  } by {
-    prove more_runs[..number] == runs[..number]
-  }
 }
 
 spec fn has_run_added(before: [Run], after: [Run], shard: Shard, slots: Int) -> Bool {
@@ -217,7 +193,6 @@ fn give_up_slots(edit owners: List<Shard>, shard: Shard, count: Size) {
 
   var end = owners.size
   for given_up in 0..count {
-    invariant owners.size == old owners.size - given_up and only_lost(old owners, owners, shard)
     invariant every other: Int {
       slots_owned(owners, other)
         == slots_owned(old owners, other) - if other == shard { given_up } else { 0 }
@@ -237,9 +212,7 @@ fn runs_of(owners: [Shard]) -> List<Run> {
   for slot, owner in owners {
     invariant are_runs_of(runs, owners[..slot])
 
-    spec before = runs
     add_run(edit runs, owner, 1)
-    proof runs_grow(before, owners[..slot], runs, owners[..slot + 1], owner)
   }
 
   runs

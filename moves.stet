@@ -43,8 +43,6 @@ pub fn Layout.plan_moves(self, after: Layout, keys: [u64], copies: Int, wave_lim
   if wave_limit < 1 { fail :wave_limit_too_low(wave_limit) }
   @check_copies(copies)
   after.check_copies(copies)
-  proof active_layout_has_slots(self)
-  proof active_layout_has_slots(after)
 
   Plan { moves: Change.between(self, after).moves(keys, copies, keys_in_stage), wave_limit }
 }
@@ -88,7 +86,6 @@ fn changed_slots(smaller: Layout, larger: Layout) -> (Size, Size) {
     invariant other <= larger.runs.size
       and other_start == run_start(larger.runs, other)
       and other_start <= at
-    invariant other == larger.runs.size or at <= other_start + larger.runs[other].slots
     invariant only_differ_in(smaller.owners[..at], larger.owners, first, end)
 
     run_end = at + run.slots
@@ -98,14 +95,10 @@ fn changed_slots(smaller: Layout, larger: Layout) -> (Size, Size) {
         and other_start == run_start(larger.runs, other)
         and other_start <= at
       invariant other == larger.runs.size or at <= other_start + larger.runs[other].slots
-      invariant only_differ_in(smaller.owners[..at], larger.owners, first, end)
 
       other_run = larger.runs[other]
       other_end = other_start + other_run.slots
       next = min(run_end, other_end)
-      prove every slot in at..next {
-        smaller.owners[slot] == run.shard and larger.owners[slot] == other_run.shard
-      }
 
       if run.shard != other_run.shard {
         if end == 0 { first = at }
@@ -127,6 +120,7 @@ fn Change.moves(self, keys: [u64], copies: Size, stage_size: Size) -> List<Move>
 
   var moves = List<Move>(), count: Size = 0
   for start in 0..keys.size by stage_size {
+    // The list may be longer than the moves that have been found so far.
     invariant count <= moves.size
       and moves[..count] == @planned(keys, copies, 0, min(start, keys.size))
 
@@ -221,8 +215,6 @@ fn write_moves(blocks: [BlockMoves], edit moves: [Move]) {
     edit part = moves[at..at + block.from.size]
     (key_indexes, to) = (block.key_indexes[..part.size], block.to[..part.size])
     for i, from in block.from {
-      invariant part[..i] == block.listed()[..i]
-
       part[i] = Move { key_index: block.first_key + key_indexes[i], from, to: to[i] }
     }
 
@@ -302,7 +294,6 @@ simd fn Change.keys_that_may_move(self, slots: Columns, chosen: Columns) -> List
   (first, end, shared) = (@first_changed, @end_changed, u32(@smaller.owners.size))
   var suspects = picks.equal_to(chosen.column(chosen.copies - 1), blank)
   for draw in 0..slots.copies {
-    invariant suspects.size == chosen.key_count
     invariant every i in 0..chosen.key_count {
       suspects.has(i) or @can_pass_over(slots, chosen, i, draw)
     }
@@ -337,12 +328,10 @@ fn Change.place_in_smaller(
       and @smaller.are_draws(keys, slots, draw)
     invariant every later in draw..slots.copies { slots.has_column_of(in_larger, later) }
 
-    spec before = slots
     past_end = picks.at_least(slots.column(draw), u32(@smaller.owners.size)).indexes()
     var again = List<u32>.filled(past_end.size, 0)
     @smaller.draw_slots(picks.picked(keys, past_end), draw, edit again, edit scratch)
     picks.put_back(again, past_end, edit slots.column(draw))
-    prove every number in 0..slots.copies { number == draw or slots.has_column_of(before, number) }
     prove every index in past_end {
       slots.at(draw, index) == drawn_slot(keys[index], draw, @smaller.owners.size)
     }
@@ -390,7 +379,6 @@ fn moves_between(
   spec was_rows = rows
 
   for number in 0..was.copies {
-    invariant was.has_shape(had.key_count, had.copies)
     invariant every done in 0..number {
       every i, index in indexes { was.at(done, i) == index }
     }

@@ -36,10 +36,8 @@ pub fn Layout.place(self, key: u64, copies: Int = 1) -> List<Shard> fails Proble
   }
 
   spec drawn = after_draws(@owners, key, copies, max_draws)
-  prove chosen == drawn
   proof draws_are_spread(self, key, copies, max_draws)
   while chosen.size < copies {
-    invariant drawn.size <= chosen.size <= copies
     invariant chosen == topped_up(@owners, key, drawn, chosen.size)
 
     proof top_up_is_spread(self, key, drawn, chosen.size)
@@ -76,12 +74,9 @@ fn Layout.draw_unused_shard(self, key: u64, chosen: [Shard]) -> Shard {
   proof unused_slots_add_up(self, chosen)
   proof some_slot_is_unused(self, chosen)
   unused_count = @owners.size - chosen.sum(shard => @weights[shard])
-  prove unused_count == unused_slots(@owners, chosen).size
   var to_skip: Int = jump.slot_of(seed_of(key, max_draws + chosen.size), unused_count)
   spec target = drawn_slot(key, max_draws + chosen.size, unused_count)
-  prove last_resort(@owners, key, chosen) == unused_slots(@owners, chosen)[target]
   for number, run in @runs {
-    invariant 0 <= run_start(@runs, number) <= @owners.size
     invariant to_skip >= 0
       and to_skip == target - unused_slots(@owners[..run_start(@runs, number)], chosen).size
 

@@ -216,9 +216,6 @@ pub simd fn pick(items: [u32], indexes: [u32], edit to: [u32]) {
   simd.enable_gathers()
   var at: Size = 0
   while at + lanes <= indexes.size {
-    invariant at <= indexes.size
-      and every n in 0..at { indexes[n] < items.size and to[n] == items[indexes[n]] }
-
     var row = [u32(0); lanes], found = [u32(0); lanes]
     for k in 0..lanes { row[k] = indexes[at + k] }
     for k in 0..lanes { found[k] = items[Int(row[k])] }

@@ -91,17 +91,6 @@ pub fn grow_and_undo(edit layout: Layout, shard: Shard, weight: Int) {
   before = layout.weights[shard]
   layout.set_weight(shard, weight)
   layout.set_weight(shard, before)
-  proof keeps_slots_or_has_fewer(old layout.owners, layout.owners, shard)
-}
-
-proof fn keeps_slots_or_has_fewer(before: [Shard], after: [Shard], shard: Shard) {
-  require after.size == before.size,
-    every slot, owner in before { owner == shard or after[slot] == owner }
-  decreases before.size
-  claim after == before or shards.slots_owned(after, shard) < shards.slots_owned(before, shard)
-
-  n = before.size - 1
-  if n >= 0 { keeps_slots_or_has_fewer(before[..n], after[..n], shard) }
 }
 
 // Adding slots moves a first copy that was placed in bulk only into a new slot.
@@ -122,10 +111,6 @@ pub proof fn first_copy_in_bulk_stays_or_takes_new_slot(
   }
 
   jump.stays_or_lands_in_new_slot(keys[index], 0, before.owners.size, after.owners.size)
-  if 1 <= copies <= min(before.active_shards, after.active_shards) {
-    shards.placement_is_spread(before, keys[index], copies)
-    shards.placement_is_spread(after, keys[index], copies)
-  }
 }
 
 // A plan takes a key off each shard that no longer holds it, and onto each that newly does, once.

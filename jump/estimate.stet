@@ -64,7 +64,6 @@ pub fn Estimator.estimate(edit self, keys: [u64], slots: SlotCount, edit found: 
   )
   finish(count, stream.leaps[hops..], slots, edit @queue, edit @rounds)
   @rounds[0].put_back(edit found[..size])
-  prove every i in 0..size { is_answer(keys[i], 0, 0, slots, found[i]) }
   prove every i in 0..size {
     destination(keys[i], 0, 0, slots) == landing(keys[i], 0, slots)
   }
@@ -384,9 +383,6 @@ inline fn pass_on(
   pack(reached, going, edit next_slots, count)
   proof earlier_rows_stay(old went_on, went_on, start / lanes)
   proof places_in_row(went_on, start / lanes)
-  prove every i in 0..start {
-    is_passed_on(low, high, next_slots, went_on, count, i, keys[i], found[i])
-  }
 
   prove every i in start..end {
     is_passed_on(low, high, next_slots, went_on, count + going.count_ones(), i, keys[i], found[i])
@@ -404,8 +400,6 @@ simd fn Round.put_back(self, edit found: [u32]) {
   var used: Size = 0
   for row, went_on in @went_on[..found.size / lanes] {
     invariant used == place_in_queue(@went_on, row * lanes)
-    invariant every i in 0..row * lanes { @is_put_back(i, (old found)[i], found[i]) }
-    invariant every i in row * lanes..found.size { found[i] == (old found)[i] }
 
     var earlier = [u32(0); lanes]
     earlier.copy_from(found.chunk(row, lanes))

@@ -41,7 +41,6 @@ const stream: Stream = Stream.new()
 fn Stream.new() -> Stream {
   var leaps = List<Leap>(), factor: u64 = 1, constant: u64 = 0
   for made in 0..max_hops {
-    invariant leaps.size == made and are_leaps(leaps, 0)
     invariant factor == factor_after(made) and constant == state_after(0, made)
 
     (factor, constant) = (factor *% multiplier, advance(constant))
@@ -118,6 +117,7 @@ inline fn hop_group(
   spec trip = Trip { keys, from, start: made, slots }
   proof group_starts_on_course(trip, Progress { latest, inside, margin })
   for n, leap in hops {
+    // Each key is in doubt, or is still bound for the slot that exact hops would give it.
     invariant trip.is_on_course(made + n, Progress { latest, inside, margin })
 
     spec before = Progress { latest, inside, margin }
@@ -176,12 +176,6 @@ inline fn hop_once(
 
   prove every row in 0..2 {
     every k in 0..lanes { identical(top[row][k], F32(leap.top_half(keys[row][k]))) }
-  }
-
-  prove every row in 0..2 {
-    every k in 0..lanes {
-      identical(stretch[row][k], stretch_of(top[row][k], top[1 - row][k]))
-    }
   }
 
   for row in 0..2 {

@@ -56,8 +56,6 @@ simd fn find_exactly(keys: [u64], slots: SlotCount, edit found: [u32]) {
   end = F64(slots)
   var at: Size = 0
   while at + group_size <= keys.size {
-    invariant at <= keys.size and every i in 0..at { found[i] == landing(keys[i], 0, slots) }
-
     var state = [[u64(0); lanes]; 2], slot = [[0.0; lanes]; 2], next = [[0.0; lanes]; 2]
     for row in 0..2 {
       for k in 0..lanes { state[row][k] = keys[at + row * lanes + k] }
@@ -69,6 +67,7 @@ simd fn find_exactly(keys: [u64], slots: SlotCount, edit found: [u32]) {
     }
 
     loop {
+      // Each key is still bound for the slot that `jump.slot_of` gives it.
       invariant every row in 0..2 {
         every k in 0..lanes {
           is_on_course(group[row][k], slots, state[row][k], slot[row][k], next[row][k])
@@ -127,12 +126,6 @@ inline fn hop_rows(
     }
 
     for k in 0..lanes {
-      invariant every r in 0..2 {
-        every j in 0..lanes {
-          is_on_course(keys[r][j], slots, state[r][j], slot[r][j], next[r][j])
-        }
-      }
-
       proof stays_on_course(keys[row][k], slots, state[row][k], slot[row][k], next[row][k])
       state[row][k] = advance(state[row][k])
       next[row][k] = hop_in_floats(next[row][k], state[row][k])

@@ -52,8 +52,6 @@ proof fn tallies_add_up(
   } by {
     first_copies_add_up(shards, copies, start, end, end - start, shard)
   }
-
-  prove shards[..end * copies] == shards[..start * copies] + shards[start * copies..end * copies]
 }
 
 proof fn first_copies_add_up(

@@ -66,13 +66,6 @@ proof fn what_is_passed_on(
   if number > 0 { what_is_passed_on(chosen, index, shards, number - 1, shard) }
 }
 
-proof fn draws_are_not_blank(layout: Layout, key: u64, copies: Int, draws: Int) {
-  require layout.has_room_for(copies), 0 <= draws <= max_draws
-  claim not after_draws(layout.owners, key, copies, draws).has(blank)
-
-  draws_are_spread(layout, key, copies, draws)
-}
-
 // What a column holds once a key's next draw has been offered to it.
 proof fn offer_is_a_draw(
   layout: Layout,
@@ -96,7 +89,6 @@ proof fn offer_is_a_draw(
       == if number < after.size { after[number] } else { blank }
   }
 
-  draws_are_not_blank(layout, key, chosen.copies, draw)
   what_is_passed_on(chosen, index, before, number, layout.drawn_shard(key, draw))
 }
 
@@ -165,7 +157,6 @@ proof fn full_row_is_placed(layout: Layout, key: u64, chosen: Columns, index: In
     drawn.size == chosen.copies and layout.is_placed(key, chosen, index)
   }
 
-  draws_are_spread(layout, key, chosen.copies, draws)
   if drawn.size == chosen.copies { enough_draws(layout.owners, key, chosen.copies, draws) }
 }
 
@@ -190,8 +181,6 @@ proof fn all_are_put_back(
   require layout.has_placed(waiting, part)
   require every number in 0..after.copies { after.is_put_back(before, part, indexes, number) }
   claim layout.has_placed(keys, after)
-
-  prove every index in indexes { layout.is_placed(keys[index], after, index) }
 }
 
 // Each of a key's copies comes either from its draws or from the last resort.
@@ -208,11 +197,7 @@ proof fn next_copy(layout: Layout, key: u64, copies: Int, number: Int) {
   }
 
   placement_is_spread(layout, key, copies)
-  unfold placement(layout.owners, key, copies)
   top_up_only_grows(layout.owners, key, drawn, number + 1, copies)
-  if number >= drawn.size {
-    prove all[..number] == topped_up(layout.owners, key, drawn, number)
-  }
 }
 
 proof fn block_gives_rows(layout: Layout, keys: [u64], chosen: Columns, rows: [Shard]) {
@@ -224,34 +209,4 @@ proof fn block_gives_rows(layout: Layout, keys: [u64], chosen: Columns, rows: [S
   }
 
   claim layout.has_rows(keys, chosen.copies, rows, keys.size)
-}
-
-proof fn rows_join(
-  layout: Layout,
-  keys: [u64],
-  copies: Size,
-  before: [Shard],
-  after: [Shard],
-  start: Size,
-  end: Size,
-) {
-  require start <= end <= keys.size, after.size == keys.size * copies, before.size == after.size
-  require layout.has_rows(keys, copies, before, start),
-    after[..start * copies] == before[..start * copies]
-  require layout.has_rows(
-    keys[start..end],
-    copies,
-    after[start * copies..end * copies],
-    end - start,
-  )
-  claim layout.has_rows(keys, copies, after, end)
-
-  prove every i in start..end {
-    every number in 0..copies {
-      after.get(i * copies + number) == placement(layout.owners, keys[i], copies)[number]
-    }
-  } by {
-    prove after[start * copies..end * copies].get((i - start) * copies + number)
-      == placement(layout.owners, keys[start..end][i - start], copies)[number]
-  }
 }

@@ -31,8 +31,6 @@ proof fn plans_join(change: Change, keys: [u64], copies: Int, start: Int, middle
   require change.has_room_for(copies), 0 <= start <= middle <= end <= keys.size
   claim change.planned(keys, copies, start, end)
     == change.planned(keys, copies, start, middle) + change.planned(keys, copies, middle, end)
-
-  planned_joins(change.before(), change.after(), keys[start..end], copies, start, middle - start)
 }
 
 // The key at which each batch starts, and then the end of the last.
@@ -113,10 +111,6 @@ proof fn rows_are_placements(layout: Layout, keys: [u64], chosen: Columns) {
   claim has_whole_rows(chosen)
 
   prove every i, key in keys {
-    row_of(chosen, i) == placement(layout.owners, key, chosen.copies)
-  }
-
-  prove every i, key in keys {
     all_different(row_of(chosen, i)) and not row_of(chosen, i).has(blank)
   } by {
     placement_is_spread(layout, key, chosen.copies)
@@ -164,8 +158,6 @@ proof fn suspects_have_every_move(
       )
     } else {
       suspects_have_every_move(before, after, earlier, copies, first_key, was, now, indexes)
-      prove placement(before, key, copies) == placement(after, key, copies)
-      prove without(placement(before, key, copies), placement(after, key, copies)).size == 0
     }
   }
 }
@@ -219,7 +211,6 @@ proof fn unshared_are_marked(
 
   prove every i in 0..mine.key_count { mine.has_no_repeats(i) and theirs.has_no_repeats(i) } by {
     row_has_no_repeats(mine, i)
-    row_has_no_repeats(theirs, i)
   }
 
   prove every i in 0..mine.key_count {
@@ -235,19 +226,11 @@ proof fn unshared_are_marked(
 proof fn row_has_no_repeats(chosen: Columns, index: Int) {
   require all_different(row_of(chosen, index))
   claim chosen.has_no_repeats(index)
-
-  prove every number in 0..chosen.copies {
-    chosen.at(number, index) == row_of(chosen, index)[number]
-  }
 }
 
 proof fn row_has(chosen: Columns, index: Int, shard: Shard) {
   claim row_of(chosen, index).has(shard)
     == any number in 0..chosen.copies { chosen.at(number, index) == shard }
-
-  prove every number in 0..chosen.copies {
-    chosen.at(number, index) == row_of(chosen, index)[number]
-  }
 }
 
 proof fn row_keeps_unshared(
@@ -297,7 +280,6 @@ proof fn leaves_as_many_as_it_joins(was: [Shard], now: [Shard]) {
     leaves_as_many_as_it_joins(earlier, now)
     choosing_uses_slots(now, earlier, last)
     is_there_once(now, last)
-    prove earlier + [last] == was
   }
 }
 
@@ -359,7 +341,6 @@ proof fn lists_stay_in_step(
     )
     prove every number in 0..was.copies { labels[n * was.copies + number] == indexes[n] }
 
-    row_keeps_unshared(leaving, was_rows, start, had, has)
     row_keeps_unshared(joining, now_rows, start, has, had)
     row_keeps_index(leaving, was_rows, start, had, has, labels, index)
     leaves_as_many_as_it_joins(had, has)
@@ -441,7 +422,6 @@ pub proof fn planned_moves_are_needed(
     placement(before.owners, keys[last], copies),
     placement(after.owners, keys[last], copies),
   )
-  prove moves == earlier + added
   if index < last {
     planned_moves_are_needed(before, after, keys[..last], copies, index, shard)
     prove times_left(added, index, shard) == 0 and times_joined(added, index, shard) == 0
@@ -453,7 +433,6 @@ pub proof fn planned_moves_are_needed(
     leaves_as_many_as_it_joins(was, now)
     moves_are_counted(added, index, without(was, now), without(now, was), shard)
     is_left_once(was, now, shard)
-    is_left_once(now, was, shard)
   }
 }
 

@@ -41,22 +41,12 @@ proof fn ranks_in_row(words: [u64], number: Int, quarter: Int, selected: u16) {
     }
   }
 
-  bits_of_quarter(words[number], quarter)
   prove every k in 0..lanes { is_set(words, start + k) == has_bit(selected, k) }
   prove every i in start..=start + lanes {
     rank(words, i) == rank(words, start) + bits_below(selected, i - start)
-  } by {
-    ranks_follow_mask(words, start, selected, i - start)
   }
 
   packing.row_bits_add_up(selected)
-}
-
-proof fn bits_of_quarter(word: u64, quarter: Int) {
-  require 0 <= quarter < 4
-  claim every k in 0..lanes {
-    has_bit(u16.wrap(word >> (lanes * quarter)), k) == has_bit(word, lanes * quarter + k)
-  }
 }
 
 proof fn setting_a_bit(word: u64, k: Int, is_on: Bool) {

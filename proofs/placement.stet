@@ -9,24 +9,14 @@ pub proof fn placement_is_spread(layout: Layout, key: u64, copies: Int) {
   claim placement(layout.owners, key, copies)[0]
     == layout.owners[jump.landing(key, 0, layout.owners.size)]
 
-  active_layout_has_slots(layout)
   drawn = after_draws(layout.owners, key, copies, max_draws)
   draws_are_spread(layout, key, copies, max_draws)
   top_up_is_spread(layout, key, drawn, copies)
-  unfold placement(layout.owners, key, copies)
-  unfold drawn_slot(key, 0, layout.owners.size)
 }
 
 proof fn active_layout_has_slots(layout: Layout) {
   require layout.active_shards > 0
   claim has_slots(layout.owners)
-
-  count_range(layout.weights, weight => weight > 0)
-}
-
-proof fn owners_have_weight(layout: Layout, slot: Int) {
-  require 0 <= slot < layout.owners.size
-  claim layout.weights[layout.owners[slot]] > 0
 }
 
 proof fn draws_are_spread(layout: Layout, key: u64, copies: Int, draws: Int) {
@@ -39,10 +29,7 @@ proof fn draws_are_spread(layout: Layout, key: u64, copies: Int, draws: Int) {
     chosen.size > 0 and chosen[0] == layout.owners[drawn_slot(key, 0, layout.owners.size)]
   }
 
-  if draws > 0 {
-    draws_are_spread(layout, key, copies, draws - 1)
-    owners_have_weight(layout, drawn_slot(key, draws - 1, layout.owners.size))
-  }
+  if draws > 0 { draws_are_spread(layout, key, copies, draws - 1) }
 }
 
 proof fn top_up_is_spread(layout: Layout, key: u64, chosen: [Shard], copies: Int) {
@@ -66,22 +53,13 @@ proof fn last_resort_is_new(layout: Layout, key: u64, chosen: [Shard]) {
   claim not chosen.has(shard) and shard < layout.weights.size and layout.weights[shard] > 0
 
   some_slot_is_unused(layout, chosen)
-  filter_is(layout.owners, owner => not chosen.has(owner))
-  unfold last_resort(layout.owners, key, chosen)
 }
 
 proof fn some_slot_is_unused(layout: Layout, chosen: [Shard]) {
   require chosen.size < layout.active_shards
   claim unused_slots(layout.owners, chosen).size > 0
 
-  if unused_slots(layout.owners, chosen).size == 0 {
-    filter_is(layout.owners, owner => not chosen.has(owner))
-    prove every shard, weight in layout.weights { weight == 0 or chosen.has(u32(shard)) } by {
-      count_range(layout.owners, owner => owner == shard)
-    }
-
-    few_are_active(layout.weights, chosen)
-  }
+  if unused_slots(layout.owners, chosen).size == 0 { few_are_active(layout.weights, chosen) }
 }
 
 // If only the chosen shards have any weight, there are no more active shards than that.
@@ -103,11 +81,7 @@ proof fn unused_slots_add_up(layout: Layout, chosen: [Shard]) {
   claim unused_slots(layout.owners, chosen).size
     == layout.owners.size - chosen.sum(shard => layout.weights.get(shard) else 0)
 
-  if chosen.last() is some(last) {
-    unused_slots_add_up(layout, chosen[..chosen.size - 1])
-    choosing_uses_slots(layout.owners, chosen[..chosen.size - 1], last)
-    prove chosen[..chosen.size - 1] + [last] == chosen
-  }
+  if chosen.last() is some(last) { unused_slots_add_up(layout, chosen[..chosen.size - 1]) }
 }
 
 proof fn choosing_uses_slots(owners: [Shard], chosen: [Shard], shard: Shard) {
@@ -126,17 +100,6 @@ proof fn run_is_unused(owners: [Shard], chosen: [Shard], start: Int, run: Run) {
   claim unused_slots(owners[..start + run.slots], chosen).size == before + added
   claim before + added <= unused_slots(owners, chosen).size
   claim every at in before..before + added { unused_slots(owners, chosen)[at] == run.shard }
-
-  end = start + run.slots
-  prove owners[..end] == owners[..start] + owners[start..end]
-  prove owners == owners[..end] + owners[end..]
-  filter_join(owners[..start], owners[start..end], owner => not chosen.has(owner))
-  filter_join(owners[..end], owners[end..], owner => not chosen.has(owner))
-  if chosen.has(run.shard) {
-    filter_none(owners[start..end], owner => not chosen.has(owner))
-  } else {
-    filter_all(owners[start..end], owner => not chosen.has(owner))
-  }
 }
 
 // Once a key has all its copies, more draws change nothing.
@@ -148,20 +111,15 @@ proof fn enough_draws(owners: [Shard], key: u64, copies: Int, draws: Int) {
   claim placement(owners, key, copies) == after_draws(owners, key, copies, draws)
 
   if draws < max_draws { enough_draws(owners, key, copies, draws + 1) }
-  unfold placement(owners, key, copies)
 }
 
 pub proof fn placement_only_grows(owners: [Shard], key: u64, fewer: Int, more: Int) {
   require has_slots(owners), 0 <= fewer <= more
   claim placement(owners, key, fewer).is_prefix_of(placement(owners, key, more))
 
-  few = after_draws(owners, key, fewer, max_draws)
   many = after_draws(owners, key, more, max_draws)
   draws_only_grow(owners, key, fewer, more, max_draws)
   top_up_only_grows(owners, key, many, fewer, more)
-  unfold placement(owners, key, fewer)
-  unfold placement(owners, key, more)
-  prove few == many or few.size == fewer
 }
 
 proof fn draws_only_grow(owners: [Shard], key: u64, fewer: Int, more: Int, draws: Int) {

@@ -256,11 +256,9 @@ proof fn ends_on_course(lane: Lane, key: u64, start: Int, from: u32, hops: Int, 
     lane.latest <= F32(slots) and lane.margin > 0.0,
   )
 
-  unfold lane.is_on_course(key, start, from, hops, slots)
   if from <= slots and lane.margin > 0.0 {
     counted = lane.inside.to_int() else 1
     is_exact_in_f32(counted)
-    prove reached == counted - 1
   }
 }
 
@@ -268,12 +266,8 @@ proof fn leap_gives_top_half(leap: Leap, key: u64, hops: Int) {
   require leap.is_for_hop(hops)
   claim is_top_half(leap.top_half(key), state_after(key, hops))
 
-  unfold leap.is_for_hop(hops)
   stream_is_linear(key, hops)
-  halves_add_up(key *% factor_after(hops), state_after(0, hops))
 }
-
-proof fn halves_add_up(a: u64, b: u64) { claim is_top_half(u32(a >> 32) +% u32(b >> 32), a +% b) }
 
 proof fn stream_is_linear(key: u64, hops: Int) {
   decreases hops

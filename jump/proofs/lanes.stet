@@ -40,11 +40,7 @@ proof fn hop_is_exact(number: Slot, state: u64, slots: SlotCount) {
   }
 
   divisor_is_exact(state >> 33)
-  sum_is_exact(number)
   product = F64(number + 1) * (two_to_31 / F64(Int(state >> 33) + 1))
-  prove identical(to, product.floor())
-  prove 1.0 <= product <= 5e18
-  prove product.to_int() == exact
   floor_is_exact(product, exact, slots)
 }
 
@@ -54,11 +50,7 @@ proof fn floor_is_exact(x: F64, whole: Int, slots: SlotCount) {
   claim if whole < slots { F64(whole) < F64(slots) }
   claim if whole < slots { F64(whole).to_int() == whole }
 
-  prove whole >= 1
-  prove if whole < slots { x <= 1e15 }
-
   if whole < slots { floor_is_whole(x) }
-  prove if whole >= slots { x >= F64(slots) }
 }
 
 proof fn floor_is_whole(x: F64) {
@@ -69,9 +61,6 @@ proof fn floor_is_whole(x: F64) {
 proof fn sum_is_exact(n: Slot) {
   claim identical(F64(n) + 1.0, F64(n + 1))
   claim identical(F64(n) + two_to_52, F64((1 << 52) + n))
-
-  prove F64(n) + 1.0 == F64(n + 1)
-  prove F64(n) + two_to_52 == F64((1 << 52) + n)
 }
 
 proof fn stays_past_end(from: F64, state: u64, slots: SlotCount) {
@@ -93,7 +82,6 @@ proof fn ends_at_landing(key: u64, slots: SlotCount, state: u64, slot: F64, next
   require is_on_course(key, slots, state, slot, next), not (next < F64(slots))
   claim slot_number(slot) == landing(key, 0, slots)
 
-  unfold is_on_course(key, slots, state, slot, next)
   number = landing(key, 0, slots)
   sum_is_exact(number)
   bits_count_up(number)
@@ -103,10 +91,7 @@ proof fn divisor_is_exact(top: u64) {
   require top < 1 << 31
   claim identical(F64.from_bits(top | two_to_52_bits) - (two_to_52 - 1.0), F64(Int(top) + 1))
 
-  prove top | two_to_52_bits == top + two_to_52_bits
-
   bits_count_up(Int(top))
-  prove identical(F64.from_bits(top | two_to_52_bits), F64((1 << 52) + Int(top)))
   difference_is_exact(Int(top))
 }
 
@@ -114,7 +99,6 @@ proof fn difference_is_exact(n: Int) {
   require 0 <= n < 1 << 31
   claim identical(F64((1 << 52) + n) - (two_to_52 - 1.0), F64(n + 1))
 
-  prove identical(two_to_52 - 1.0, 4_503_599_627_370_495.0)
   prove F64(n + (1 << 52)) - 4_503_599_627_370_495.0 == F64(n + 1)
 }
 

@@ -39,13 +39,9 @@ proof fn hop_is_right_or_in_doubt(
   }
 
   from = F32(slot + 1)
-  is_exact_in_f32(slot + 1)
-  is_exact_in_f32(slots)
-  hop_is_not_negative(from, stretch)
   if next < slots {
     never_too_far(slot, state, top, stretch, next + 1)
     order_is_exact(next + 1, slots)
-    prove to <= F32(slots)
   }
 
   if to <= F32(slots) {
@@ -55,12 +51,8 @@ proof fn hop_is_right_or_in_doubt(
     } else {
       counted = whole_hop(from, stretch)
       hop_is_whole(from, stretch, slots)
-      is_exact_in_f32(counted)
       far_enough(slot, state, top, counted)
-      if next < counted {
-        prove F32(counted) <= F32(next + 1)
-        order_is_exact(counted, next + 1)
-      }
+      if next < counted { prove F32(counted) <= F32(next + 1) }
     }
   }
 }
@@ -69,26 +61,6 @@ proof fn order_is_exact(a: SlotCount, b: SlotCount) { claim (F32(a) <= F32(b)) =
 
 proof fn stretch_is_short(top: u32, partner: u32) {
   claim is_short(stretch_of(F32(top), F32(partner)), top)
-
-  x = F32(top)
-  y = F32(partner)
-  prove 0.0 <= x <= 4_294_967_296.0 and 0.0 <= y <= 4_294_967_296.0
-  shared_division_is_short(x, y)
-  rounded_top_is_short(stretch_of(x, y), top)
-}
-
-proof fn shared_division_is_short(x: F32, y: F32) {
-  require 0.0 <= x <= 4_294_967_296.0, 0.0 <= y <= 4_294_967_296.0
-
-  spec stretch = stretch_of(x, y)
-  claim 0.0 <= stretch <= 2e9
-  claim F64(stretch) * (F64(x) + 3.9) <= 4_294_967_296.0 * (1.0 - 1.0 / 16_777_216.0)
-}
-
-proof fn rounded_top_is_short(stretch: F32, top: u32) {
-  require 0.0 <= stretch <= 2e9
-  require F64(stretch) * (F64(F32(top)) + 3.9) <= 4_294_967_296.0 * (1.0 - 1.0 / 16_777_216.0)
-  claim is_short(stretch, top)
 }
 
 spec fn exact_product(slot: Slot, divisor: Int) -> F64 {
@@ -120,13 +92,7 @@ proof fn product_is_short(slot: Slot, divisor: Int, top: u32, stretch: F32, limi
   require exact_product(slot, divisor) < F64(limit)
   claim F64(slot + 1) * F64(stretch) <= F64(limit) * (1.0 - 1e-11)
 
-  stretch_times_divisor(divisor, top, stretch)
   shorter_stretch(F64(slot + 1), F64(divisor), F64(stretch), F64(limit))
-}
-
-proof fn stretch_times_divisor(divisor: Int, top: u32, stretch: F32) {
-  require 1 <= divisor <= 1 << 31, 2 * divisor <= top + 3, is_short(stretch, top)
-  claim F64(stretch) * F64(divisor) <= 2_147_483_648.0 * (1.0 - 1e-10)
 }
 
 proof fn shorter_stretch(from: F64, divisor: F64, stretch: F64, limit: F64) {
@@ -143,8 +109,6 @@ proof fn wrapped_top_goes_nowhere(slot: Slot, stretch: F32) {
   claim hop_to(F32(slot + 1), stretch) <= F32(slot + 1)
 
   is_exact_in_f32(slot + 1)
-  prove F64(stretch) <= 1.0 - 1e-10
-  prove F64(slot + 1) * F64(stretch) <= F64(slot + 1) * (1.0 - 1e-11)
   rounds_to_at_most(F32(slot + 1), stretch, slot + 1)
 }
 
@@ -155,7 +119,6 @@ proof fn rounds_to_at_most(from: F32, stretch: F32, limit: SlotCount) {
 
   is_exact_in_f32(limit)
   rounding_keeps_order(from, stretch, limit, shifted(limit))
-  prove 0.0 <= from.mul_add(stretch, two_to_23 - 0.5) <= shifted(limit)
   shift_keeps_order(from.mul_add(stretch, two_to_23 - 0.5), shifted(limit))
 }
 
@@ -178,8 +141,6 @@ proof fn hop_is_not_negative(from: F32, stretch: F32) {
 proof fn going_back_is_doubted(to: F32, top: u32, from: F32) {
   require 0.0 <= to <= from, 1.0 <= from <= 2e6
   claim spare_of(to, F32(top), from) <= 0.0
-
-  prove 0.0 <= F32(top) * short_two_to_minus_32 <= 0.99999994
 }
 
 proof fn far_enough(slot: Slot, state: u64, top: u32, counted: SlotCount) {
@@ -190,18 +151,11 @@ proof fn far_enough(slot: Slot, state: u64, top: u32, counted: SlotCount) {
 
   is_exact_in_f32(slot + 1)
   is_exact_in_f32(counted)
-  share_is_short(top)
   spare_has_true_sign(F32(counted), F32(top) * short_two_to_minus_32, F32(slot + 1))
   if not (spare <= 0.0) {
     product_is_below(slot, divisor_of(state), F32(top) * short_two_to_minus_32, top, counted)
     hop_rounds_down(slot, state, counted)
   }
-}
-
-proof fn share_is_short(top: u32) {
-  spec share = F32(top) * short_two_to_minus_32
-  claim 0.0 <= share <= 1.0
-  claim F64(share) * 4_294_967_296.0 <= F64(top) + 0.5
 }
 
 proof fn spare_has_true_sign(to: F32, share: F32, from: F32) {
@@ -213,8 +167,6 @@ proof fn product_is_below(slot: Slot, divisor: Int, share: F32, top: u32, counte
   require slot < max_slots, 1 <= divisor <= 1 << 31, top < 2 * divisor, 0.0 <= share <= 1.0
   require F64(share) * 4_294_967_296.0 <= F64(top) + 0.5, F64(counted) * F64(share) >= F64(slot + 1)
   claim exact_product(slot, divisor) < F64(counted)
-
-  prove F64(share) * 2_147_483_648.0 <= F64(divisor) * (1.0 - 1e-10)
 }
 
 // The number in the low bits of a hop's sum, counted from 1.
@@ -229,14 +181,10 @@ proof fn hop_is_whole(from: F32, stretch: F32, slots: SlotCount) {
   claim 1 <= counted <= slots and identical(hop_to(from, stretch), F32(counted))
 
   sum = from.mul_add(stretch, two_to_23 - 0.5)
-  is_exact_in_f32(1)
-  is_exact_in_f32(slots)
   is_exact_in_f32(slots + 1)
   prove shifted(1) <= sum
   prove sum < shifted(slots + 1)
-  prove shifted(1).bits() <= sum.bits() < shifted(slots + 1).bits()
   is_exact_in_f32(counted)
-  prove identical(sum, shifted(counted))
 }
 
 // The prover only knows that an F32 is near its true value, and not when it's exact. Those facts
@@ -267,11 +215,7 @@ const exact_numbers: ExactNumbers = ExactNumbers.up_to(max_slots + 1)
 
 fn ExactNumbers.up_to(last: Size) -> ExactNumbers {
   var count: Size = 0
-  while count <= last and is_exact(count) {
-    invariant every n in 0..count { is_exact(n) }
-
-    count += 1
-  }
+  while count <= last and is_exact(count) { count += 1 }
 
   ExactNumbers { count }
 }

@@ -74,9 +74,6 @@ proof fn earlier_rows_stay(before: [u16], after: [u16], rows: Int) {
   require 0 <= rows <= before.size, rows <= after.size, before[..rows] == after[..rows]
   claim every i in 0..rows * lanes { has_gone_on(after, i) == has_gone_on(before, i) }
   claim every i in 0..=rows * lanes { place_in_queue(after, i) == place_in_queue(before, i) }
-
-  prove every i in 0..rows * lanes { has_gone_on(after, i) == has_gone_on(before, i) }
-  prove every i in 0..=rows * lanes { place_in_queue(after, i) == place_in_queue(before, i) }
 }
 
 proof fn places_in_row(went_on: [u16], row: Int) {
@@ -92,10 +89,6 @@ proof fn places_in_row(went_on: [u16], row: Int) {
       and if has_gone_on(went_on, i) {
         place_in_queue(went_on, i) < first + went_on[row].count_ones()
       }
-  }
-
-  prove every i in start..start + lanes {
-    has_gone_on(went_on, i) == has_bit(went_on[row], i - start)
   }
 
   prove every i in start..=start + lanes {
