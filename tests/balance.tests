@@ -34,6 +34,34 @@ test "every copy is counted once" (changes: [Change], seed: u8, count: u8, pick:
   }
 }
 
+fn expect_spread(spread: Spread, loads: [Load], held: fn(Load) -> Size) {
+  (total, slots) = (F64(loads.sum(load => held(load))), F64(loads.sum(load => load.weight)))
+  ratios = loads
+    .filter(load => load.weight > 0)
+    .map(load => F64(held(load)) / (total * F64(load.weight) / slots))
+    .sorted_by(ratio => ratio)
+  var squares = 0.0
+  for ratio in ratios { squares += (ratio - 1.0) * (ratio - 1.0) }
+  expect spread.lowest.is_near(ratios[0], 1e-9)
+    and spread.highest.is_near(ratios[ratios.size - 1], 1e-9)
+  expect spread.deviation.is_near((squares / F64(ratios.size)).sqrt(), 1e-9)
+}
+
+test "the figures compare each active shard with its share" (
+  changes: [Change],
+  seed: u8,
+  count: u8,
+  pick: Pick,
+) {
+  layout = model.layout_after(changes)
+  balance = layout.place_all(
+    model.random_keys(seed, 1 + count % 40),
+    model.copies_for(layout, pick),
+  ).balance()
+  expect_spread(balance.first_copies, balance.loads, load => load.first_copies)
+  expect_spread(balance.all_copies, balance.loads, load => load.all_copies)
+}
+
 // The lightest shard's share is 2,000 keys, so 8% is over three standard deviations.
 test "first copies follow the weights, even for keys that aren't random" {
   var layout = Layout([4, 9, 2, 7])
