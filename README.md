@@ -61,13 +61,38 @@ These are nanoseconds for each of ten million keys, at best of a few runs on a 2
 bench/review.stet times a whole capacity review: placements, balance figures and two plans for 100 million keys on 200 shards, and for 20 million on 12 and on 2,000. It takes a little over 2 seconds on those four cores, and 1.9 GiB, which is nearly all the keys and their placements. Placements take 4 bytes for each copy, and a plan takes 16 for each move.
 
 ## What's proved
-These hold for every call that returns. That calls don't panic is only tested.
-- `place` gives a key as many copies as were asked for, all on different shards. It refuses only if that's less than one, or more than there are shards with any weight.
-- Adding slots moves the first copy that `place` gives only into a new slot. So after a shard is added or grown, a first copy either stays or goes to that shard.
+`stet prove --list-claims` lists the claims. placement.stet says where a key belongs and how it moves, and proved.stet has the rules that span several calls.
+
+Placing keys:
+- `place_all` gives every key the same shards as `place`, in the same order. That covers the vector code, and the rounding of its single-precision estimates.
+- Both give a key as many copies as were asked for, all on different shards, and none on a shard of weight 0. They refuse only if that's less than one copy, or more than there are shards with any weight.
+- With either call, adding slots moves a first copy only into a new slot. So after a shard is added or grown, a first copy either stays or goes to that shard.
+- Asking for more copies keeps the shards that a key already had.
+
+Plans:
+- A plan takes each key off every shard that no longer holds it, and onto every shard that newly does, once each. It has no other moves, and they're in the keys' order. So it leaves each key on exactly its new shards, and no copy moves that could have stayed.
+- A plan is refused only if the wave limit is under 1, or either layout would refuse that many copies.
 - Every wave has at least one move, and no more than the caller's limit. The waves hold each of the plan's moves once, and there are as few as the limit allows.
-- A change to a layout that's refused leaves it as it was.
+
+Layouts and balance:
+- A layout has the weights that it was given, and a shard owns as many slots as its weight.
+- A shrink changes the owner of no remaining slot but those that the shard had. Undoing the latest growth restores every slot.
+- A layout that's saved and restored has the same weights, and places every key as before.
+- A layout or a change is refused only for a negative weight, an unknown shard, or too many slots or shards. A change that's refused leaves the layout as it was.
+- The balance's `loads` have each shard's weight, and its true numbers of first copies and of all copies.
+
+Where the proofs stop:
+- They're about calls that return. `place` is proved always to return or refuse, and `wave` not to panic if that wave exists. For the other calls, that's only tested.
+- The claims and the code share the formulas for one hop and for a replica's seed, so a mistake in those would pass the proofs.
+- They trust the compiler's vector instructions and Stet's parallel loops.
+- The bound on rounding uses the fact that F32 arithmetic is exact on certain whole numbers. The build establishes that by trying each of them, about a million, so it costs nothing at run time.
 
 ## What's only tested
-- `place_all` gives the same shards as `place`, and so keeps the same rules. It's compared with a separate slow model, on keys made to fall on the edges of rounding, and on millions of keys in a built program.
-- A plan's moves leave every key on exactly its new shards, and no copy moves that could have stayed. They're compared with the slow model's too.
-- The hash is the paper's, first copies follow the weights, a drained shard gets nothing, and the balance figures are right.
+- The hash is the paper's, and a key's shards never change between versions. They're compared with a separate slow model, and with answers that were worked out outside Stet.
+- First copies follow the weights, and replicas follow the weights of the shards that are left.
+- A shrink moves at most about twice as many first copies as the shard gives up.
+- The balance's lowest and highest loads and its deviation are right.
+- The built code agrees with the one-key version, with and without AVX-512, on keys that are made to fall on the edges of rounding. It also gives the recorded answers for millions of keys, on every core.
+
+## What's checked at run time
+`shards_of` and `wave` panic if they're given an index that doesn't exist.

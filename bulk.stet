@@ -44,6 +44,7 @@ pub fn Layout.place_all(self, keys: [u64], copies: Int = 1) -> Placements fails 
       and every i, key in keys { result.shards_of(i) == placement(@owners, key, copies) }
   }
 
+  // No two of a key's copies share a shard, and none is on a drained one.
   claim if succeeds {
     every i in 0..keys.size { @is_spread_over(result.shards_of(i), copies) }
   }

@@ -164,18 +164,6 @@ fn add_slots(edit owners: List<Shard>, edit runs: List<Run>, shard: Shard, count
   add_run(edit runs, shard, count)
 }
 
-spec fn has_run_added(before: [Run], after: [Run], shard: Shard, slots: Int) -> Bool {
-  last = after.last() else return slots == 0 and before.is_empty()
-  earlier = after[..after.size - 1]
-  (slots == 0 and after == before)
-    or (last.shard == shard and last.slots == slots and earlier == before)
-    or (last.shard == shard
-      and after.size == before.size
-      and earlier == before[..before.size - 1]
-      and before[before.size - 1].shard == shard
-      and last.slots == before[before.size - 1].slots + slots)
-}
-
 fn check_weight(weight: Int, others: Int) fails Problem {
   if weight < 0 { fail :negative_weight(weight) }
   if weight > max_slots - others { fail :too_many_slots }
@@ -226,4 +214,17 @@ fn add_run(edit runs: List<Run>, shard: Shard, slots: Size) {
   } else if slots > 0 {
     runs.push(Run { shard, slots })
   }
+}
+
+// The slots are either in a new last run, or were added to the one that was last.
+spec fn has_run_added(before: [Run], after: [Run], shard: Shard, slots: Int) -> Bool {
+  last = after.last() else return slots == 0 and before.is_empty()
+  earlier = after[..after.size - 1]
+  (slots == 0 and after == before)
+    or (last.shard == shard and last.slots == slots and earlier == before)
+    or (last.shard == shard
+      and after.size == before.size
+      and earlier == before[..before.size - 1]
+      and before[before.size - 1].shard == shard
+      and last.slots == before[before.size - 1].slots + slots)
 }

@@ -187,13 +187,13 @@ proof fn hop_is_whole(from: F32, stretch: F32, slots: SlotCount) {
   is_exact_in_f32(counted)
 }
 
-// The prover only knows that an F32 is near its true value, and not when it's exact. Those facts
-// are needed for few enough numbers that the build can try them all.
 const two_to_23_bits = 0x4b00_0000
 
+// The sum that a hop to slot n has before its last subtraction, if slots count from 1.
 fn shifted(n: Size) -> F32 { F32(n) + (two_to_23 - 1.0) }
 
-// Adds (1 + 2^-20) * (1 - 2^-20) / 2, with one rounding.
+// Adds (1 + 2^-20) * (1 - 2^-20) / 2, with one rounding. That's above any sum that has to round
+// down to x, and still below the tie.
 inline fn plus_nearly_half(x: F32) -> F32 {
   F32(1.00000095367431640625).mul_add(0.499999523162841796875, x)
 }
@@ -208,6 +208,9 @@ inline fn is_exact(n: Size) -> Bool {
     and (n == 0 or (high.bits() == n + (two_to_23_bits - 1) and plus_nearly_half(high) == high))
 }
 
+// The prover only knows that an F32 is near its true value, and not when it's exact. Those facts
+// are needed for few enough numbers that the build can try them all. If one failed, `count` would
+// stop short of it, and `is_exact_in_f32` couldn't be proved.
 type ExactNumbers { count: Size }
   claim every n in 0..@count { is_exact(n) }
 
