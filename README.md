@@ -76,7 +76,7 @@ Plans:
 
 Layouts and balance:
 - A layout has the weights that it was given, and a shard owns as many slots as its weight.
-- A shrink changes the owner of no remaining slot but those that the shard had. Undoing the latest growth restores every slot.
+- A shrink changes the owner of no remaining slot but those that the shard had. Raising a weight and then putting it back restores every slot.
 - A layout that's saved and restored has the same weights, and places every key as before.
 - A layout or a change is refused only for a negative weight, an unknown shard, or too many slots or shards. A change that's refused leaves the layout as it was.
 - The balance's `loads` have each shard's weight, and its true numbers of first copies and of all copies.
