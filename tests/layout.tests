@@ -1,4 +1,5 @@
 import shards { Layout, max_slots }
+import tasks
 
 test "new slots go at the end" {
   var layout = Layout([2, 0, 1])
@@ -53,4 +54,21 @@ test "undoing the latest growth restores the slots" (shard: Few, extra: u8) {
   layout.set_weight(shard, before.weights[shard] + extra)
   layout.set_weight(shard, before.weights[shard])
   expect layout.owners == before.owners
+}
+
+const small_machine = tasks.Limits { memory: 64 << 20 }
+
+// A thousand disks of 4 TB, weighed in megabytes.
+test "weights that add up to too much are refused before their slots fill the memory" {
+  expect tasks.isolated(
+    limits: small_machine,
+    () => Layout(List.filled(1000, 4_000_000)),
+  ) fails shards.Problem(:too_many_slots)
+}
+
+test "a damaged save is refused before its shards fill the memory" {
+  most = u32.max_value()
+  expect tasks.isolated(limits: small_machine, () => Layout.restore(most, [
+    most,
+  ])) fails shards.Problem(:unknown_shard(_))
 }
