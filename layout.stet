@@ -51,6 +51,9 @@ pub fn Layout.new(weights: [Int]) -> Layout fails Problem {
       and every weight in weights { weight >= 0 })
   claim if succeeds { result.weights == weights }
 
+  // Bad weights are refused before any memory is spent on them.
+  claim if fails { cost.memory() == 0 }
+
   var layout = Layout {}
   for at, weight in weights {
     invariant layout.weights == weights[..at] and layout.owners.size == weights[..at].sum()
@@ -70,6 +73,8 @@ pub fn Layout.restore(shard_count: Size, owners: [Shard]) -> Layout fails Proble
   claim if succeeds {
     result.weights.size == shard_count and result.owners == owners
   }
+
+  claim if fails { cost.memory() == 0 }
 
   if shard_count > u32.max_value() { fail :too_many_shards }
   if owners.size > max_slots { fail :too_many_slots }
@@ -98,6 +103,7 @@ pub fn Layout.add_shard(edit self, weight: Int) -> Shard fails Problem {
 
   claim if succeeds { only_gained(old @owners, @owners, result) }
   claim if succeeds { @owners.size == old @owners.size + weight } else { identical(self, old self) }
+  claim if fails { cost.memory() == 0 }
 
   if @weights.size >= u32.max_value() { fail :too_many_shards }
   check_weight(weight, others: @owners.size)
@@ -125,6 +131,7 @@ pub fn Layout.set_weight(edit self, shard: Shard, weight: Int) fails Problem {
   claim if succeeds { @weights == (old @weights).with_item_at(shard, weight) }
   claim if succeeds and weight >= (old @weights)[shard] { only_gained(old @owners, @owners, shard) }
   claim if fails { identical(self, old self) }
+  claim if fails { cost.memory() == 0 }
 
   current = @weights.get(shard) else fail :unknown_shard(shard)
   check_weight(weight, others: @owners.size - current)

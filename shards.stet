@@ -6,6 +6,7 @@ pub module
 part layout, placement, one_key, bulk, balance, moves
 part proofs/placement, proofs/bulk, proofs/balance, proofs/change, proofs/moves
 
+import cost
 import parallel
 import cpu/simd512
 import ./columns { Columns, blank }
