@@ -54,6 +54,8 @@ pub fn Layout.new(weights: [Int]) -> Layout fails Problem {
   // Bad weights are refused before any memory is spent on them.
   claim if fails { cost.memory() == 0 }
 
+  check_weights(weights)
+
   var layout = Layout {}
   for at, weight in weights {
     invariant layout.weights == weights[..at] and layout.owners.size == weights[..at].sum()
@@ -78,12 +80,12 @@ pub fn Layout.restore(shard_count: Size, owners: [Shard]) -> Layout fails Proble
 
   if shard_count > u32.max_value() { fail :too_many_shards }
   if owners.size > max_slots { fail :too_many_slots }
-
-  var weights = List<Size>.filled(shard_count, 0)
   for owner in owners {
     if owner >= shard_count { fail :unknown_shard(owner) }
-    weights[owner] += 1
   }
+
+  var weights = List<Size>.filled(shard_count, 0)
+  for owner in owners { weights[owner] += 1 }
 
   Layout {
     active_shards: weights.count(weight => weight > 0),
@@ -169,6 +171,21 @@ fn add_slots(edit owners: List<Shard>, edit runs: List<Run>, shard: Shard, count
 
   owners.grow_by(count, shard)
   add_run(edit runs, shard, count)
+}
+
+fn check_weights(weights: [Int]) fails Problem {
+  claim if succeeds {
+    every at, weight in weights { 0 <= weight <= max_slots - weights[..at].sum() }
+  }
+
+  if weights.size > u32.max_value() { fail :too_many_shards }
+  var slots = 0
+  for at, weight in weights {
+    invariant slots == weights[..at].sum()
+
+    check_weight(weight, others: slots)
+    slots += weight
+  }
 }
 
 fn check_weight(weight: Int, others: Int) fails Problem {
