@@ -120,8 +120,8 @@ fn Change.moves(self, keys: [u64], copies: Size, stage_size: Size) -> List<Move>
 
   var moves = List<Move>(), count: Size = 0
   for start in 0..keys.size by stage_size {
-    // The list may be longer than the moves that have been found so far.
-    invariant count <= moves.size
+    // The list may be longer than the moves that have been found so far, but not by any amount.
+    invariant count <= moves.size <= 8 * count
       and moves[..count] == @planned(keys, copies, 0, min(start, keys.size))
 
     count = @add_stage(keys, start, min(start + stage_size, keys.size), copies, edit moves, count)
@@ -147,6 +147,7 @@ fn Change.add_stage(
   proved require @has_room_for(copies), start < end <= keys.size
   proved require written <= moves.size, moves[..written] == @planned(keys, copies, 0, start)
   claim result <= moves.size and moves[..result] == @planned(keys, copies, 0, end)
+  claim written <= result and moves.size <= max(old moves.size, 8 * result)
 
   stage = keys[start..end]
   size = batch_size(stage.size, copies)
@@ -191,6 +192,7 @@ fn Change.add_stage(
 fn make_room(edit moves: List<Move>, count: Size, keys_done: Size, key_count: Size) {
   require 0 < keys_done <= key_count
   claim moves.size >= count and (old moves).is_prefix_of(moves)
+  claim moves.size <= max(old moves.size, 8 * count)
 
   unwritten = Move { key_index: 0, from: 0, to: 0 }
   if moves.is_empty() {
