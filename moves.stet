@@ -120,7 +120,7 @@ fn Change.moves(self, keys: [u64], copies: Size, stage_size: Size) -> List<Move>
 
   var moves = List<Move>(), count: Size = 0
   for start in 0..keys.size by stage_size {
-    // The list may be longer than the moves that have been found so far, but not by any amount.
+    // The list may be longer than the moves that have been found so far, up to a limit.
     invariant count <= moves.size <= 8 * count
       and moves[..count] == @planned(keys, copies, 0, min(start, keys.size))
 
@@ -189,6 +189,7 @@ fn Change.add_stage(
 
 // Growing a list clears its new items on one core, while a new list's memory isn't touched until
 // it's written. So the first moves that are found are used to guess how many there will be in all.
+// The first keys may be nothing like the rest, so the guess is only trusted so far.
 fn make_room(edit moves: List<Move>, count: Size, keys_done: Size, key_count: Size) {
   require 0 < keys_done <= key_count
   claim moves.size >= count and (old moves).is_prefix_of(moves)
@@ -197,7 +198,7 @@ fn make_room(edit moves: List<Move>, count: Size, keys_done: Size, key_count: Si
   unwritten = Move { key_index: 0, from: 0, to: 0 }
   if moves.is_empty() {
     to_come = Int(i128(count) * i128(key_count - keys_done) / i128(keys_done))
-    moves = List.filled(count + to_come + to_come / 16, unwritten)
+    moves = List.filled(min(count + to_come + to_come / 16, 8 * count), unwritten)
   } else {
     moves.grow_to(count, unwritten)
   }
