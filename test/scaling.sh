@@ -1,0 +1,5 @@
+#!/bin/sh
+# The built bulk calls take about as long for each key on many shards as on few.
+set -e
+stet build tests/scaling.stet --quiet -o tmp/scaling
+tmp/scaling
