@@ -2,34 +2,42 @@
 
 import shards { Layout }
 
-data TooSlow { work: Text, with_few_shards: Duration, with_many: Duration }
+data TooSlow { heavy: Size, copies: Int, with_few_shards: Duration, with_many: Duration }
 
-fn best_time(work: fn() fails shards.Problem) -> Duration {
+// Draws run out if there are many copies, or if the heavy shards leave little for the others.
+fn layout_of(heavy: Size, light: Size) -> Layout {
+  Layout(List.filled(heavy, 400_000) + List.filled(light, 1))
+}
+
+fn time_review(before: Layout, copies: Int) -> Duration {
+  keys = List.filled_by(200_000 / copies, id => u64(id))
+  var after = copy before
+  after.set_weight(5, 0)
+
   var best = forever
   for _ in 0..3 {
     start = Clock.monotonic()
-    work()
+    loads = before.place_all(keys, copies).balance().loads
+    plan = before.plan_moves(after, keys, copies, wave_limit: 1000)
     best = min(best, Clock.monotonic() - start)
+    if plan.moves.size < loads[5].all_copies { panic("a drained shard's copies all move") }
   }
 
   best
 }
 
-// More shards take a few more hops. The rest of the allowance is for a busy machine.
-fn compare(title: Str, few: Layout, many: Layout, work: fn(Layout) fails shards.Problem) {
-  with_few_shards = best_time(() => work(few))
-  with_many = best_time(() => work(many))
-  if with_many > with_few_shards * 8 + 200ms {
-    fail TooSlow { work: title, with_few_shards, with_many }
-  }
-}
-
 fn main() {
-  keys = List.filled_by(16_384, id => u64(id))
-  (few, many) = (Layout(List.filled(200, 1)), Layout(List.filled(20_000, 1)))
-  compare("placing 80 copies", few, many, layout => {
-    if layout.place_all(keys, 80).key_count() != keys.size { panic("every key is placed") }
-  })
+  for heavy in 0..=2 {
+    for copies in [1, 3, 16, 64, 80] {
+      with_few_shards = time_review(layout_of(heavy, 200), copies)
+      with_many = time_review(layout_of(heavy, 20_000), copies)
+
+      // More shards take a few more hops. The rest of the allowance is for a busy machine.
+      if with_many > with_few_shards * 8 + 200ms {
+        fail TooSlow { heavy, copies, with_few_shards, with_many }
+      }
+    }
+  }
 
   Console.print("the time hardly depends on the number of shards")
 }
