@@ -43,7 +43,7 @@ A key is a u64, so hash longer ones first. A bad weight, shard, number of copies
 ## How keys are placed
 A shard of weight w owns w slots, and new slots go at the end. A slot takes four bytes, and there can be 2^31 - 1 of them, but fewer are faster and just as even, so prefer weights of 1 and 2 to 1,000 and 2,000.
 
-A key's first copy goes to the slot that Lamping and Veach's algorithm gives it. For each replica, the key is drawn again with another seed, until it lands on a shard that it isn't on yet. After 64 draws, it draws among just the other shards' slots. That takes a walk through the layout, so it's slow where one shard outweighs thousands of others together.
+A key's first copy goes to the slot that Lamping and Veach's algorithm gives it. For each replica, the key is drawn again with another seed, until it lands on a shard that it isn't on yet. After 64 draws, it draws among just the other shards' slots. Draws run out where a few shards have nearly all the weight, or a key has about 60 copies or more. Such a key takes from 0.2 to a few microseconds in bulk. `place` walks through the whole layout for each copy that's left, which can take a millisecond for a key on 10,000 shards.
 
 When slots are added, first copies only move into them, but some replicas move between the old shards too. In the example, that's 5% of the moves. Shrinking a shard moves up to about twice as many first copies as it gives up, because jump hashing can only drop its last slots.
 

@@ -188,17 +188,20 @@ fn Layout.draw_unused_shards(self, keys: [u64], edit chosen: Columns) {
   spec copies = old chosen.copies
   claim chosen.has_shape(keys.size, copies) and @has_placed(keys, chosen)
 
-  var shards = List<Shard>.filled(chosen.copies, 0)
+  index = @index_runs()
+  var shards = List<Shard>.filled(chosen.copies, 0), taken = List<Int>()
   for i, key in keys {
     invariant every later in i..keys.size {
       every n in 0..copies { chosen.at(n, later) == (old chosen).at(n, later) }
     }
 
+    taken.clear()
     spec (before, wanted) = (chosen, placement(@owners, key, copies))
     for number in 0..chosen.copies {
       invariant chosen.has_shape(keys.size, copies)
         and shards.size == copies
         and shards[..number] == wanted[..number]
+      invariant are_runs_on(taken, @runs, shards[..number])
       invariant every n in 0..copies {
         every other in 0..keys.size {
           chosen.at(n, other)
@@ -208,8 +211,9 @@ fn Layout.draw_unused_shards(self, keys: [u64], edit chosen: Columns) {
 
       proof next_copy(self, key, copies, number)
       edit shard = chosen.column(number)[i]
-      if shard == blank { shard = @draw_unused_shard(key, shards[..number]) }
+      if shard == blank { shard = @draw_past_runs(key, shards[..number], taken, index) }
       shards[number] = shard
+      @take_runs(shards[..number + 1], edit taken, index)
     }
   }
 }

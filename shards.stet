@@ -3,8 +3,8 @@
 
 pub module
 
-part layout, placement, one_key, bulk, balance, moves
-part proofs/placement, proofs/bulk, proofs/balance, proofs/change, proofs/moves
+part layout, placement, one_key, bulk, run_index, balance, moves
+part proofs/placement, proofs/bulk, proofs/run_index, proofs/balance, proofs/change, proofs/moves
 
 import cost
 import parallel

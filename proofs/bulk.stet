@@ -190,6 +190,7 @@ proof fn next_copy(layout: Layout, key: u64, copies: Int, number: Int) {
   spec drawn = after_draws(layout.owners, key, copies, max_draws)
   spec all = placement(layout.owners, key, copies)
   claim layout.is_spread_over(all[..number], number)
+  claim layout.is_spread_over(all[..number + 1], number + 1)
   claim if number < drawn.size {
     all[number] == drawn[number] and drawn[number] != blank
   } else {

@@ -24,6 +24,12 @@ test "so are keys whose draws run out" {
   expect_as_if_placed_alone(Layout([1, 300, 2, 0, 1, 1]), model.random_keys(2, 200), each(2, 5))
 }
 
+test "so are keys whose draws run out where each shard's slots are scattered" {
+  owners =
+    List.filled_by(1500, slot => u32(if slot % 150 == 0 { 2 + slot % 4 } else { slot / 7 % 2 }))
+  expect_as_if_placed_alone(Layout.restore(6, owners), model.random_keys(4, 100), each(3, 4))
+}
+
 test "so are keys with more copies than there are draws" {
   expect_as_if_placed_alone(Layout(List.filled(70, 1)), model.random_keys(3, 35), each(64, 65, 70))
 }

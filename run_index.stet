@@ -1,0 +1,88 @@
+// Makes the last resort's draw for the bulk calls. Where `draw_unused_shard` walks through all of a
+// layout's runs, this only steps over those of the shards that the key is on.
+
+part of shards
+
+// Where each of a layout's runs starts, and the numbers of each shard's runs.
+type RunIndex { starts: List<Int>, of_shard: List<List<Int>> }
+
+fn Layout.index_runs(self) -> RunIndex {
+  claim @is_indexed_by(result)
+
+  var starts = List<Int>(), of_shard = List.filled(@weights.size, List<Int>()), start = 0
+  for number, run in @runs {
+    invariant start == run_start(@runs, number) and starts.size == number
+    invariant every n, at in starts { at == run_start(@runs, n) }
+    invariant of_shard.size == @weights.size
+      and every shard, numbers in of_shard { are_runs_on(numbers, @runs[..number], [u32(shard)]) }
+
+    starts.push(start)
+    of_shard[run.shard].push(number)
+    start += run.slots
+  }
+
+  RunIndex { starts, of_shard }
+}
+
+// `taken` has the numbers of the chosen shards' runs, in order.
+fn Layout.draw_past_runs(self, key: u64, chosen: [Shard], taken: [Int], index: RunIndex) -> Shard {
+  proved require has_slots(@owners), chosen.size < @active_shards
+  proved require @is_spread_over(chosen, chosen.size)
+  proved require @is_indexed_by(index), are_runs_on(taken, @runs, chosen)
+  claim result == last_resort(@owners, key, chosen)
+
+  proof unused_slots_add_up(self, chosen)
+  proof some_slot_is_unused(self, chosen)
+  unused_count = @owners.size - chosen.sum(shard => @weights[shard])
+  var slot: Int = jump.slot_of(seed_of(key, max_draws + chosen.size), unused_count)
+  spec target = drawn_slot(key, max_draws + chosen.size, unused_count)
+  for at, number in taken {
+    // If no later run is taken, `slot` is the one that was drawn.
+    invariant @is_counted_past(chosen, run_after(taken, at), target, slot)
+
+    proof gap_is_unused(self, chosen, run_after(taken, at), number)
+    if index.starts[number] > slot {
+      proof gap_has_drawn_slot(self, chosen, run_after(taken, at), number, target, slot)
+      return @owners[slot]
+    }
+
+    proof run_is_unused(@owners, chosen, run_start(@runs, number), @runs[number])
+    slot += @runs[number].slots
+  }
+
+  proof gap_is_unused(self, chosen, run_after(taken, taken.size), @runs.size)
+  proof gap_has_drawn_slot(self, chosen, run_after(taken, taken.size), @runs.size, target, slot)
+  @owners[slot]
+}
+
+// Adds the runs of the shard that was chosen last to `taken`.
+fn Layout.take_runs(self, chosen: [Shard], edit taken: List<Int>, index: RunIndex) {
+  proved require chosen.size > 0, @is_spread_over(chosen, chosen.size), @is_indexed_by(index)
+  proved require are_runs_on(taken, @runs, chosen[..chosen.size - 1])
+  claim are_runs_on(taken, @runs, chosen)
+
+  merge_in(edit taken, index.of_shard[chosen[chosen.size - 1]])
+}
+
+// Adds some new numbers to a list, and keeps it in order. It's filled in from its end.
+fn merge_in(edit numbers: List<Int>, added: [Int]) {
+  proved require is_rising(numbers),
+    is_rising(added),
+    every number in added { not numbers.has(number) }
+  claim is_merge_of(numbers, old numbers, added)
+
+  var kept: Int = numbers.size
+  numbers.grow_by(added.size, 0)
+  for at, number in reverse added {
+    invariant is_merging(numbers, old numbers, kept, added, at)
+
+    while kept > 0 and numbers[kept - 1] > number {
+      invariant is_merging(numbers, old numbers, kept, added, at + 1)
+
+      numbers[kept + at] = numbers[kept - 1]
+      kept -= 1
+    }
+
+    numbers[kept + at] = number
+  }
+}
