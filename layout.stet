@@ -51,6 +51,9 @@ pub fn Layout.new(weights: [Int]) -> Layout fails Problem {
       and every weight in weights { weight >= 0 })
   claim if succeeds { result.weights == weights }
 
+  // That leaves one choice of slots, so the same weights always place every key the same way.
+  claim if succeeds { result.owners.is_sorted() }
+
   // Bad weights are refused before any memory is spent on them.
   claim if fails { cost.memory() == 0 }
 
@@ -59,6 +62,7 @@ pub fn Layout.new(weights: [Int]) -> Layout fails Problem {
   var layout = Layout {}
   for at, weight in weights {
     invariant layout.weights == weights[..at] and layout.owners.size == weights[..at].sum()
+    invariant layout.owners.is_sorted()
 
     _ = layout.add_shard(weight)
   }
