@@ -410,11 +410,10 @@ simd fn Round.put_back(self, edit found: [u32]) {
 }
 
 // Spreads the first items of `packed` over the selected lanes. AVX2 can only do half a row at once.
+// Asking `has_avx512()` here would make each importer's release prove the whole package again.
 inline fn unpack(packed: [u32], selected: u16, others: [u32; lanes]) -> [u32; lanes] {
   require packed.size == lanes
   claim same as unpack_whole_row
-
-  if has_avx512() { return unpack_whole_row(packed, selected, others) }
 
   var row = copy others
   for half in 0..2 {
@@ -431,7 +430,8 @@ inline fn unpack(packed: [u32], selected: u16, others: [u32; lanes]) -> [u32; la
   row
 }
 
-inline fn unpack_whole_row(packed: [u32], selected: u16, others: [u32; lanes]) -> [u32; lanes] {
+// The plain version, which only the claim and the tests use.
+fn unpack_whole_row(packed: [u32], selected: u16, others: [u32; lanes]) -> [u32; lanes] {
   require packed.size == lanes
   claim every k in 0..lanes {
     result[k] == if has_bit(selected, k) { packed[bits_below(selected, k)] } else { others[k] }
