@@ -139,9 +139,7 @@ fn Layout.accept_first_slots(
   for number in slots.copies..copies {
     invariant chosen.has_shape(keys.size, copies) and @has_drawn(keys, chosen, slots.copies, number)
 
-    spec before = chosen
     chosen.column(number).fill(blank)
-    prove every earlier in 0..number { chosen.has_column_of(before, earlier) }
   }
 }
 

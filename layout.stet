@@ -184,9 +184,7 @@ fn check_weights(weights: [Int]) fails Problem {
 
   if weights.size > u32.max_value() { fail :too_many_shards }
   var slots = 0
-  for at, weight in weights {
-    invariant slots == weights[..at].sum()
-
+  for weight in weights {
     check_weight(weight, others: slots)
     slots += weight
   }

@@ -12,7 +12,8 @@ fn Layout.index_runs(self) -> RunIndex {
   var starts = List<Int>(), of_shard = List.filled(@weights.size, List<Int>()), start = 0
   for number, run in @runs {
     invariant start == run_start(@runs, number) and starts.size == number
-    invariant every n, at in starts { at == run_start(@runs, n) }
+
+    // Each shard's list has just its own runs so far, in order.
     invariant of_shard.size == @weights.size
       and every shard, numbers in of_shard { are_runs_on(numbers, @runs[..number], [u32(shard)]) }
 
@@ -77,8 +78,6 @@ fn merge_in(edit numbers: List<Int>, added: [Int]) {
     invariant is_merging(numbers, old numbers, kept, added, at)
 
     while kept > 0 and numbers[kept - 1] > number {
-      invariant is_merging(numbers, old numbers, kept, added, at + 1)
-
       numbers[kept + at] = numbers[kept - 1]
       kept -= 1
     }

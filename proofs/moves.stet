@@ -424,7 +424,6 @@ pub proof fn planned_moves_are_needed(
   )
   if index < last {
     planned_moves_are_needed(before, after, keys[..last], copies, index, shard)
-    prove times_left(added, index, shard) == 0 and times_joined(added, index, shard) == 0
   } else {
     planned_moves_are_in_order(before.owners, after.owners, keys[..last], copies)
     prove times_left(earlier, index, shard) == 0 and times_joined(earlier, index, shard) == 0

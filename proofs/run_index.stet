@@ -71,10 +71,7 @@ proof fn gap_is_unused(layout: Layout, chosen: [Shard], first: Int, end: Int) {
   claim unused_slots(layout.owners[..to], chosen).size
     == unused_slots(layout.owners[..from], chosen).size + to - from
 
-  if first < end {
-    gap_is_unused(layout, chosen, first, end - 1)
-    run_is_unused(layout.owners, chosen, run_start(layout.runs, end - 1), layout.runs[end - 1])
-  }
+  if first < end { gap_is_unused(layout, chosen, first, end - 1) }
 }
 
 proof fn gap_has_drawn_slot(

@@ -47,6 +47,7 @@ proof fn hop_is_right_or_in_doubt(
   if to <= F32(slots) {
     if top == u32.max_value() { wrapped_top_goes_nowhere(slot, stretch) }
     if to <= from {
+      // A hop that doesn't go forward always fails the test.
       going_back_is_doubted(to, top, from)
     } else {
       counted = whole_hop(from, stretch)
