@@ -38,14 +38,14 @@ demo/main.stet is a longer example. Build it with `stet build demo/main.stet -o 
 | `placements.balance()` | Counts each shard's copies, and gives the lowest and highest load and the deviation, against its share by weight. |
 | `before.plan_moves(after, keys, copies, wave_limit)` | Plans the moves between any two layouts. Read the result with `wave_count()` and `wave(number)`. |
 
-A key is a u64, so hash longer ones first. A bad weight, shard, number of copies or wave limit fails with a `Problem`, and changes nothing.
+A key is a u64, so hash longer ones first. Ids that count up by 1 can be used as they are, but those with a wider step, such as 1,000 or 2^32, can spread up to three times less evenly than hashes do. Someone who can choose keys can put them all on one shard, so give those a secret hash. A bad weight, shard, number of copies or wave limit fails with a `Problem`, and changes nothing.
 
 ## How keys are placed
 A shard of weight w owns w slots, and new slots go at the end. A slot takes four bytes, and there can be 2^31 - 1 of them, but fewer are faster and just as even, so prefer weights of 1 and 2 to 1,000 and 2,000.
 
 A key's first copy goes to the slot that Lamping and Veach's algorithm gives it. For each replica, the key is drawn again with another seed, until it lands on a shard that it isn't on yet. After 64 draws, it draws among just the other shards' slots. Draws run out where a few shards have nearly all the weight, or a key has about 60 copies or more. Such a key takes from 0.2 to a few microseconds in bulk. `place` walks through the whole layout for each copy that's left, which can take a millisecond for a key on 10,000 shards.
 
-When slots are added, first copies only move into them, but some replicas move between the old shards too. In the example, that's 5% of the moves. Shrinking a shard moves up to about twice as many first copies as it gives up, because jump hashing can only drop its last slots.
+When slots are added, first copies only move into them, but some replicas move between the old shards too. In the example, that's 5% of the moves. Each slot that a shard gives up moves up to two slots' worth of first copies, because jump hashing can only drop its last slots. For a shard with most of the weight, that's far more than its load falls by.
 
 ## Speed
 These are nanoseconds for each of ten million keys, at best of a few runs on a 2.7 GHz Xeon with AVX-512. The plan is for a tenth more shards. With only AVX2, the bulk calls take about twice as long. To measure your own machine, build with `stet build bench/main.stet -o tmp/bench`, and run `tmp/bench`.
@@ -60,6 +60,8 @@ These are nanoseconds for each of ten million keys, at best of a few runs on a 2
 
 bench/review.stet times a whole capacity review: placements, balance figures and two plans for 100 million keys on 200 shards, and for 20 million on 12 and on 2,000. It takes a little over 2 seconds on those four cores, and 1.9 GiB, which is nearly all the keys and their placements. Placements take 4 bytes for each copy, and a plan takes 16 for each move.
 
+Each shrink goes through all the slots, at about 2 or 3 ms for a million. So shrinking every one of 10,000 shards of weight 100 takes 20 seconds.
+
 ## What's proved
 `stet prove --list-claims` lists the claims. placement.stet says where a key belongs and how it moves, and proved.stet has the rules that span several calls.
 
@@ -73,26 +75,29 @@ Plans:
 - A plan takes each key off every shard that no longer holds it, and onto every shard that newly does, once each. It has no other moves, and they're in the keys' order. So it leaves each key on exactly its new shards, and no copy moves that could have stayed.
 - A plan is refused only if the wave limit is under 1, or either layout would refuse that many copies.
 - Every wave has at least one move, and no more than the caller's limit. The waves hold each of the plan's moves once, and there are as few as the limit allows.
+- While a plan is made, its list never has more than eight places for each move that's been found.
 
 Layouts and balance:
-- A layout has the weights that it was given, and a shard owns as many slots as its weight.
+- A layout has the weights that it was given, and a shard owns as many slots as its weight. A new layout's slots are in the shards' order, so the same weights always place a key the same way.
 - A shrink changes the owner of no remaining slot but those that the shard had. Raising a weight and then putting it back restores every slot.
 - A layout that's saved and restored has the same weights, and places every key as before.
-- A layout or a change is refused only for a negative weight, an unknown shard, or too many slots or shards. A change that's refused leaves the layout as it was.
+- A layout or a change is refused only for a negative weight, an unknown shard, or too many slots or shards. A change that's refused leaves the layout as it was, and no refusal takes any memory first.
 - The balance's `loads` have each shard's weight, and its true numbers of first copies and of all copies.
 
 Where the proofs stop:
 - They're about calls that return. `place` is proved always to return or refuse, and `wave` not to panic if that wave exists. For the other calls, that's only tested.
-- The claims and the code share the formulas for one hop and for a replica's seed, so a mistake in those would pass the proofs.
-- They trust the compiler's vector instructions and Stet's parallel loops.
+- The claims and the code share the formulas for one hop and for a replica's seed, and the limit of 64 draws, so a mistake in those would pass the proofs.
+- They trust the compiler's vector instructions, Stet's parallel loops and its model of memory.
 - The bound on rounding uses the fact that F32 arithmetic is exact on certain whole numbers. The build establishes that by trying each of them, about a million, so it costs nothing at run time.
 
 ## What's only tested
 - The hash is the paper's, and a key's shards never change between versions. They're compared with a separate slow model, and with answers that were worked out outside Stet.
 - First copies follow the weights, and replicas follow the weights of the shards that are left.
-- A shrink moves at most about twice as many first copies as the shard gives up.
+- A shrink moves at most two slots' worth of first copies for each slot that's given up.
 - The balance's lowest and highest loads and its deviation are right.
 - The built code agrees with the one-key version, with and without AVX-512, on keys that are made to fall on the edges of rounding. It also gives the recorded answers for millions of keys, on every core.
+- The bulk calls aren't much slower on 20,000 shards than on 200, even where draws run out.
+- Another program can add the package, and release the example above.
 
 ## What's checked at run time
 `shards_of` and `wave` panic if they're given an index that doesn't exist.
