@@ -81,13 +81,13 @@ Layouts and balance:
 - A layout has the weights that it was given, and a shard owns as many slots as its weight. A new layout's slots are in the shards' order, so the same weights always place a key the same way.
 - A shrink changes the owner of no remaining slot but those that the shard had. Raising a weight and then putting it back restores every slot.
 - A layout that's saved and restored has the same weights, and places every key as before.
-- A layout or a change is refused only for a negative weight, an unknown shard, or too many slots or shards. A change that's refused leaves the layout as it was, and no refusal takes any memory first.
+- A layout or a change is refused only for a negative weight, an unknown shard, or too many slots or shards. A change that's refused leaves the layout as it was.
 - The balance's `loads` have each shard's weight, and its true numbers of first copies and of all copies.
 
 Where the proofs stop:
 - They're about calls that return. `place` is proved always to return or refuse, and `wave` not to panic if that wave exists. For the other calls, that's only tested.
 - The claims and the code share the formulas for one hop and for a replica's seed, and the limit of 64 draws, so a mistake in those would pass the proofs.
-- They trust the compiler's vector instructions, Stet's parallel loops and its model of memory.
+- They trust the compiler's vector instructions and Stet's parallel loops.
 - The bound on rounding uses the fact that F32 arithmetic is exact on certain whole numbers. The build establishes that by trying each of them, about a million, so it costs nothing at run time.
 
 ## What's only tested
@@ -96,6 +96,7 @@ Where the proofs stop:
 - A shrink moves at most two slots' worth of first copies for each slot that's given up.
 - The balance's lowest and highest loads and its deviation are right.
 - The built code agrees with the one-key version, with and without AVX-512, on keys that are made to fall on the edges of rounding. It also gives the recorded answers for millions of keys, on every core.
+- A bad layout or change is refused before memory is spent on it.
 - The bulk calls aren't much slower on 20,000 shards than on 200, even where draws run out.
 - Another program can add the package, and release the example above.
 

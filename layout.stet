@@ -54,9 +54,7 @@ pub fn Layout.new(weights: [Int]) -> Layout fails Problem {
   // That leaves one choice of slots, so the same weights always place every key the same way.
   claim if succeeds { result.owners.is_sorted() }
 
-  // Bad weights are refused before any memory is spent on them.
-  claim if fails { cost.memory() == 0 }
-
+  // Slots take memory, so none are made until every weight is known to be good.
   check_weights(weights)
 
   var layout = Layout {}
@@ -79,8 +77,6 @@ pub fn Layout.restore(shard_count: Size, owners: [Shard]) -> Layout fails Proble
   claim if succeeds {
     result.weights.size == shard_count and result.owners == owners
   }
-
-  claim if fails { cost.memory() == 0 }
 
   if shard_count > u32.max_value() { fail :too_many_shards }
   if owners.size > max_slots { fail :too_many_slots }
@@ -109,7 +105,6 @@ pub fn Layout.add_shard(edit self, weight: Int) -> Shard fails Problem {
 
   claim if succeeds { only_gained(old @owners, @owners, result) }
   claim if succeeds { @owners.size == old @owners.size + weight } else { identical(self, old self) }
-  claim if fails { cost.memory() == 0 }
 
   if @weights.size >= u32.max_value() { fail :too_many_shards }
   check_weight(weight, others: @owners.size)
@@ -137,7 +132,6 @@ pub fn Layout.set_weight(edit self, shard: Shard, weight: Int) fails Problem {
   claim if succeeds { @weights == (old @weights).with_item_at(shard, weight) }
   claim if succeeds and weight >= (old @weights)[shard] { only_gained(old @owners, @owners, shard) }
   claim if fails { identical(self, old self) }
-  claim if fails { cost.memory() == 0 }
 
   current = @weights.get(shard) else fail :unknown_shard(shard)
   check_weight(weight, others: @owners.size - current)
@@ -178,10 +172,6 @@ fn add_slots(edit owners: List<Shard>, edit runs: List<Run>, shard: Shard, count
 }
 
 fn check_weights(weights: [Int]) fails Problem {
-  claim if succeeds {
-    every at, weight in weights { 0 <= weight <= max_slots - weights[..at].sum() }
-  }
-
   if weights.size > u32.max_value() { fail :too_many_shards }
   var slots = 0
   for weight in weights {

@@ -6,7 +6,6 @@ pub module
 part layout, placement, one_key, bulk, run_index, balance, moves
 part proofs/placement, proofs/bulk, proofs/run_index, proofs/balance, proofs/change, proofs/moves
 
-import cost
 import parallel
 import cpu/simd512
 import ./columns { Columns, blank }

@@ -1,4 +1,4 @@
-import shards { Layout, max_slots }
+import shards { Layout, Shard, max_slots }
 import tasks
 
 test "new slots go at the end" {
@@ -71,4 +71,34 @@ test "a damaged save is refused before its shards fill the memory" {
   expect tasks.isolated(limits: small_machine, () => Layout.restore(most, [
     most,
   ])) fails shards.Problem(:unknown_shard(_))
+}
+
+type Heavy = Int where 20_000_000 <= it <= max_slots
+
+fn is_refused(attempt: concurrent fn() fails shards.Problem) -> Bool {
+  tasks.isolated(limits: small_machine, () => attempt()) catch shards.Problem(_) { return true }
+  false
+}
+
+test "whatever is refused, it's refused in a small memory" (
+  before: [Heavy],
+  heavy: Heavy,
+  after: [Int],
+  owners: [Shard],
+) {
+  bad = each(-1, max_slots - heavy + 1, Int.max_value())
+  weights = before.map(weight => Int(weight)) + [heavy, bad] + after
+  expect is_refused(() => { _ = Layout(weights) })
+  expect is_refused(() => { _ = Layout.restore(heavy, owners + [u32(heavy)]) })
+
+  too_much = if bad < 0 { bad } else { max(bad, max_slots) }
+  expect is_refused(() => {
+    var layout = Layout([1, 1])
+    _ = layout.add_shard(too_much)
+  })
+
+  expect is_refused(() => {
+    var layout = Layout([1, 1])
+    layout.set_weight(0, too_much)
+  })
 }
