@@ -9,6 +9,8 @@ pub type Layout {
   pub readonly weights: List<Size> = [],
   // Each slot's shard.
   pub readonly owners: List<Shard> = [],
+  // Each shard's rack, if it has one.
+  pub readonly racks: List<Rack?> = [],
   // How many shards have any weight, which is the most copies that a key can have.
   pub readonly active_shards: Size = 0,
   // The same slots as `owners`, in a form that's quicker to walk through.
@@ -19,6 +21,7 @@ pub type Layout {
   // A shard owns as many slots as its weight.
   claim every shard, weight in @weights { weight == slots_owned(@owners, shard) }
   claim are_runs_of(@runs, @owners)
+  claim @racks.size == @weights.size
 
 // Some slots in a row that have the same owner.
 type Run { shard: Shard, slots: Size }
@@ -49,7 +52,7 @@ pub fn Layout.new(weights: [Int]) -> Layout fails Problem {
     == (weights.size <= u32.max_value()
       and weights.sum() <= max_slots
       and every weight in weights { weight >= 0 })
-  claim if succeeds { result.weights == weights }
+  claim if succeeds { result.weights == weights and has_no_racks(result.racks) }
 
   // That leaves one choice of slots, so the same weights always place every key the same way.
   claim if succeeds { result.owners.is_sorted() }
@@ -60,7 +63,7 @@ pub fn Layout.new(weights: [Int]) -> Layout fails Problem {
   var layout = Layout {}
   for at, weight in weights {
     invariant layout.weights == weights[..at] and layout.owners.size == weights[..at].sum()
-    invariant layout.owners.is_sorted()
+    invariant layout.owners.is_sorted() and has_no_racks(layout.racks)
 
     _ = layout.add_shard(weight)
   }
@@ -68,14 +71,15 @@ pub fn Layout.new(weights: [Int]) -> Layout fails Problem {
   layout
 }
 
-// Rebuilds a layout from its `weights.size` and its `owners`, which are all that need be saved.
+// Rebuilds a layout that has no racks from its `weights.size` and its `owners`, which are all that
+// need be saved.
 pub fn Layout.restore(shard_count: Size, owners: [Shard]) -> Layout fails Problem {
   claim succeeds
     == (shard_count <= u32.max_value()
       and owners.size <= max_slots
       and every owner in owners { owner < shard_count })
   claim if succeeds {
-    result.weights.size == shard_count and result.owners == owners
+    result.weights.size == shard_count and result.owners == owners and has_no_racks(result.racks)
   }
 
   if shard_count > u32.max_value() { fail :too_many_shards }
@@ -91,16 +95,19 @@ pub fn Layout.restore(shard_count: Size, owners: [Shard]) -> Layout fails Proble
     active_shards: weights.count(weight => weight > 0),
     weights,
     owners,
+    racks: List.filled(shard_count, none),
     runs: runs_of(owners),
   }
 }
 
 // Adds a shard, and returns its number. The only first copies that move are those that go to it.
-pub fn Layout.add_shard(edit self, weight: Int) -> Shard fails Problem {
+pub fn Layout.add_shard(edit self, weight: Int, rack: Rack? = none) -> Shard fails Problem {
   claim succeeds
     == (0 <= weight <= max_slots - old @owners.size and old @weights.size < u32.max_value())
   claim if succeeds {
-    result == old @weights.size and @weights == old @weights + [weight]
+    result == old @weights.size
+      and @weights == old @weights + [weight]
+      and @racks == old @racks + [rack]
   }
 
   claim if succeeds { only_gained(old @owners, @owners, result) }
@@ -111,12 +118,13 @@ pub fn Layout.add_shard(edit self, weight: Int) -> Shard fails Problem {
 
   shard = u32(@weights.size)
   @weights.push(weight)
+  @racks.push(rack)
   @active_shards += Int(weight > 0)
   add_slots(edit @owners, edit @runs, shard, weight)
   shard
 }
 
-// Changes a shard's weight. A weight of 0 drains the shard, which keeps its number.
+// Changes a shard's weight. A weight of 0 drains the shard, which keeps its number and its rack.
 //
 // If the weight rises, the only first copies that move are those that go to this shard. If it
 // falls, other shards trade some too, though on average no more than this one gives up.
@@ -131,6 +139,7 @@ pub fn Layout.set_weight(edit self, shard: Shard, weight: Int) fails Problem {
   claim if succeeds and weight <= (old @weights)[shard] { only_lost(old @owners, @owners, shard) }
   claim if succeeds { @weights == (old @weights).with_item_at(shard, weight) }
   claim if succeeds and weight >= (old @weights)[shard] { only_gained(old @owners, @owners, shard) }
+  claim @racks == old @racks
   claim if fails { identical(self, old self) }
 
   current = @weights.get(shard) else fail :unknown_shard(shard)

@@ -3,7 +3,7 @@
 
 pub module
 
-part layout, placement, one_key, bulk, run_index, balance, moves
+part layout, racks, placement, one_key, bulk, run_index, balance, moves
 part proofs/placement, proofs/bulk, proofs/run_index, proofs/balance, proofs/change, proofs/moves
 
 import parallel
@@ -16,6 +16,9 @@ import ./picks
 
 // Shards are numbered from 0, in the order that they were added.
 pub type Shard = u32
+
+// Shards in the same rack can fail together. A shard without one counts as a rack of its own.
+pub type Rack = u32
 
 // The most that a layout's weights can add up to, which is jump hashing's own limit.
 pub const max_slots = jump.max_slots
@@ -46,5 +49,15 @@ Problem is Shown {
         "there's no room for {copies} on {shortage.active_shards.with_noun("active shard", "active shards")}"
       }
     }
+  }
+}
+
+// A list of racks isn't one for each shard. Only the calls that take such a list fail with this. It
+// isn't a case of Problem, since a new case would break the callers that match them all.
+pub data WrongRackCount { racks: Size, shards: Size }
+
+WrongRackCount is Shown {
+  fn text(self) -> Text {
+    "there has to be a rack or none for each of {@shards.with_noun("shard", "shards")}, but the list has {@racks}"
   }
 }

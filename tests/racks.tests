@@ -1,0 +1,59 @@
+import shards { Layout, WrongRackCount }
+import tasks
+
+// The ticket's layout A.
+fn three_racks() -> Layout { Layout.with_racks([1, 1, 1, 1, 1, 1], [0, 0, 1, 1, 2, 2]) }
+
+test "a rack can be given, read, changed and cleared" {
+  var layout = Layout.with_racks([1, 2], [u32.max_value(), none])
+  expect layout.add_shard(1, rack: 0) == 2 and layout.add_shard(1) == 3
+  expect layout.racks == [u32.max_value(), none, 0, none]
+  expect layout.rack_of(2) == 0 and layout.rack_of(3) is none
+
+  layout.set_rack(0, none)
+  layout.set_rack(1, 7)
+  layout.set_rack(2, 7)
+  expect layout.racks == [none, 7, 7, none]
+  expect layout.weights == [1, 2, 1, 1] and layout.owners == [0, 1, 1, 2, 3]
+}
+
+test "reweighting or draining keeps a shard's rack" {
+  var layout = three_racks()
+  layout.set_weight(3, each(0, 5))
+  expect layout.racks == three_racks().racks
+}
+
+test "racks are restored with a layout, and an old save has none" {
+  saved = three_racks()
+  expect Layout.restore_with_racks(6, saved.owners, saved.racks).racks == saved.racks
+  expect Layout.restore(6, saved.owners).racks == [none, none, none, none, none, none]
+}
+
+test "an unknown shard is refused, and changes nothing" {
+  var layout = three_racks()
+  expect layout.set_rack(6, 1) fails :unknown_shard(6)
+  expect layout.rack_of(6) fails :unknown_shard(6)
+  expect layout.add_shard(-1, rack: 1) fails :negative_weight(-1)
+  expect layout.racks == three_racks().racks and layout.owners == three_racks().owners
+}
+
+test "a list of racks that isn't one for each shard is refused" {
+  racks = List<shards.Rack?>.filled(each(0, 5, 7), 1)
+  expect Layout.with_racks([1, 1, 1, 1, 1, 1], racks) fails WrongRackCount { shards: 6, .. }
+  expect Layout.restore_with_racks(6, [0, 1, 2, 3, 4, 5], racks) fails WrongRackCount {
+    shards: 6,
+    ..,
+  }
+}
+
+test "it's refused before the layout fills the memory" {
+  limits = tasks.Limits { memory: 64 << 20 }
+  expect tasks.isolated(limits, () => Layout.with_racks([1 << 30], [])) fails WrongRackCount(_)
+  expect tasks.isolated(
+    limits,
+    () => Layout.restore_with_racks(1 << 30, [], []),
+  ) fails WrongRackCount(_)
+}
+
+expect Layout.with_racks([1, -2], [0, 0]) fails shards.Problem(:negative_weight(-2))
+expect Layout.restore_with_racks(1, [1], [0]) fails shards.Problem(:unknown_shard(1))
