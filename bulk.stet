@@ -40,8 +40,9 @@ pub fn Layout.place_all(self, keys: [u64], copies: Int = 1) -> Placements fails 
   }
 
   claim if succeeds {
-    has_slots(@owners)
-      and every i, key in keys { result.shards_of(i) == placement(@owners, key, copies) }
+    has_slots(@owners) and every i, key in keys {
+      result.shards_of(i) == placement(@owners, @racks, key, copies)
+    }
   }
 
   // No two of a key's copies share a shard, and none is on a drained one.
@@ -194,7 +195,7 @@ fn Layout.draw_unused_shards(self, keys: [u64], edit chosen: Columns) {
     }
 
     taken.clear()
-    spec (before, wanted) = (chosen, placement(@owners, key, copies))
+    spec (before, wanted) = (chosen, placement(@owners, @racks, key, copies))
     for number in 0..chosen.copies {
       invariant chosen.has_shape(keys.size, copies)
         and shards.size == copies

@@ -15,13 +15,15 @@ pub type Layout {
   pub readonly active_shards: Size = 0,
   // The same slots as `owners`, in a form that's quicker to walk through.
   runs: List<Run> = [],
+  // What placing a key needs to know about `racks`, so that it needn't go through them.
+  rack_sizes: RackSizes = RackSizes {},
 } where owners.size <= max_slots
   claim @active_shards == @weights.count(weight => weight > 0)
   claim @weights.size <= u32.max_value() and every owner in @owners { owner < @weights.size }
   // A shard owns as many slots as its weight.
   claim every shard, weight in @weights { weight == slots_owned(@owners, shard) }
   claim are_runs_of(@runs, @owners)
-  claim @racks.size == @weights.size
+  claim @racks.size == @weights.size and @rack_sizes.are_those_of(@weights, @racks)
 
 // Some slots in a row that have the same owner.
 type Run { shard: Shard, slots: Size }
@@ -91,12 +93,14 @@ pub fn Layout.restore(shard_count: Size, owners: [Shard]) -> Layout fails Proble
   var weights = List<Size>.filled(shard_count, 0)
   for owner in owners { weights[owner] += 1 }
 
+  active_shards = weights.count(weight => weight > 0)
   Layout {
-    active_shards: weights.count(weight => weight > 0),
+    active_shards,
     weights,
     owners,
     racks: List.filled(shard_count, none),
     runs: runs_of(owners),
+    rack_sizes: RackSizes { unnumbered: active_shards },
   }
 }
 
@@ -120,6 +124,7 @@ pub fn Layout.add_shard(edit self, weight: Int, rack: Rack? = none) -> Shard fai
   @weights.push(weight)
   @racks.push(rack)
   @active_shards += Int(weight > 0)
+  @rack_sizes.add(rack, weight)
   add_slots(edit @owners, edit @runs, shard, weight)
   shard
 }
@@ -147,6 +152,8 @@ pub fn Layout.set_weight(edit self, shard: Shard, weight: Int) fails Problem {
 
   @weights[shard] = weight
   @active_shards += Int(weight > 0) - Int(current > 0)
+  @rack_sizes.remove(@racks[shard], current)
+  @rack_sizes.add(@racks[shard], weight)
   if weight >= current {
     add_slots(edit @owners, edit @runs, shard, weight - current)
   } else {

@@ -37,7 +37,7 @@ pub fn Layout.plan_moves(self, after: Layout, keys: [u64], copies: Int, wave_lim
   claim if succeeds {
     has_slots(@owners)
       and has_slots(after.owners)
-      and result.moves == planned(@owners, after.owners, keys, copies, 0)
+      and result.moves == planned(self, after, keys, copies, 0)
   }
 
   if wave_limit < 1 { fail :wave_limit_too_low(wave_limit) }
@@ -64,7 +64,7 @@ type Change {
   claim only_differ_in(@smaller.owners, @larger.owners, @first_changed, @end_changed)
 
 fn Change.between(before: Layout, after: Layout) -> Change {
-  claim result.before() == before.owners and result.after() == after.owners
+  claim identical(result.before(), before) and identical(result.after(), after)
   claim min(result.smaller.active_shards, result.larger.active_shards)
     == min(before.active_shards, after.active_shards)
 

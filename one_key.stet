@@ -3,7 +3,7 @@
 
 part of shards
 
-// A draw is wasted if it lands on a shard that the key is already on. Where a few shards have
+// A draw is wasted if it lands on a shard that isn't open. Where a few shards or racks have
 // nearly all the weight, that could go on for millions of draws.
 const max_draws = 64
 
@@ -14,10 +14,13 @@ pub fn Layout.place(self, key: u64, copies: Int = 1) -> List<Shard> fails Proble
   claim terminates
   claim succeeds == (1 <= copies <= @active_shards)
   claim if succeeds {
-    has_slots(@owners) and result == placement(@owners, key, copies)
+    has_slots(@owners) and result == placement(@owners, @racks, key, copies)
   }
 
-  claim if succeeds { @is_spread_over(result, copies) }
+  claim if succeeds {
+    @is_spread_over(result, copies) and @is_spread_over_racks(result)
+  }
+
   claim if succeeds { result[0] == @owners[jump.landing(key, 0, @owners.size)] }
 
   @check_copies(copies)
@@ -25,23 +28,24 @@ pub fn Layout.place(self, key: u64, copies: Int = 1) -> List<Shard> fails Proble
 
   var chosen: List<Shard> = [@draw_shard(key, 0)]
   for draw in 1..max_draws {
-    invariant chosen == after_draws(@owners, key, copies, draw)
+    invariant chosen == after_draws(@owners, @racks, key, copies, draw)
 
     if chosen.size == copies {
-      proof enough_draws(@owners, key, copies, draw)
+      proof enough_draws(@owners, @racks, key, copies, draw)
       break
     }
 
-    chosen.push_unique(@draw_shard(key, draw))
+    shard = @draw_shard(key, draw)
+    if @can_take(chosen, @rack_sizes.round_of(chosen.size), shard) { chosen.push(shard) }
   }
 
-  spec drawn = after_draws(@owners, key, copies, max_draws)
+  spec drawn = after_draws(@owners, @racks, key, copies, max_draws)
   proof draws_are_spread(self, key, copies, max_draws)
   while chosen.size < copies {
-    invariant chosen == topped_up(@owners, key, drawn, chosen.size)
+    invariant chosen == topped_up(@owners, @racks, key, drawn, chosen.size)
 
     proof top_up_is_spread(self, key, drawn, chosen.size)
-    chosen.push(@draw_unused_shard(key, chosen))
+    chosen.push(@draw_open_shard(key, chosen))
   }
 
   chosen
@@ -61,27 +65,48 @@ fn Layout.draw_shard(self, key: u64, draw: Size) -> Shard {
   @owners[jump.slot_of(seed_of(key, draw), @owners.size)]
 }
 
-// Draws among just the slots whose shards aren't chosen yet. That can't miss, but it walks the
+// Says whether a shard is open for the key's next copy, which is in round `round`.
+inline fn Layout.can_take(self, chosen: [Shard], round: Size, shard: Shard) -> Bool {
+  proved require @can_extend(chosen),
+    @owners.has(shard),
+    @rack_sizes.is_in_round(chosen.size, round)
+  claim result == is_open(@owners, @racks, chosen, shard)
+
+  not chosen.has(shard) and (not @has_racks() or @copies_in_rack(chosen, shard) <= round)
+}
+
+fn Layout.copies_in_rack(self, chosen: [Shard], shard: Shard) -> Size {
+  proved require shard < @racks.size, every held in chosen { held < @racks.size }
+  claim result == held_in_rack(@racks, chosen, shard)
+
+  id = @id_of_rack(shard)
+  chosen.count(held => @id_of_rack(held) == id)
+}
+
+// Draws among just the slots whose shards are open. That can't miss, but it walks the
 // whole layout, and its answer changes more often with the layout than an ordinary draw's does.
-fn Layout.draw_unused_shard(self, key: u64, chosen: [Shard]) -> Shard {
-  proved require has_slots(@owners),
-    chosen.size < @active_shards,
-    @is_spread_over(chosen, chosen.size)
+fn Layout.draw_open_shard(self, key: u64, chosen: [Shard]) -> Shard {
+  proved require has_slots(@owners), @can_extend(chosen)
   claim never panics
   claim not chosen.has(result)
-  claim result == last_resort(@owners, key, chosen)
+  claim result == last_resort(@owners, @racks, key, chosen)
 
-  proof unused_slots_add_up(self, chosen)
-  proof some_slot_is_unused(self, chosen)
-  unused_count = @owners.size - chosen.sum(shard => @weights[shard])
-  var to_skip: Int = jump.slot_of(seed_of(key, max_draws + chosen.size), unused_count)
-  spec target = drawn_slot(key, max_draws + chosen.size, unused_count)
+  round = @rack_sizes.round_of(chosen.size)
+  open_count = if @has_racks() {
+    @runs.sum(run => if @can_take(chosen, round, run.shard) { run.slots } else { 0 })
+  } else {
+    @owners.size - chosen.sum(shard => @weights[shard])
+  }
+
+  var to_skip: Int = jump.slot_of(seed_of(key, max_draws + chosen.size), open_count)
+  spec target = drawn_slot(key, max_draws + chosen.size, open_count)
+  spec closed = closed_shards(@owners, @racks, chosen)
   for number, run in @runs {
     invariant to_skip >= 0
-      and to_skip == target - unused_slots(@owners[..run_start(@runs, number)], chosen).size
+      and to_skip == target - unused_slots(@owners[..run_start(@runs, number)], closed).size
 
-    proof run_is_unused(@owners, chosen, run_start(@runs, number), run)
-    if chosen.has(run.shard) { continue }
+    proof run_is_unused(@owners, closed, run_start(@runs, number), run)
+    if not @can_take(chosen, round, run.shard) { continue }
     if to_skip < run.slots { return run.shard }
     to_skip -= run.slots
   }

@@ -1,53 +1,87 @@
 // Says where a key belongs and how it moves, in the terms that claims use. None of this is ever
-// run. It only depends on the slots' owners, so a layout that's restored from those places every
-// key as before.
+// run. It only depends on the slots' owners and the shards' racks, so a layout that's restored from
+// those places every key as before.
 
 part of shards
 
 spec fn has_slots(owners: [Shard]) -> Bool { 1 <= owners.size <= max_slots }
 
 // The shards of a key's copies, with the first copy's shard first.
-pub spec fn placement(owners: [Shard], key: u64, copies: Int) -> [Shard] {
+pub spec fn placement(owners: [Shard], racks: [Rack?], key: u64, copies: Int) -> [Shard] {
   opaque
 
   require has_slots(owners)
   claim result.size == max(copies, 0)
 
-  topped_up(owners, key, after_draws(owners, key, copies, max_draws), copies)
+  topped_up(owners, racks, key, after_draws(owners, racks, key, copies, max_draws), copies)
 }
 
-// The shards that a key has after some draws. Each draw adds its shard, if that's new and needed.
-spec fn after_draws(owners: [Shard], key: u64, copies: Int, draws: Int) -> [Shard] {
+// The shards that a key has after some draws. Each draw adds its shard, if that's open and needed.
+spec fn after_draws(owners: [Shard], racks: [Rack?], key: u64, copies: Int, draws: Int) -> [Shard] {
   require has_slots(owners), 0 <= draws <= max_draws
   claim result.size <= min(max(copies, 0), draws)
 
   if draws == 0 { return [] }
-  earlier = after_draws(owners, key, copies, draws - 1)
+  earlier = after_draws(owners, racks, key, copies, draws - 1)
   shard = owners[drawn_slot(key, draws - 1, owners.size)]
-  if earlier.size >= copies or earlier.has(shard) { earlier } else { earlier + [shard] }
+  if earlier.size >= copies or not is_open(owners, racks, earlier, shard) {
+    earlier
+  } else {
+    earlier + [shard]
+  }
 }
 
 // Adds the copies that are still missing when the draws have run out.
-spec fn topped_up(owners: [Shard], key: u64, chosen: [Shard], copies: Int) -> [Shard] {
+spec fn topped_up(
+  owners: [Shard],
+  racks: [Rack?],
+  key: u64,
+  chosen: [Shard],
+  copies: Int,
+) -> [Shard] {
   require has_slots(owners)
   decreases copies - chosen.size
   claim result.size == max(copies, chosen.size)
 
   if copies <= chosen.size { return chosen }
-  earlier = topped_up(owners, key, chosen, copies - 1)
-  earlier + [last_resort(owners, key, earlier)]
+  earlier = topped_up(owners, racks, key, chosen, copies - 1)
+  earlier + [last_resort(owners, racks, key, earlier)]
 }
 
-// A draw among just the slots whose shards aren't chosen yet. There are always some, unless more
+// A draw among just the slots whose shards are open. There are always some, unless more
 // copies are asked for than a layout allows.
-spec fn last_resort(owners: [Shard], key: u64, chosen: [Shard]) -> Shard {
+spec fn last_resort(owners: [Shard], racks: [Rack?], key: u64, chosen: [Shard]) -> Shard {
   opaque
 
   require has_slots(owners)
 
-  unused = unused_slots(owners, chosen)
-  if unused.is_empty() or chosen.size > u32.max_value() { return owners[0] }
-  unused[drawn_slot(key, max_draws + chosen.size, unused.size)]
+  open = open_slots(owners, racks, chosen)
+  if open.is_empty() or chosen.size > u32.max_value() { return owners[0] }
+  open[drawn_slot(key, max_draws + chosen.size, open.size)]
+}
+
+spec fn open_slots(owners: [Shard], racks: [Rack?], chosen: [Shard]) -> [Shard] {
+  claim result.size <= owners.size
+
+  owners.filter(owner => is_open(owners, racks, chosen, owner))
+}
+
+// The key isn't on this shard, and no other that it could go to is in a rack with fewer of its
+// copies.
+spec fn is_open(owners: [Shard], racks: [Rack?], chosen: [Shard], shard: Shard) -> Bool {
+  not chosen.has(shard) and every other in owners {
+    chosen.has(other) or held_in_rack(racks, chosen, shard) <= held_in_rack(racks, chosen, other)
+  }
+}
+
+// How many of the chosen shards are in the same rack as `shard`.
+pub spec fn held_in_rack(racks: [Rack?], chosen: [Shard], shard: Shard) -> Int {
+  chosen.count(held => rack_id(racks, held) == rack_id(racks, shard))
+}
+
+// Tells racks apart, including those that shards without a rack count as.
+pub spec fn rack_id(racks: [Rack?], shard: Shard) -> Int {
+  if shard < racks.size and racks[shard] is some(rack) { rack } else { -1 - shard }
 }
 
 spec fn unused_slots(owners: [Shard], chosen: [Shard]) -> [Shard] {
@@ -71,6 +105,17 @@ pub spec fn Layout.is_spread_over(self, chosen: [Shard], copies: Int) -> Bool {
     and every shard in chosen { shard < @weights.size and @weights[shard] > 0 }
 }
 
+// No rack holds two more copies than another that has a shard with weight which the key isn't on.
+pub spec fn Layout.is_spread_over_racks(self, chosen: [Shard]) -> Bool {
+  every shard in chosen {
+    every other, weight in @weights {
+      weight == 0
+        or chosen.has(u32(other))
+        or held_in_rack(@racks, chosen, shard) < held_in_rack(@racks, chosen, u32(other)) + 2
+    }
+  }
+}
+
 spec fn all_different(chosen: [Shard]) -> Bool {
   every later in 0..chosen.size {
     every earlier in 0..later { chosen[earlier] != chosen[later] }
@@ -79,20 +124,20 @@ spec fn all_different(chosen: [Shard]) -> Bool {
 
 // The moves of some keys, in the keys' order. The first key has the index `first_key`.
 pub spec fn planned(
-  before: [Shard],
-  after: [Shard],
+  before: Layout,
+  after: Layout,
   keys: [u64],
   copies: Int,
   first_key: Int,
 ) -> [Move] {
-  require has_slots(before), has_slots(after)
+  require has_slots(before.owners), has_slots(after.owners)
 
   key = keys.last() else return []
   earlier = keys[..keys.size - 1]
   planned(before, after, earlier, copies, first_key) + moves_of_key(
     first_key + earlier.size,
-    placement(before, key, copies),
-    placement(after, key, copies),
+    placement(before.owners, before.racks, key, copies),
+    placement(after.owners, after.racks, key, copies),
   )
 }
 

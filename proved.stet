@@ -28,6 +28,27 @@ pub proof fn drained_shard_gets_nothing(layout: Layout, shard: Shard, key: u64, 
 
 // A layout that's saved and restored has the same weights, and places every key as before.
 pub proof fn restored_layout_is_the_same(layout: Layout, key: u64, copies: Int) {
+  claim Layout.restore_with_racks(layout.weights.size, layout.owners, layout.racks) succeeds
+  claim if Layout.restore_with_racks(
+    layout.weights.size, layout.owners, layout.racks,
+  ) returns restored {
+    restored.weights == layout.weights
+      and restored.racks == layout.racks
+      and restored.active_shards == layout.active_shards
+  }
+
+  claim if Layout.restore_with_racks(
+    layout.weights.size, layout.owners, layout.racks,
+  ) returns restored
+      and layout.place(key, copies) returns was
+      and restored.place(key, copies) returns now {
+    now == was
+  }
+}
+
+// So does one without racks that's restored from a save which has none.
+pub proof fn old_save_is_the_same(layout: Layout, key: u64, copies: Int) {
+  require shards.has_no_racks(layout.racks)
   claim Layout.restore(layout.weights.size, layout.owners) succeeds
   claim if Layout.restore(layout.weights.size, layout.owners) returns restored {
     restored.weights == layout.weights and restored.active_shards == layout.active_shards
@@ -48,7 +69,7 @@ pub proof fn more_copies_keep_earlier_ones(layout: Layout, key: u64, fewer: Int,
   }
 
   if layout.owners.size > 0 and fewer >= 0 {
-    shards.placement_only_grows(layout.owners, key, fewer, more)
+    shards.placement_only_grows(layout.owners, layout.racks, key, fewer, more)
   }
 }
 
@@ -156,7 +177,7 @@ pub proof fn plan_is_in_order(
   }
 
   if before.owners.size > 0 and after.owners.size > 0 {
-    shards.planned_moves_are_in_order(before.owners, after.owners, keys, copies)
+    shards.planned_moves_are_in_order(before, after, keys, copies)
   }
 }
 

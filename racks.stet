@@ -1,4 +1,4 @@
-// Says which rack each shard is in.
+// Says which rack each shard is in, and how many active shards each rack has.
 
 part of shards
 
@@ -58,6 +58,8 @@ pub fn Layout.set_rack(edit self, shard: Shard, rack: Rack?) fails Problem {
   claim if fails { identical(self, old self) }
 
   if shard >= @racks.size { fail :unknown_shard(shard) }
+  @rack_sizes.remove(@racks[shard], @weights[shard])
+  @rack_sizes.add(rack, @weights[shard])
   @racks[shard] = rack
 }
 
@@ -70,4 +72,102 @@ fn Layout.set_racks(edit self, racks: [Rack?]) fails Problem {
 
 fn check_rack_count(racks: [Rack?], shards: Size) fails WrongRackCount {
   if racks.size != shards { fail WrongRackCount { racks: racks.size, shards } }
+}
+
+fn Layout.has_racks(self) -> Bool { @rack_sizes.shards_with_racks > 0 }
+
+// Two shards have the same id just if they're in the same rack.
+fn Layout.id_of_rack(self, shard: Shard) -> Int {
+  require shard < @racks.size
+  claim result == rack_id(@racks, shard)
+
+  if @racks[shard] is some(rack) { rack } else { id_on_its_own(shard) }
+}
+
+fn id_on_its_own(shard: Shard) -> Int { -1 - Int(shard) }
+
+type RackSizes {
+  // How many active shards each rack has, if it has any.
+  numbered: Map<Rack, Size> = Map(),
+  // How many active shards have no rack.
+  unnumbered: Size = 0,
+  // This counts drained shards too.
+  shards_with_racks: Size = 0,
+}
+
+spec fn RackSizes.of(self, rack: Rack?) -> Int {
+  if rack is some(number) { @numbered.get(number) else 0 } else { @unnumbered }
+}
+
+spec fn RackSizes.are_those_of(self, weights: [Size], racks: [Rack?]) -> Bool {
+  @shards_with_racks == racks.count(rack => rack is not none)
+    and every rack: Rack? { @of(rack) == active_in(weights, racks, rack) }
+}
+
+spec fn active_in(weights: [Size], racks: [Rack?], rack: Rack?) -> Int {
+  range_list(0, min(weights.size, racks.size))
+    .count(shard => weights[shard] > 0 and racks[shard] == rack)
+}
+
+// Counts a shard of this weight in a rack.
+fn RackSizes.add(edit self, rack: Rack?, weight: Int) {
+  claim @shards_with_racks == old @shards_with_racks + Int(rack is not none)
+  claim every other: Rack? {
+    @of(other) == (old self).of(other) + Int(other == rack and weight > 0)
+  }
+
+  @shards_with_racks += Int(rack is not none)
+  if weight <= 0 { return }
+  if rack is some(number) { @numbered.get_or_insert(number, 0) += 1 } else { @unnumbered += 1 }
+}
+
+fn RackSizes.remove(edit self, rack: Rack?, weight: Int) {
+  claim @shards_with_racks == old @shards_with_racks - Int(rack is not none)
+  claim every other: Rack? {
+    @of(other) == (old self).of(other) - Int(other == rack and weight > 0)
+  }
+
+  @shards_with_racks -= Int(rack is not none)
+  if weight <= 0 { return }
+  if rack is some(number) {
+    size = @numbered.get(number) else panic("an active shard is counted in its rack")
+    if size == 1 { @numbered.swap_remove(number) } else { @numbered[number] = size - 1 }
+  } else {
+    @unnumbered -= 1
+  }
+}
+
+// A key's copies go round the racks, one to each rack that still has a shard for it. This returns
+// the round that copy `number` is in, counting both from 0. That's how many copies the racks of the
+// open shards hold by then, and it's the same for every key.
+fn RackSizes.round_of(self, number: Size) -> Size {
+  claim never panics
+  claim if @room_in(number + 1) > number { @is_in_round(number, result) }
+
+  var round: Size = 0
+  while round < number and not @reaches(number, round + 1) { round += 1 }
+  round
+}
+
+// Says whether copy `number` is in the first few rounds.
+fn RackSizes.reaches(self, number: Size, rounds: Size) -> Bool {
+  claim result == (@room_in(rounds) > number)
+
+  var left = number - @unnumbered
+  if left < 0 { return true }
+  for _, size in @numbered {
+    left -= min(size, rounds)
+    if left < 0 { return true }
+  }
+
+  false
+}
+
+// How many copies there are in one or more rounds.
+spec fn RackSizes.room_in(self, rounds: Int) -> Int {
+  @unnumbered + @numbered.values().sum(size => min(size, rounds))
+}
+
+spec fn RackSizes.is_in_round(self, number: Int, round: Int) -> Bool {
+  round >= 0 and (round == 0 or @room_in(round) <= number) and number < @room_in(round + 1)
 }

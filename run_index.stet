@@ -1,4 +1,4 @@
-// Makes the last resort's draw for the bulk calls. Where `draw_unused_shard` walks through all of a
+// Makes the last resort's draw for the bulk calls. Where `draw_open_shard` walks through all of a
 // layout's runs, this only steps over those of the shards that the key is on.
 
 part of shards
@@ -30,7 +30,7 @@ fn Layout.draw_past_runs(self, key: u64, chosen: [Shard], taken: [Int], index: R
   proved require has_slots(@owners), chosen.size < @active_shards
   proved require @is_spread_over(chosen, chosen.size)
   proved require @is_indexed_by(index), are_runs_on(taken, @runs, chosen)
-  claim result == last_resort(@owners, key, chosen)
+  claim result == last_resort(@owners, @racks, key, chosen)
 
   proof unused_slots_add_up(self, chosen)
   proof some_slot_is_unused(self, chosen)

@@ -4,7 +4,13 @@
 pub module
 
 part layout, racks, placement, one_key, bulk, run_index, balance, moves
-part proofs/placement, proofs/bulk, proofs/run_index, proofs/balance, proofs/change, proofs/moves
+part proofs/placement
+part proofs/racks
+part proofs/bulk
+part proofs/run_index
+part proofs/balance
+part proofs/change
+part proofs/moves
 
 import parallel
 import cpu/simd512

@@ -28,13 +28,13 @@ spec fn holds(chosen: Columns, index: Int, shards: [Shard], width: Int) -> Bool 
 
 spec fn Layout.has_drawn(self, keys: [u64], chosen: Columns, draws: Int, width: Int) -> Bool {
   has_slots(@owners) and 0 <= draws <= max_draws and every i, key in keys {
-    holds(chosen, i, after_draws(@owners, key, chosen.copies, draws), width)
+    holds(chosen, i, after_draws(@owners, @racks, key, chosen.copies, draws), width)
   }
 }
 
 spec fn Layout.is_placed(self, key: u64, chosen: Columns, index: Int) -> Bool {
   has_slots(@owners) and every number in 0..chosen.copies {
-    chosen.at(number, index) == placement(@owners, key, chosen.copies)[number]
+    chosen.at(number, index) == placement(@owners, @racks, key, chosen.copies)[number]
   }
 }
 
@@ -46,7 +46,7 @@ spec fn Layout.has_placed(self, keys: [u64], chosen: Columns) -> Bool {
 spec fn Layout.has_rows(self, keys: [u64], copies: Int, shards: [Shard], count: Int) -> Bool {
   has_slots(@owners) and count <= keys.size and every i in 0..count {
     every number in 0..copies {
-      shards.get(i * copies + number) == placement(@owners, keys[i], copies)[number]
+      shards.get(i * copies + number) == placement(@owners, @racks, keys[i], copies)[number]
     }
   }
 }
@@ -77,8 +77,8 @@ proof fn offer_is_a_draw(
 ) {
   require layout.has_room_for(chosen.copies), draw < max_draws, 0 <= number < chosen.copies
 
-  spec before = after_draws(layout.owners, key, chosen.copies, draw)
-  spec after = after_draws(layout.owners, key, chosen.copies, draw + 1)
+  spec before = after_draws(layout.owners, layout.racks, key, chosen.copies, draw)
+  spec after = after_draws(layout.owners, layout.racks, key, chosen.copies, draw + 1)
 
   require holds(chosen, index, before, number)
 
@@ -114,7 +114,7 @@ proof fn column_is_accepted(
 
   prove every i, key in keys {
     every number in 0..draw + 1 {
-      shards = after_draws(layout.owners, key, before.copies, draw + 1)
+      shards = after_draws(layout.owners, layout.racks, key, before.copies, draw + 1)
       after.at(number, i) == if number < shards.size { shards[number] } else { blank }
     }
   } by {
@@ -138,7 +138,7 @@ proof fn draw_is_accepted(
 
   prove every i, key in keys {
     every number in 0..before.copies {
-      shards = after_draws(layout.owners, key, before.copies, draw + 1)
+      shards = after_draws(layout.owners, layout.racks, key, before.copies, draw + 1)
       after.at(number, i) == if number < shards.size { shards[number] } else { blank }
     }
   } by {
@@ -149,7 +149,7 @@ proof fn draw_is_accepted(
 proof fn full_row_is_placed(layout: Layout, key: u64, chosen: Columns, index: Int, draws: Int) {
   require layout.has_room_for(chosen.copies), 1 <= draws <= max_draws
 
-  spec drawn = after_draws(layout.owners, key, chosen.copies, draws)
+  spec drawn = after_draws(layout.owners, layout.racks, key, chosen.copies, draws)
 
   require holds(chosen, index, drawn, chosen.copies)
 
@@ -157,7 +157,9 @@ proof fn full_row_is_placed(layout: Layout, key: u64, chosen: Columns, index: In
     drawn.size == chosen.copies and layout.is_placed(key, chosen, index)
   }
 
-  if drawn.size == chosen.copies { enough_draws(layout.owners, key, chosen.copies, draws) }
+  if drawn.size == chosen.copies {
+    enough_draws(layout.owners, layout.racks, key, chosen.copies, draws)
+  }
 }
 
 proof fn all_are_put_back(
@@ -187,18 +189,18 @@ proof fn all_are_put_back(
 proof fn next_copy(layout: Layout, key: u64, copies: Int, number: Int) {
   require layout.has_room_for(copies), 0 <= number < copies
 
-  spec drawn = after_draws(layout.owners, key, copies, max_draws)
-  spec all = placement(layout.owners, key, copies)
+  spec drawn = after_draws(layout.owners, layout.racks, key, copies, max_draws)
+  spec all = placement(layout.owners, layout.racks, key, copies)
   claim layout.is_spread_over(all[..number], number)
   claim layout.is_spread_over(all[..number + 1], number + 1)
   claim if number < drawn.size {
     all[number] == drawn[number] and drawn[number] != blank
   } else {
-    all[number] == last_resort(layout.owners, key, all[..number])
+    all[number] == last_resort(layout.owners, layout.racks, key, all[..number])
   }
 
   placement_is_spread(layout, key, copies)
-  top_up_only_grows(layout.owners, key, drawn, number + 1, copies)
+  top_up_only_grows(layout.owners, layout.racks, key, drawn, number + 1, copies)
 }
 
 proof fn block_gives_rows(layout: Layout, keys: [u64], chosen: Columns, rows: [Shard]) {

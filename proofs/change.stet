@@ -6,12 +6,12 @@ spec fn only_differ_in(smaller: [Shard], larger: [Shard], first: Int, end: Int) 
   every slot, owner in smaller { first <= slot < end or larger.get(slot) == owner }
 }
 
-spec fn Change.before(self) -> [Shard] {
-  if @is_growing { @smaller.owners } else { @larger.owners }
+spec fn Change.before(self) -> Layout {
+  if @is_growing { @smaller } else { @larger }
 }
 
-spec fn Change.after(self) -> [Shard] {
-  if @is_growing { @larger.owners } else { @smaller.owners }
+spec fn Change.after(self) -> Layout {
+  if @is_growing { @larger } else { @smaller }
 }
 
 spec fn Change.has_room_for(self, copies: Int) -> Bool {
@@ -20,7 +20,8 @@ spec fn Change.has_room_for(self, copies: Int) -> Bool {
 
 spec fn Change.stays(self, key: u64, copies: Int) -> Bool {
   @has_room_for(copies)
-    and placement(@smaller.owners, key, copies) == placement(@larger.owners, key, copies)
+    and placement(@smaller.owners, @smaller.racks, key, copies)
+      == placement(@larger.owners, @larger.racks, key, copies)
 }
 
 // The key at `index` has all its copies, and its first draws were of slots that didn't change.
@@ -68,13 +69,18 @@ proof fn passed_over_key_stays(
     slots.at(draw, index) == drawn_slot(key, draw, change.larger.owners.size)
   }
 
-  require holds(chosen, index, after_draws(change.larger.owners, key, copies, draws), copies)
+  require holds(
+    chosen,
+    index,
+    after_draws(change.larger.owners, change.larger.racks, key, copies, draws),
+    copies,
+  )
 
   claim change.stays(key, copies)
 
   unchanged_draws_agree(change, key, copies, draws)
-  enough_draws(change.larger.owners, key, copies, draws)
-  enough_draws(change.smaller.owners, key, copies, draws)
+  enough_draws(change.larger.owners, change.larger.racks, key, copies, draws)
+  enough_draws(change.smaller.owners, change.smaller.racks, key, copies, draws)
 }
 
 proof fn unchanged_draws_agree(change: Change, key: u64, copies: Int, draws: Size) {
@@ -84,7 +90,8 @@ proof fn unchanged_draws_agree(change: Change, key: u64, copies: Int, draws: Siz
   require every draw in 0..draws { change.is_unchanged(drawn_slot(key, draw, larger.size)) }
   decreases draws
 
-  claim after_draws(smaller, key, copies, draws) == after_draws(larger, key, copies, draws)
+  claim after_draws(smaller, change.smaller.racks, key, copies, draws)
+    == after_draws(larger, change.larger.racks, key, copies, draws)
 
   if draws > 0 {
     unchanged_draws_agree(change, key, copies, draws - 1)

@@ -9,14 +9,14 @@ spec fn Change.planned(self, keys: [u64], copies: Int, start: Int, end: Int) -> 
 }
 
 proof fn planned_joins(
-  before: [Shard],
-  after: [Shard],
+  before: Layout,
+  after: Layout,
   keys: [u64],
   copies: Int,
   first_key: Int,
   middle: Int,
 ) {
-  require has_slots(before), has_slots(after), 0 <= middle <= keys.size
+  require has_slots(before.owners), has_slots(after.owners), 0 <= middle <= keys.size
   decreases keys.size
   claim planned(before, after, keys, copies, first_key)
     == planned(before, after, keys[..middle], copies, first_key)
@@ -105,7 +105,7 @@ proof fn rows_are_placements(layout: Layout, keys: [u64], chosen: Columns) {
     chosen.key_count == keys.size,
     layout.has_placed(keys, chosen)
   claim every i, key in keys {
-    row_of(chosen, i) == placement(layout.owners, key, chosen.copies)
+    row_of(chosen, i) == placement(layout.owners, layout.racks, key, chosen.copies)
   }
 
   claim has_whole_rows(chosen)
@@ -118,8 +118,8 @@ proof fn rows_are_placements(layout: Layout, keys: [u64], chosen: Columns) {
 }
 
 proof fn suspects_have_every_move(
-  before: [Shard],
-  after: [Shard],
+  before: Layout,
+  after: Layout,
   keys: [u64],
   copies: Int,
   first_key: Int,
@@ -127,16 +127,17 @@ proof fn suspects_have_every_move(
   now: Columns,
   indexes: [u32],
 ) {
-  require has_slots(before), has_slots(after), picks.is_increasing(indexes)
+  require has_slots(before.owners), has_slots(after.owners), picks.is_increasing(indexes)
   require every n, index in indexes {
     index < keys.size
-      and row_of(was, n) == placement(before, keys[index], copies)
-      and row_of(now, n) == placement(after, keys[index], copies)
+      and row_of(was, n) == placement(before.owners, before.racks, keys[index], copies)
+      and row_of(now, n) == placement(after.owners, after.racks, keys[index], copies)
   }
 
   require every i, key in keys {
     (any index in indexes { index == i })
-      or placement(before, key, copies) == placement(after, key, copies)
+      or placement(before.owners, before.racks, key, copies)
+        == placement(after.owners, after.racks, key, copies)
   }
 
   decreases keys.size
@@ -385,8 +386,8 @@ pub spec fn times_joined(moves: [Move], index: Int, shard: Shard) -> Int {
   moves.count(move => move.key_index == index and move.to == shard)
 }
 
-pub proof fn planned_moves_are_in_order(before: [Shard], after: [Shard], keys: [u64], copies: Int) {
-  require has_slots(before), has_slots(after)
+pub proof fn planned_moves_are_in_order(before: Layout, after: Layout, keys: [u64], copies: Int) {
+  require has_slots(before.owners), has_slots(after.owners)
   decreases keys.size
 
   spec moves = planned(before, after, keys, copies, 0)
@@ -409,23 +410,23 @@ pub proof fn planned_moves_are_needed(
   require before.has_room_for(copies), after.has_room_for(copies), index < keys.size
   decreases keys.size
 
-  spec moves = planned(before.owners, after.owners, keys, copies, 0)
-  spec was = placement(before.owners, keys[index], copies)
-  spec now = placement(after.owners, keys[index], copies)
+  spec moves = planned(before, after, keys, copies, 0)
+  spec was = placement(before.owners, before.racks, keys[index], copies)
+  spec now = placement(after.owners, after.racks, keys[index], copies)
   claim times_left(moves, index, shard) == Int(was.has(shard) and not now.has(shard))
   claim times_joined(moves, index, shard) == Int(now.has(shard) and not was.has(shard))
 
   last = keys.size - 1
-  earlier = planned(before.owners, after.owners, keys[..last], copies, 0)
+  earlier = planned(before, after, keys[..last], copies, 0)
   added = moves_of_key(
     last,
-    placement(before.owners, keys[last], copies),
-    placement(after.owners, keys[last], copies),
+    placement(before.owners, before.racks, keys[last], copies),
+    placement(after.owners, after.racks, keys[last], copies),
   )
   if index < last {
     planned_moves_are_needed(before, after, keys[..last], copies, index, shard)
   } else {
-    planned_moves_are_in_order(before.owners, after.owners, keys[..last], copies)
+    planned_moves_are_in_order(before, after, keys[..last], copies)
     prove times_left(earlier, index, shard) == 0 and times_joined(earlier, index, shard) == 0
     placement_is_spread(before, keys[index], copies)
     placement_is_spread(after, keys[index], copies)

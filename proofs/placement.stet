@@ -5,11 +5,11 @@ part of shards
 pub proof fn placement_is_spread(layout: Layout, key: u64, copies: Int) {
   require 1 <= copies <= layout.active_shards
   claim has_slots(layout.owners)
-  claim layout.is_spread_over(placement(layout.owners, key, copies), copies)
-  claim placement(layout.owners, key, copies)[0]
+  claim layout.is_spread_over(placement(layout.owners, layout.racks, key, copies), copies)
+  claim placement(layout.owners, layout.racks, key, copies)[0]
     == layout.owners[jump.landing(key, 0, layout.owners.size)]
 
-  drawn = after_draws(layout.owners, key, copies, max_draws)
+  drawn = after_draws(layout.owners, layout.racks, key, copies, max_draws)
   draws_are_spread(layout, key, copies, max_draws)
   top_up_is_spread(layout, key, drawn, copies)
 }
@@ -23,7 +23,7 @@ proof fn draws_are_spread(layout: Layout, key: u64, copies: Int, draws: Int) {
   require has_slots(layout.owners), 0 <= draws <= max_draws, copies >= 1
   decreases draws
 
-  spec chosen = after_draws(layout.owners, key, copies, draws)
+  spec chosen = after_draws(layout.owners, layout.racks, key, copies, draws)
   claim layout.is_spread_over(chosen, chosen.size)
   claim if draws > 0 {
     chosen.size > 0 and chosen[0] == layout.owners[drawn_slot(key, 0, layout.owners.size)]
@@ -37,19 +37,19 @@ proof fn top_up_is_spread(layout: Layout, key: u64, chosen: [Shard], copies: Int
   require layout.is_spread_over(chosen, chosen.size)
   decreases copies - chosen.size
 
-  spec all = topped_up(layout.owners, key, chosen, copies)
+  spec all = topped_up(layout.owners, layout.racks, key, chosen, copies)
   claim layout.is_spread_over(all, copies) and chosen.is_prefix_of(all)
 
   if copies > chosen.size {
     top_up_is_spread(layout, key, chosen, copies - 1)
-    last_resort_is_new(layout, key, topped_up(layout.owners, key, chosen, copies - 1))
+    last_resort_is_new(layout, key, topped_up(layout.owners, layout.racks, key, chosen, copies - 1))
   }
 }
 
 proof fn last_resort_is_new(layout: Layout, key: u64, chosen: [Shard]) {
   require has_slots(layout.owners), chosen.size < layout.active_shards
 
-  spec shard = last_resort(layout.owners, key, chosen)
+  spec shard = last_resort(layout.owners, layout.racks, key, chosen)
   claim not chosen.has(shard) and shard < layout.weights.size and layout.weights[shard] > 0
 
   some_slot_is_unused(layout, chosen)
@@ -103,40 +103,64 @@ proof fn run_is_unused(owners: [Shard], chosen: [Shard], start: Int, run: Run) {
 }
 
 // Once a key has all its copies, more draws change nothing.
-proof fn enough_draws(owners: [Shard], key: u64, copies: Int, draws: Int) {
+proof fn enough_draws(owners: [Shard], racks: [Rack?], key: u64, copies: Int, draws: Int) {
   require has_slots(owners), 0 <= draws <= max_draws
-  require after_draws(owners, key, copies, draws).size == copies
+  require after_draws(owners, racks, key, copies, draws).size == copies
   decreases max_draws - draws
-  claim after_draws(owners, key, copies, max_draws) == after_draws(owners, key, copies, draws)
-  claim placement(owners, key, copies) == after_draws(owners, key, copies, draws)
+  claim after_draws(owners, racks, key, copies, max_draws)
+    == after_draws(owners, racks, key, copies, draws)
+  claim placement(owners, racks, key, copies) == after_draws(owners, racks, key, copies, draws)
 
-  if draws < max_draws { enough_draws(owners, key, copies, draws + 1) }
+  if draws < max_draws { enough_draws(owners, racks, key, copies, draws + 1) }
 }
 
-pub proof fn placement_only_grows(owners: [Shard], key: u64, fewer: Int, more: Int) {
+pub proof fn placement_only_grows(
+  owners: [Shard],
+  racks: [Rack?],
+  key: u64,
+  fewer: Int,
+  more: Int,
+) {
   require has_slots(owners), 0 <= fewer <= more
-  claim placement(owners, key, fewer).is_prefix_of(placement(owners, key, more))
+  claim placement(owners, racks, key, fewer).is_prefix_of(placement(owners, racks, key, more))
 
-  many = after_draws(owners, key, more, max_draws)
-  draws_only_grow(owners, key, fewer, more, max_draws)
-  top_up_only_grows(owners, key, many, fewer, more)
+  many = after_draws(owners, racks, key, more, max_draws)
+  draws_only_grow(owners, racks, key, fewer, more, max_draws)
+  top_up_only_grows(owners, racks, key, many, fewer, more)
 }
 
-proof fn draws_only_grow(owners: [Shard], key: u64, fewer: Int, more: Int, draws: Int) {
+proof fn draws_only_grow(
+  owners: [Shard],
+  racks: [Rack?],
+  key: u64,
+  fewer: Int,
+  more: Int,
+  draws: Int,
+) {
   require has_slots(owners), 0 <= fewer <= more, 0 <= draws <= max_draws
   decreases draws
 
-  spec few = after_draws(owners, key, fewer, draws)
-  spec many = after_draws(owners, key, more, draws)
+  spec few = after_draws(owners, racks, key, fewer, draws)
+  spec many = after_draws(owners, racks, key, more, draws)
   claim few == many or (few.size == fewer and few.is_prefix_of(many))
 
-  if draws > 0 { draws_only_grow(owners, key, fewer, more, draws - 1) }
+  if draws > 0 { draws_only_grow(owners, racks, key, fewer, more, draws - 1) }
 }
 
-proof fn top_up_only_grows(owners: [Shard], key: u64, chosen: [Shard], fewer: Int, more: Int) {
+proof fn top_up_only_grows(
+  owners: [Shard],
+  racks: [Rack?],
+  key: u64,
+  chosen: [Shard],
+  fewer: Int,
+  more: Int,
+) {
   require has_slots(owners), fewer <= more
   decreases more - fewer
-  claim topped_up(owners, key, chosen, fewer).is_prefix_of(topped_up(owners, key, chosen, more))
+  claim topped_up(owners, racks, key, chosen, fewer)
+    .is_prefix_of(topped_up(owners, racks, key, chosen, more))
 
-  if fewer < more { top_up_only_grows(owners, key, chosen, fewer, more - 1) }
+  if fewer < more {
+    top_up_only_grows(owners, racks, key, chosen, fewer, more - 1)
+  }
 }

@@ -1,7 +1,7 @@
 // A slow, plain version of placement, which shares no code with the package, and inputs for tests.
 
 import random
-import shards { Layout, Move, Shard }
+import shards { Layout, Move, Rack, Shard }
 
 // The paper's own code, line for line.
 fn jump(seed: u64, buckets: Int) -> Int {
@@ -33,6 +33,42 @@ pub fn place(owners: [Shard], key: u64, copies: Int) -> List<Shard> {
     } else {
       unused = owners.filter(owner => not chosen.has(owner))
       chosen.push(unused[jump(splitmix(key, 64 + chosen.size), unused.size)])
+    }
+  }
+
+  chosen
+}
+
+pub fn in_same_rack(racks: [Rack?], a: Shard, b: Shard) -> Bool {
+  a == b or (racks[a] is not none and racks[a] == racks[b])
+}
+
+pub fn copies_in_rack(racks: [Rack?], chosen: [Shard], shard: Shard) -> Int {
+  chosen.count(held => in_same_rack(racks, held, shard))
+}
+
+// The active shards that the key isn't on.
+pub fn free_shards(layout: Layout, chosen: [Shard]) -> List<Shard> {
+  List
+    .filled_by(layout.weights.size, shard => u32(shard))
+    .filter(shard => layout.weights[shard] > 0 and not chosen.has(shard))
+}
+
+// `place` above is from before there were racks, and stays to show that they changed nothing else.
+pub fn place_in_racks(layout: Layout, key: u64, copies: Int) -> List<Shard> {
+  owners = layout.owners
+  var chosen: List<Shard> = [owners[jump(key, owners.size)]], draw = 1
+  while chosen.size < copies {
+    free = free_shards(layout, chosen)
+    fewest = free.map(shard => copies_in_rack(layout.racks, chosen, shard)).min()
+    open = free.filter(shard => copies_in_rack(layout.racks, chosen, shard) == fewest)
+    while draw < 64 and not open.has(owners[jump(splitmix(key, draw), owners.size)]) { draw += 1 }
+    if draw < 64 {
+      chosen.push(owners[jump(splitmix(key, draw), owners.size)])
+      draw += 1
+    } else {
+      slots = owners.filter(owner => open.has(owner))
+      chosen.push(slots[jump(splitmix(key, 64 + chosen.size), slots.size)])
     }
   }
 
@@ -88,3 +124,35 @@ pub fn layout_after(changes: [Change]) -> Layout {
 }
 
 pub fn copies_for(layout: Layout, pick: Pick) -> Int { 1 + pick % layout.active_shards }
+
+pub type RackName = no_rack | zero | one | two | highest
+
+fn rack_named(name: RackName) -> Rack? {
+  match name {
+    :no_rack => none
+    :zero => 0
+    :one => 1
+    :two => 2
+    :highest => u32.max_value()
+  }
+}
+
+pub type RackChange = add(Weight, RackName) | set(Pick, Weight) | rack(Pick, RackName)
+
+// The same as `layout_after`, with racks.
+pub fn racked_after(changes: [RackChange]) -> Layout {
+  var layout = Layout.with_racks([2, 1, 4, 1, 3], [0, 1, 0, 1, 0])
+  for change in changes {
+    match change {
+      :add(weight, name) => _ = layout.add_shard(weight.slots, rack_named(name))
+      :set(pick, weight) => layout.set_weight(u32(pick % layout.weights.size), weight.slots)
+      :rack(pick, name) => layout.set_rack(u32(pick % layout.weights.size), rack_named(name))
+    }
+  }
+
+  if layout.active_shards == 0 { layout.set_weight(1, 1) }
+  layout
+}
+
+// The ticket's layout A.
+pub fn three_racks() -> Layout { Layout.with_racks([1, 1, 1, 1, 1, 1], [0, 0, 1, 1, 2, 2]) }

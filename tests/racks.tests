@@ -1,8 +1,6 @@
 import shards { Layout, WrongRackCount }
 import tasks
-
-// The ticket's layout A.
-fn three_racks() -> Layout { Layout.with_racks([1, 1, 1, 1, 1, 1], [0, 0, 1, 1, 2, 2]) }
+import ./model { three_racks }
 
 test "a rack can be given, read, changed and cleared" {
   var layout = Layout.with_racks([1, 2], [u32.max_value(), none])
