@@ -50,6 +50,10 @@ pub fn Layout.place_all(self, keys: [u64], copies: Int = 1) -> Placements fails 
     every i in 0..keys.size { @is_spread_over(result.shards_of(i), copies) }
   }
 
+  claim if succeeds {
+    every i in 0..keys.size { @is_spread_over_racks(result.shards_of(i)) }
+  }
+
   @check_copies(copies)
   proof active_layout_has_slots(self)
 
@@ -132,6 +136,11 @@ fn Layout.accept_first_slots(
     invariant chosen.has_shape(keys.size, copies) and @has_drawn(keys, chosen, draw, draw)
 
     picks.pick(@owners, slots.column(draw), edit chosen.column(draw))
+    if draw > 0 and @has_racks() {
+      offers = @without_crowded(chosen, draw, chosen.column(draw))
+      chosen.column(draw).copy_from(offers)
+    }
+
     spec offered = chosen
     chosen.accept_column(draw)
     proof column_is_accepted(self, keys, offered, chosen, draw)
@@ -168,10 +177,13 @@ fn Layout.draw_further(self, keys: [u64], draw: Size, edit chosen: Columns, edit
     var slots = List<u32>.filled(waiting.size, 0), drawn = List<Shard>.filled(waiting.size, 0)
     @draw_slots(waiting, draw, edit slots, edit scratch)
     picks.pick(@owners, slots, edit drawn)
+    if @has_racks() { drawn = @without_crowded(theirs, theirs.copies - 1, drawn) }
     spec (before, offers) = (theirs, drawn)
     theirs.accept(edit drawn)
     proof draw_is_accepted(self, waiting, before, offers, theirs, draw)
     @draw_further(waiting, draw + 1, edit theirs, edit scratch)
+  } else if @has_racks() {
+    @draw_open_shards(waiting, edit theirs)
   } else {
     @draw_unused_shards(waiting, edit theirs)
   }
@@ -182,7 +194,7 @@ fn Layout.draw_further(self, keys: [u64], draw: Size, edit chosen: Columns, edit
 }
 
 fn Layout.draw_unused_shards(self, keys: [u64], edit chosen: Columns) {
-  proved require @has_room_for(chosen.copies), chosen.key_count == keys.size
+  proved require @has_room_for(chosen.copies), chosen.key_count == keys.size, not @has_racks()
   proved require @has_drawn(keys, chosen, max_draws, chosen.copies)
   spec copies = old chosen.copies
   claim chosen.has_shape(keys.size, copies) and @has_placed(keys, chosen)

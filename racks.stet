@@ -77,7 +77,7 @@ fn check_rack_count(racks: [Rack?], shards: Size) fails WrongRackCount {
 fn Layout.has_racks(self) -> Bool { @rack_sizes.shards_with_racks > 0 }
 
 // Two shards have the same id just if they're in the same rack.
-fn Layout.id_of_rack(self, shard: Shard) -> Int {
+inline fn Layout.id_of_rack(self, shard: Shard) -> Int {
   require shard < @racks.size
   claim result == rack_id(@racks, shard)
 

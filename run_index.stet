@@ -27,7 +27,7 @@ fn Layout.index_runs(self) -> RunIndex {
 
 // `taken` has the numbers of the chosen shards' runs, in order.
 fn Layout.draw_past_runs(self, key: u64, chosen: [Shard], taken: [Int], index: RunIndex) -> Shard {
-  proved require has_slots(@owners), chosen.size < @active_shards
+  proved require has_slots(@owners), chosen.size < @active_shards, not @has_racks()
   proved require @is_spread_over(chosen, chosen.size)
   proved require @is_indexed_by(index), are_runs_on(taken, @runs, chosen)
   claim result == last_resort(@owners, @racks, key, chosen)

@@ -1,5 +1,5 @@
-import shards { Layout, Shortage }
-import ./model { Change, Pick }
+import shards { Layout, Rack, Shortage }
+import ./model { Change, Pick, RackChange }
 
 fn expect_as_if_placed_alone(layout: Layout, keys: [u64], copies: Int) {
   placements = layout.place_all(keys, copies)
@@ -36,6 +36,40 @@ test "so are keys with more copies than there are draws" {
 
 test "so are repeated keys" {
   expect_as_if_placed_alone(Layout([1, 2, 3]), List.filled(70, each(u64(0), u64.max_value())), 3)
+}
+
+test "keys in racks go where the model says" (
+  changes: [RackChange],
+  seed: u8,
+  count: u8,
+  pick: Pick,
+) {
+  layout = model.racked_after(changes)
+  copies = model.copies_for(layout, pick)
+  keys = model.random_keys(seed, count % 40)
+  expected = keys.flat_map(key => model.place_in_racks(layout, key, copies))
+  expect layout.place_all(keys, copies).shards == expected
+}
+
+test "keys in racks are placed as they would be alone, in more than one block" {
+  layout = Layout.with_racks([5, 1, 0, 9, 3, 3], [8, 8, 2, none, 0, 0])
+  expect_as_if_placed_alone(layout, model.random_keys(5, 8300), each(2, 3))
+}
+
+test "so are keys whose draws miss a light rack, where each rack's slots are scattered" {
+  owners =
+    List.filled_by(1500, slot => u32(if slot % 170 == 0 { 4 + slot % 3 } else { slot / 7 % 4 }))
+  layout = Layout.restore_with_racks(7, owners, [0, 1, 0, 1, 2, none, 2])
+  expect_as_if_placed_alone(layout, model.random_keys(6, 60), each(3, 4, 7))
+}
+
+test "so are keys in racks with more copies than there are draws" {
+  rack_count = each(1, 3, 40)
+  layout = Layout.with_racks(
+    List.filled(70, 1),
+    List<Rack?>.filled_by(70, shard => u32(shard % rack_count)),
+  )
+  expect_as_if_placed_alone(layout, model.random_keys(7, 3), each(65, 70))
 }
 
 expect Layout([1]).place_all([], 0) fails :no_copies

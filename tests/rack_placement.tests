@@ -3,6 +3,7 @@ import ./model { Change, Pick, RackChange, three_racks }
 
 fn expect_on(layout: Layout, key: u64, expected: [Shard]) {
   expect layout.place(key, expected.size) == expected
+  expect layout.place_all([key], expected.size).shards == expected
 }
 
 test "a key's copies go round the racks" {
