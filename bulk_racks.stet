@@ -27,11 +27,12 @@ fn Layout.draw_open_shards(self, keys: [u64], edit chosen: Columns) {
   spec copies = old chosen.copies
   claim chosen.has_shape(keys.size, copies) and @has_placed(keys, chosen)
 
+  index = @index_racks()
   var shards = List<Shard>.filled(chosen.copies, 0)
   for i, key in keys {
     for number in 0..chosen.copies {
       edit shard = chosen.column(number)[i]
-      if shard == blank { shard = @draw_open_shard(key, shards[..number]) }
+      if shard == blank { shard = @draw_past_racks(key, shards[..number], index) }
       shards[number] = shard
     }
   }

@@ -3,7 +3,7 @@
 
 pub module
 
-part layout, racks, placement, one_key, bulk, bulk_racks, run_index, balance, moves
+part layout, racks, placement, one_key, bulk, bulk_racks, run_index, rack_index, balance, moves
 part proofs/placement
 part proofs/racks
 part proofs/bulk

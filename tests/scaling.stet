@@ -2,11 +2,22 @@
 
 import shards { Layout }
 
-data TooSlow { heavy: Size, copies: Int, with_few_shards: Duration, with_many: Duration }
+data TooSlow {
+  heavy: Size,
+  racks: Size,
+  copies: Int,
+  with_few_shards: Duration,
+  with_many: Duration,
+}
 
 // Draws run out if there are many copies, or if the heavy shards leave little for the others.
-fn layout_of(heavy: Size, light: Size) -> Layout {
-  Layout(List.filled(heavy, 400_000) + List.filled(light, 1))
+fn layout_of(heavy: Size, light: Size, racks: Size) -> Layout {
+  var layout = Layout(List.filled(heavy, 400_000) + List.filled(light, 1))
+  if racks > 0 {
+    for shard in 0..heavy + light { layout.set_rack(u32(shard), u32(shard % racks)) }
+  }
+
+  layout
 }
 
 fn time_review(before: Layout, copies: Int) -> Duration {
@@ -26,16 +37,22 @@ fn time_review(before: Layout, copies: Int) -> Duration {
   best
 }
 
+fn compare(heavy: Size, racks: Size, copies: Int) {
+  with_few_shards = time_review(layout_of(heavy, 200, racks), copies)
+  with_many = time_review(layout_of(heavy, 20_000, racks), copies)
+
+  // More shards take a few more hops. The rest of the allowance is for a busy machine.
+  if with_many > with_few_shards * 8 + 200ms {
+    fail TooSlow { heavy, racks, copies, with_few_shards, with_many }
+  }
+}
+
 fn main() {
   for heavy in 0..=2 {
-    for copies in [1, 3, 16, 64, 80] {
-      with_few_shards = time_review(layout_of(heavy, 200), copies)
-      with_many = time_review(layout_of(heavy, 20_000), copies)
-
-      // More shards take a few more hops. The rest of the allowance is for a busy machine.
-      if with_many > with_few_shards * 8 + 200ms {
-        fail TooSlow { heavy, copies, with_few_shards, with_many }
-      }
+    for copies in [1, 3, 16, 64, 80] { compare(heavy, racks: 0, copies) }
+    for copies in [3, 7] {
+      compare(heavy, racks: 3, copies)
+      compare(heavy, racks: 300, copies)
     }
   }
 
