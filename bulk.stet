@@ -137,8 +137,9 @@ fn Layout.accept_first_slots(
 
     picks.pick(@owners, slots.column(draw), edit chosen.column(draw))
     if draw > 0 and @has_racks() {
-      offers = @without_crowded(chosen, draw, chosen.column(draw))
-      chosen.column(draw).copy_from(offers)
+      var drawn = copy chosen.column(draw)
+      @blank_crowded(chosen, draw, edit drawn)
+      chosen.column(draw).copy_from(drawn)
     }
 
     spec offered = chosen
@@ -177,7 +178,7 @@ fn Layout.draw_further(self, keys: [u64], draw: Size, edit chosen: Columns, edit
     var slots = List<u32>.filled(waiting.size, 0), drawn = List<Shard>.filled(waiting.size, 0)
     @draw_slots(waiting, draw, edit slots, edit scratch)
     picks.pick(@owners, slots, edit drawn)
-    if @has_racks() { drawn = @without_crowded(theirs, theirs.copies - 1, drawn) }
+    if @has_racks() { @blank_crowded(theirs, theirs.copies - 1, edit drawn) }
     spec (before, offers) = (theirs, drawn)
     theirs.accept(edit drawn)
     proof draw_is_accepted(self, waiting, before, offers, theirs, draw)

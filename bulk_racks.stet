@@ -2,23 +2,56 @@
 
 part of shards
 
-// Returns the shards that the keys drew, with a blank where the shard's rack holds too many of the
-// key's copies. Those are in the first `width` columns.
-fn Layout.without_crowded(self, chosen: Columns, width: Size, drawn: [Shard]) -> List<Shard> {
-  ids = drawn.map(shard => @id_of_rack(shard))
+// Blanks each key's draw if that shard's rack holds too many of its copies, which are in the first
+// `width` columns.
+simd fn Layout.blank_crowded(self, chosen: Columns, width: Size, edit drawn: [Shard]) {
+  simd512.enable()
+  simd.enable_gathers()
+  rounds = List<Int>.filled_by(width + 1, number => @rack_sizes.round_of(number))
+  var at: Size = 0
+  while at + 16 <= drawn.size {
+    blank_in_row<16>(@rack_ids, rounds, chosen, at, edit drawn[at..at + 16])
+    at += 16
+  }
+
+  for i in at..drawn.size {
+    blank_in_row<1>(@rack_ids, rounds, chosen, i, edit drawn[i..i + 1])
+  }
+}
+
+// Does that for the n keys from `at` on.
+inline fn blank_in_row<n>(
+  rack_ids: [Int],
+  rounds: [Int],
+  chosen: Columns,
+  at: Size,
+  edit drawn: [Shard],
+) {
+  require drawn.size == n
+
+  var shards = [u32(0); n], ids = [0; n]
+  for k in 0..n { shards[k] = drawn[k] }
+  for k in 0..n { ids[k] = rack_ids[Int(shards[k])] }
 
   // For each key, this is the round of its next copy, less its copies in the rack that it drew.
-  var leeway = List<Int>.filled(drawn.size, 0)
-  for number in 0..width {
-    step = @rack_sizes.round_of(number + 1) - @rack_sizes.round_of(number)
-    for i, held in chosen.column(number) {
-      // Blanks come at random, so a branch that skipped them would be slower.
-      is_in_rack = @id_of_rack(if held == blank { 0 } else { held }) == ids[i]
-      leeway[i] += Int(held != blank) * (step - Int(is_in_rack))
+  var leeway = [0; n]
+  for number in 0..rounds.size - 1 {
+    column = chosen.column(number)[at..at + n]
+    step = rounds[number + 1] - rounds[number]
+    var held = [u32(0); n], held_ids = [0; n]
+    for k in 0..n {
+      held[k] = if column[k] == blank { 0 } else { column[k] }
+    }
+
+    for k in 0..n { held_ids[k] = rack_ids[Int(held[k])] }
+    for k in 0..n {
+      leeway[k] += if column[k] == blank { 0 } else { step - Int(held_ids[k] == ids[k]) }
     }
   }
 
-  List.filled_by(drawn.size, i => if leeway[i] < 0 { blank } else { drawn[i] })
+  for k in 0..n {
+    drawn[k] = if leeway[k] < 0 { blank } else { shards[k] }
+  }
 }
 
 fn Layout.draw_open_shards(self, keys: [u64], edit chosen: Columns) {

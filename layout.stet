@@ -17,6 +17,8 @@ pub type Layout {
   runs: List<Run> = [],
   // What placing a key needs to know about `racks`, so that it needn't go through them.
   rack_sizes: RackSizes = RackSizes {},
+  // The same as `racks`, in a form that SIMD lanes can compare.
+  rack_ids: List<Int> = [],
 } where owners.size <= max_slots
   claim @active_shards == @weights.count(weight => weight > 0)
   claim @weights.size <= u32.max_value() and every owner in @owners { owner < @weights.size }
@@ -24,6 +26,8 @@ pub type Layout {
   claim every shard, weight in @weights { weight == slots_owned(@owners, shard) }
   claim are_runs_of(@runs, @owners)
   claim @racks.size == @weights.size and @rack_sizes.are_those_of(@weights, @racks)
+  claim @rack_ids.size == @racks.size
+    and every shard, id in @rack_ids { id == rack_id(@racks, u32(shard)) }
 
 // Some slots in a row that have the same owner.
 type Run { shard: Shard, slots: Size }
@@ -101,6 +105,7 @@ pub fn Layout.restore(shard_count: Size, owners: [Shard]) -> Layout fails Proble
     racks: List.filled(shard_count, none),
     runs: runs_of(owners),
     rack_sizes: RackSizes { unnumbered: active_shards },
+    rack_ids: List.filled_by(shard_count, shard => id_on_its_own(u32(shard))),
   }
 }
 
@@ -123,6 +128,7 @@ pub fn Layout.add_shard(edit self, weight: Int, rack: Rack? = none) -> Shard fai
   shard = u32(@weights.size)
   @weights.push(weight)
   @racks.push(rack)
+  @rack_ids.push(id_of_rack(rack, shard))
   @active_shards += Int(weight > 0)
   @rack_sizes.add(rack, weight)
   add_slots(edit @owners, edit @runs, shard, weight)

@@ -79,8 +79,8 @@ fn Layout.copies_in_rack(self, chosen: [Shard], shard: Shard) -> Size {
   proved require shard < @racks.size, every held in chosen { held < @racks.size }
   claim result == held_in_rack(@racks, chosen, shard)
 
-  id = @id_of_rack(shard)
-  chosen.count(held => @id_of_rack(held) == id)
+  id = @rack_ids[shard]
+  chosen.count(held => @rack_ids[held] == id)
 }
 
 // Draws among just the slots whose shards are open. That can't miss, but it walks the

@@ -16,7 +16,7 @@ type GroupRun { number: Int, slots_so_far: Int }
 fn Layout.index_racks(self) -> RackIndex {
   var starts: List<Int> = [0], groups = Map<Int, Group>()
   for number, run in @runs {
-    (own_id, id) = (id_on_its_own(run.shard), @id_of_rack(run.shard))
+    (own_id, id) = (id_on_its_own(run.shard), @rack_ids[run.shard])
     groups.get_or_insert(own_id, Group {}).add(number, run.slots)
     if id != own_id { groups.get_or_insert(id, Group {}).add(number, run.slots) }
     starts.push(starts[number] + run.slots)
@@ -43,7 +43,7 @@ fn Layout.closed_groups(self, chosen: [Shard]) -> List<Int> {
   var ids = List<Int>()
   for shard in chosen {
     ids.push_unique(
-      if @copies_in_rack(chosen, shard) > round { @id_of_rack(shard) } else { id_on_its_own(shard) }
+      if @copies_in_rack(chosen, shard) > round { @rack_ids[shard] } else { id_on_its_own(shard) }
     )
   }
 

@@ -61,6 +61,7 @@ pub fn Layout.set_rack(edit self, shard: Shard, rack: Rack?) fails Problem {
   @rack_sizes.remove(@racks[shard], @weights[shard])
   @rack_sizes.add(rack, @weights[shard])
   @racks[shard] = rack
+  @rack_ids[shard] = id_of_rack(rack, shard)
 }
 
 fn Layout.set_racks(edit self, racks: [Rack?]) fails Problem {
@@ -77,11 +78,8 @@ fn check_rack_count(racks: [Rack?], shards: Size) fails WrongRackCount {
 fn Layout.has_racks(self) -> Bool { @rack_sizes.shards_with_racks > 0 }
 
 // Two shards have the same id just if they're in the same rack.
-inline fn Layout.id_of_rack(self, shard: Shard) -> Int {
-  require shard < @racks.size
-  claim result == rack_id(@racks, shard)
-
-  if @racks[shard] is some(rack) { rack } else { id_on_its_own(shard) }
+fn id_of_rack(rack: Rack?, shard: Shard) -> Int {
+  if rack is some(number) { number } else { id_on_its_own(shard) }
 }
 
 fn id_on_its_own(shard: Shard) -> Int { -1 - Int(shard) }

@@ -13,6 +13,7 @@ part proofs/change
 part proofs/moves
 
 import parallel
+import cpu/simd
 import cpu/simd512
 import ./columns { Columns, blank }
 import ./jump/estimate { Estimator }

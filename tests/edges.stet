@@ -42,6 +42,19 @@ fn check_changes(layout: Layout, keys: [u64], copies: Int) {
   }
 }
 
+fn check_racks(keys: [u64]) {
+  // Shards 0 and 1 have no rack, and mustn't be taken for racks with the same low bits.
+  top = u32.max_value()
+  mixed = Layout.with_racks(List.filled(9, 3), [none, none, top, top, top - 1, 0, 0, 0, 1])
+  lopsided = Layout.with_racks([1, 900, 2, 0, 1, 1, 1], [0, 1, 0, 2, 1, none, 0])  // Draws run out.
+  for copies in 1..=5 {
+    check_placements(mixed, keys[..20_000], copies)
+    check_placements(lopsided, keys[..3000], copies)
+  }
+
+  for count in 0..=40 { check_placements(mixed, keys[count..2 * count], 7) }
+}
+
 fn main() {
   // Thirty hops reach the later rounds. Two keys share each division, so they're shuffled.
   var rng = random.new(1)
@@ -67,5 +80,6 @@ fn main() {
 
   // There are more copies than draws.
   check_changes(Layout(List.filled(70, 2)), keys[..300], 66)
+  check_racks(keys)
   Console.print("the vector code agrees")
 }
