@@ -26,8 +26,7 @@ pub type Layout {
   claim every shard, weight in @weights { weight == slots_owned(@owners, shard) }
   claim are_runs_of(@runs, @owners)
   claim @racks.size == @weights.size and @rack_sizes.are_those_of(@weights, @racks)
-  claim @rack_ids.size == @racks.size
-    and every shard, id in @rack_ids { id == rack_id(@racks, u32(shard)) }
+  claim are_ids_of(@rack_ids, @racks)
 
 // Some slots in a row that have the same owner.
 type Run { shard: Shard, slots: Size }

@@ -29,7 +29,7 @@ pub fn Plan.wave(self, number: Int) -> [Move] {
 
 // Plans how to take the keys from their shards in this layout to their shards in `after`. A copy
 // only moves if its shard no longer holds the key, so nothing moves when two copies just trade
-// ranks.
+// ranks. A key's moves stay within a rack where they can.
 pub fn Layout.plan_moves(self, after: Layout, keys: [u64], copies: Int, wave_limit: Int) -> Plan
     fails Problem {
   claim succeeds == (wave_limit >= 1 and 1 <= copies <= min(@active_shards, after.active_shards))
@@ -59,9 +59,15 @@ type Change {
   is_growing: Bool,
   first_changed: u32,
   end_changed: u32,
+  // Whether each shard that they both have is in the same rack in both.
+  keeps_racks: Bool,
+  // Each shard's rack throughout the plan. It's empty if the new layout has no racks, since no move
+  // can then stay within one.
+  rack_ids: List<Int>,
 }
   claim @smaller.owners.size <= @larger.owners.size
   claim only_differ_in(@smaller.owners, @larger.owners, @first_changed, @end_changed)
+  claim @knows_racks()
 
 fn Change.between(before: Layout, after: Layout) -> Change {
   claim identical(result.before(), before) and identical(result.after(), after)
@@ -73,7 +79,16 @@ fn Change.between(before: Layout, after: Layout) -> Change {
   larger = if is_growing { after } else { before }
 
   (first, end) = changed_slots(smaller, larger)
-  Change { smaller, larger, is_growing, first_changed: u32(first), end_changed: u32(end) }
+  shared = min(before.racks.size, after.racks.size)
+  Change {
+    smaller,
+    larger,
+    is_growing,
+    first_changed: u32(first),
+    end_changed: u32(end),
+    keeps_racks: before.rack_ids[..shared] == after.rack_ids[..shared],
+    rack_ids: if after.has_racks() { after.rack_ids + before.rack_ids[shared..] } else { [] },
+  }
 }
 
 // Returns the shortest range that has every slot whose owners differ, which may be empty.
@@ -282,10 +297,13 @@ fn Change.moves_of_block(
   proof rows_are_placements(@smaller, suspects, in_smaller)
   (was, now) = if @is_growing { (in_smaller, in_larger) } else { (in_larger, in_smaller) }
   proof suspects_have_every_move(@before(), @after(), keys, copies, first_key, was, now, indexes)
-  moves_between(was, now, first_key, indexes)
+  var moves = moves_between(was, now, first_key, indexes)
+  if chosen.copies > 1 and not @rack_ids.is_empty() { moves.keep_within_racks(@rack_ids) }
+  moves
 }
 
-// Those are the keys that drew a slot which changed, or that need more draws.
+// Those are the keys that drew a slot which changed, or that need more draws. If racks could make
+// the layouts accept different draws, every slot counts as changed.
 simd fn Change.keys_that_may_move(self, slots: Columns, chosen: Columns) -> List<u32> {
   proved require slots.key_count == chosen.key_count
   claim picks.is_increasing(result) and every index in result { index < chosen.key_count }
@@ -294,7 +312,8 @@ simd fn Change.keys_that_may_move(self, slots: Columns, chosen: Columns) -> List
   }
 
   simd512.enable()
-  (first, end, shared) = (@first_changed, @end_changed, u32(@smaller.owners.size))
+  (first, end) = (@first_changed, @end_changed)
+  shared = if @opens_same_shards(chosen.copies) { u32(@smaller.owners.size) } else { 0 }
   var suspects = picks.equal_to(chosen.column(chosen.copies - 1), blank)
   for draw in 0..slots.copies {
     invariant every i in 0..chosen.key_count {
@@ -310,6 +329,16 @@ simd fn Change.keys_that_may_move(self, slots: Columns, chosen: Columns) -> List
   }
 
   suspects.indexes()
+}
+
+// Even with the same racks, a layout that has fewer of them active starts its rounds sooner.
+fn Change.opens_same_shards(self, copies: Size) -> Bool {
+  if copies > 1 and not @keeps_racks { return false }
+  for number in 1..copies {
+    if @smaller.rack_sizes.round_of(number) != @larger.rack_sizes.round_of(number) { return false }
+  }
+
+  true
 }
 
 // `slots` has the keys' first draws in the larger layout. Only those past the smaller one's end are

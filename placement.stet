@@ -134,11 +134,20 @@ pub spec fn planned(
 
   key = keys.last() else return []
   earlier = keys[..keys.size - 1]
-  planned(before, after, earlier, copies, first_key) + moves_of_key(
+  moves = moves_of_key(
     first_key + earlier.size,
     placement(before.owners, before.racks, key, copies),
     placement(after.owners, after.racks, key, copies),
   )
+
+  planned(before, after, earlier, copies, first_key)
+    + paired_by_rack(racks_in_plan(before, after), moves)
+}
+
+// Throughout a plan, a shard's rack is the one in the new layout, or in the old if the new lacks
+// it.
+pub spec fn racks_in_plan(before: Layout, after: Layout) -> [Rack?] {
+  after.racks + before.racks[min(after.racks.size, before.racks.size)..]
 }
 
 // Pairs the shards that a key leaves with those that it joins, in order.
@@ -158,4 +167,46 @@ spec fn moves_of_key(index: Int, was: [Shard], now: [Shard]) -> [Move] {
 
 spec fn without(shards: [Shard], others: [Shard]) -> [Shard] {
   shards.filter(shard => not others.has(shard))
+}
+
+// Pairs one key's moves again, so that they stay within a rack where they can.
+spec fn paired_by_rack(racks: [Rack?], moves: [Move]) -> [Move] {
+  opaque
+  spec left = moves.map(move => move.from)
+  spec joined = moves.map(move => move.to)
+  claim result.size == moves.size
+  claim every n, move in result {
+    move.key_index == moves[n].key_index
+      and move.from == left[n]
+      and move.to == partner(racks, left, joined, n)
+  }
+
+  (from, to) = (moves.map(move => move.from), moves.map(move => move.to))
+  range_list(0, moves.size).map(n => Move { ..moves[n], to: partner(racks, from, to, n) })
+}
+
+// The shard that `left[n]` is paired with. That's the first in its rack that's still unpaired, or
+// else the next of those that are left over.
+spec fn partner(racks: [Rack?], left: [Shard], joined: [Shard], n: Int) -> Shard {
+  opaque
+
+  require 0 <= n < left.size
+
+  waiting = unpaired(racks, left[..n], joined)
+  if first_in_rack(racks, waiting, left[n]) is some(at) { return waiting[at] }
+  paired_so_far = joined.size - waiting.size
+  unpaired(racks, left, joined).get(n - paired_so_far) else blank
+}
+
+// What remains of `joined` once each shard in `left` has taken the first one in its own rack.
+spec fn unpaired(racks: [Rack?], left: [Shard], joined: [Shard]) -> [Shard] {
+  claim joined.size - left.size <= result.size <= joined.size
+
+  last = left.last() else return joined
+  waiting = unpaired(racks, left[..left.size - 1], joined)
+  if first_in_rack(racks, waiting, last) is some(at) { waiting.without(at) } else { waiting }
+}
+
+spec fn first_in_rack(racks: [Rack?], shards: [Shard], shard: Shard) -> Int? {
+  shards.find_where(other => rack_id(racks, other) == rack_id(racks, shard))
 }

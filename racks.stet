@@ -84,6 +84,11 @@ fn id_of_rack(rack: Rack?, shard: Shard) -> Int {
 
 fn id_on_its_own(shard: Shard) -> Int { -1 - Int(shard) }
 
+spec fn are_ids_of(ids: [Int], racks: [Rack?]) -> Bool {
+  ids.size == racks.size <= u32.max_value()
+    and every shard, id in ids { id == rack_id(racks, u32(shard)) }
+}
+
 type RackSizes {
   // How many active shards each rack has, if it has any.
   numbered: Map<Rack, Size> = Map(),

@@ -3,7 +3,17 @@
 
 pub module
 
-part layout, racks, placement, one_key, bulk, bulk_racks, run_index, rack_index, balance, moves
+part layout
+part racks
+part placement
+part one_key
+part bulk
+part bulk_racks
+part run_index
+part rack_index
+part balance
+part moves
+part pairing
 part proofs/placement
 part proofs/racks
 part proofs/bulk

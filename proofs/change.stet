@@ -14,6 +14,20 @@ spec fn Change.after(self) -> Layout {
   if @is_growing { @larger } else { @smaller }
 }
 
+spec fn Change.knows_racks(self) -> Bool {
+  racks = racks_in_plan(@before(), @after())
+  (if @keeps_racks {
+    every shard in 0..min(@smaller.racks.size, @larger.racks.size) {
+      rack_id(@smaller.racks, u32(shard)) == rack_id(@larger.racks, u32(shard))
+    }
+  })
+    and if @rack_ids.is_empty() {
+      has_no_racks(@after().racks)
+    } else {
+      are_ids_of(@rack_ids, racks)
+    }
+}
+
 spec fn Change.has_room_for(self, copies: Int) -> Bool {
   @smaller.has_room_for(copies) and @larger.has_room_for(copies)
 }

@@ -2,7 +2,7 @@
 // of rounding. test/edges.sh runs it.
 
 import random
-import shards { Layout, Move }
+import shards { Layout, Move, Shard }
 import ./edge_keys
 
 data Disagreement { key: u64, slots: Size, copies: Int }
@@ -21,9 +21,17 @@ fn check_plan(before: Layout, after: Layout, keys: [u64], copies: Int) {
   var expected = List<Move>()
   for key_index, key in keys {
     (was, now) = (before.place(key, copies), after.place(key, copies))
-    joined = now.filter(shard => not was.has(shard))
-    for n, from in was.filter(shard => not now.has(shard)) {
-      expected.push(Move { key_index, from, to: joined[n] })
+    left = was.filter(shard => not now.has(shard))
+    var joined = now.filter(shard => not was.has(shard)), partners = Map<Shard, Shard>()
+    for from in left {
+      rack = after.racks[from] else continue
+      if joined.find_where(to => after.racks[to] == rack) is some(at) {
+        partners[from] = joined.remove(at)
+      }
+    }
+
+    for from in left {
+      expected.push(Move { key_index, from, to: partners.get(from) else joined.remove(0) })
     }
   }
 
@@ -48,8 +56,9 @@ fn check_racks(keys: [u64]) {
   mixed = Layout.with_racks(List.filled(9, 3), [none, none, top, top, top - 1, 0, 0, 0, 1])
   lopsided = Layout.with_racks([1, 900, 2, 0, 1, 1, 1], [0, 1, 0, 2, 1, none, 0])  // Draws run out.
   for copies in 1..=5 {
-    check_placements(mixed, keys[..20_000], copies)
-    check_placements(lopsided, keys[..3000], copies)
+    check_changes(mixed, keys[..20_000], copies)
+    check_plan(Layout(mixed.weights.map(weight => Int(weight))), mixed, keys[..20_000], copies)
+    check_changes(lopsided, keys[..3000], copies)
   }
 
   for count in 0..=40 { check_placements(mixed, keys[count..2 * count], 7) }

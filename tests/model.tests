@@ -89,6 +89,35 @@ pub fn moves(before: [Shard], after: [Shard], keys: [u64], copies: Int) -> List<
   all
 }
 
+// Throughout a plan, a shard's rack is the one in the new layout, or in the old if the new lacks
+// it.
+pub fn racks_in_plan(before: Layout, after: Layout) -> List<Rack?> {
+  List.filled_by(max(before.racks.size, after.racks.size), shard => {
+    if shard < after.racks.size { after.racks[shard] } else { before.racks[shard] }
+  })
+}
+
+pub fn moves_in_racks(before: Layout, after: Layout, keys: [u64], copies: Int) -> List<Move> {
+  racks = racks_in_plan(before, after)
+  var all = List<Move>()
+  for key_index, key in keys {
+    (was, now) = (place_in_racks(before, key, copies), place_in_racks(after, key, copies))
+    left = was.filter(shard => not now.has(shard))
+    var joined = now.filter(shard => not was.has(shard)), partners = Map<Shard, Shard>()
+    for from in left {
+      if joined.filter(shard => in_same_rack(racks, from, shard)) is [to, ..] {
+        partners[from] = to
+        joined.retain(shard => shard != to)
+      }
+    }
+
+    for n, from in left.filter(shard => not partners.has(shard)) { partners[from] = joined[n] }
+    for from in left { all.push(Move { key_index, from, to: partners[from] }) }
+  }
+
+  all
+}
+
 pub fn random_keys(seed: u8, count: Size) -> List<u64> {
   var rng = random.new(seed)
   List.filled_by(count, _ => (u64(rng.below(1 << 32)) << 32) | u64(rng.below(1 << 32)))

@@ -1,0 +1,93 @@
+import random
+import shards { Layout, Move }
+import ./model { Pick, RackChange, three_racks }
+
+const thousand_keys = List.filled_by(1000, id => u64(id))
+
+test "giving shards racks is planned like any other change" {
+  before = Layout([1, 1, 1, 1, 1, 1])
+  moves = before.plan_moves(three_racks(), thousand_keys, 3, 100).moves
+  expect moves.size == 598
+  expect moves[..3] == [
+    Move { key_index: 3, from: 2, to: 1 },
+    Move { key_index: 6, from: 2, to: 1 },
+    Move { key_index: 7, from: 1, to: 3 },
+  ]
+
+  expect thousand_keys.all(key => before.place(key, 3)[0] == three_racks().place(key, 3)[0])
+  expect before.plan_moves(three_racks(), thousand_keys, 1, 100).moves.is_empty()
+}
+
+test "no move crosses racks when racks that are there grow" {
+  var after = three_racks()
+  _ = after.add_shard(1, rack: 0)
+  _ = after.add_shard(1, rack: 1)
+  plan = three_racks().plan_moves(after, thousand_keys, 3, 100)
+  expect plan.moves.size == 890 and plan.wave_count() == 9
+  expect plan.moves.all(move => after.racks[move.from] == after.racks[move.to])
+  expect three_racks().place(2, 3) == [3, 0, 5] and after.place(2, 3) == [6, 5, 2]
+  expect plan.moves.filter(move => move.key_index == 2)
+    == [Move { key_index: 2, from: 3, to: 2 }, Move { key_index: 2, from: 0, to: 6 }]
+
+  // The new layout lacks shards 6 and 7, so their racks are those in the old.
+  undoing = after.plan_moves(three_racks(), thousand_keys, 3, 100).moves
+  expect undoing.size == 890 and undoing.all(move => after.racks[move.from] == after.racks[move.to])
+}
+
+fn expect_model_moves(before: Layout, after: Layout, keys: [u64], copies: Int) {
+  expect before.plan_moves(after, keys, copies, 10).moves
+    == model.moves_in_racks(before, after, keys, copies)
+  expect after.plan_moves(before, keys, copies, 10).moves
+    == model.moves_in_racks(after, before, keys, copies)
+}
+
+test "a plan has the model's moves, in the model's order" (
+  earlier: [RackChange],
+  changes: [RackChange],
+  seed: u8,
+  pick: Pick,
+) {
+  (before, after) = (model.racked_after(earlier), model.racked_after(earlier + changes))
+  copies = min(model.copies_for(before, pick), after.active_shards)
+  expect_model_moves(before, after, model.random_keys(seed, 20), copies)
+}
+
+// With only two racks, three draws that land in them can all be accepted.
+test "a new rack takes a copy even from keys whose first draws didn't change" {
+  before = Layout.with_racks([3, 3, 3, 3], [0, 0, 1, 1])
+  var after = copy before
+  _ = after.add_shard(1, rack: each(2, none))
+  expect_model_moves(before, after, model.random_keys(1, 100), 3)
+}
+
+test "a drained shard counts as being in the rack that the new layout gives it" {
+  after = Layout.with_racks([0, 0, 1, 1, 1, 1, 1, 1], [each(1, none), 0, 1, 1, 2, 2, 0, 1])
+  expect_model_moves(three_racks(), after, model.random_keys(2, 100), 4)
+}
+
+test "no rack holds more copies partway through a plan than at its start or its end" (
+  earlier: [RackChange],
+  later: [RackChange],
+  seed: u8,
+  pick: Pick,
+) {
+  (before, after) = (model.racked_after(earlier), model.racked_after(later))
+  copies = min(model.copies_for(before, pick), after.active_shards)
+  (keys, racks) = (model.random_keys(seed, 20), model.racks_in_plan(before, after))
+  var moves = copy before.plan_moves(after, keys, copies, 1).moves, rng = random.new(seed)
+  rng.shuffle(edit moves)
+
+  (was, now) =
+    (keys.map(key => before.place(key, copies)), keys.map(key => after.place(key, copies)))
+  var holders = copy was
+  for move in moves {
+    edit held = holders[move.key_index]
+    held[held.find(move.from) else panic("a copy was moved from a shard that doesn't hold it")] =
+      move.to
+    at_start = model.copies_in_rack(racks, was[move.key_index], move.to)
+    at_end = model.copies_in_rack(racks, now[move.key_index], move.to)
+    expect model.copies_in_rack(racks, held, move.to) <= max(at_start, at_end)
+  }
+
+  for i, held in holders { expect held.sorted() == now[i].sorted() }
+}
