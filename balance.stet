@@ -2,11 +2,20 @@
 
 part of shards
 
-// `loads` has an item for each shard, even one that's drained.
-pub data Balance { loads: List<Load>, first_copies: Spread, all_copies: Spread }
+// `loads` has an item for each shard, even one that's drained. `racks` has one for each numbered
+// rack, in rising order, even one that's drained.
+pub data Balance {
+  loads: List<Load>,
+  first_copies: Spread,
+  all_copies: Spread,
+  racks: List<RackLoad> = [],
+}
 
 // What one shard holds. `all_copies` includes its first copies.
 pub data Load { weight: Size, first_copies: Size = 0, all_copies: Size = 0 }
+
+// What one rack's shards hold between them.
+pub data RackLoad { rack: Rack, weight: Size = 0, first_copies: Size = 0, all_copies: Size = 0 }
 
 // Compares the active shards' loads with their shares by weight. A shard with exactly its share
 // counts as 1, and one with 5% too much as 1.05. `deviation` is the root mean square of their
@@ -21,6 +30,8 @@ pub fn Placements.balance(self) -> Balance {
       and load.all_copies == @shards.count(holder => holder == shard)
   }
 
+  claim are_rack_loads(result.racks, @racks, result.loads)
+
   tally = @tally()
   loads = List.filled_by(@weights.size, shard => {
     first_copies = tally.first_copies[shard]
@@ -29,7 +40,46 @@ pub fn Placements.balance(self) -> Balance {
 
   first_copies = spread_of(loads, load => load.first_copies)
   all_copies = spread_of(loads, load => load.all_copies)
-  Balance { loads, first_copies, all_copies }
+  Balance { racks: add_up_racks(@racks, loads), loads, first_copies, all_copies }
+}
+
+// Each rack that a shard is in is listed once, in rising order, with its shards' totals.
+pub spec fn are_rack_loads(totals: [RackLoad], racks: [Rack?], loads: [Load]) -> Bool {
+  (every n in 1..totals.size { totals[n - 1].rack < totals[n].rack })
+    and (every rack in racks {
+      rack is none or any total in totals { rack == total.rack }
+    })
+    and every total in totals { racks.has(total.rack) and is_total_of(total, racks, loads) }
+}
+
+pub spec fn is_total_of(total: RackLoad, racks: [Rack?], loads: [Load]) -> Bool {
+  shards = range_list(0, racks.size)
+  racks.size <= loads.size
+    and total.weight == shards.sum(s => if racks[s] == total.rack { loads[s].weight } else { 0 })
+    and total.first_copies
+      == shards.sum(s => if racks[s] == total.rack { loads[s].first_copies } else { 0 })
+    and total.all_copies
+      == shards.sum(s => if racks[s] == total.rack { loads[s].all_copies } else { 0 })
+}
+
+fn add_up_racks(racks: [Rack?], loads: [Load]) -> List<RackLoad> {
+  require racks.size <= loads.size
+  claim are_rack_loads(result, racks, loads)
+
+  var numbers = racks.filter_map(rack => rack)
+  numbers.sort()
+  numbers.dedup()
+
+  var totals = numbers.map(rack => RackLoad { rack })
+  for shard, rack in racks {
+    number = rack else continue
+    edit total = totals[numbers.partition_point(other => other < number)]
+    total.weight += loads[shard].weight
+    total.first_copies += loads[shard].first_copies
+    total.all_copies += loads[shard].all_copies
+  }
+
+  totals
 }
 
 // How many of the first `keys` keys have their first copy on a shard.

@@ -16,6 +16,8 @@ pub type Placements {
   pub readonly shards: List<Shard>,
   // The layout's weights at the time, which the balance is measured against.
   weights: List<Size>,
+  // Its racks, unless it had none.
+  racks: List<Rack?> = [],
 }
   claim @shards.size % @copies == 0
 
@@ -33,6 +35,10 @@ pub fn Layout.place_all(self, keys: [u64], copies: Int = 1) -> Placements fails 
   claim succeeds == (1 <= copies <= @active_shards)
   claim if succeeds {
     result.copies == copies and result.weights == @weights and result.key_count() == keys.size
+  }
+
+  claim if succeeds {
+    result.racks == @racks or (result.racks.is_empty() and has_no_racks(@racks))
   }
 
   claim if succeeds {
@@ -65,7 +71,7 @@ pub fn Layout.place_all(self, keys: [u64], copies: Int = 1) -> Placements fails 
     @place_batch(keys[start / copies..(start + batch.size) / copies], copies, edit batch)
   })
 
-  Placements { copies, shards, weights: @weights }
+  Placements { copies, shards, weights: @weights, racks: if @has_racks() { @racks } else { [] } }
 }
 
 // One core takes a batch of blocks at a time, and uses the same working memory for them all.

@@ -1,5 +1,5 @@
-import shards { Layout, Load, Spread }
-import ./model { Change, Pick }
+import shards { Layout, Load, RackLoad, Spread }
+import ./model { Change, Pick, RackChange }
 
 test "the figures for a small case, worked out by hand" {
   // Key 0 never leaves slot 0. Its two copies are on both active shards, whose shares are 1/4 and
@@ -86,4 +86,61 @@ test "every copy is counted once when the count is split between cores" {
     expect load.first_copies == firsts.count(holder => holder == shard)
     expect load.all_copies == placements.shards.count(holder => holder == shard)
   }
+}
+
+fn rack_loads_of(layout: Layout) -> List<RackLoad> {
+  layout.place_all(List.filled_by(1000, id => u64(id)), 3).balance().racks
+}
+
+test "with as many copies as racks, a light rack has as many as a heavy one" {
+  expect rack_loads_of(Layout.with_racks([2, 2, 2, 2, 1, 1], [0, 0, 1, 1, 2, 2])) == [
+    RackLoad { rack: 0, weight: 4, first_copies: 399, all_copies: 1000 },
+    RackLoad { rack: 1, weight: 4, first_copies: 418, all_copies: 1000 },
+    RackLoad { rack: 2, weight: 2, first_copies: 183, all_copies: 1000 },
+  ]
+}
+
+test "a drained rack is listed, before and after a restore" {
+  var layout = model.three_racks()
+  layout.set_weight(4, 0)
+  layout.set_weight(5, 0)
+  if each(false, true) {
+    layout = Layout.restore_with_racks(6, layout.owners, layout.racks)
+  }
+
+  expect rack_loads_of(layout) == [
+    RackLoad { rack: 0, weight: 2, first_copies: 502, all_copies: 1506 },
+    RackLoad { rack: 1, weight: 2, first_copies: 498, all_copies: 1494 },
+    RackLoad { rack: 2, weight: 0, first_copies: 0, all_copies: 0 },
+  ]
+}
+
+expect rack_loads_of(Layout([1, 1, 1])).is_empty()
+
+expect rack_loads_of(Layout.with_racks([1, 1, 1, 0], [none, none, none, 9]))
+  == [RackLoad { rack: 9 }]
+
+test "each numbered rack has its shards' totals, in rising order" (
+  changes: [RackChange],
+  seed: u8,
+  pick: Pick,
+) {
+  layout = model.racked_after(changes)
+  balance = layout.place_all(model.random_keys(seed, 20), model.copies_for(layout, pick)).balance()
+  var expected = List<RackLoad>()
+  for rack in [0, 1, 2, u32.max_value()] {
+    loads = List
+      .filled_by(layout.racks.size, shard => shard)
+      .filter(shard => layout.racks[shard] == rack)
+      .map(shard => balance.loads[shard])
+    if loads.is_empty() { continue }
+    expected.push(RackLoad {
+      rack,
+      weight: loads.sum(load => load.weight),
+      first_copies: loads.sum(load => load.first_copies),
+      all_copies: loads.sum(load => load.all_copies),
+    })
+  }
+
+  expect balance.racks == expected
 }
