@@ -66,6 +66,9 @@ pub fn Layout.new(weights: [Int]) -> Layout fails Problem {
   check_weights(weights)
 
   var layout = Layout {}
+  layout.weights.reserve(weights.size)
+  layout.racks.reserve(weights.size)
+  layout.rack_ids.reserve(weights.size)
   for at, weight in weights {
     invariant layout.weights == weights[..at] and layout.owners.size == weights[..at].sum()
     invariant layout.owners.is_sorted() and has_no_racks(layout.racks)

@@ -36,7 +36,11 @@ pub fn Layout.place(self, key: u64, copies: Int = 1) -> List<Shard> fails Proble
     }
 
     shard = @draw_shard(key, draw)
-    if @can_take(chosen, @rack_sizes.round_of(chosen.size), shard) { chosen.push(shard) }
+    if not @has_racks() {
+      chosen.push_unique(shard)
+    } else if @can_take(chosen, @rack_sizes.round_of(chosen.size), shard) {
+      chosen.push(shard)
+    }
   }
 
   spec drawn = after_draws(@owners, @racks, key, copies, max_draws)
@@ -45,7 +49,9 @@ pub fn Layout.place(self, key: u64, copies: Int = 1) -> List<Shard> fails Proble
     invariant chosen == topped_up(@owners, @racks, key, drawn, chosen.size)
 
     proof top_up_is_spread(self, key, drawn, chosen.size)
-    chosen.push(@draw_open_shard(key, chosen))
+    chosen.push(
+      if @has_racks() { @draw_open_shard(key, chosen) } else { @draw_unused_shard(key, chosen) }
+    )
   }
 
   chosen
@@ -65,6 +71,53 @@ fn Layout.draw_shard(self, key: u64, draw: Size) -> Shard {
   @owners[jump.slot_of(seed_of(key, draw), @owners.size)]
 }
 
+// Draws among just the slots whose shards aren't chosen yet. That can't miss, but it walks the
+// whole layout, and its answer changes more often with the layout than an ordinary draw's does.
+fn Layout.draw_unused_shard(self, key: u64, chosen: [Shard]) -> Shard {
+  proved require has_slots(@owners),
+    not @has_racks(),
+    chosen.size < @active_shards,
+    @is_spread_over(chosen, chosen.size)
+  claim never panics
+  claim not chosen.has(result)
+  claim result == last_resort(@owners, @racks, key, chosen)
+
+  proof unused_slots_add_up(self, chosen)
+  proof some_slot_is_unused(self, chosen)
+  unused_count = @owners.size - chosen.sum(shard => @weights[shard])
+  var to_skip: Int = jump.slot_of(seed_of(key, max_draws + chosen.size), unused_count)
+  spec target = drawn_slot(key, max_draws + chosen.size, unused_count)
+  for number, run in @runs {
+    invariant to_skip >= 0
+      and to_skip == target - unused_slots(@owners[..run_start(@runs, number)], chosen).size
+
+    proof run_is_unused(@owners, chosen, run_start(@runs, number), run)
+    if chosen.has(run.shard) { continue }
+    if to_skip < run.slots { return run.shard }
+    to_skip -= run.slots
+  }
+
+  panic("a shard's runs add up to its weight")
+}
+
+// The same where there are racks, among just the slots whose shards are open.
+fn Layout.draw_open_shard(self, key: u64, chosen: [Shard]) -> Shard {
+  proved require has_slots(@owners), @can_extend(chosen)
+  claim never panics
+  claim result == last_resort(@owners, @racks, key, chosen)
+
+  round = @rack_sizes.round_of(chosen.size)
+  open_count = @runs.sum(run => if @can_take(chosen, round, run.shard) { run.slots } else { 0 })
+  var to_skip: Int = jump.slot_of(seed_of(key, max_draws + chosen.size), open_count)
+  for run in @runs {
+    if not @can_take(chosen, round, run.shard) { continue }
+    if to_skip < run.slots { return run.shard }
+    to_skip -= run.slots
+  }
+
+  panic("the open runs were just added up")
+}
+
 // Says whether a shard is open for the key's next copy, which is in round `round`.
 inline fn Layout.can_take(self, chosen: [Shard], round: Size, shard: Shard) -> Bool {
   proved require @can_extend(chosen),
@@ -72,7 +125,7 @@ inline fn Layout.can_take(self, chosen: [Shard], round: Size, shard: Shard) -> B
     @rack_sizes.is_in_round(chosen.size, round)
   claim result == is_open(@owners, @racks, chosen, shard)
 
-  not chosen.has(shard) and (not @has_racks() or @copies_in_rack(chosen, shard) <= round)
+  not chosen.has(shard) and @copies_in_rack(chosen, shard) <= round
 }
 
 fn Layout.copies_in_rack(self, chosen: [Shard], shard: Shard) -> Size {
@@ -81,37 +134,6 @@ fn Layout.copies_in_rack(self, chosen: [Shard], shard: Shard) -> Size {
 
   id = @rack_ids[shard]
   chosen.count(held => @rack_ids[held] == id)
-}
-
-// Draws among just the slots whose shards are open. That can't miss, but it walks the
-// whole layout, and its answer changes more often with the layout than an ordinary draw's does.
-fn Layout.draw_open_shard(self, key: u64, chosen: [Shard]) -> Shard {
-  proved require has_slots(@owners), @can_extend(chosen)
-  claim never panics
-  claim not chosen.has(result)
-  claim result == last_resort(@owners, @racks, key, chosen)
-
-  round = @rack_sizes.round_of(chosen.size)
-  open_count = if @has_racks() {
-    @runs.sum(run => if @can_take(chosen, round, run.shard) { run.slots } else { 0 })
-  } else {
-    @owners.size - chosen.sum(shard => @weights[shard])
-  }
-
-  var to_skip: Int = jump.slot_of(seed_of(key, max_draws + chosen.size), open_count)
-  spec target = drawn_slot(key, max_draws + chosen.size, open_count)
-  spec closed = closed_shards(@owners, @racks, chosen)
-  for number, run in @runs {
-    invariant to_skip >= 0
-      and to_skip == target - unused_slots(@owners[..run_start(@runs, number)], closed).size
-
-    proof run_is_unused(@owners, closed, run_start(@runs, number), run)
-    if not @can_take(chosen, round, run.shard) { continue }
-    if to_skip < run.slots { return run.shard }
-    to_skip -= run.slots
-  }
-
-  panic("a shard's runs add up to its weight")
 }
 
 // The first draw uses the key itself, as the paper does. The others use SplitMix64's outputs for

@@ -113,7 +113,7 @@ spec fn active_in(weights: [Size], racks: [Rack?], rack: Rack?) -> Int {
 }
 
 // Counts a shard of this weight in a rack.
-fn RackSizes.add(edit self, rack: Rack?, weight: Int) {
+inline fn RackSizes.add(edit self, rack: Rack?, weight: Int) {
   claim @shards_with_racks == old @shards_with_racks + Int(rack is not none)
   claim every other: Rack? {
     @of(other) == (old self).of(other) + Int(other == rack and weight > 0)

@@ -1,4 +1,4 @@
-// Makes the last resort's draw for the bulk calls. Where `draw_open_shard` walks through all of a
+// Makes the last resort's draw for the bulk calls. Where `draw_unused_shard` walks through all of a
 // layout's runs, this only steps over those of the shards that the key is on.
 
 part of shards
