@@ -71,7 +71,15 @@ pub fn Layout.place_all(self, keys: [u64], copies: Int = 1) -> Placements fails 
     @place_batch(keys[start / copies..(start + batch.size) / copies], copies, edit batch)
   })
 
-  Placements { copies, shards, weights: @weights, racks: if @has_racks() { @racks } else { [] } }
+  placements = Placements {
+    copies,
+    shards,
+    weights: @weights,
+    racks: if @has_racks() { @racks } else { [] },
+  }
+
+  proof rows_are_spread(self, keys, placements)
+  placements
 }
 
 // One core takes a batch of blocks at a time, and uses the same working memory for them all.
@@ -142,10 +150,20 @@ fn Layout.accept_first_slots(
     invariant chosen.has_shape(keys.size, copies) and @has_drawn(keys, chosen, draw, draw)
 
     picks.pick(@owners, slots.column(draw), edit chosen.column(draw))
+    spec picked = chosen
+    prove every i, key in keys {
+      holds(picked, i, after_draws(@owners, @racks, key, copies, draw), draw)
+        and picked.at(draw, i) == @drawn_shard(key, draw)
+    }
+
     if draw > 0 and @has_racks() {
       var drawn = copy chosen.column(draw)
       @blank_crowded(chosen, draw, edit drawn)
       chosen.column(draw).copy_from(drawn)
+    }
+
+    prove every i, key in keys { @is_offer(key, copies, draw, chosen.at(draw, i)) } by {
+      draw_is_offered(self, key, picked, i, draw, draw)
     }
 
     spec offered = chosen
@@ -185,6 +203,10 @@ fn Layout.draw_further(self, keys: [u64], draw: Size, edit chosen: Columns, edit
     @draw_slots(waiting, draw, edit slots, edit scratch)
     picks.pick(@owners, slots, edit drawn)
     if @has_racks() { @blank_crowded(theirs, theirs.copies - 1, edit drawn) }
+    prove every i, key in waiting { @is_offer(key, theirs.copies, draw, drawn[i]) } by {
+      draw_is_offered(self, key, theirs, i, draw, theirs.copies - 1)
+    }
+
     spec (before, offers) = (theirs, drawn)
     theirs.accept(edit drawn)
     proof draw_is_accepted(self, waiting, before, offers, theirs, draw)

@@ -46,6 +46,7 @@ spec fn are_runs_of(runs: [Run], owners: [Shard]) -> Bool {
   run_start(runs, runs.size) == owners.size and every number, run in runs {
     start = run_start(runs, number)
     0 <= start
+      and run.slots > 0
       and start + run.slots <= owners.size
       and every slot in start..start + run.slots { owners[slot] == run.shard }
   }
@@ -261,7 +262,7 @@ spec fn has_run_added(before: [Run], after: [Run], shard: Shard, slots: Int) -> 
   last = after.last() else return slots == 0 and before.is_empty()
   earlier = after[..after.size - 1]
   (slots == 0 and after == before)
-    or (last.shard == shard and last.slots == slots and earlier == before)
+    or (last.shard == shard and last.slots == slots and slots > 0 and earlier == before)
     or (last.shard == shard
       and after.size == before.size
       and earlier == before[..before.size - 1]

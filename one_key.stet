@@ -35,8 +35,10 @@ pub fn Layout.place(self, key: u64, copies: Int = 1) -> List<Shard> fails Proble
       break
     }
 
+    proof draws_are_spread(self, key, copies, draw)
     shard = @draw_shard(key, draw)
     if not @has_racks() {
+      proof unused_shards_are_open(self, chosen)
       chosen.push_unique(shard)
     } else if @can_take(chosen, @rack_sizes.round_of(chosen.size), shard) {
       chosen.push(shard)
@@ -84,6 +86,7 @@ fn Layout.draw_unused_shard(self, key: u64, chosen: [Shard]) -> Shard {
 
   proof unused_slots_add_up(self, chosen)
   proof some_slot_is_unused(self, chosen)
+  proof unused_shards_are_open(self, chosen)
   unused_count = @owners.size - chosen.sum(shard => @weights[shard])
   var to_skip: Int = jump.slot_of(seed_of(key, max_draws + chosen.size), unused_count)
   spec target = drawn_slot(key, max_draws + chosen.size, unused_count)
@@ -107,9 +110,21 @@ fn Layout.draw_open_shard(self, key: u64, chosen: [Shard]) -> Shard {
   claim result == last_resort(@owners, @racks, key, chosen)
 
   round = @rack_sizes.round_of(chosen.size)
-  open_count = @runs.sum(run => if @can_take(chosen, round, run.shard) { run.slots } else { 0 })
+  var open_count = 0
+  for number, run in @runs {
+    invariant open_count == @open_before(chosen, number)
+
+    proof run_is_open(self, chosen, number)
+    if @can_take(chosen, round, run.shard) { open_count += run.slots }
+  }
+
+  proof some_slot_is_open(self, chosen)
   var to_skip: Int = jump.slot_of(seed_of(key, max_draws + chosen.size), open_count)
-  for run in @runs {
+  spec target = drawn_slot(key, max_draws + chosen.size, open_count)
+  for number, run in @runs {
+    invariant to_skip >= 0 and to_skip == target - @open_before(chosen, number)
+
+    proof run_is_open(self, chosen, number)
     if not @can_take(chosen, round, run.shard) { continue }
     if to_skip < run.slots { return run.shard }
     to_skip -= run.slots
@@ -120,11 +135,10 @@ fn Layout.draw_open_shard(self, key: u64, chosen: [Shard]) -> Shard {
 
 // Says whether a shard is open for the key's next copy, which is in round `round`.
 inline fn Layout.can_take(self, chosen: [Shard], round: Size, shard: Shard) -> Bool {
-  proved require @can_extend(chosen),
-    @owners.has(shard),
-    @rack_sizes.is_in_round(chosen.size, round)
+  proved require @can_extend(chosen), @owners.has(shard), round == @rack_sizes.round(chosen.size)
   claim result == is_open(@owners, @racks, chosen, shard)
 
+  proof open_shards_follow_rounds(self, chosen)
   not chosen.has(shard) and @copies_in_rack(chosen, shard) <= round
 }
 

@@ -52,6 +52,7 @@ pub fn Layout.rack_of(self, shard: Shard) -> Rack? fails Problem {
 
 // Puts a shard in a rack, or in none. That can move replicas, but no first copy.
 pub fn Layout.set_rack(edit self, shard: Shard, rack: Rack?) fails Problem {
+  claim never panics
   claim succeeds == (shard < old @weights.size)
   claim if succeeds { @racks == (old @racks).with_item_at(shard, rack) }
   claim @weights == old @weights and @owners == old @owners
@@ -125,6 +126,8 @@ inline fn RackSizes.add(edit self, rack: Rack?, weight: Int) {
 }
 
 fn RackSizes.remove(edit self, rack: Rack?, weight: Int) {
+  proved require weight <= 0 or @of(rack) > 0, rack is none or @shards_with_racks > 0
+  claim never panics
   claim @shards_with_racks == old @shards_with_racks - Int(rack is not none)
   claim every other: Rack? {
     @of(other) == (old self).of(other) - Int(other == rack and weight > 0)
@@ -145,10 +148,15 @@ fn RackSizes.remove(edit self, rack: Rack?, weight: Int) {
 // open shards hold by then, and it's the same for every key.
 fn RackSizes.round_of(self, number: Size) -> Size {
   claim never panics
-  claim if @room_in(number + 1) > number { @is_in_round(number, result) }
+  claim result == @round(number)
 
   var round: Size = 0
-  while round < number and not @reaches(number, round + 1) { round += 1 }
+  while round < number and not @reaches(number, round + 1) {
+    invariant round <= number and every earlier in 0..round { @room_in(earlier + 1) <= number }
+
+    round += 1
+  }
+
   round
 }
 
@@ -171,6 +179,12 @@ spec fn RackSizes.room_in(self, rounds: Int) -> Int {
   @unnumbered + @numbered.values().sum(size => min(size, rounds))
 }
 
-spec fn RackSizes.is_in_round(self, number: Int, round: Int) -> Bool {
-  round >= 0 and (round == 0 or @room_in(round) <= number) and number < @room_in(round + 1)
+spec fn RackSizes.round(self, number: Int) -> Int {
+  opaque
+
+  claim 0 <= result <= max(number, 0)
+  claim every earlier in 0..result { @room_in(earlier + 1) <= number }
+  claim result >= number or @room_in(result + 1) > number
+
+  range_list(0, number).find_where(round => @room_in(round + 1) > number) else max(number, 0)
 }

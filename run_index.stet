@@ -34,6 +34,7 @@ fn Layout.draw_past_runs(self, key: u64, chosen: [Shard], taken: [Int], index: R
 
   proof unused_slots_add_up(self, chosen)
   proof some_slot_is_unused(self, chosen)
+  proof unused_shards_are_open(self, chosen)
   unused_count = @owners.size - chosen.sum(shard => @weights[shard])
   var slot: Int = jump.slot_of(seed_of(key, max_draws + chosen.size), unused_count)
   spec target = drawn_slot(key, max_draws + chosen.size, unused_count)

@@ -18,6 +18,7 @@ part proofs/placement
 part proofs/racks
 part proofs/bulk
 part proofs/run_index
+part proofs/rack_index
 part proofs/balance
 part proofs/change
 part proofs/moves

@@ -66,6 +66,108 @@ proof fn what_is_passed_on(
   if number > 0 { what_is_passed_on(chosen, index, shards, number - 1, shard) }
 }
 
+// The round of the next copy of the key at `index`, less its copies in the same rack as `shard`.
+spec fn leeway_of(
+  rack_ids: [Int],
+  rounds: [Int],
+  chosen: Columns,
+  index: Int,
+  shard: Shard,
+  width: Int,
+) -> Int {
+  require width < rounds.size
+
+  if width <= 0 { return 0 }
+  earlier = leeway_of(rack_ids, rounds, chosen, index, shard, width - 1)
+  held = chosen.at(width - 1, index)
+  if held == blank { return earlier }
+  earlier
+    + rounds[width]
+    - rounds[width - 1]
+    - Int((rack_ids.get(held) else 0) == (rack_ids.get(shard) else 0))
+}
+
+spec fn Layout.rounds(self, width: Int) -> [Int] {
+  opaque
+
+  require width >= 0
+  claim result.size == width + 1
+    and every number, round in result { round == @rack_sizes.round(number) }
+
+  range_list(0, width + 1).map(number => @rack_sizes.round(number))
+}
+
+spec fn Layout.uncrowded(self, chosen: Columns, index: Int, shard: Shard, width: Size) -> Shard {
+  if leeway_of(@rack_ids, @rounds(width), chosen, index, shard, width) < 0 { blank } else { shard }
+}
+
+// `offer` is the shard of this draw if that's open. If not, it's blank or a shard that the key has.
+spec fn Layout.is_offer(self, key: u64, copies: Int, draw: Size, offer: Shard) -> Bool {
+  if not (has_slots(@owners) and draw < max_draws) { return false }
+  (before, shard) = (after_draws(@owners, @racks, key, copies, draw), @drawn_shard(key, draw))
+  before.size >= copies
+    or if is_open(@owners, @racks, before, shard) {
+      offer == shard
+    } else {
+      offer == blank or before.has(offer)
+    }
+}
+
+proof fn leeway_counts_rack(
+  layout: Layout,
+  chosen: Columns,
+  index: Int,
+  shards: [Shard],
+  shard: Shard,
+  rounds: [Int],
+  width: Int,
+) {
+  require 0 <= width < rounds.size,
+    holds(chosen, index, shards, width),
+    layout.is_spread_over(shards, shards.size)
+  require shard < layout.weights.size,
+    every number, round in rounds { round == layout.rack_sizes.round(number) }
+  decreases width
+
+  spec count = min(width, shards.size)
+  claim leeway_of(layout.rack_ids, rounds, chosen, index, shard, width)
+    == rounds[count] - held_in_rack(layout.racks, shards[..count], shard)
+
+  if width > 0 {
+    leeway_counts_rack(layout, chosen, index, shards, shard, rounds, width - 1)
+  }
+}
+
+proof fn draw_is_offered(
+  layout: Layout,
+  key: u64,
+  chosen: Columns,
+  index: Int,
+  draw: Size,
+  width: Size,
+) {
+  require layout.has_room_for(chosen.copies),
+    draw < max_draws,
+    width >= min(draw, chosen.copies - 1)
+
+  spec before = after_draws(layout.owners, layout.racks, key, chosen.copies, draw)
+  spec shard = layout.drawn_shard(key, draw)
+
+  require holds(chosen, index, before, width)
+
+  claim layout.is_offer(key, chosen.copies, draw, layout.uncrowded(chosen, index, shard, width))
+  claim if draw == 0 or layout.rack_sizes.shards_with_racks == 0 {
+    layout.is_offer(key, chosen.copies, draw, shard)
+  }
+
+  if before.size < chosen.copies {
+    draws_are_spread(layout, key, chosen.copies, draw)
+    open_shards_follow_rounds(layout, before)
+    leeway_counts_rack(layout, chosen, index, before, shard, layout.rounds(width), width)
+    if layout.rack_sizes.shards_with_racks == 0 { unused_shards_are_open(layout, before) }
+  }
+}
+
 // What a column holds once a key's next draw has been offered to it.
 proof fn offer_is_a_draw(
   layout: Layout,
@@ -73,9 +175,11 @@ proof fn offer_is_a_draw(
   chosen: Columns,
   index: Int,
   draw: Size,
+  offer: Shard,
   number: Int,
 ) {
   require layout.has_room_for(chosen.copies), draw < max_draws, 0 <= number < chosen.copies
+  require layout.is_offer(key, chosen.copies, draw, offer)
 
   spec before = after_draws(layout.owners, layout.racks, key, chosen.copies, draw)
   spec after = after_draws(layout.owners, layout.racks, key, chosen.copies, draw + 1)
@@ -85,11 +189,11 @@ proof fn offer_is_a_draw(
   claim if number < before.size {
     before[number] != blank and number < after.size and after[number] == before[number]
   } else {
-    chosen.passed_on(number, index, layout.drawn_shard(key, draw))
+    chosen.passed_on(number, index, offer)
       == if number < after.size { after[number] } else { blank }
   }
 
-  what_is_passed_on(chosen, index, before, number, layout.drawn_shard(key, draw))
+  what_is_passed_on(chosen, index, before, number, offer)
 }
 
 proof fn column_is_accepted(
@@ -106,7 +210,7 @@ proof fn column_is_accepted(
 
   spec drawn = before.column(draw)
 
-  require every i, key in keys { drawn[i] == layout.drawn_shard(key, draw) }
+  require every i, key in keys { layout.is_offer(key, before.copies, draw, drawn[i]) }
   require every earlier in 0..draw { after.has_accepted(before, drawn, earlier) }
   require every i, shard in drawn { after.at(draw, i) == before.passed_on(draw, i, shard) }
 
@@ -118,7 +222,7 @@ proof fn column_is_accepted(
       after.at(number, i) == if number < shards.size { shards[number] } else { blank }
     }
   } by {
-    offer_is_a_draw(layout, key, before, i, draw, number)
+    offer_is_a_draw(layout, key, before, i, draw, drawn[i], number)
   }
 }
 
@@ -132,7 +236,7 @@ proof fn draw_is_accepted(
 ) {
   require layout.has_room_for(before.copies), draw < max_draws, drawn.size == keys.size
   require after.copies == before.copies, layout.has_drawn(keys, before, draw, before.copies)
-  require every i, key in keys { drawn[i] == layout.drawn_shard(key, draw) }
+  require every i, key in keys { layout.is_offer(key, before.copies, draw, drawn[i]) }
   require every number in 0..before.copies { after.has_accepted(before, drawn, number) }
   claim layout.has_drawn(keys, after, draw + 1, after.copies)
 
@@ -142,7 +246,7 @@ proof fn draw_is_accepted(
       after.at(number, i) == if number < shards.size { shards[number] } else { blank }
     }
   } by {
-    offer_is_a_draw(layout, key, before, i, draw, number)
+    offer_is_a_draw(layout, key, before, i, draw, drawn[i], number)
   }
 }
 
@@ -191,7 +295,7 @@ proof fn next_copy(layout: Layout, key: u64, copies: Int, number: Int) {
 
   spec drawn = after_draws(layout.owners, layout.racks, key, copies, max_draws)
   spec all = placement(layout.owners, layout.racks, key, copies)
-  claim layout.is_spread_over(all[..number], number)
+  claim layout.is_spread_over(all[..number], number) and layout.is_spread_over_racks(all[..number])
   claim layout.is_spread_over(all[..number + 1], number + 1)
   claim if number < drawn.size {
     all[number] == drawn[number] and drawn[number] != blank
@@ -201,6 +305,8 @@ proof fn next_copy(layout: Layout, key: u64, copies: Int, number: Int) {
 
   placement_is_spread(layout, key, copies)
   top_up_only_grows(layout.owners, layout.racks, key, drawn, number + 1, copies)
+  placement_only_grows(layout.owners, layout.racks, key, number, copies)
+  if number > 0 { placement_is_spread(layout, key, number) }
 }
 
 proof fn block_gives_rows(layout: Layout, keys: [u64], chosen: Columns, rows: [Shard]) {
@@ -212,4 +318,30 @@ proof fn block_gives_rows(layout: Layout, keys: [u64], chosen: Columns, rows: [S
   }
 
   claim layout.has_rows(keys, chosen.copies, rows, keys.size)
+}
+
+proof fn rows_are_spread(layout: Layout, keys: [u64], placements: Placements) {
+  spec copies = placements.copies
+
+  require layout.has_room_for(copies), placements.shards.size == keys.size * copies
+  require layout.has_rows(keys, copies, placements.shards, keys.size)
+
+  claim placements.key_count() == keys.size
+  claim every i, key in keys {
+    placements.shards_of(i) == placement(layout.owners, layout.racks, key, copies)
+  }
+
+  claim every i in 0..keys.size { layout.is_spread_over(placements.shards_of(i), copies) }
+  claim every i in 0..keys.size { layout.is_spread_over_racks(placements.shards_of(i)) }
+
+  prove every i, key in keys {
+    placements.shards_of(i) == placement(layout.owners, layout.racks, key, copies)
+  }
+
+  prove every i, key in keys {
+    layout.is_spread_over(placements.shards_of(i), copies)
+      and layout.is_spread_over_racks(placements.shards_of(i))
+  } by {
+    placement_is_spread(layout, key, copies)
+  }
 }

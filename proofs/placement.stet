@@ -6,6 +6,7 @@ pub proof fn placement_is_spread(layout: Layout, key: u64, copies: Int) {
   require 1 <= copies <= layout.active_shards
   claim has_slots(layout.owners)
   claim layout.is_spread_over(placement(layout.owners, layout.racks, key, copies), copies)
+  claim layout.is_spread_over_racks(placement(layout.owners, layout.racks, key, copies))
   claim placement(layout.owners, layout.racks, key, copies)[0]
     == layout.owners[jump.landing(key, 0, layout.owners.size)]
 
@@ -24,25 +25,39 @@ proof fn draws_are_spread(layout: Layout, key: u64, copies: Int, draws: Int) {
   decreases draws
 
   spec chosen = after_draws(layout.owners, layout.racks, key, copies, draws)
-  claim layout.is_spread_over(chosen, chosen.size)
+  claim layout.is_spread_over(chosen, chosen.size) and layout.is_spread_over_racks(chosen)
   claim if draws > 0 {
     chosen.size > 0 and chosen[0] == layout.owners[drawn_slot(key, 0, layout.owners.size)]
   }
 
-  if draws > 0 { draws_are_spread(layout, key, copies, draws - 1) }
+  if draws > 0 {
+    draws_are_spread(layout, key, copies, draws - 1)
+    earlier = after_draws(layout.owners, layout.racks, key, copies, draws - 1)
+    shard = layout.owners[drawn_slot(key, draws - 1, layout.owners.size)]
+    if is_open(layout.owners, layout.racks, earlier, shard) {
+      open_shard_keeps_racks_even(layout, earlier, shard)
+    }
+  }
 }
 
 proof fn top_up_is_spread(layout: Layout, key: u64, chosen: [Shard], copies: Int) {
   require has_slots(layout.owners), chosen.size <= copies <= layout.active_shards
-  require layout.is_spread_over(chosen, chosen.size)
+  require layout.is_spread_over(chosen, chosen.size), layout.is_spread_over_racks(chosen)
   decreases copies - chosen.size
 
   spec all = topped_up(layout.owners, layout.racks, key, chosen, copies)
   claim layout.is_spread_over(all, copies) and chosen.is_prefix_of(all)
+  claim layout.is_spread_over_racks(all)
 
   if copies > chosen.size {
     top_up_is_spread(layout, key, chosen, copies - 1)
-    last_resort_is_new(layout, key, topped_up(layout.owners, layout.racks, key, chosen, copies - 1))
+    earlier = topped_up(layout.owners, layout.racks, key, chosen, copies - 1)
+    last_resort_is_new(layout, key, earlier)
+    open_shard_keeps_racks_even(
+      layout,
+      earlier,
+      last_resort(layout.owners, layout.racks, key, earlier),
+    )
   }
 }
 
@@ -51,8 +66,9 @@ proof fn last_resort_is_new(layout: Layout, key: u64, chosen: [Shard]) {
 
   spec shard = last_resort(layout.owners, layout.racks, key, chosen)
   claim not chosen.has(shard) and shard < layout.weights.size and layout.weights[shard] > 0
+  claim is_open(layout.owners, layout.racks, chosen, shard)
 
-  some_slot_is_unused(layout, chosen)
+  some_slot_is_open(layout, chosen)
 }
 
 proof fn some_slot_is_unused(layout: Layout, chosen: [Shard]) {
