@@ -297,8 +297,13 @@ fn Change.moves_of_block(
   proof rows_are_placements(@smaller, suspects, in_smaller)
   (was, now) = if @is_growing { (in_smaller, in_larger) } else { (in_larger, in_smaller) }
   proof suspects_have_every_move(@before(), @after(), keys, copies, first_key, was, now, indexes)
+  proof rows_are_paired(@racks(), was, now, first_key, indexes)
+  prove if @rack_ids.is_empty() { joins_no_rack(@racks(), now) } by {
+    new_layout_has_no_racks(@before(), @after(), suspects, now)
+  }
+
   var moves = moves_between(was, now, first_key, indexes)
-  if chosen.copies > 1 and not @rack_ids.is_empty() { moves.keep_within_racks(@rack_ids) }
+  if chosen.copies > 1 and not @rack_ids.is_empty() { @keep_within_racks(edit moves) }
   moves
 }
 
@@ -333,6 +338,8 @@ simd fn Change.keys_that_may_move(self, slots: Columns, chosen: Columns) -> List
 
 // Even with the same racks, a layout that has fewer of them active starts its rounds sooner.
 fn Change.opens_same_shards(self, copies: Size) -> Bool {
+  claim result == @opens_alike(copies)
+
   if copies > 1 and not @keeps_racks { return false }
   for number in 1..copies {
     if @smaller.rack_sizes.round_of(number) != @larger.rack_sizes.round_of(number) { return false }
@@ -394,6 +401,7 @@ fn moves_between(
     has_whole_rows(now),
     every index in indexes { first_key + index < 1 << 56 }
   claim result.listed() == moves_of_rows(was, now, first_key, indexes)
+  claim every index in result.key_indexes { result.first_key + index < 1 << 56 }
 
   spec (had, has) = (was, now)
   columns.blank_shared(edit was, edit now)

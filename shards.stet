@@ -22,6 +22,7 @@ part proofs/rack_index
 part proofs/balance
 part proofs/change
 part proofs/moves
+part proofs/pairing
 
 import parallel
 import cpu/simd

@@ -141,7 +141,7 @@ proof fn suspects_have_every_move(
   }
 
   decreases keys.size
-  claim moves_of_rows(was, now, first_key, indexes)
+  claim paired_rows(racks_in_plan(before, after), was, now, first_key, indexes)
     == planned(before, after, keys, copies, first_key)
 
   if keys.last() is some(key) {
@@ -324,6 +324,7 @@ proof fn lists_stay_in_step(
   claim key_indexes.size == from.size
     and to.size == from.size
     and zipped(first_key, key_indexes, from, to) == moves_of_rows(was, now, first_key, indexes)
+  claim every index in key_indexes { first_key + index < 1 << 56 }
 
   if indexes.last() is some(index) {
     n = indexes.size - 1
@@ -434,6 +435,8 @@ pub proof fn planned_moves_are_needed(
     moves_are_counted(added, index, without(was, now), without(now, was), shard)
     is_left_once(was, now, shard)
   }
+
+  pairing_keeps_moves(racks_in_plan(before, after), added, index, shard)
 }
 
 proof fn moves_are_counted(
