@@ -49,12 +49,15 @@ pub spec fn are_rack_loads(totals: [RackLoad], racks: [Rack?], loads: [Load]) ->
     and (every rack in racks {
       rack is none or any total in totals { rack == total.rack }
     })
-    and every total in totals { racks.has(total.rack) and is_total_of(total, racks, loads) }
+    and every total in totals {
+      racks.has(total.rack) and is_total_of(total, racks, loads, racks.size)
+    }
 }
 
-pub spec fn is_total_of(total: RackLoad, racks: [Rack?], loads: [Load]) -> Bool {
-  shards = range_list(0, racks.size)
-  racks.size <= loads.size
+// It adds up those of the first `count` shards that are in its rack.
+pub spec fn is_total_of(total: RackLoad, racks: [Rack?], loads: [Load], count: Int) -> Bool {
+  shards = range_list(0, count)
+  count <= racks.size <= loads.size
     and total.weight == shards.sum(s => if racks[s] == total.rack { loads[s].weight } else { 0 })
     and total.first_copies
       == shards.sum(s => if racks[s] == total.rack { loads[s].first_copies } else { 0 })
@@ -70,10 +73,21 @@ fn add_up_racks(racks: [Rack?], loads: [Load]) -> List<RackLoad> {
   numbers.sort()
   numbers.dedup()
 
+  prove every number in numbers { racks.has(number) }
+  prove every rack in racks {
+    if rack is some(number) { numbers.has(number) }
+  }
+
   var totals = numbers.map(rack => RackLoad { rack })
   for shard, rack in racks {
+    invariant totals.size == numbers.size and every n, total in totals {
+      total.rack == numbers[n] and is_total_of(total, racks, loads, shard)
+    }
+
     number = rack else continue
-    edit total = totals[numbers.partition_point(other => other < number)]
+    at = numbers.partition_point(other => other < number)
+    prove every n, other in numbers { (other == number) == (n == at) }
+    edit total = totals[at]
     total.weight += loads[shard].weight
     total.first_copies += loads[shard].first_copies
     total.all_copies += loads[shard].all_copies
