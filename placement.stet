@@ -116,6 +116,14 @@ pub spec fn Layout.is_spread_over_racks(self, chosen: [Shard]) -> Bool {
   }
 }
 
+pub spec fn are_in_different_racks(racks: [Rack?], chosen: [Shard]) -> Bool {
+  every later in 0..chosen.size {
+    every earlier in 0..later {
+      rack_id(racks, chosen[earlier]) != rack_id(racks, chosen[later])
+    }
+  }
+}
+
 spec fn all_different(chosen: [Shard]) -> Bool {
   every later in 0..chosen.size {
     every earlier in 0..later { chosen[earlier] != chosen[later] }
@@ -148,6 +156,14 @@ pub spec fn planned(
 // it.
 pub spec fn racks_in_plan(before: Layout, after: Layout) -> [Rack?] {
   after.racks + before.racks[min(after.racks.size, before.racks.size)..]
+}
+
+// How many copies these moves bring to the rack that `shard` is in, less those that they take from
+// it.
+pub spec fn gained_by_rack(racks: [Rack?], moves: [Move], shard: Shard) -> Int {
+  id = rack_id(racks, shard)
+  moves.count(move => rack_id(racks, move.to) == id)
+    - moves.count(move => rack_id(racks, move.from) == id)
 }
 
 // Pairs the shards that a key leaves with those that it joins, in order.

@@ -73,6 +73,38 @@ pub proof fn more_copies_keep_earlier_ones(layout: Layout, key: u64, fewer: Int,
   }
 }
 
+// Racks never affect the first copy.
+pub proof fn first_copy_ignores_racks(a: Layout, b: Layout, key: u64, copies: Int) {
+  require a.owners == b.owners
+  claim if a.place(key, copies) returns in_a and b.place(key, copies) returns in_b {
+    in_a[0] == in_b[0]
+  }
+}
+
+// With enough racks, no two copies share one. `examples` has an active shard from each of those
+// racks.
+pub proof fn copies_have_racks_to_themselves(
+  layout: Layout,
+  key: u64,
+  copies: Int,
+  examples: [Shard],
+) {
+  require examples.size >= copies, shards.are_in_different_racks(layout.racks, examples)
+  require every shard in examples { shard < layout.weights.size and layout.weights[shard] > 0 }
+  claim if layout.place(key, copies) returns chosen {
+    shards.are_in_different_racks(layout.racks, chosen)
+  }
+
+  if 1 <= copies <= layout.active_shards {
+    shards.placement_is_spread(layout, key, copies)
+    shards.enough_racks(
+      layout,
+      shards.placement(layout.owners, layout.racks, key, copies),
+      examples,
+    )
+  }
+}
+
 // When a shard is added, no first copy moves between the shards that were already there.
 pub fn add_and_place(edit layout: Layout, weight: Int, key: u64, copies: Int) -> Bool {
   claim if succeeds { result }
@@ -164,6 +196,35 @@ pub proof fn plan_makes_just_the_needed_moves(
     shards.placement_is_spread(before, keys[index], copies)
     shards.placement_is_spread(after, keys[index], copies)
     shards.planned_moves_are_needed(before, after, keys, copies, index, shard)
+  }
+}
+
+// Whichever of a plan's moves have been made, the rack that `shard` is in holds no more of a key's
+// copies than it does before the plan or after it.
+pub proof fn no_rack_fills_up_during_a_plan(
+  before: Layout,
+  after: Layout,
+  keys: [u64],
+  copies: Int,
+  wave_limit: Int,
+  made: [Move],
+  index: Size,
+  shard: Shard,
+) {
+  require index < keys.size
+
+  spec racks = shards.racks_in_plan(before, after)
+  claim if before.plan_moves(after, keys, copies, wave_limit) returns plan {
+    at_start = shards.held_in_rack(racks, before.place(keys[index], copies), shard)
+    at_end = shards.held_in_rack(racks, after.place(keys[index], copies), shard)
+    done = plan.moves.filter(move => move.key_index == index).filter(move => made.has(move))
+    at_start + shards.gained_by_rack(racks, done, shard) <= max(at_start, at_end)
+  }
+
+  if 1 <= copies <= min(before.active_shards, after.active_shards) {
+    shards.placement_is_spread(before, keys[index], copies)
+    shards.placement_is_spread(after, keys[index], copies)
+    shards.planned_moves_spare_racks(before, after, keys, copies, made, index, shard)
   }
 }
 

@@ -23,6 +23,7 @@ part proofs/balance
 part proofs/change
 part proofs/moves
 part proofs/pairing
+part proofs/partway
 
 import parallel
 import cpu/simd

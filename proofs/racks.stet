@@ -283,3 +283,40 @@ proof fn free_shards_are_the_rest(layout: Layout, chosen: [Shard], rack: Rack?) 
     )
   }
 }
+
+// If two copies shared a rack, every other rack would have one too, which is too many.
+pub proof fn enough_racks(layout: Layout, chosen: [Shard], examples: [Shard]) {
+  spec racks = layout.racks
+
+  require layout.is_spread_over_racks(chosen), examples.size >= chosen.size
+  require are_in_different_racks(racks, examples)
+  require every shard in examples { shard < layout.weights.size and layout.weights[shard] > 0 }
+
+  claim are_in_different_racks(racks, chosen)
+
+  prove every later in 0..chosen.size {
+    every earlier in 0..later {
+      rack_id(racks, chosen[earlier]) != rack_id(racks, chosen[later])
+    }
+  } by {
+    if rack_id(racks, chosen[earlier]) == rack_id(racks, chosen[later]) {
+      others = chosen.without(later)
+      prove held_in_rack(racks, others, chosen[later]) >= 1
+      prove held_in_rack(racks, chosen, chosen[later]) >= 2
+      prove every shard in examples { held_in_rack(racks, chosen, shard) >= 1 }
+      prove every shard in examples { held_in_rack(racks, others, shard) >= 1 }
+      each_rack_takes_a_copy(racks, others, examples)
+    }
+  }
+}
+
+proof fn each_rack_takes_a_copy(racks: [Rack?], chosen: [Shard], examples: [Shard]) {
+  require are_in_different_racks(racks, examples)
+  require every shard in examples { held_in_rack(racks, chosen, shard) >= 1 }
+  decreases examples.size
+  claim examples.size <= chosen.size
+
+  if examples.last() is some(last) and first_in_rack(racks, chosen, last) is some(at) {
+    each_rack_takes_a_copy(racks, chosen.without(at), examples[..examples.size - 1])
+  }
+}
