@@ -246,6 +246,35 @@ pub proof fn plan_is_in_order(
   }
 }
 
+// Without racks, a key is placed as it was before there were any.
+pub proof fn placement_without_racks_is_unchanged(layout: Layout, key: u64, copies: Int) {
+  require shards.has_no_racks(layout.racks), layout.owners.size > 0
+  claim if layout.place(key, copies) returns chosen {
+    chosen == shards.plain_placement(layout.owners, key, copies)
+  }
+
+  if 1 <= copies <= layout.active_shards { shards.placement_is_plain(layout, key, copies) }
+}
+
+// So is a plan made.
+pub proof fn plan_without_racks_is_unchanged(
+  before: Layout,
+  after: Layout,
+  keys: [u64],
+  copies: Int,
+  wave_limit: Int,
+) {
+  require shards.has_no_racks(before.racks), before.owners.size > 0
+  require shards.has_no_racks(after.racks), after.owners.size > 0
+  claim if before.plan_moves(after, keys, copies, wave_limit) returns plan {
+    plan.moves == shards.plainly_planned(before.owners, after.owners, keys, copies)
+  }
+
+  if 1 <= copies <= min(before.active_shards, after.active_shards) {
+    shards.plan_is_plain(before, after, keys, copies)
+  }
+}
+
 // Going through the waves makes each of a plan's moves once.
 pub fn moves_of_all_waves(plan: Plan) -> List<Move> {
   claim result == plan.moves
