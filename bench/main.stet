@@ -11,8 +11,11 @@ fn per_key(since: MonotonicTime, keys: [u64]) -> Text {
   nanoseconds.to_fixed(1).pad_start(9)
 }
 
-fn time_case(keys: [u64], shard_count: Int, weight: Int, copies: Int) {
-  layout = Layout(List.filled(shard_count, weight))
+fn time_case(keys: [u64], shard_count: Int, weight: Int, copies: Int, racks: Size = 0) {
+  var layout = Layout(List.filled(shard_count, weight))
+  if racks > 0 {
+    for shard in 0..shard_count { layout.set_rack(u32(shard), u32(shard % racks)) }
+  }
 
   var start = Clock.monotonic()
   placements = layout.place_all(keys, copies)
@@ -26,7 +29,7 @@ fn time_case(keys: [u64], shard_count: Int, weight: Int, copies: Int) {
   alone = per_key(start, keys)
 
   planning = time_plan(layout, keys, placements)
-  columns = [shard_count, layout.owners.size, copies].map(n => n.with_commas().pad_start(10))
+  columns = [shard_count, layout.owners.size, racks, copies].map(n => n.with_commas().pad_start(10))
   Console.print("{columns.join("")}{alone}{in_bulk}{planning}")
 }
 
@@ -34,7 +37,9 @@ fn time_case(keys: [u64], shard_count: Int, weight: Int, copies: Int) {
 fn time_plan(before: Layout, keys: [u64], placements: Placements) -> Text {
   copies = placements.copies
   var after = copy before
-  for _ in 0..before.weights.size.ceil_div(10) { _ = after.add_shard(before.weights[0]) }
+  for shard in 0..before.weights.size.ceil_div(10) {
+    _ = after.add_shard(before.weights[0], before.racks[shard])
+  }
 
   start = Clock.monotonic()
   plan = before.plan_moves(after, keys, copies, wave_limit: 10_000)
@@ -69,10 +74,12 @@ fn main() -> u8 {
 
   keys = List.filled_by(key_count, i => u64(i) *% 0x9e37_79b9_7f4a_7c15)
   Console.print("Nanoseconds for each of {key_count.with_commas()} keys")
-  Console.print("    shards     slots    copies    alone  in bulk     plan")
+  Console.print("    shards     slots     racks    copies    alone  in bulk     plan")
   for (shard_count, weight) in [(8, 2), (100, 10), (1000, 100), (1000, 2000)] {
     for copies in [1, 3] { time_case(keys, shard_count, weight, copies) }
   }
+
+  for racks in [3, 300] { time_case(keys, 1000, weight: 1, copies: 3, racks) }
 
   0
 }

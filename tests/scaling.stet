@@ -1,4 +1,5 @@
-// Fails if a hundred times as many shards make the bulk calls far slower. test/scaling.sh runs it.
+// Fails if a hundred times as many shards make the bulk calls far slower, or if racks make them
+// nearly as slow as placing keys one at a time. test/scaling.sh runs it.
 
 import shards { Layout }
 
@@ -9,6 +10,8 @@ data TooSlow {
   with_few_shards: Duration,
   with_many: Duration,
 }
+
+data NoFaster { racks: Size, in_bulk: Duration, one_at_a_time: Duration }
 
 // Draws run out if there are many copies, or if the heavy shards leave little for the others.
 fn layout_of(heavy: Size, light: Size, racks: Size) -> Layout {
@@ -47,7 +50,23 @@ fn compare(heavy: Size, racks: Size, copies: Int) {
   }
 }
 
+// A review places each key once for the balance, and twice for the plan. In bulk that's several
+// times as fast even on one core, and the rest of the allowance is for a busy machine.
+fn compare_with_one_at_a_time(racks: Size) {
+  (layout, copies) = (layout_of(0, 1200, racks), 3)
+  start = Clock.monotonic()
+  for _ in 0..3 {
+    for id in 0..200_000 / copies { _ = layout.place(u64(id), copies) }
+  }
+
+  one_at_a_time = Clock.monotonic() - start
+  in_bulk = time_review(layout, copies)
+  if in_bulk * 2 > one_at_a_time { fail NoFaster { racks, in_bulk, one_at_a_time } }
+}
+
 fn main() {
+  for racks in [3, 300] { compare_with_one_at_a_time(racks) }
+
   for heavy in 0..=2 {
     for copies in [1, 3, 16, 64, 80] { compare(heavy, racks: 0, copies) }
     for copies in [3, 7] {
