@@ -1,5 +1,5 @@
 # shards
-A Stet package that assigns millions of keys to weighted shards by jump consistent hashing, and plans the moves that are needed when capacity changes. It runs one key in each SIMD lane, on every core.
+A Stet package that assigns millions of keys to weighted shards by jump consistent hashing, and plans the moves that are needed when capacity changes. It spreads a key's copies over racks, if the shards have them. It runs one key in each SIMD lane, on every core.
 
 Add it to a program with `stet add PATH/TO/THIS/FOLDER storage/shards`.
 
@@ -30,22 +30,54 @@ demo/main.stet is a longer example. Build it with `stet build demo/main.stet -o 
 | Call | What it does |
 |-|-|
 | `Layout(weights)` | Makes a layout, with shards numbered from 0. |
-| `layout.add_shard(weight)` | Adds a shard, and returns its number. |
-| `layout.set_weight(shard, weight)` | Grows or shrinks a shard. A weight of 0 drains it. |
-| `Layout.restore(shard_count, owners)` | Rebuilds a layout from its saved `weights.size` and `owners`. The weights alone aren't enough. |
+| `Layout.with_racks(weights, racks)` | Does so with a rack, or `none`, for each shard. |
+| `layout.add_shard(weight, rack)` | Adds a shard, and returns its number. The rack can be left out. |
+| `layout.set_weight(shard, weight)` | Grows or shrinks a shard. A weight of 0 drains it. It keeps its rack. |
+| `layout.rack_of(shard)`, `layout.set_rack(shard, rack)` | Reads or changes a shard's rack. `none` clears it. |
+| `Layout.restore(shard_count, owners)` | Rebuilds a layout without racks from its saved `weights.size` and `owners`. The weights alone aren't enough. |
+| `Layout.restore_with_racks(shard_count, owners, racks)` | Does so with its saved `racks` too. |
 | `layout.place(key, copies)` | Returns one key's shards, with the first copy's first. |
 | `layout.place_all(keys, copies)` | Does so for many keys. Read the result with `shards_of(index)`. |
-| `placements.balance()` | Counts each shard's copies, and gives the lowest and highest load and the deviation, against its share by weight. |
+| `placements.balance()` | Counts each shard's copies, and gives the lowest and highest load and the deviation, against its share by weight. Its `racks` has each numbered rack's weight, first copies and all copies. |
 | `before.plan_moves(after, keys, copies, wave_limit)` | Plans the moves between any two layouts. Read the result with `wave_count()` and `wave(number)`. |
 
-A key is a u64, so hash longer ones first. Ids that count up by 1 can be used as they are, but those with a wider step, such as 1,000 or 2^32, can spread up to three times less evenly than hashes do. Someone who can choose keys can put them all on one shard, so give those a secret hash. A bad weight, shard, number of copies or wave limit fails with a `Problem`, and changes nothing.
+A key is a u64, so hash longer ones first. Ids that count up by 1 can be used as they are, but those with a wider step, such as 1,000 or 2^32, can spread up to three times less evenly than hashes do. Someone who can choose keys can put them all on one shard, so give those a secret hash. A bad weight, shard, number of copies or wave limit fails with a `Problem`, and changes nothing. A list of racks that isn't one for each shard fails with `WrongRackCount`.
+
+## Racks
+A rack is any u32, and a shard without one counts as a rack of its own. With enough racks, no two of a key's copies share one. With more copies than racks, they go round the racks as evenly as the shards allow.
+
+```stet
+import storage/shards { Layout }
+
+fn main() {
+  keys = List.filled_by(1000, id => u64(id))
+  before = Layout.with_racks([2, 2, 2, 2, 1, 1], [0, 0, 1, 1, 2, 2])  // Two shards in each rack.
+  for load in before.place_all(keys, copies: 3).balance().racks {
+    Console.print("rack {load.rack} has weight {load.weight} and {load.all_copies} copies")
+  }
+
+  var after = copy before
+  _ = after.add_shard(2, rack: 2)
+
+  plan = before.plan_moves(after, keys, copies: 3, wave_limit: 100)
+  crossing = plan.moves.count(move => after.racks[move.from] != after.racks[move.to])
+  Console.print("{crossing} of {plan.moves.size} moves cross racks")
+}
+```
+**With few racks, a light one carries more than its share.** Spreading comes before weight, so above, rack 2 has half the weight of the others and as many copies. Only first copies follow the weights. Keep racks about equally heavy, and check the balance before you add a small one.
+
+Save a layout's `racks` with its `owners`. If it's restored without them, it looks for replicas in the wrong places. Changing racks moves replicas, so plan it like any other change. A key's moves stay within a rack where they can. Throughout a plan, a shard's rack is the one in the new layout, or in the old if the new lacks that shard.
 
 ## How keys are placed
 A shard of weight w owns w slots, and new slots go at the end. A slot takes four bytes, and there can be 2^31 - 1 of them, but fewer are faster and just as even, so prefer weights of 1 and 2 to 1,000 and 2,000.
 
-A key's first copy goes to the slot that Lamping and Veach's algorithm gives it. For each replica, the key is drawn again with another seed, until it lands on a shard that it isn't on yet. After 64 draws, it draws among just the other shards' slots. Draws run out where a few shards have nearly all the weight, or a key has about 60 copies or more. Such a key takes from 0.2 to a few microseconds in bulk. `place` walks through the whole layout for each copy that's left, which can take a millisecond for a key on 10,000 shards.
+A key's first copy goes to the slot that Lamping and Veach's algorithm gives it. For each replica, the key is drawn again with another seed, until it lands on an open shard. Of the shards with weight that it isn't on yet, those are the ones whose rack holds the fewest of its copies. After 64 draws, it draws among just the open shards' slots.
 
-When slots are added, first copies only move into them, but some replicas move between the old shards too. In the example, that's 5% of the moves. Each slot that a shard gives up moves up to two slots' worth of first copies, because jump hashing can only drop its last slots. For a shard with most of the weight, that's far more than its load falls by.
+Draws run out where a few shards have nearly all the weight, or a key has about 60 copies or more. With racks they also run out where a key needs a light rack, and with fewer copies: at about 35 on three racks, or 20 on twenty. Such a key takes from 0.2 to a few microseconds in bulk, but about 100 with 80 copies in racks. `place` walks through the whole layout for each copy that's left, which can take a millisecond for a key on 10,000 shards, and tens of milliseconds with 80 copies in racks.
+
+Keys with over about 60 copies move more than they need to, and so can others whose draws run out. Adding a shard to 1,000 moves 9 times the fewest possible with 80 copies, and 30 times with 150.
+
+When slots are added, first copies only move into them, but some replicas move between the old shards too. In the first example, that's 5% of the moves. Each slot that a shard gives up moves up to two slots' worth of first copies, because jump hashing can only drop its last slots. For a shard with most of the weight, that's far more than its load falls by.
 
 ## Speed
 These are nanoseconds for each of ten million keys, at best of a few runs on a 2.7 GHz Xeon with AVX-512. The plan is for a tenth more shards. With only AVX2, the bulk calls take about twice as long. To measure your own machine, build with `stet build bench/main.stet -o tmp/bench`, and run `tmp/bench`.
@@ -57,6 +89,8 @@ These are nanoseconds for each of ten million keys, at best of a few runs on a 2
 | 100,000 | 1 | 73 | 5.4 | 1.5 | 1.9 |
 | 100,000 | 3 | 189 | 17 | 4.3 | 5.9 |
 | 2,000,000 | 3 | 283 | 51 | 12 | 16 |
+
+With three copies, 300 racks make the bulk calls about a tenth slower. Three racks take nearly twice the draws, and make `place` twice as slow, `place_all` three times and a plan five times. In bulk, keys are then still placed about 25 times as fast as one at a time, on four cores.
 
 bench/review.stet times a whole capacity review: placements, balance figures and two plans for 100 million keys on 200 shards, and for 20 million on 12 and on 2,000. It takes a little over 2 seconds on those four cores, and 1.9 GiB, which is nearly all the keys and their placements. Placements take 4 bytes for each copy, and a plan takes 16 for each move.
 
@@ -70,19 +104,24 @@ Placing keys:
 - Both give a key as many copies as were asked for, all on different shards, and none on a shard of weight 0. They refuse only if that's less than one copy, or more than there are shards with any weight.
 - With either call, adding slots moves a first copy only into a new slot. So after a shard is added or grown, a first copy either stays or goes to that shard.
 - Asking for more copies keeps the shards that a key already had.
+- With either call, a rack never holds two more of a key's copies than another rack that has a shard with weight which the key isn't on. If as many racks have weight as there are copies, no two copies share one. Racks never affect the first copy.
+- Without racks, every placement and plan is what it was before there were racks. proofs/no_racks.stet keeps those definitions.
 
 Plans:
 - A plan takes each key off every shard that no longer holds it, and onto every shard that newly does, once each. It has no other moves, and they're in the keys' order. So it leaves each key on exactly its new shards, and no copy moves that could have stayed.
+- Each shard that a key leaves, in order, is paired with the first unpaired shard that it joins in the same rack, and those left over are paired in order.
+- Whichever of a plan's moves have been made, no rack holds more of a key's copies than the larger of its counts before and after the plan.
 - A plan is refused only if the wave limit is under 1, or either layout would refuse that many copies.
 - Every wave has at least one move, and no more than the caller's limit. The waves hold each of the plan's moves once, and there are as few as the limit allows.
 - While a plan is made, its list never has more than eight places for each move that's been found.
 
 Layouts and balance:
 - A layout has the weights that it was given, and a shard owns as many slots as its weight. A new layout's slots are in the shards' order, so the same weights always place a key the same way.
+- A shard has the rack that it was last given, whatever happens to its weight. Setting a rack changes no other rack, and no weight or slot.
 - A shrink changes the owner of no remaining slot but those that the shard had. Raising a weight and then putting it back restores every slot.
-- A layout that's saved and restored has the same weights, and places every key as before.
-- A layout or a change is refused only for a negative weight, an unknown shard, or too many slots or shards. A change that's refused leaves the layout as it was.
-- The balance's `loads` have each shard's weight, and its true numbers of first copies and of all copies.
+- A layout that's saved and restored has the same weights and racks, and places every key as before.
+- A layout or a change is refused only for a negative weight, an unknown shard, too many slots or shards, or a list of racks that isn't one for each shard. A change that's refused leaves the layout as it was.
+- The balance's `loads` have each shard's weight, and its true numbers of first copies and of all copies. Its `racks` have each rack that a shard is in, once and in rising order, with the totals of its shards' loads.
 
 Where the proofs stop:
 - They're about calls that return. `place` is proved always to return or refuse, and `wave` not to panic if that wave exists. For the other calls, that's only tested.
@@ -92,13 +131,14 @@ Where the proofs stop:
 
 ## What's only tested
 - The hash is the paper's, and a key's shards never change between versions. They're compared with a separate slow model, and with answers that were worked out outside Stet.
-- First copies follow the weights, and replicas follow the weights of the shards that are left.
+- First copies follow the weights, and without racks, replicas follow the weights of the shards that are left.
 - A shrink moves at most two slots' worth of first copies for each slot that's given up.
 - The balance's lowest and highest loads and its deviation are right.
 - The built code agrees with the one-key version, with and without AVX-512, on keys that are made to fall on the edges of rounding. It also gives the recorded answers for millions of keys, on every core.
 - A bad layout or change is refused before memory is spent on it.
-- The bulk calls aren't much slower on 20,000 shards than on 200, even where draws run out.
-- Another program can add the package, and release the example above.
+- The bulk calls aren't much slower on 20,000 shards than on 200, even where draws run out. With racks that's tested for up to 7 copies.
+- On 3 racks and on 300, the bulk calls are at least twice as fast as one key at a time, even on one core.
+- Another program can add the package, and release the examples above.
 
 ## What's checked at run time
 `shards_of` and `wave` panic if they're given an index that doesn't exist.

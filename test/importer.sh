@@ -1,5 +1,5 @@
 #!/bin/sh
-# A program that adds the package can release README.md's example, with no warning about a proof.
+# A program that adds the package can release README.md's examples, with no warning about a proof.
 set -e
 package=$PWD
 program=$(mktemp -d)
@@ -7,8 +7,16 @@ trap 'rm -rf "$program"' EXIT
 cd "$program"
 stet new . tool empty > /dev/null
 stet add "$package" storage/shards > /dev/null
-sed -n '/^```stet$/,/^```$/p' "$package/README.md" | grep -v '^```' > src/main.stet
-stet release > release.txt 2>&1 || { cat release.txt; exit 1; }
-if grep "isn't proved" release.txt; then exit 1; fi
-out/main > printed.txt
+
+run_example() {
+  awk -v wanted="$1" '/^```/ { inside = /stet/ && ++seen == wanted; next } inside' "$package/README.md" > src/main.stet
+  stet release > release.txt 2>&1 || { cat release.txt; exit 1; }
+  if grep "isn't proved" release.txt; then exit 1; fi
+  out/main > printed.txt
+}
+
+run_example 1
 grep -x "key 42 is on \[0, 3\]" printed.txt
+run_example 2
+grep -x "rack 2 has weight 2 and 1000 copies" printed.txt
+grep "^0 of [1-9][0-9]* moves cross racks" printed.txt
