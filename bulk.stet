@@ -78,6 +78,7 @@ pub fn Layout.place_all(self, keys: [u64], copies: Int = 1) -> Placements fails 
     racks: if @has_racks() { @racks } else { [] },
   }
 
+  // Each row is its key's placement, so it's spread as those are.
   proof rows_are_spread(self, keys, placements)
   placements
 }

@@ -14,10 +14,6 @@ simd fn Layout.blank_crowded(self, chosen: Columns, width: Size, edit drawn: [Sh
   prove rounds == @rounds(width)
   var at: Size = 0
   while at + 16 <= drawn.size {
-    invariant at <= drawn.size and every i, shard in old drawn {
-      drawn[i] == if i < at { @uncrowded(chosen, i, shard, width) } else { shard }
-    }
-
     blank_in_row<16>(@rack_ids, rounds, chosen, at, edit drawn[at..at + 16])
     at += 16
   }

@@ -72,7 +72,6 @@ pub fn Layout.new(weights: [Int]) -> Layout fails Problem {
   layout.rack_ids.reserve(weights.size)
   for at, weight in weights {
     invariant layout.weights == weights[..at] and layout.owners.size == weights[..at].sum()
-    invariant layout.owners.is_sorted() and has_no_racks(layout.racks)
 
     _ = layout.add_shard(weight)
   }

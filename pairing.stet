@@ -11,6 +11,7 @@ fn Change.keep_within_racks(self, edit moves: BlockMoves) {
   count = moves.key_indexes.size
   var start: Size = 0, waiting = List<Shard>()
   while start < count {
+    // A key's moves are next to each other, and those of the keys before `start` are done.
     invariant moves.is_paired_until(old moves, @racks(), start)
 
     var end = start + 1

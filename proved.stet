@@ -164,10 +164,6 @@ pub proof fn first_copy_in_bulk_stays_or_takes_new_slot(
   }
 
   jump.stays_or_lands_in_new_slot(keys[index], 0, before.owners.size, after.owners.size)
-  if 1 <= copies <= min(before.active_shards, after.active_shards) {
-    shards.placement_is_spread(before, keys[index], copies)
-    shards.placement_is_spread(after, keys[index], copies)
-  }
 }
 
 // A plan takes a key off each shard that no longer holds it, and onto each that newly does, once.
@@ -222,8 +218,6 @@ pub proof fn no_rack_fills_up_during_a_plan(
   }
 
   if 1 <= copies <= min(before.active_shards, after.active_shards) {
-    shards.placement_is_spread(before, keys[index], copies)
-    shards.placement_is_spread(after, keys[index], copies)
     shards.planned_moves_spare_racks(before, after, keys, copies, made, index, shard)
   }
 }

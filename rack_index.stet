@@ -60,7 +60,6 @@ fn Group.slots_before(self, number: Int) -> Int {
   claim result == slots_until(@runs, number)
 
   count = @runs.partition_point(run => run.number < number)
-  proof later_runs_are_ignored(@runs, count, number)
   if count == 0 { 0 } else { @runs[count - 1].slots_so_far }
 }
 
@@ -72,9 +71,7 @@ fn Layout.closed_groups(self, chosen: [Shard]) -> List<Int> {
 
   round = @rack_sizes.round_of(chosen.size)
   var ids = List<Int>()
-  for number, shard in chosen {
-    invariant @are_closed_groups(ids, chosen, number)
-
+  for shard in chosen {
     ids.push_unique(
       if @copies_in_rack(chosen, shard) > round { @rack_ids[shard] } else { id_on_its_own(shard) }
     )

@@ -151,11 +151,7 @@ fn RackSizes.round_of(self, number: Size) -> Size {
   claim result == @round(number)
 
   var round: Size = 0
-  while round < number and not @reaches(number, round + 1) {
-    invariant round <= number and every earlier in 0..round { @room_in(earlier + 1) <= number }
-
-    round += 1
-  }
+  while round < number and not @reaches(number, round + 1) { round += 1 }
 
   round
 }

@@ -121,7 +121,6 @@ proof fn unchanged_draws_agree(change: Change, key: u64, copies: Int, draws: Siz
     shared_slot_is_drawn_in_both(key, draws - 1, smaller.size, larger.size)
     earlier = after_draws(smaller, change.smaller.racks, key, copies, draws - 1)
     shard = change.smaller.drawn_shard(key, draws - 1)
-    prove shard == change.larger.drawn_shard(key, draws - 1)
     if earlier.size < copies {
       draws_are_spread(change.smaller, key, copies, draws - 1)
       draws_are_spread(change.larger, key, copies, draws - 1)

@@ -84,7 +84,6 @@ pub proof fn plan_is_plain(before: Layout, after: Layout, keys: [u64], copies: I
   if keys.last() is some(key) {
     plan_is_plain(before, after, keys[..keys.size - 1], copies)
     placement_is_plain(before, key, copies)
-    placement_is_plain(after, key, copies)
     (was, now) =
       (plain_placement(before.owners, key, copies), plain_placement(after.owners, key, copies))
     moves_stay_paired(racks_in_plan(before, after), keys.size - 1, was, now)

@@ -16,12 +16,6 @@ proof fn key_is_paired(racks: [Rack?], earlier: [Move], moves: [Move], index: In
   require every move in moves { move.key_index == index }
   claim each_key_paired(racks, earlier + moves)
     == each_key_paired(racks, earlier) + paired_by_rack(racks, moves)
-
-  all = earlier + moves
-  if moves.size > 0 {
-    prove (all.find_last_where(move => move.key_index != index) else -1) + 1 == earlier.size
-    prove all[..earlier.size] == earlier and all[earlier.size..] == moves
-  }
 }
 
 spec fn paired_rows(
@@ -83,7 +77,6 @@ proof fn rows_are_paired(
     n = indexes.size - 1
     rows_are_paired(racks, was, now, first_key, indexes[..n])
     added = moves_of_key(first_key + index, row_of(was, n), row_of(now, n))
-    key_is_paired(racks, moves_of_rows(was, now, first_key, indexes[..n]), added, first_key + index)
     if was.copies <= 1 { one_move_stays_paired(racks, added) }
     if joins_no_rack(racks, now) {
       moves_stay_paired(racks, first_key + index, row_of(was, n), row_of(now, n))
@@ -94,15 +87,6 @@ proof fn rows_are_paired(
 proof fn one_move_stays_paired(racks: [Rack?], moves: [Move]) {
   require moves.size <= 1
   claim paired_by_rack(racks, moves) == moves
-
-  if moves.size == 1 {
-    only_partner(racks, moves.map(move => move.from), moves.map(move => move.to))
-  }
-}
-
-proof fn only_partner(racks: [Rack?], left: [Shard], joined: [Shard]) {
-  require left.size == 1, joined.size == 1
-  claim partner(racks, left, joined, 0) == joined[0]
 }
 
 proof fn moves_stay_paired(racks: [Rack?], index: Int, was: [Shard], now: [Shard]) {
@@ -112,13 +96,7 @@ proof fn moves_stay_paired(racks: [Rack?], index: Int, was: [Shard], now: [Shard
   claim paired_by_rack(racks, moves) == moves
 
   (left, joined) = (moves.map(move => move.from), moves.map(move => move.to))
-  prove every from in left { not now.has(from) }
-  prove every to in joined { now.has(to) }
-  prove every from in left { first_in_rack(racks, joined, from) is none }
   nothing_is_paired(racks, left, joined, left.size)
-  prove every n, to in joined { partner(racks, left, joined, n) == to } by {
-    nothing_is_paired(racks, left, joined, n)
-  }
 }
 
 proof fn nothing_is_paired(racks: [Rack?], left: [Shard], joined: [Shard], count: Int) {
@@ -190,13 +168,10 @@ proof fn next_key_is_paired(
 
   (all, moves) = (original.listed(), original.listed()[start..end])
   key_is_paired(racks, all[..start], moves, original.first_key + indexes[start])
-  prove all[..end] == all[..start] + moves
   prove moves.map(move => move.from) == before.from[start..end]
   prove moves.map(move => move.to) == before.to[start..end]
   if end == start + 1 { one_move_stays_paired(racks, moves) }
-  prove after.listed()[start..end] == paired_by_rack(racks, moves)
   prove after.listed()[..start] == before.listed()[..start]
-  prove after.listed()[..end] == after.listed()[..start] + after.listed()[start..end]
 }
 
 // Whatever is unpaired at the end was unpaired before, and each shard that's left takes at most
@@ -247,7 +222,6 @@ proof fn pairing_keeps_joined(racks: [Rack?], moves: [Move], test: fn(Shard) -> 
 
   (left, joined) = (moves.map(move => move.from), moves.map(move => move.to))
   partners_are_counted(racks, left, joined, paired.map(move => move.to), moves.size, test)
-  prove paired.map(move => move.from) == left
 }
 
 proof fn pairing_keeps_moves(racks: [Rack?], moves: [Move], index: Int, shard: Shard) {

@@ -77,7 +77,6 @@ proof fn rack_keeps_shared(racks: [Rack?], was: [Shard], now: [Shard], shard: Sh
     earlier = was[..was.size - 1]
     rack_keeps_shared(racks, earlier, now, shard)
     one_more_is_shared(racks, earlier, last, now, shard)
-    prove was == earlier + [last]
   }
 }
 
@@ -124,7 +123,6 @@ proof fn paired_moves_go_one_way(racks: [Rack?], moves: [Move], shard: Shard) {
       or (left_over.has(move.to)
         and every other in left_over { rack_id(racks, other) != rack_id(racks, move.from) })
   } by {
-    unpaired_only_shrinks(racks, left, joined, n)
     unpaired_only_shrinks(racks, left, joined, n + 1)
   }
 }

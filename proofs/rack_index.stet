@@ -58,14 +58,6 @@ proof fn run_joins_group(layout: Layout, before: Group, after: Group, id: Int, n
   claim layout.is_group(after, id, number + 1)
 }
 
-proof fn later_runs_are_ignored(runs: [GroupRun], count: Int, number: Int) {
-  require 0 <= count <= runs.size, every at in count..runs.size { runs[at].number >= number }
-  decreases runs.size
-  claim slots_until(runs, number) == slots_until(runs[..count], number)
-
-  if count < runs.size { later_runs_are_ignored(runs[..runs.size - 1], count, number) }
-}
-
 // The group that's closed because the key is on `shard`.
 spec fn Layout.closed_by(self, chosen: [Shard], shard: Shard) -> Int {
   is_ahead = held_in_rack(@racks, chosen, shard) > @rack_sizes.round(chosen.size)
@@ -100,21 +92,7 @@ proof fn closed_shard_is_in_one_group(layout: Layout, chosen: [Shard], ids: [Int
     }
   }
 
-  prove every id in ids { is_in_group(racks, shard, id) == (id == group) }
   prove ids.has(group) == not is_open(layout.owners, racks, chosen, shard)
-  id_is_there_once(ids, group)
-  count_same(ids, id => is_in_group(racks, shard, id), id => id == group)
-}
-
-proof fn id_is_there_once(ids: [Int], wanted: Int) {
-  require every later in 0..ids.size {
-    every earlier in 0..later { ids[earlier] != ids[later] }
-  }
-
-  decreases ids.size
-  claim ids.count(id => id == wanted) == Int(ids.has(wanted))
-
-  if ids.size > 0 { id_is_there_once(ids[..ids.size - 1], wanted) }
 }
 
 proof fn run_is_in_groups(layout: Layout, ids: [Int], number: Int) {
@@ -162,8 +140,4 @@ proof fn groups_count_closed_slots(
     == run_start(layout.runs, number) - layout.open_before(chosen, number)
 
   closed_slots_add_up(layout, chosen, ids, number)
-  prove every count in 0..=ids.size {
-    groups[..count].sum(group => slots_until(group.runs, number))
-      == ids[..count].sum(id => layout.slots_in_group(id, number))
-  }
 }

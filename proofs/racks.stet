@@ -37,7 +37,6 @@ proof fn run_is_open(layout: Layout, chosen: [Shard], number: Int) {
   closed = owners.filter(owner => not is_open(owners, racks, chosen, owner))
   open_slots_are_unused(owners, racks, chosen, closed, start)
   open_slots_are_unused(owners, racks, chosen, closed, start + run.slots)
-  open_slots_are_unused(owners, racks, chosen, closed, owners.size)
   run_is_unused(owners, closed, start, run)
 }
 
@@ -54,12 +53,6 @@ proof fn open_slots_are_unused(
   }
 
   claim open_among(owners, racks, chosen, slots) == unused_slots(owners[..slots], closed)
-
-  filter_same(
-    owners[..slots],
-    owner => is_open(owners, racks, chosen, owner),
-    owner => not closed.has(owner),
-  )
 }
 
 // Without racks, every shard that the key isn't on is open.
@@ -72,10 +65,6 @@ proof fn unused_shards_are_open(layout: Layout, chosen: [Shard]) {
   }
 
   claim open_slots(owners, racks, chosen) == unused_slots(owners, chosen)
-
-  prove has_no_racks(racks)
-  prove every shard in owners { chosen.has(shard) or held_in_rack(racks, chosen, shard) == 0 }
-  open_slots_are_unused(owners, racks, chosen, chosen, owners.size)
 }
 
 // One of the shards whose rack holds the fewest of the chosen ones.
@@ -109,12 +98,7 @@ proof fn open_shard_keeps_racks_even(layout: Layout, chosen: [Shard], shard: Sha
   require layout.is_spread_over_racks(chosen), is_open(layout.owners, layout.racks, chosen, shard)
   claim layout.is_spread_over_racks(chosen + [shard])
 
-  racks = layout.racks
   active_shards_own_slots(layout)
-  prove every other: Shard {
-    held_in_rack(racks, chosen + [shard], other)
-      == held_in_rack(racks, chosen, other) + Int(rack_id(racks, other) == rack_id(racks, shard))
-  }
 }
 
 // So the bulk calls needn't look at the other racks to tell whether a shard is open.
@@ -155,8 +139,6 @@ proof fn open_shard_is_in_round(layout: Layout, chosen: [Shard], open: Shard) {
     == chosen_in(layout.racks, chosen, none) + chosen_in_any(layout.racks, chosen, entries)
   prove sizes.room_in(fewest) == sizes.unnumbered + room_of(entries, fewest)
   prove sizes.room_in(fewest + 1) == sizes.unnumbered + room_of(entries, fewest + 1)
-  prove chosen.size < sizes.room_in(fewest + 1)
-  prove fewest == 0 or sizes.room_in(fewest) <= chosen.size
   round = sizes.round(chosen.size)
   if round < fewest { room_rises(sizes, round + 1, fewest) }
 }
@@ -248,11 +230,6 @@ proof fn rack_holds_its_share(layout: Layout, chosen: [Shard], open: Shard, rack
     prove layout.owners.has(u32(free))
   }
 
-  if chosen.first_where(shard => racks[shard] == rack) is some(shard) {
-    prove layout.owners.has(shard)
-    prove held_in_rack(racks, chosen, shard) <= fewest + 1
-  }
-
   prove layout.racks[open] != rack or layout.is_free(chosen, open, rack)
 }
 
@@ -301,10 +278,7 @@ pub proof fn enough_racks(layout: Layout, chosen: [Shard], examples: [Shard]) {
   } by {
     if rack_id(racks, chosen[earlier]) == rack_id(racks, chosen[later]) {
       others = chosen.without(later)
-      prove held_in_rack(racks, others, chosen[later]) >= 1
       prove held_in_rack(racks, chosen, chosen[later]) >= 2
-      prove every shard in examples { held_in_rack(racks, chosen, shard) >= 1 }
-      prove every shard in examples { held_in_rack(racks, others, shard) >= 1 }
       each_rack_takes_a_copy(racks, others, examples)
     }
   }
