@@ -73,7 +73,7 @@ A shard of weight w owns w slots, and new slots go at the end. A slot takes four
 
 A key's first copy goes to the slot that Lamping and Veach's algorithm gives it. For each replica, the key is drawn again with another seed, until it lands on an open shard. Of the shards with weight that it isn't on yet, those are the ones whose rack holds the fewest of its copies. After 64 draws, it draws among just the open shards' slots.
 
-Draws run out where a few shards have nearly all the weight, or a key has about 60 copies or more. With racks they also run out where a key needs a light rack, and with fewer copies: at about 35 on three racks, or 20 on twenty. Such a key takes from 0.2 to a few microseconds in bulk, but about 100 with 80 copies in racks. `place` walks through the whole layout for each copy that's left, which can take a millisecond for a key on 10,000 shards, and tens of milliseconds with 80 copies in racks.
+Draws run out where a few shards have nearly all the weight, or a key has about 60 copies or more. With racks they also run out where a key needs a light rack, and with fewer copies: at about 35 on three racks, or 20 on twenty. Such a key takes from 0.2 to a few microseconds in bulk, but about 100 with 80 copies in racks. `place` walks through the whole layout for each copy that's left, which can take a millisecond for a key on 10,000 shards, and tens of milliseconds with 80 copies in racks. The bulk calls index the layout for each block of a few thousand keys in which draws run out, so on a million shards that can add several microseconds to every key.
 
 Keys with over about 60 copies move more than they need to, and so can others whose draws run out. Adding a shard to 1,000 moves 9 times the fewest possible with 80 copies, and 30 times with 150.
 
