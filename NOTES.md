@@ -1,7 +1,7 @@
 # Notes
 
 ## Open questions about the spec
-There are none.
+- **What should whole keys do when one key has more moves than the wave limit?** The ticket doesn't say, and no plan can then keep both rule 4 and rule 10. It's refused with `wave_limit_too_low`, since a larger wave would break the limit, and a split key would be lost during a pause without anyone being told. That only happens if a key in the list really has that many moves, so a limit of at least the number of copies always works.
 
 ## Rules that must always hold
 1. A key is found where it was put: placing it in bulk gives the same shards as placing it alone.
@@ -13,6 +13,9 @@ There are none.
 7. A rack never holds two more of a key's copies than another rack that has a shard with weight which the key isn't on. So with enough racks, no two copies share one. A shard without a rack counts as a rack of its own.
 8. Whichever of a plan's moves have been made so far, no rack holds more of a key's copies than the larger of its counts before and after the plan. Throughout a plan, a shard's rack is the one in the new layout, or in the old if the new lacks that shard.
 9. Without racks, every placement and plan is exactly as it was before there were racks.
+10. With whole keys, after any wave, each key is on exactly its old shards or exactly its new ones.
+11. Asking for whole keys changes only where the waves end. The plan has the same moves, in the same order.
+12. Without whole keys, every wave but the last is full, and planning does no work for whole keys.
 
 ## Other rules
 - A key's shards in a given layout never change from one version of the package to the next.
@@ -21,8 +24,10 @@ There are none.
 - Undoing a layout's latest growth puts every key back where it was.
 - A replica goes to an open shard: of the shards with weight that the key isn't on, those whose rack holds the fewest of its copies so far. It takes the next draw that lands on one, and after 64 draws it draws among just their slots, in slot order. Replicas needn't follow the weights exactly.
 - An unknown shard, or a list of racks that isn't one for each shard, is refused and changes nothing. An empty list is a list, so a save from before racks is restored by giving none at all.
-- A key that's listed twice counts as two records, in the balance and in a plan.
+- A key that's listed twice counts as two records, in the balance and in a plan. Even with whole keys, they may be in different waves.
 - The wave limit is for the whole wave, so one shard may bear all of a wave.
+- With whole keys, keys are taken in the list's order. A key's moves join the current wave if there's room for all of them, and otherwise start the next. A later key never goes back to fill an earlier wave.
+- No wave is empty, so a plan with no moves has no waves.
 - A plan lists its moves in the keys' order, and two copies of one key may move in the same wave. It lists only data that moves, so it has no move for two copies that only trade ranks, even if one becomes the first copy.
 - Each shard that a key leaves, in order, is paired with the first unpaired shard that it joins in the same rack. Those left over are paired in order. The key's moves are in the order of the shards that it leaves.
 - A drained shard is still in the new layout, so a plan goes by the rack that it has there, even if that's none.
