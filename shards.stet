@@ -62,8 +62,10 @@ Problem is Shown {
       :too_many_slots => "the weights add up to more than {max_slots}"
       :too_many_shards => "a layout has at most {u32.max_value()} shards"
       :unknown_shard(shard) => "the layout has no shard {shard}"
-      :wave_limit_too_low(limit) =>
+      :wave_limit_too_low(limit) if limit < 1 =>
         "a wave needs room for at least one move, but the limit is {limit}"
+      :wave_limit_too_low(limit) =>
+        "with whole keys, a wave needs room for all of a key's moves, but the limit is {limit}"
       :no_copies => "a key needs at least one copy"
       :too_few_shards(shortage) => {
         copies = shortage.copies.with_noun("copy", "copies")

@@ -118,6 +118,21 @@ pub fn moves_in_racks(before: Layout, after: Layout, keys: [u64], copies: Int) -
   all
 }
 
+// Each key's moves join the current wave if there's room for all of them, and otherwise start the
+// next. Returns none if some key's moves don't fit in any wave.
+pub fn whole_key_waves(all: [Move], key_count: Size, wave_limit: Int) -> List<List<Move>>? {
+  var waves = List<List<Move>>()
+  for key_index in 0..key_count {
+    own = all.filter(move => move.key_index == key_index)
+    if own.is_empty() { continue }
+    if own.size > wave_limit { return none }
+    if waves.is_empty() or waves[waves.size - 1].size + own.size > wave_limit { waves.push([]) }
+    waves[waves.size - 1].extend(own)
+  }
+
+  waves
+}
+
 pub fn random_keys(seed: u8, count: Size) -> List<u64> {
   var rng = random.new(seed)
   List.filled_by(count, _ => (u64(rng.below(1 << 32)) << 32) | u64(rng.below(1 << 32)))
