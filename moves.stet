@@ -15,6 +15,9 @@ pub type Plan {
   // it's empty, since the limit says where they start.
   wave_edges: List<Size>,
 }
+  claim if @whole_keys {
+    are_whole_waves(@moves, @wave_edges, @wave_limit, @moves.size)
+  }
 
 Plan is Equal
 
@@ -23,6 +26,8 @@ pub fn Plan.wave_count(self) -> Size {
   claim if not @whole_keys {
     (result - 1) * @wave_limit < @moves.size <= result * @wave_limit
   }
+
+  claim @moves_in_waves(0) == 0 and @moves_in_waves(result) == @moves.size
 
   if @whole_keys { @wave_edges.size - 1 } else { @moves.size.ceil_div(@wave_limit) }
 }
@@ -34,6 +39,7 @@ pub fn Plan.wave(self, number: Int) -> [Move] {
 
   claim never panics
   claim 1 <= result.size <= @wave_limit
+  claim result == @moves[@moves_in_waves(number)..@moves_in_waves(number + 1)]
   claim if not @whole_keys {
     result == @moves[number * @wave_limit..min((number + 1) * @wave_limit, @moves.size)]
   }
@@ -56,9 +62,10 @@ pub fn Layout.plan_moves(
   wave_limit: Int,
   whole_keys: Bool = false,
 ) -> Plan fails Problem {
-  claim if not whole_keys {
-    succeeds == (wave_limit >= 1 and 1 <= copies <= min(@active_shards, after.active_shards))
-  }
+  claim succeeds
+    == (wave_limit >= 1
+      and 1 <= copies <= min(@active_shards, after.active_shards)
+      and (not whole_keys or every_key_fits(planned(self, after, keys, copies, 0), wave_limit)))
 
   claim if succeeds {
     result.wave_limit == wave_limit and result.whole_keys == whole_keys
@@ -75,6 +82,7 @@ pub fn Layout.plan_moves(
   after.check_copies(copies)
 
   moves = Change.between(self, after).moves(keys, copies, keys_in_stage)
+  proof planned_moves_are_sorted(self, after, keys, copies)
   wave_edges = if whole_keys { edges_between_keys(moves, wave_limit) } else { [] }
   Plan { moves, wave_limit, whole_keys, wave_edges }
 }
@@ -83,17 +91,31 @@ pub fn Layout.plan_moves(
 // looks at a few moves for each wave.
 fn edges_between_keys(moves: [Move], wave_limit: Int) -> List<Size> fails Problem {
   require wave_limit >= 1
+  proved require is_in_key_order(moves)
+  claim succeeds == every_key_fits(moves, wave_limit)
+  claim if succeeds { are_whole_waves(moves, result, wave_limit, moves.size) }
 
   var edges: List<Size> = [0], start: Size = 0
   while moves.size - start > wave_limit {
+    invariant are_whole_waves(moves, edges, wave_limit, start) and is_between_keys(moves, start)
+    invariant every_key_fits(moves[..start], wave_limit)
+
     var end = start + wave_limit
     left_out = moves[end].key_index
-    while end > start and moves[end - 1].key_index == left_out { end -= 1 }
+    while end > start and moves[end - 1].key_index == left_out {
+      invariant start <= end <= start + wave_limit and moves[end].key_index == left_out
+
+      end -= 1
+    }
+
+    proof run_is_counted(moves, end, start + wave_limit)
     if end == start { fail :wave_limit_too_low(wave_limit) }
+    proof wave_fits_its_keys(moves, start, end, wave_limit)
     edges.push(end)
     start = end
   }
 
+  proof wave_fits_its_keys(moves, start, moves.size, wave_limit)
   if start < moves.size { edges.push(moves.size) }
   edges
 }

@@ -226,3 +226,43 @@ spec fn unpaired(racks: [Rack?], left: [Shard], joined: [Shard]) -> [Shard] {
 spec fn first_in_rack(racks: [Rack?], shards: [Shard], shard: Shard) -> Int? {
   shards.find_where(other => rack_id(racks, other) == rack_id(racks, shard))
 }
+
+// How many moves the plan's first `count` waves have.
+pub spec fn Plan.moves_in_waves(self, count: Int) -> Int {
+  if @whole_keys {
+    @wave_edges.get(count) else @moves.size
+  } else {
+    min(count * @wave_limit, @moves.size)
+  }
+}
+
+// With whole keys, these are the edges of the waves that hold the first `done` moves.
+spec fn are_whole_waves(moves: [Move], edges: [Size], wave_limit: Int, done: Int) -> Bool {
+  edges.size > 0
+    and edges[0] == 0
+    and edges[edges.size - 1] == done
+    and done <= moves.size
+    and every n in 1..edges.size { is_whole_wave(moves, edges[n - 1], edges[n], wave_limit) }
+}
+
+// The wave splits no key, and has no room left for all of the next key's moves.
+spec fn is_whole_wave(moves: [Move], start: Int, end: Int, wave_limit: Int) -> Bool {
+  0 <= start < end <= min(start + wave_limit, moves.size)
+    and is_between_keys(moves, end)
+    and (end == moves.size or end - start + move_count(moves, moves[end].key_index) > wave_limit)
+}
+
+spec fn is_between_keys(moves: [Move], edge: Int) -> Bool {
+  0 <= edge <= moves.size and every earlier in 0..edge {
+    every later in edge..moves.size { moves[earlier].key_index < moves[later].key_index }
+  }
+}
+
+pub spec fn every_key_fits(moves: [Move], wave_limit: Int) -> Bool {
+  every index: Int { move_count(moves, index) <= wave_limit }
+}
+
+// How many of the moves are for the key at `index`.
+pub spec fn move_count(moves: [Move], index: Int) -> Int {
+  moves.count(move => move.key_index == index)
+}

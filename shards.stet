@@ -24,6 +24,7 @@ part proofs/change
 part proofs/moves
 part proofs/pairing
 part proofs/partway
+part proofs/waves
 part proofs/no_racks
 
 import parallel

@@ -1,0 +1,44 @@
+// Says why waves of whole keys split no key, and when there are such waves.
+
+part of shards
+
+spec fn is_in_key_order(moves: [Move]) -> Bool {
+  every later in 0..moves.size {
+    every earlier in 0..later { moves[earlier].key_index <= moves[later].key_index }
+  }
+}
+
+proof fn planned_moves_are_sorted(before: Layout, after: Layout, keys: [u64], copies: Int) {
+  require has_slots(before.owners), has_slots(after.owners)
+  decreases keys.size
+  claim is_in_key_order(planned(before, after, keys, copies, 0))
+
+  if keys.size > 0 {
+    planned_moves_are_sorted(before, after, keys[..keys.size - 1], copies)
+    planned_moves_are_in_order(before, after, keys[..keys.size - 1], copies)
+  }
+}
+
+// If two moves are for the same key, so are those between them.
+proof fn run_is_counted(moves: [Move], first: Int, last: Int) {
+  require is_in_key_order(moves), 0 <= first <= last < moves.size
+  require moves[first].key_index == moves[last].key_index
+
+  spec index = moves[first].key_index
+  claim move_count(moves, index) > last - first
+
+  prove moves == moves[..first] + moves[first..last + 1] + moves[last + 1..]
+  prove move_count(moves[first..last + 1], index) == last + 1 - first
+}
+
+// A key with a move in `start..end` has none before it.
+proof fn wave_fits_its_keys(moves: [Move], start: Int, end: Int, wave_limit: Int) {
+  require is_between_keys(moves, start), start <= end <= min(start + wave_limit, moves.size)
+  require every_key_fits(moves[..start], wave_limit)
+  claim every_key_fits(moves[..end], wave_limit)
+
+  prove moves[..end] == moves[..start] + moves[start..end]
+  prove every index: Int {
+    move_count(moves[..start], index) == 0 or move_count(moves[start..end], index) == 0
+  }
+}
