@@ -278,3 +278,69 @@ pub fn moves_of_all_waves(plan: Plan) -> List<Move> {
 
   made
 }
+
+// Asking for whole keys changes only where the waves end.
+pub proof fn whole_keys_keep_the_moves(
+  before: Layout,
+  after: Layout,
+  keys: [u64],
+  copies: Int,
+  wave_limit: Int,
+) {
+  claim if before.plan_moves(after, keys, copies, wave_limit, whole_keys: true) returns whole {
+    before.plan_moves(after, keys, copies, wave_limit) returns plain and whole.moves == plain.moves
+  }
+}
+
+// With whole keys, after any wave, the keys up to its last are on exactly their new shards, and the
+// rest are on exactly their old ones.
+pub proof fn no_key_is_half_moved_at_a_pause(
+  before: Layout,
+  after: Layout,
+  keys: [u64],
+  copies: Int,
+  wave_limit: Int,
+  number: Size,
+  index: Size,
+  shard: Shard,
+) {
+  require index < keys.size
+  claim if before.plan_moves(after, keys, copies, wave_limit, whole_keys: true) returns plan
+      and number < plan.wave_count() {
+    wave = plan.wave(number)
+    is_done = index <= wave[wave.size - 1].key_index
+    made = plan.moves[..plan.moves_in_waves(number + 1)]
+    held = before.place(keys[index], copies).has(shard)
+    holds = after.place(keys[index], copies).has(shard)
+    Int(held) - shards.times_left(made, index, shard) + shards.times_joined(made, index, shard)
+      == Int(if is_done { holds } else { held })
+  }
+
+  if 1 <= copies <= min(before.active_shards, after.active_shards) {
+    shards.planned_moves_are_needed(before, after, keys, copies, index, shard)
+    shards.planned_moves_are_sorted(before, after, keys, copies)
+    shards.pause_has_all_or_none(shards.planned(before, after, keys, copies, 0), index, shard)
+  }
+}
+
+// With whole keys, a wave only ends if it has no room for all of the next key's moves.
+pub proof fn wave_takes_every_key_that_fits(plan: Plan, number: Size) {
+  require plan.whole_keys, number + 1 < plan.wave_count()
+  claim plan.wave(number).size + shards.move_count(plan.moves, plan.wave(number + 1)[0].key_index)
+    > plan.wave_limit
+}
+
+// A wave limit of at least the number of copies is always enough for whole keys.
+pub fn plan_with_room_for_all_copies(
+  before: Layout,
+  after: Layout,
+  keys: [u64],
+  copies: Int,
+  wave_limit: Int,
+) {
+  require 1 <= copies <= min(before.active_shards, after.active_shards), wave_limit >= copies
+  claim succeeds
+
+  proof shards.no_key_has_more_moves_than_copies(before, after, keys, copies)
+  _ = before.plan_moves(after, keys, copies, wave_limit, whole_keys: true)
+}

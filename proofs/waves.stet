@@ -8,7 +8,7 @@ spec fn is_in_key_order(moves: [Move]) -> Bool {
   }
 }
 
-proof fn planned_moves_are_sorted(before: Layout, after: Layout, keys: [u64], copies: Int) {
+pub proof fn planned_moves_are_sorted(before: Layout, after: Layout, keys: [u64], copies: Int) {
   require has_slots(before.owners), has_slots(after.owners)
   decreases keys.size
   claim is_in_key_order(planned(before, after, keys, copies, 0))
@@ -40,5 +40,35 @@ proof fn wave_fits_its_keys(moves: [Move], start: Int, end: Int, wave_limit: Int
   prove moves[..end] == moves[..start] + moves[start..end]
   prove every index: Int {
     move_count(moves[..start], index) == 0 or move_count(moves[start..end], index) == 0
+  }
+}
+
+// An edge that's between keys has all of a key's moves on one side.
+pub proof fn pause_has_all_or_none(moves: [Move], index: Int, shard: Shard) {
+  require is_in_key_order(moves)
+  claim every edge in 1..=moves.size {
+    if is_between_keys(moves, edge) {
+      made = if index <= moves[edge - 1].key_index { moves } else { [] }
+      times_left(moves[..edge], index, shard) == times_left(made, index, shard)
+        and times_joined(moves[..edge], index, shard) == times_joined(made, index, shard)
+    }
+  } by {
+    prove moves == moves[..edge] + moves[edge..]
+  }
+}
+
+pub proof fn no_key_has_more_moves_than_copies(
+  before: Layout,
+  after: Layout,
+  keys: [u64],
+  copies: Size,
+) {
+  require has_slots(before.owners), has_slots(after.owners)
+  claim every_key_fits(planned(before, after, keys, copies, 0), copies)
+
+  moves = planned(before, after, keys, copies, 0)
+  planned_moves_are_in_order(before, after, keys, copies)
+  prove every index in 0..keys.size { move_count(moves, index) <= copies } by {
+    moves_of_one_key(before, after, keys, copies, index)
   }
 }
