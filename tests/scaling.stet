@@ -1,5 +1,6 @@
 // Fails if a hundred times as many shards make the bulk calls far slower, or if racks make them
-// nearly as slow as placing keys one at a time. test/scaling.sh runs it.
+// nearly as slow as placing keys one at a time, or if whole keys make a plan far slower.
+// test/scaling.sh runs it.
 
 import shards { Layout }
 
@@ -12,6 +13,8 @@ data TooSlow {
 }
 
 data NoFaster { racks: Size, in_bulk: Duration, one_at_a_time: Duration }
+
+data WholeKeysTooSlow { wave_limit: Int, plain: Duration, whole: Duration }
 
 // Draws run out if there are many copies, or if the heavy shards leave little for the others.
 fn layout_of(heavy: Size, light: Size, racks: Size) -> Layout {
@@ -64,7 +67,40 @@ fn compare_with_one_at_a_time(racks: Size) {
   if in_bulk * 2 > one_at_a_time { fail NoFaster { racks, in_bulk, one_at_a_time } }
 }
 
+// Plans three million moves, and reads the waves from last to first.
+fn time_waves(wave_limit: Int, whole_keys: Bool) -> Duration {
+  keys = List.filled_by(2_000_000, id => u64(id))
+  (before, after) = (Layout(List.filled(4, 1)), Layout(List.filled(8, 1)))
+
+  var best = forever
+  for _ in 0..3 {
+    start = Clock.monotonic()
+    plan = before.plan_moves(after, keys, copies: 3, wave_limit, whole_keys)
+    var next_key = keys.size, unread = plan.moves.size
+    for number in reverse 0..plan.wave_count() {
+      wave = plan.wave(number)
+      if whole_keys and wave[wave.size - 1].key_index >= next_key { panic("no key is split") }
+      next_key = wave[0].key_index
+      unread -= wave.size
+    }
+
+    best = min(best, Clock.monotonic() - start)
+    if unread != 0 { panic("the waves hold every move") }
+  }
+
+  best
+}
+
+// The smallest waves take about half as long again. The rest of the allowance is for a busy
+// machine.
+fn compare_with_plain_waves(wave_limit: Int) {
+  plain = time_waves(wave_limit, whole_keys: false)
+  whole = time_waves(wave_limit, whole_keys: true)
+  if whole > plain * 2 + 200ms { fail WholeKeysTooSlow { wave_limit, plain, whole } }
+}
+
 fn main() {
+  for wave_limit in [3, 2000] { compare_with_plain_waves(wave_limit) }
   for racks in [3, 300] { compare_with_one_at_a_time(racks) }
 
   for heavy in 0..=2 {
