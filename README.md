@@ -40,6 +40,7 @@ demo/main.stet is a longer example. Build it with `stet build demo/main.stet -o 
 | `layout.place_all(keys, copies)` | Does so for many keys. Read the result with `shards_of(index)`. |
 | `placements.balance()` | Counts each shard's copies, and gives the lowest and highest load and the deviation, against its share by weight. Its `racks` has each numbered rack's weight, first copies and all copies. |
 | `before.plan_moves(after, keys, copies, wave_limit)` | Plans the moves between any two layouts. Read the result with `wave_count()` and `wave(number)`. |
+| `before.plan_moves(after, keys, copies, wave_limit, whole_keys: true)` | Does so with all of a key's moves in one wave. |
 
 A key is a u64, so hash longer ones first. Ids that count up by 1 can be used as they are, but those with a wider step, such as 1,000 or 2^32, can spread up to three times less evenly than hashes do. Someone who can choose keys can put them all on one shard, so give those a secret hash. A bad weight, shard, number of copies or wave limit fails with a `Problem`, and changes nothing. A list of racks that isn't one for each shard fails with `WrongRackCount`.
 
@@ -68,6 +69,30 @@ fn main() {
 
 Save a layout's `racks` with its `owners`. If it's restored without them, it looks for replicas in the wrong places. Changing racks moves replicas, so plan it like any other change. A key's moves stay within a rack where they can. Throughout a plan, a shard's rack is the one in the new layout, or in the old if the new lacks that shard.
 
+## Pausing between waves
+A wave can end partway through a key's moves, and that key then matches neither layout until the next wave runs. If your team pauses between waves and has to find its keys meanwhile, ask for *whole keys*. After any wave, the keys up to that wave's last are then on exactly their new shards, and the rest are on exactly their old ones.
+
+```stet
+import storage/shards { Layout }
+
+fn main() {
+  keys = List.filled_by(300_000, id => u64(id))
+  before = Layout.with_racks(List.filled(12, 1), [0, 0, 0, 0, 1, 1, 1, 1, 2, 2, 2, 2])
+  var after = copy before
+  for rack in 0..3 { _ = after.add_shard(1, u32(rack)) }
+
+  plan = before.plan_moves(after, keys, copies: 3, wave_limit: 2000, whole_keys: true)
+  for number in 0..plan.wave_count() {
+    wave = plan.wave(number)
+    done = wave[wave.size - 1].key_index + 1
+    Console.print("after {wave.size} more moves, look for the first {done} keys in the new layout")
+  }
+}
+```
+The plan has the same moves in the same order, with or without racks. A key's moves join the current wave if there's room for all of them, and otherwise start the next. So any wave may be a little short, and there may be more waves. A key that's listed twice counts as two records, which may be in different waves.
+
+If one key has more moves than the limit, no wave can hold it, and the plan is refused with `wave_limit_too_low`. A limit of at least the number of copies is always enough.
+
 ## How keys are placed
 A shard of weight w owns w slots, and new slots go at the end. A slot takes four bytes, and there can be 2^31 - 1 of them, but fewer are faster and just as even, so prefer weights of 1 and 2 to 1,000 and 2,000.
 
@@ -92,7 +117,9 @@ These are nanoseconds for each of ten million keys, at best of a few runs on a 2
 
 With three copies, 300 racks make the bulk calls about a tenth slower. Three racks take nearly twice the draws, and make `place` twice as slow, `place_all` three times and a plan five times. In bulk, keys are then still placed about 25 times as fast as one at a time, on four cores.
 
-bench/review.stet times a whole capacity review: placements, balance figures and two plans for 100 million keys on 200 shards, and for 20 million on 12 and on 2,000. It takes a little over 2 seconds on those four cores, and 1.9 GiB, which is nearly all the keys and their placements. Placements take 4 bytes for each copy, and a plan takes 16 for each move.
+Whole keys add under a tenth to the time that a plan takes, with a wave limit of 100 or more. With waves of just a few moves, they can add about half. Reading a wave takes the same time whichever it is.
+
+bench/review.stet times a whole capacity review: placements, balance figures and two plans for 100 million keys on 200 shards, and for 20 million on 12 and on 2,000. It takes a little over 2 seconds on those four cores, and 1.9 GiB, which is nearly all the keys and their placements. Placements take 4 bytes for each copy, and a plan takes 16 for each move, and with whole keys 8 for each wave.
 
 Each shrink goes through all the slots, at about 2 or 3 ms for a million. So shrinking every one of 10,000 shards of weight 100 takes 20 seconds.
 
@@ -111,8 +138,10 @@ Plans:
 - A plan takes each key off every shard that no longer holds it, and onto every shard that newly does, once each. It has no other moves, and they're in the keys' order. So it leaves each key on exactly its new shards, and no copy moves that could have stayed.
 - Each shard that a key leaves, in order, is paired with the first unpaired shard that it joins in the same rack, and those left over are paired in order.
 - Whichever of a plan's moves have been made, no rack holds more of a key's copies than the larger of its counts before and after the plan.
-- A plan is refused only if the wave limit is under 1, or either layout would refuse that many copies.
-- Every wave has at least one move, and no more than the caller's limit. The waves hold each of the plan's moves once, and there are as few as the limit allows.
+- A plan is refused only if the wave limit is under 1, or either layout would refuse that many copies, or whole keys were asked for and some key has more moves than the limit. No key has more moves than copies.
+- Every wave has at least one move, and no more than the caller's limit. The waves hold each of the plan's moves once, in order. Without whole keys, all but the last are full, so there are as few as the limit allows.
+- With whole keys, after any wave, the keys up to its last are on exactly their new shards, and the rest are on exactly their old ones. A wave only ends if it has no room for all of the next key's moves.
+- A plan has the same moves in the same order with whole keys as without.
 - While a plan is made, its list never has more than eight places for each move that's been found.
 
 Layouts and balance:
@@ -138,6 +167,7 @@ Where the proofs stop:
 - A bad layout or change is refused before memory is spent on it.
 - The bulk calls aren't much slower on 20,000 shards than on 200, even where draws run out. With racks that's tested for up to 7 copies.
 - On 3 racks and on 300, the bulk calls are at least twice as fast as one key at a time, even on one core.
+- With whole keys, making a plan and reading its waves isn't far slower than without, even with waves of three moves.
 - Another program can add the package, and release the examples above.
 
 ## What's checked at run time

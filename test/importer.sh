@@ -20,3 +20,16 @@ grep -x "key 42 is on \[0, 3\]" printed.txt
 run_example 2
 grep -x "rack 2 has weight 2 and 1000 copies" printed.txt
 grep "^0 of [1-9][0-9]* moves cross racks" printed.txt
+run_example 3
+grep -x "after 2000 more moves, look for the first 2439 keys in the new layout" printed.txt
+
+# It can compare plans too, though they have a private field.
+cat > src/main.stet <<'END'
+import storage/shards { Layout }
+
+fn main() {
+  plan = Layout([1]).plan_moves(Layout([0, 1]), [7], copies: 1, wave_limit: 1)
+  Console.print("{plan == Layout([1]).plan_moves(Layout([0, 1]), [7], copies: 1, wave_limit: 1)}")
+}
+END
+stet run src/main.stet | grep -x true
