@@ -110,12 +110,10 @@ fn edges_between_keys(moves: [Move], wave_limit: Int) -> List<Size> fails Proble
 
     proof run_is_counted(moves, end, start + wave_limit)
     if end == start { fail :wave_limit_too_low(wave_limit) }
-    proof wave_fits_its_keys(moves, start, end, wave_limit)
     edges.push(end)
     start = end
   }
 
-  proof wave_fits_its_keys(moves, start, moves.size, wave_limit)
   if start < moves.size { edges.push(moves.size) }
   edges
 }

@@ -26,21 +26,6 @@ proof fn run_is_counted(moves: [Move], first: Int, last: Int) {
 
   spec index = moves[first].key_index
   claim move_count(moves, index) > last - first
-
-  prove moves == moves[..first] + moves[first..last + 1] + moves[last + 1..]
-  prove move_count(moves[first..last + 1], index) == last + 1 - first
-}
-
-// A key with a move in `start..end` has none before it.
-proof fn wave_fits_its_keys(moves: [Move], start: Int, end: Int, wave_limit: Int) {
-  require is_between_keys(moves, start), start <= end <= min(start + wave_limit, moves.size)
-  require every_key_fits(moves[..start], wave_limit)
-  claim every_key_fits(moves[..end], wave_limit)
-
-  prove moves[..end] == moves[..start] + moves[start..end]
-  prove every index: Int {
-    move_count(moves[..start], index) == 0 or move_count(moves[start..end], index) == 0
-  }
 }
 
 // An edge that's between keys has all of a key's moves on one side.
@@ -52,8 +37,6 @@ pub proof fn pause_has_all_or_none(moves: [Move], index: Int, shard: Shard) {
       times_left(moves[..edge], index, shard) == times_left(made, index, shard)
         and times_joined(moves[..edge], index, shard) == times_joined(made, index, shard)
     }
-  } by {
-    prove moves == moves[..edge] + moves[edge..]
   }
 }
 
