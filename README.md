@@ -131,29 +131,32 @@ Placing keys:
 - Both give a key as many copies as were asked for, all on different shards, and none on a shard of weight 0. They refuse only if that's less than one copy, or more than there are shards with any weight.
 - With either call, adding slots moves a first copy only into a new slot. So after a shard is added or grown, a first copy either stays or goes to that shard.
 - Asking for more copies keeps the shards that a key already had.
-- With either call, a rack never holds two more of a key's copies than another rack that has a shard with weight which the key isn't on. If as many racks have weight as there are copies, no two copies share one. Racks never affect the first copy.
+- With either call, no two of a key's copies share a rack, if at least as many racks have weight as there are copies. With fewer racks, one only holds two more of the copies than another if the key is already on all of that other's shards that have weight.
+- Racks never affect the first copy.
 - Without racks, every placement and plan is what it was before there were racks. proofs/no_racks.stet keeps those definitions.
 
 Plans:
-- A plan takes each key off every shard that no longer holds it, and onto every shard that newly does, once each. It has no other moves, and they're in the keys' order. So it leaves each key on exactly its new shards, and no copy moves that could have stayed.
+- A plan takes each key off every shard that no longer holds it, and onto every shard that newly does, once each. It has no other moves, and they're in the keys' order. So it leaves each key on exactly its new shards, and no copy leaves a shard that the new layout also gives that key.
 - Each shard that a key leaves, in order, is paired with the first unpaired shard that it joins in the same rack, and those left over are paired in order.
-- Whichever of a plan's moves have been made, no rack holds more of a key's copies than the larger of its counts before and after the plan.
+- Whichever of a plan's moves have been made, no rack holds more of a key's copies than the larger of its counts before and after the plan. If a shard's rack changes, all those counts go by its new rack.
 - A plan is refused only if the wave limit is under 1, or either layout would refuse that many copies, or whole keys were asked for and some key has more moves than the limit. No key has more moves than copies.
 - Every wave has at least one move, and no more than the caller's limit. The waves hold each of the plan's moves once, in order. Without whole keys, all but the last are full, so there are as few as the limit allows.
-- With whole keys, after any wave, the keys up to its last are on exactly their new shards, and the rest are on exactly their old ones. A wave only ends if it has no room for all of the next key's moves.
+- With whole keys, after any wave, the keys in the list up to that wave's last are on exactly their new shards, and the rest are on exactly their old ones. A wave only ends if it has no room for all of the next key's moves.
 - A plan has the same moves in the same order with whole keys as without.
-- While a plan is made, its list never has more than eight places for each move that's been found.
+- While a plan is made, its list of moves is never more than eight times as long as it needs to be. The rest of the memory that planning uses isn't covered.
 
 Layouts and balance:
 - A layout has the weights that it was given, and a shard owns as many slots as its weight. A new layout's slots are in the shards' order, so the same weights always place a key the same way.
 - A shard has the rack that it was last given, whatever happens to its weight. Setting a rack changes no other rack, and no weight or slot.
-- A shrink changes the owner of no remaining slot but those that the shard had. Raising a weight and then putting it back restores every slot.
-- A layout that's saved and restored has the same weights and racks, and places every key as before.
+- When a shard shrinks, every other shard keeps its slots, apart from any that are dropped from the end.
+- Raising a weight and putting it straight back restores every slot. Lowering it and putting it back may not, and nor may putting it back after another change.
+- A layout that's saved and restored has the same weights and racks, and places every key as before. If it has racks, that's only so with `restore_with_racks`.
 - A layout or a change is refused only for a negative weight, an unknown shard, too many slots or shards, or a list of racks that isn't one for each shard. A change that's refused leaves the layout as it was.
 - The balance's `loads` have each shard's weight, and its true numbers of first copies and of all copies. Its `racks` have each rack that a shard is in, once and in rising order, with the totals of its shards' loads.
 
 Where the proofs stop:
 - They're about calls that return. `place` is proved always to return or refuse, and `wave` not to panic if that wave exists. For the other calls, that's only tested.
+- They don't limit how many replicas a change moves, or how many first copies a shrink does. Draining a shard can move several times as many copies as it held.
 - The claims and the code share the formulas for one hop and for a replica's seed, and the limit of 64 draws, so a mistake in those would pass the proofs.
 - They trust the compiler's vector instructions and Stet's parallel loops.
 - The bound on rounding uses the fact that F32 arithmetic is exact on certain whole numbers. The build establishes that by trying each of them, about a million, so it costs nothing at run time.
