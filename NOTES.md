@@ -9,7 +9,7 @@
 3. A key gets all the copies that were asked for, and no two of them share a shard.
 4. No wave has more moves than the caller's limit.
 5. Carrying out every wave leaves each key on exactly the shards that the new layout gives it, and no copy is moved that could have stayed.
-6. A shard gets first copies in proportion to its weight, and a shard of weight 0 gets no copies at all.
+6. If the keys are hashes, or ids that count up by 1, a shard gets first copies in proportion to its weight. Nothing is promised of how other keys spread. Whatever the keys, a shard of weight 0 gets no copies at all.
 7. A rack never holds two more of a key's copies than another rack that has a shard with weight which the key isn't on. So with enough racks, no two copies share one. A shard without a rack counts as a rack of its own.
 8. Whichever of a plan's moves have been made so far, no rack holds more of a key's copies than the larger of its counts before and after the plan. Throughout a plan, a shard's rack is the one in the new layout, or in the old if the new lacks that shard.
 9. Without racks, every placement and plan is exactly as it was before there were racks.

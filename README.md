@@ -42,7 +42,32 @@ demo/main.stet is a longer example. Build it with `stet build demo/main.stet -o 
 | `before.plan_moves(after, keys, copies, wave_limit)` | Plans the moves between any two layouts. Read the result with `wave_count()` and `wave(number)`. |
 | `before.plan_moves(after, keys, copies, wave_limit, whole_keys: true)` | Does so with all of a key's moves in one wave. |
 
-A key is a u64, so hash longer ones first. Ids that count up by 1 can be used as they are, but those with a wider step, such as 1,000 or 2^32, can spread up to three times less evenly than hashes do. Someone who can choose keys can put them all on one shard, so give those a secret hash. A bad weight, shard, number of copies or wave limit fails with a `Problem`, and changes nothing. A list of racks that isn't one for each shard fails with `WrongRackCount`.
+A bad weight, shard, number of copies or wave limit fails with a `Problem`, and changes nothing. A list of racks that isn't one for each shard fails with `WrongRackCount`.
+
+## Keys
+A key is a u64. **Ids that count up by 1 can be used as they are, and all others must be hashed first.** Nothing is promised about how evenly those others spread without a hash, and it can be as bad as can be. With step 625, 10,000 ids leave one of four equal shards with a single key. With step 1,364,891, a million ids all land on the first of 12.
+
+```stet
+import splitmix
+import storage/shards { Layout }
+
+// This gives the same key on every run and machine, and no two ids share one.
+fn key_of(id: u64) -> u64 { splitmix.mix(id) }
+
+fn main() {
+  ids = List.filled_by(10_000, n => u64(n * 625))
+  layout = Layout([1, 1, 1, 1])
+
+  uneven = layout.place_all(ids).balance()
+  Console.print("as they are: {uneven.loads.map(load => load.first_copies)}")  // [1, 5001, 2505, 2493]
+
+  even = layout.place_all(ids.map(id => key_of(id))).balance()
+  Console.print("hashed: {even.loads.map(load => load.first_copies)}")  // [2468, 2540, 2495, 2497]
+}
+```
+For a name or a longer id, use `xxh.xxh64(bytes, 0)`. Someone who can choose ids can put them all on one shard even then, so give those a secret hash, such as `siphash.siphash(secret, bytes)`, and keep the secret.
+
+Choose the hash before you store anything, and use it whenever you place a key, look for one or plan. Data that was placed without a hash is only found without one, and starting to hash or changing the hash moves most of it.
 
 ## Racks
 A rack is any u32, and a shard without one counts as a rack of its own. With enough racks, no two of a key's copies share one. With more copies than racks, they go round the racks as evenly as the shards allow.
@@ -163,7 +188,7 @@ Where the proofs stop:
 
 ## What's only tested
 - The hash is the paper's, and a key's shards never change between versions. They're compared with a separate slow model, and with answers that were worked out outside Stet.
-- First copies follow the weights, and without racks, replicas follow the weights of the shards that are left.
+- For keys that are hashes, or ids that count up by 1, first copies follow the weights. Without racks, their replicas follow the weights of the shards that are left.
 - A shrink moves at most two slots' worth of first copies for each slot that's given up.
 - The balance's lowest and highest loads and its deviation are right.
 - The built code agrees with the one-key version, with and without AVX-512, on keys that are made to fall on the edges of rounding. It also gives the recorded answers for millions of keys, on every core.

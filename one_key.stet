@@ -8,7 +8,7 @@ part of shards
 const max_draws = 64
 
 // Returns the shards for a key's copies, with the first copy's shard first. Asking for more copies
-// only adds to the end of the list.
+// only adds to the end of the list. Keys only spread evenly if they're hashes, or count up by 1.
 pub fn Layout.place(self, key: u64, copies: Int = 1) -> List<Shard> fails Problem {
   claim never panics
   claim terminates
