@@ -1,7 +1,11 @@
 // Fails if the bulk calls are far slower on a large layout than on a small one, where draws run
 // out. test/large_layouts.sh runs it.
 
+import random
 import shards { Layout, Rack }
+
+// The machine may be busy, so a layout that seems too slow is given a few more tries.
+const tries = 5
 
 data Times { placing: Duration = forever, planning: Duration = forever }
 
@@ -43,15 +47,20 @@ fn Times.improve(edit self, before: Layout, keys: [u64], copies: Int) {
   }
 }
 
-// The machine may be busy, so a layout that seems too slow is given a few more tries.
+fn Times.plus(self, other: Times) -> Times {
+  Times { placing: @placing + other.placing, planning: @planning + other.planning }
+}
+
+fn Times.are_within(self, factor: Int, usual: Times) -> Bool {
+  @placing <= usual.placing * factor and @planning <= usual.planning * factor
+}
+
 fn compare(what: Str, plain: Layout, hard: Layout, keys: [u64], copies: Int, factor: Int) {
   var usual = Times {}, slow = Times {}
-  for _ in 0..4 {
+  for _ in 0..tries {
     usual.improve(plain, keys, copies)
     slow.improve(hard, keys, copies)
-    if slow.placing <= usual.placing * factor and slow.planning <= usual.planning * factor {
-      return
-    }
+    if slow.are_within(factor, usual) { return }
   }
 
   fail TooSlow { what, usual, slow }
@@ -77,7 +86,57 @@ fn check_million_shards() {
   compare("a million shards", layout_of(List.filled(1000, 1), racks: 9), layout, keys, 9, 15)
 }
 
+// The ways in which draws run out.
+type Cause = many_copies | as_many_copies_as_racks | heavy_shards | light_rack
+
+type Case { layout: Layout, copies: Int, key_count: Size }
+
+// The same seed gives the same kind of layout, however many shards it has.
+fn drawn_case(cause: Cause, seed: Int, shard_count: Size) -> Case {
+  var rng = random.new(seed)
+  (extra, is_racked) = (rng.below(6), rng.below(2) == 0)
+  var weights = List.filled_by(shard_count, _ => 1 + rng.below(2))
+  match cause {
+    :many_copies => Case { layout: layout_of(weights, 0), copies: 64 + extra, key_count: 150_000 }
+    :as_many_copies_as_racks => Case {
+      layout: layout_of(weights, 8 + extra),
+      copies: 8 + extra,
+      key_count: 400_000,
+    }
+    :heavy_shards => {
+      weights[..2].fill(10_000_000)
+      layout = layout_of(weights, if is_racked { 3 + extra } else { 0 })
+      Case { layout, copies: 5, key_count: 200_000 }
+    }
+    :light_rack => {
+      var layout = layout_of(weights, 2 + extra % 2)
+      layout.set_rack(7, 99)
+      Case { layout, copies: 5, key_count: 200_000 }
+    }
+  }
+}
+
+// A call pays for the layout's size once, however many keys it has. So it takes about as long as
+// all its keys would on a small layout, and a few of them on the large one.
+fn check_size_is_paid_once(cause: Cause, seed: Int) {
+  (small, large) = (drawn_case(cause, seed, 1000), drawn_case(cause, seed, 500_000))
+  keys = counted(small.key_count)
+  var usual = Times {}, few = Times {}, slow = Times {}
+  for _ in 0..tries {
+    usual.improve(small.layout, keys, small.copies)
+    few.improve(large.layout, keys[..2000], large.copies)
+    slow.improve(large.layout, keys, large.copies)
+    if slow.are_within(3, usual.plus(few)) { return }
+  }
+
+  fail TooSlow { what: "{cause} with seed {seed}", usual: usual.plus(few), slow }
+}
+
 fn main() {
+  for cause in Cause.all {
+    for seed in 0..2 { check_size_is_paid_once(cause, seed) }
+  }
+
   check_million_shards()
   Console.print("large layouts are fast enough")
 }
