@@ -65,11 +65,14 @@ pub fn Layout.place_all(self, keys: [u64], copies: Int = 1) -> Placements fails 
 
   var shards = List<Shard>.filled(keys.size * copies, 0)
   size = batch_size(keys.size, copies)
-  shards.parallel_chunks(size * copies, (start, edit batch) => {
-    invariant @has_rows(keys, copies, shards, min(start / copies, keys.size))
+  var left =
+    List<Size>.filled_by(keys.size.ceil_div(size), number => keys.chunk_up_to(number, size).size)
+  @place_batches(keys, copies, size, none, edit left, edit shards)
+  if left.any(count => count > 0) {
+    @place_batches(keys, copies, size, @index(), edit left, edit shards)
+  }
 
-    @place_batch(keys[start / copies..(start + batch.size) / copies], copies, edit batch)
-  })
+  proof batches_give_rows(self, keys, copies, size, left, shards, left.size)
 
   placements = Placements {
     copies,
@@ -94,18 +97,53 @@ type Scratch { estimator: Estimator, seeds: List<u64> }
 
 fn Scratch.new() -> Scratch { Scratch { estimator: Estimator(), seeds: [] } }
 
-fn Layout.place_batch(self, keys: [u64], copies: Size, edit shards: [Shard]) {
-  proved require @has_room_for(copies), shards.size == keys.size * copies
-  claim @has_rows(keys, copies, shards, keys.size)
+// Goes on with each batch of `size` keys. `left` says how many keys each has still to place.
+fn Layout.place_batches(
+  self,
+  keys: [u64],
+  copies: Size,
+  size: Size,
+  shared: Index?,
+  edit left: [Size],
+  edit shards: [Shard],
+) {
+  proved require @has_room_for(copies),
+    @can_use(shared),
+    @has_batches(keys, copies, size, left, shards)
+  claim @has_batches(keys, copies, size, left, shards)
+  claim shared is none or every count in left { count == 0 }
+
+  parallel.each_index(left.size, number => {
+    edit rows = shards.chunk_up_to(number, size * copies)
+    left[number] =
+      @place_batch(keys.chunk_up_to(number, size), left[number], copies, shared, edit rows)
+  })
+}
+
+// Places the last `left` keys, and returns how many are still left if it stops for want of an
+// index.
+fn Layout.place_batch(
+  self,
+  keys: [u64],
+  left: Size,
+  copies: Size,
+  shared: Index?,
+  edit shards: [Shard],
+) -> Size {
+  proved require @has_room_for(copies), @can_use(shared), @has_batch(keys, copies, left, shards)
+  claim @has_batch(keys, copies, result, shards) and (shared is none or result == 0)
 
   var scratch = Scratch(), slots = Columns(), chosen = Columns()
-  for start in 0..keys.size by block_size(copies) {
+  for start in keys.size - left..keys.size by block_size(copies) {
     invariant @has_rows(keys, copies, shards, min(start, keys.size))
 
     block = keys[start..].first_items(block_size(copies))
     @draw_first_slots(block, copies, edit slots, edit scratch)
     @accept_first_slots(proof_only(block), slots, copies, edit chosen)
-    @draw_further(block, slots.copies, edit chosen, edit scratch)
+    @draw_further(block, slots.copies, shared, edit chosen, edit scratch) catch NeedsIndex(_) {
+      return keys.size - start
+    }
+
     chosen.interleave(edit shards[start * copies..(start + block.size) * copies])
     proof block_gives_rows(
       self,
@@ -114,6 +152,8 @@ fn Layout.place_batch(self, keys: [u64], copies: Size, edit shards: [Shard]) {
       shards[start * copies..(start + block.size) * copies],
     )
   }
+
+  0
 }
 
 // Makes the draws that every key needs, which is one for each copy.
@@ -181,11 +221,21 @@ fn Layout.accept_first_slots(
 
 // Fills in the blanks, from draw number `draw` on. Each draw is made for just the keys that need
 // it.
-fn Layout.draw_further(self, keys: [u64], draw: Size, edit chosen: Columns, edit scratch: Scratch) {
+fn Layout.draw_further(
+  self,
+  keys: [u64],
+  draw: Size,
+  shared: Index?,
+  edit chosen: Columns,
+  edit scratch: Scratch,
+) fails NeedsIndex {
   proved require @has_room_for(chosen.copies), chosen.key_count == keys.size, 1 <= draw <= max_draws
-  proved require @has_drawn(keys, chosen, draw, chosen.copies)
+  proved require @has_drawn(keys, chosen, draw, chosen.copies), @can_use(shared)
   decreases max_draws - draw
-  claim chosen.has_shape(keys.size, old chosen.copies) and @has_placed(keys, chosen)
+  claim succeeds or shared is none
+  claim if succeeds {
+    chosen.has_shape(keys.size, old chosen.copies) and @has_placed(keys, chosen)
+  }
 
   prove every i, key in keys {
     if chosen.copies == 1 or chosen.at(chosen.copies - 1, i) != blank { @is_placed(key, chosen, i) }
@@ -211,11 +261,9 @@ fn Layout.draw_further(self, keys: [u64], draw: Size, edit chosen: Columns, edit
     spec (before, offers) = (theirs, drawn)
     theirs.accept(edit drawn)
     proof draw_is_accepted(self, waiting, before, offers, theirs, draw)
-    @draw_further(waiting, draw + 1, edit theirs, edit scratch)
-  } else if @has_racks() {
-    @draw_open_shards(waiting, edit theirs)
+    @draw_further(waiting, draw + 1, shared, edit theirs, edit scratch)
   } else {
-    @draw_unused_shards(waiting, edit theirs)
+    @top_up(waiting, shared, edit theirs)
   }
 
   spec before_put_back = chosen
@@ -223,13 +271,12 @@ fn Layout.draw_further(self, keys: [u64], draw: Size, edit chosen: Columns, edit
   proof all_are_put_back(self, keys, before_put_back, waiting, theirs, indexes, chosen)
 }
 
-fn Layout.draw_unused_shards(self, keys: [u64], edit chosen: Columns) {
+fn Layout.draw_unused_shards(self, keys: [u64], index: RunIndex, edit chosen: Columns) {
   proved require @has_room_for(chosen.copies), chosen.key_count == keys.size, not @has_racks()
-  proved require @has_drawn(keys, chosen, max_draws, chosen.copies)
+  proved require @has_drawn(keys, chosen, max_draws, chosen.copies), @is_indexed_by(index)
   spec copies = old chosen.copies
   claim chosen.has_shape(keys.size, copies) and @has_placed(keys, chosen)
 
-  index = @index_runs()
   var shards = List<Shard>.filled(chosen.copies, 0), taken = List<Int>()
   for i, key in keys {
     invariant every later in i..keys.size {

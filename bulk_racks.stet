@@ -75,13 +75,12 @@ inline fn blank_in_row<n>(
   }
 }
 
-fn Layout.draw_open_shards(self, keys: [u64], edit chosen: Columns) {
+fn Layout.draw_open_shards(self, keys: [u64], index: RackIndex, edit chosen: Columns) {
   proved require @has_room_for(chosen.copies), chosen.key_count == keys.size
-  proved require @has_drawn(keys, chosen, max_draws, chosen.copies)
+  proved require @has_drawn(keys, chosen, max_draws, chosen.copies), @has_rack_index(index)
   spec copies = old chosen.copies
   claim chosen.has_shape(keys.size, copies) and @has_placed(keys, chosen)
 
-  index = @index_racks()
   var shards = List<Shard>.filled(chosen.copies, 0)
   for i, key in keys {
     invariant every later in i..keys.size {

@@ -237,18 +237,16 @@ fn Change.add_stage(
 
   stage = keys[start..end]
   size = batch_size(stage.size, copies)
-  found = parallel.filled_by(stage.size.ceil_div(size), number => {
-    @moves_of_batch(stage.chunk_up_to(number, size), start + number * size, copies)
-  })
+  found = @moves_of_batches(stage, start, copies, size)
 
   spec edges = batch_edges(start, end, size)
   prove every number, batch in found {
-    all_moves(batch) == @planned(keys, copies, edges[number], edges[number + 1])
+    all_moves(batch.blocks) == @planned(keys, copies, edges[number], edges[number + 1])
   }
 
   prove every number, batch in found {
     @planned(keys, copies, 0, edges[number + 1])
-      == @planned(keys, copies, 0, edges[number]) + all_moves(batch)
+      == @planned(keys, copies, 0, edges[number]) + all_moves(batch.blocks)
   } by {
     plans_join(self, keys, copies, 0, edges[number], edges[number + 1])
   }
@@ -258,7 +256,7 @@ fn Change.add_stage(
     invariant bounds.size == number + 1 and bounds[number] == count and written <= count
     invariant every n, bound in bounds { bound == @planned(keys, copies, 0, edges[n]).size }
 
-    count += batch.sum(block => block.from.size)
+    count += batch.blocks.sum(block => block.from.size)
     bounds.push(count)
   }
 
@@ -267,7 +265,7 @@ fn Change.add_stage(
     invariant 0 <= bounds[number] <= moves.size
       and moves[..bounds[number]] == @planned(keys, copies, 0, edges[number])
 
-    write_moves(found[number], edit part)
+    write_moves(found[number].blocks, edit part)
   })
 
   count
@@ -311,27 +309,100 @@ fn write_moves(blocks: [BlockMoves], edit moves: [Move]) {
   }
 }
 
+// The moves of a batch's first `keys_done` keys.
+type BatchMoves { blocks: List<BlockMoves> = [], keys_done: Size = 0, is_finished: Bool = false }
+
+type Indexes { smaller: Index? = none, larger: Index? = none }
+
+// Finds the moves of each batch of `size` keys.
+fn Change.moves_of_batches(
+  self,
+  keys: [u64],
+  first_key: Size,
+  copies: Size,
+  size: Size,
+) -> List<BatchMoves> {
+  require size > 0
+  proved require @has_room_for(copies), first_key + keys.size <= 1 << 56
+  claim result.size == keys.size.ceil_div(size)
+  claim every number, batch in result {
+    all_moves(batch.blocks) == planned(
+      @before(),
+      @after(),
+      part_of(keys, number, size),
+      copies,
+      first_key + number * size,
+    )
+  }
+
+  var found = parallel.filled_by(keys.size.ceil_div(size), number => {
+    @moves_of_batch(
+      keys.chunk_up_to(number, size),
+      first_key + number * size,
+      copies,
+      Indexes {},
+      BatchMoves {},
+    )
+  })
+
+  if found.all(batch => batch.is_finished) { return found }
+  (smaller, larger) = parallel.both_complete(() => @smaller.index(), () => @larger.index())
+  shared = Indexes { smaller, larger }
+  found.parallel_each((number, edit batch) => {
+    earlier = replace(edit batch, BatchMoves {})
+    batch = @moves_of_batch(
+      keys.chunk_up_to(number, size),
+      first_key + number * size,
+      copies,
+      shared,
+      earlier,
+    )
+  })
+
+  found
+}
+
+// Goes on from where `batch` got to, until it's finished or needs an index.
+//
 // A draw that lands in a slot that both layouts have lands in the same one if there are fewer
 // slots. So every key makes its first draws in the larger layout, and most need no more than that.
-fn Change.moves_of_batch(self, keys: [u64], first_key: Size, copies: Size) -> List<BlockMoves> {
-  proved require @has_room_for(copies), first_key + keys.size <= 1 << 56
-  spec before = @before()
-  spec after = @after()
-  claim all_moves(result) == planned(before, after, keys, copies, first_key)
+fn Change.moves_of_batch(
+  self,
+  keys: [u64],
+  first_key: Size,
+  copies: Size,
+  shared: Indexes,
+  take batch: BatchMoves,
+) -> BatchMoves {
+  proved require @has_room_for(copies), first_key + keys.size <= 1 << 56, @can_use(shared)
+  proved require @has_found(keys, first_key, copies, batch)
+  claim @has_found(keys, first_key, copies, result)
+  claim result.is_finished or not shared.has_both()
 
-  var batch = List<BlockMoves>(), scratch = Scratch(), slots = Columns(), chosen = Columns()
-  for start in 0..keys.size by block_size(copies) {
-    invariant all_moves(batch)
-      == planned(before, after, keys[..min(start, keys.size)], copies, first_key)
+  var blocks = take batch.blocks, scratch = Scratch(), slots = Columns(), chosen = Columns()
+  for start in batch.keys_done..keys.size by block_size(copies) {
+    invariant all_moves(blocks)
+      == planned(@before(), @after(), keys[..min(start, keys.size)], copies, first_key)
 
     block = keys[start..].first_items(block_size(copies))
     @larger.draw_first_slots(block, copies, edit slots, edit scratch)
     @larger.accept_first_slots(proof_only(block), slots, copies, edit chosen)
-    batch.push(@moves_of_block(block, first_key + start, slots, chosen, edit scratch))
-    proof planned_joins(before, after, keys[..start + block.size], copies, first_key, start)
+    moves = @moves_of_block(
+      block,
+      first_key + start,
+      slots,
+      chosen,
+      shared,
+      edit scratch,
+    ) catch NeedsIndex(_) {
+      return BatchMoves { blocks, keys_done: start }
+    }
+
+    blocks.push(moves)
+    proof planned_joins(@before(), @after(), keys[..start + block.size], copies, first_key, start)
   }
 
-  batch
+  BatchMoves { blocks, keys_done: keys.size, is_finished: true }
 }
 
 // `slots` has the keys' first draws in the larger layout, and `chosen` has the shards that those
@@ -342,14 +413,19 @@ fn Change.moves_of_block(
   first_key: Size,
   slots: Columns,
   chosen: Columns,
+  shared: Indexes,
   edit scratch: Scratch,
-) -> BlockMoves {
+) -> BlockMoves fails NeedsIndex {
   spec copies = chosen.copies
   proved require @has_room_for(copies), first_key + keys.size <= 1 << 56
   proved require slots.has_shape(keys.size, min(copies, max_draws)), chosen.key_count == keys.size
   proved require @larger.are_draws(keys, slots, slots.copies),
     @larger.has_drawn(keys, chosen, slots.copies, copies)
-  claim result.listed() == planned(@before(), @after(), keys, copies, first_key)
+  proved require @can_use(shared)
+  claim succeeds or not shared.has_both()
+  claim if succeeds {
+    result.listed() == planned(@before(), @after(), keys, copies, first_key)
+  }
 
   indexes = @keys_that_may_move(slots, chosen)
   prove every i, key in keys {
@@ -362,8 +438,9 @@ fn Change.moves_of_block(
 
   suspects = picks.picked(keys, indexes)
   var in_larger = chosen.picked(indexes)
-  @larger.draw_further(suspects, slots.copies, edit in_larger, edit scratch)
-  in_smaller = @place_in_smaller(suspects, slots.picked(indexes), chosen.copies, edit scratch)
+  @larger.draw_further(suspects, slots.copies, shared.larger, edit in_larger, edit scratch)
+  in_smaller =
+    @place_in_smaller(suspects, slots.picked(indexes), chosen.copies, shared.smaller, edit scratch)
   proof rows_are_placements(@larger, suspects, in_larger)
   proof rows_are_placements(@smaller, suspects, in_smaller)
   (was, now) = if @is_growing { (in_smaller, in_larger) } else { (in_larger, in_smaller) }
@@ -426,11 +503,15 @@ fn Change.place_in_smaller(
   keys: [u64],
   take slots: Columns,
   copies: Size,
+  shared: Index?,
   edit scratch: Scratch,
-) -> Columns {
+) -> Columns fails NeedsIndex {
   proved require @has_room_for(copies), slots.has_shape(keys.size, min(copies, max_draws))
-  proved require @larger.are_draws(keys, slots, slots.copies)
-  claim result.has_shape(keys.size, copies) and @smaller.has_placed(keys, result)
+  proved require @larger.are_draws(keys, slots, slots.copies), @smaller.can_use(shared)
+  claim succeeds or shared is none
+  claim if succeeds {
+    result.has_shape(keys.size, copies) and @smaller.has_placed(keys, result)
+  }
 
   spec in_larger = slots
   for draw in 0..slots.copies {
@@ -455,7 +536,7 @@ fn Change.place_in_smaller(
 
   var chosen = Columns()
   @smaller.accept_first_slots(proof_only(keys), slots, copies, edit chosen)
-  @smaller.draw_further(keys, slots.copies, edit chosen, edit scratch)
+  @smaller.draw_further(keys, slots.copies, shared, edit chosen, edit scratch)
   chosen
 }
 

@@ -9,6 +9,7 @@ part placement
 part one_key
 part bulk
 part bulk_racks
+part index
 part run_index
 part rack_index
 part balance

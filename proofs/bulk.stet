@@ -51,6 +51,54 @@ spec fn Layout.has_rows(self, keys: [u64], copies: Int, shards: [Shard], count: 
   }
 }
 
+// All but the last `left` keys of a batch have their shards.
+spec fn Layout.has_batch(self, keys: [u64], copies: Int, left: Int, shards: [Shard]) -> Bool {
+  0 <= left <= keys.size
+    and shards.size == keys.size * copies
+    and @has_rows(keys, copies, shards, keys.size - left)
+}
+
+spec fn Layout.has_batches(
+  self,
+  keys: [u64],
+  copies: Int,
+  size: Int,
+  left: [Size],
+  shards: [Shard],
+) -> Bool {
+  size > 0
+    and copies > 0
+    and shards.size == keys.size * copies
+    and left.size == (keys.size + size - 1) / size
+    and every number, count in left {
+      @has_batch(part_of(keys, number, size), copies, count, part_of(shards, number, size * copies))
+    }
+}
+
+spec fn part_of<T: Exact>(items: [T], number: Int, size: Int) -> [T] {
+  start = max(0, min(number * size, items.size))
+  items[start..max(start, min(start + size, items.size))]
+}
+
+proof fn batches_give_rows(
+  layout: Layout,
+  keys: [u64],
+  copies: Int,
+  size: Int,
+  left: [Size],
+  shards: [Shard],
+  count: Int,
+) {
+  require has_slots(layout.owners), layout.has_batches(keys, copies, size, left, shards)
+  require 0 <= count <= left.size, every waiting in left { waiting == 0 }
+  decreases count
+  claim layout.has_rows(keys, copies, shards, min(count * size, keys.size))
+
+  if count > 0 {
+    batches_give_rows(layout, keys, copies, size, left, shards, count - 1)
+  }
+}
+
 proof fn what_is_passed_on(
   chosen: Columns,
   index: Int,

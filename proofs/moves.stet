@@ -8,6 +8,26 @@ spec fn Change.planned(self, keys: [u64], copies: Int, start: Int, end: Int) -> 
   planned(@before(), @after(), keys[start..end], copies, start)
 }
 
+spec fn Change.has_found(
+  self,
+  keys: [u64],
+  first_key: Int,
+  copies: Int,
+  batch: BatchMoves,
+) -> Bool {
+  @has_room_for(copies)
+    and batch.keys_done <= keys.size
+    and (batch.keys_done == keys.size or not batch.is_finished)
+    and all_moves(batch.blocks)
+      == planned(@before(), @after(), keys[..batch.keys_done], copies, first_key)
+}
+
+spec fn Change.can_use(self, shared: Indexes) -> Bool {
+  @smaller.can_use(shared.smaller) and @larger.can_use(shared.larger)
+}
+
+spec fn Indexes.has_both(self) -> Bool { @smaller is not none and @larger is not none }
+
 proof fn planned_joins(
   before: Layout,
   after: Layout,

@@ -1,0 +1,52 @@
+// Drained shards make a layout slow to index, though it has few slots. Some keys' draws miss its
+// light shard.
+fn slow_to_index(has_racks: Bool) -> Layout {
+  var layout = Layout([20, 20, 20, 20, 1] + List.filled(50_000, 0))
+  if has_racks {
+    for shard in 0..5 { layout.set_rack(u32(shard), u32(shard % 3)) }
+  }
+
+  layout
+}
+
+fn needs_index(layout: Layout, key: u64) -> Bool {
+  var shards = [u32(0); 5]
+  layout.place_batch([key], 1, 5, none, edit shards) > 0
+}
+
+// Whole blocks that need no index come before and after a few keys that do.
+fn keys_for(layout: Layout) -> List<u64> {
+  few = List.filled_by(30, id => u64(id))
+  easy = few.first_where(key => not needs_index(layout, key)) else panic("half the keys are")
+  List.filled(block_size(5), easy) + few + List.filled(2 * block_size(5), easy) + few
+}
+
+test "a batch stops at the first block that needs an index, and goes on from there with one" {
+  layout = slow_to_index(each(false, true))
+  keys = keys_for(layout)
+  var shards = List<Shard>.filled(keys.size * 5, 0)
+  left = layout.place_batch(keys, keys.size, 5, none, edit shards)
+  expect left == keys.size - block_size(5)
+  expect layout.place_batch(keys, left, 5, layout.index(), edit shards) == 0
+  expect shards == keys.flat_map(key => layout.place(key, 5))
+  expect layout.place_all(keys, 5).shards == shards
+}
+
+test "a plan that stops for an index has each key's own moves, whichever layout needs it" {
+  hard = slow_to_index(each(false, true))
+  other = each(Layout([1, 1, 0, 1, 1, 1]), Layout([30, 30, 30, 0, 30, 30]))
+  keys = keys_for(hard)
+  var expected = List<Move>()
+  for key_index, key in keys {
+    (was, now) = (hard.place(key, 5), other.place(key, 5))
+    from = was.first_where(shard => not now.has(shard)) else panic("one shard is drained")
+    expected.push(Move { key_index, from, to: 5 })
+  }
+
+  expect hard.plan_moves(other, keys, 5, 10).moves == expected
+  for batch in Change.between(hard, other).moves_of_batches(keys, 0, 5, keys.size) {
+    var moves = List.filled(keys.size, expected[0])
+    write_moves(batch.blocks, edit moves)
+    expect moves == expected
+  }
+}
