@@ -75,9 +75,9 @@ inline fn blank_in_row<n>(
   }
 }
 
-fn Layout.draw_open_shards(self, keys: [u64], index: RackIndex, edit chosen: Columns) {
+fn Layout.draw_open_shards(self, keys: [u64], index: GroupIndex, edit chosen: Columns) {
   proved require @has_room_for(chosen.copies), chosen.key_count == keys.size
-  proved require @has_drawn(keys, chosen, max_draws, chosen.copies), @has_rack_index(index)
+  proved require @has_drawn(keys, chosen, max_draws, chosen.copies), @has_group_index(index)
   spec copies = old chosen.copies
   claim chosen.has_shape(keys.size, copies) and @has_placed(keys, chosen)
 

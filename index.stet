@@ -6,20 +6,20 @@
 
 part of shards
 
-type Index = without_racks(RunIndex) | with_racks(RackIndex)
+type Index = without_racks(RunIndex) | with_racks(GroupIndex)
 
 type NeedsIndex {}
 
 fn Layout.index(self) -> Index {
   claim @has_index(result)
 
-  if @has_racks() { :with_racks(@index_racks()) } else { :without_racks(@index_runs()) }
+  if @has_racks() { :with_racks(@index_groups()) } else { :without_racks(@index_runs()) }
 }
 
 spec fn Layout.has_index(self, index: Index) -> Bool {
   match index {
     :without_racks(runs) => not @has_racks() and @is_indexed_by(runs)
-    :with_racks(racks) => @has_rack_index(racks)
+    :with_racks(groups) => @has_group_index(groups)
   }
 }
 
@@ -53,6 +53,6 @@ fn Layout.top_up_by(self, index: Index, keys: [u64], edit chosen: Columns) {
 
   match index {
     :without_racks(runs) => @draw_unused_shards(keys, runs, edit chosen)
-    :with_racks(racks) => @draw_open_shards(keys, racks, edit chosen)
+    :with_racks(groups) => @draw_open_shards(keys, groups, edit chosen)
   }
 }

@@ -11,6 +11,7 @@ part bulk
 part bulk_racks
 part index
 part run_index
+part groups
 part rack_index
 part balance
 part moves
@@ -19,6 +20,7 @@ part proofs/placement
 part proofs/racks
 part proofs/bulk
 part proofs/run_index
+part proofs/groups
 part proofs/rack_index
 part proofs/balance
 part proofs/change

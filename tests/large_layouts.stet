@@ -91,11 +91,13 @@ type Cause = many_copies | as_many_copies_as_racks | heavy_shards | light_rack
 
 type Case { layout: Layout, copies: Int, key_count: Size }
 
-// The same seed gives the same kind of layout, however many shards it has.
+const most_shards = 500_000
+
+// The same seed gives the same kind of layout, with about as many slots however many shards it has.
 fn drawn_case(cause: Cause, seed: Int, shard_count: Size) -> Case {
   var rng = random.new(seed)
   (extra, is_racked) = (rng.below(6), rng.below(2) == 0)
-  var weights = List.filled_by(shard_count, _ => 1 + rng.below(2))
+  var weights = List.filled_by(shard_count, _ => (1 + rng.below(2)) * most_shards / shard_count)
   match cause {
     :many_copies => Case { layout: layout_of(weights, 0), copies: 64 + extra, key_count: 150_000 }
     :as_many_copies_as_racks => Case {
@@ -119,8 +121,10 @@ fn drawn_case(cause: Cause, seed: Int, shard_count: Size) -> Case {
 // A call pays for the layout's size once, however many keys it has. So it takes about as long as
 // all its keys would on a small layout, and a few of them on the large one.
 fn check_size_is_paid_once(cause: Cause, seed: Int) {
-  (small, large) = (drawn_case(cause, seed, 1000), drawn_case(cause, seed, 500_000))
-  keys = counted(small.key_count)
+  (small, large) = (drawn_case(cause, seed, 1000), drawn_case(cause, seed, most_shards))
+
+  // The keys repeat, since each new one misses the cache more often on a large layout.
+  keys = List.filled_by(small.key_count, id => u64(id % 200))
   var usual = Times {}, few = Times {}, slow = Times {}
   for _ in 0..tries {
     usual.improve(small.layout, keys, small.copies)

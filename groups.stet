@@ -1,0 +1,113 @@
+// Counts the slots that a group of shards has before any slot, in about the same time however many
+// runs it has. Each rack is a group, and so is each shard on its own.
+
+part of shards
+
+// `starts` has where each of a layout's runs starts, and then where the last one ends.
+type GroupIndex { starts: List<Int>, of_shard: List<Group>, of_rack: Map<Int, Group> }
+
+type Group {
+  // Each of the group's runs, in order.
+  runs: List<GroupRun> = [],
+  // For each 2^shift slots from `first_slot` on, where in `runs` to look first. A bad hint only
+  // costs time. A group with few runs has none.
+  hints: List<u32> = [],
+  first_slot: u32 = 0,
+  shift: u8 = 0,
+}
+  claim are_in_order(@runs)
+
+// Of the layout's slots up to a run's end, how many are its group's and how many aren't.
+type GroupRun { own: u32, others: u32 }
+
+// How many runs are looked at to count a group's slots.
+const window = 4
+
+fn Layout.index_groups(self) -> GroupIndex {
+  claim @has_group_index(result)
+
+  var starts: List<Int> = [0], of_rack = Map<Int, Group>()
+  var of_shard = List.filled(@weights.size, Group {})
+  for number, run in @runs {
+    (start, id) = (starts[number], @rack_ids[run.shard])
+    of_shard[run.shard].add(start, run.slots)
+    if id >= 0 { of_rack.get_or_insert(id, Group {}).add(start, run.slots) }
+    starts.push(start + run.slots)
+  }
+
+  for edit group in of_shard { group.add_hints() }
+  for _, edit group in of_rack { group.add_hints() }
+  GroupIndex { starts, of_shard, of_rack }
+}
+
+fn GroupIndex.group(self, id: Int) -> read Group {
+  if id < 0 { return @of_shard[-1 - id] }
+  @of_rack.get(id) else panic("a chosen shard's rack has a run")
+}
+
+fn Group.add(edit self, start: Int, slots: Size) {
+  proved require every run in @runs { run.end() <= start }
+
+  earlier = Int(@runs.last()?.own else 0)
+  @runs.push(GroupRun { own: u32(earlier + slots), others: u32(start - earlier) })
+}
+
+// Makes no more hints than there are runs, spread evenly from the first run's end to the last's.
+fn Group.add_hints(edit self) {
+  claim @runs == old @runs
+
+  if @runs.size <= window { return }
+  first = @runs[0].end()
+  span = @runs[@runs.size - 1].end() - first
+  @first_slot = u32(first)
+  while (span >> @shift) >= @runs.size { @shift += 1 }
+
+  var ended = 0
+  for number in 0..=span >> @shift {
+    while @runs[ended].end() < first + (number << @shift) { ended += 1 }
+
+    @hints.push(u32(@window_after(ended)))
+  }
+}
+
+// Where the window starts that has the last of the first `ended` runs, and the next.
+fn Group.window_after(self, ended: Int) -> Int { (ended - 1).clamp(0, @runs.size - window) }
+
+inline fn Group.slots_before(self, slot: Int) -> Int {
+  claim result == slots_until(@runs, slot)
+
+  if @hints.is_empty() { return most_shown(@runs, slot) }
+  var at = Int(@hints[((slot - @first_slot) >> @shift).clamp(0, @hints.size - 1)])
+  if not @is_window_on(slot, at) {
+    at = @window_after(@runs.partition_point(run => run.end() < slot))
+  }
+
+  most_shown(@runs[at..][..window], slot)
+}
+
+// Says whether the window at `at` has the runs on both sides of `slot`.
+inline fn Group.is_window_on(self, slot: Int, at: Int) -> Bool {
+  runs = @runs[at..][..window]
+  ((at == 0) | (runs[0].end() <= slot))
+    & ((at + window == @runs.size) | (runs[window - 1].end() >= slot))
+}
+
+// Each run shows that its group has at least so many slots before `slot`. For one of the two on
+// each side of it, that's all of them.
+inline fn most_shown(runs: [GroupRun], slot: Int) -> Int {
+  claim result == slots_until(runs, slot)
+
+  var most = 0
+  for run in runs { most = max(most, min(Int(run.own), slot - run.others)) }
+
+  most
+}
+
+fn GroupRun.end(self) -> Int { Int(@own) + @others }
+
+// How many of the slots before `slot` are in none of these groups, which mustn't overlap.
+inline fn open_before(closed: [read Group], slot: Int) -> Int {
+  claim result == slot - closed.sum(group => slots_until(group.runs, slot))
+
+  slot - closed.sum(group => group.slots_before(slot))
+}
