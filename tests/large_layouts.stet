@@ -1,8 +1,8 @@
-// Fails if the bulk calls are far slower on a large layout than on a small one, where draws run
-// out. test/large_layouts.sh runs it.
+// Fails if the bulk calls are far slower on a large layout than on a small one, or on one whose
+// weights were raised in steps, where draws run out. test/large_layouts.sh runs it.
 
 import random
-import shards { Layout, Rack }
+import shards { Layout, Rack, Shard }
 
 // The machine may be busy, so a layout that seems too slow is given a few more tries.
 const tries = 5
@@ -86,6 +86,33 @@ fn check_million_shards() {
   compare("a million shards", layout_of(List.filled(1000, 1), racks: 9), layout, keys, 9, 15)
 }
 
+// Raises each of these shards in turn by 1, until they all have this weight.
+fn raise_in_steps(edit layout: Layout, first: Size, end: Size, weight: Size) {
+  for step in layout.weights[first] + 1..=weight {
+    for shard in first..end { layout.set_weight(u32(shard), step) }
+  }
+}
+
+fn check_steps(
+  shard_count: Size,
+  racks: Size,
+  key_count: Size,
+  copies: Int,
+  key_1_ends_on: [Shard],
+  moves: Size,
+) {
+  var layout = layout_of(List.filled(shard_count, 0), racks)
+  raise_in_steps(edit layout, 0, shard_count, weight: 100)
+  keys = counted(key_count)
+  if layout.place_all(keys, copies).shards_of(1).last_items(key_1_ends_on.size) != key_1_ends_on {
+    panic("key 1 stays where it was")
+  }
+
+  expect_moves(layout, keys, copies, moves)
+  at_once = layout_of(List.filled(shard_count, 100), racks)
+  compare("{shard_count} shards in steps", at_once, layout, keys, copies, 5)
+}
+
 // The ways in which draws run out.
 type Cause = many_copies | as_many_copies_as_racks | heavy_shards | light_rack
 
@@ -142,5 +169,23 @@ fn main() {
   }
 
   check_million_shards()
+  check_steps(
+    1000,
+    racks: 0,
+    key_count: 100_000,
+    copies: 80,
+    key_1_ends_on: [712, 875, 292, 610, 246],
+    moves: 133_470,
+  )
+  check_steps(
+    10_000,
+    racks: 14,
+    key_count: 1_000_000,
+    copies: 14,
+    key_1_ends_on: [
+      5611, 4513, 1995, 4283, 9634, 2647, 7418, 1110, 458, 9164, 3654, 7877, 4108, 8249,
+    ],
+    moves: 2696,
+  )
   Console.print("large layouts are fast enough")
 }
