@@ -86,13 +86,6 @@ fn check_million_shards() {
   compare("a million shards", layout_of(List.filled(1000, 1), racks: 9), layout, keys, 9, 15)
 }
 
-// Raises each of these shards in turn by 1, until they all have this weight.
-fn raise_in_steps(edit layout: Layout, first: Size, end: Size, weight: Size) {
-  for step in layout.weights[first] + 1..=weight {
-    for shard in first..end { layout.set_weight(u32(shard), step) }
-  }
-}
-
 fn check_steps(
   shard_count: Size,
   racks: Size,
@@ -102,7 +95,10 @@ fn check_steps(
   moves: Size,
 ) {
   var layout = layout_of(List.filled(shard_count, 0), racks)
-  raise_in_steps(edit layout, 0, shard_count, weight: 100)
+  for weight in 1..=100 {
+    for shard in 0..shard_count { layout.set_weight(u32(shard), weight) }
+  }
+
   keys = counted(key_count)
   if layout.place_all(keys, copies).shards_of(1).last_items(key_1_ends_on.size) != key_1_ends_on {
     panic("key 1 stays where it was")
@@ -163,9 +159,39 @@ fn check_size_is_paid_once(cause: Cause, seed: Int) {
   fail TooSlow { what: "{cause} with seed {seed}", usual: usual.plus(few), slow }
 }
 
+type History = in_turn | shuffled | tenth_by_tenth | from_halfway
+
+// The same shards, weights and racks, reached in some number of steps.
+fn rebuilt(at_once: Layout, history: History, seed: Int) -> Layout {
+  var rng = random.new(seed)
+  (steps, count) = (50 + rng.below(200), at_once.weights.size)
+  var turns = List.filled_by(steps * count, turn => turn % count)
+  if history == :shuffled { rng.shuffle(edit turns) }
+  if history == :tenth_by_tenth { turns.sort_by_int(shard => shard * 10 / count) }
+
+  first_weights =
+    at_once.weights.map(weight => if history == :from_halfway { weight / 2 } else { 0 })
+  var layout = Layout.with_racks(first_weights, at_once.racks), done = List.filled(count, 0)
+  for shard in turns {
+    done[shard] += 1
+    gain = (at_once.weights[shard] - first_weights[shard]) * done[shard] / steps
+    layout.set_weight(u32(shard), first_weights[shard] + gain)
+  }
+
+  layout
+}
+
+// These take up to about four times as long. The rest of the allowance is for a busy machine.
+fn check_history_hardly_matters(cause: Cause, history: History, seed: Int) {
+  case = drawn_case(cause, seed, 1000)
+  stepped = rebuilt(case.layout, history, seed)
+  compare("{cause}, {history}", case.layout, stepped, counted(case.key_count / 4), case.copies, 8)
+}
+
 fn main() {
   for cause in Cause.all {
     for seed in 0..2 { check_size_is_paid_once(cause, seed) }
+    for seed, history in History.all { check_history_hardly_matters(cause, history, seed) }
   }
 
   check_million_shards()
