@@ -271,11 +271,19 @@ fn Layout.draw_further(
   proof all_are_put_back(self, keys, before_put_back, waiting, theirs, indexes, chosen)
 }
 
-fn Layout.draw_unused_shards(self, keys: [u64], index: RunIndex, edit chosen: Columns) {
+// A key is left unfinished once its shards have more than `most_runs` runs.
+fn Layout.draw_unused_shards(
+  self,
+  keys: [u64],
+  index: RunIndex,
+  most_runs: Int?,
+  edit chosen: Columns,
+) {
   proved require @has_room_for(chosen.copies), chosen.key_count == keys.size, not @has_racks()
   proved require @has_drawn(keys, chosen, max_draws, chosen.copies), @is_indexed_by(index)
   spec copies = old chosen.copies
-  claim chosen.has_shape(keys.size, copies) and @has_placed(keys, chosen)
+  claim chosen.has_shape(keys.size, copies) and @has_begun(keys, chosen)
+  claim if most_runs is none { @has_placed(keys, chosen) }
 
   var shards = List<Shard>.filled(chosen.copies, 0), taken = List<Int>()
   for i, key in keys {
@@ -301,6 +309,7 @@ fn Layout.draw_unused_shards(self, keys: [u64], index: RunIndex, edit chosen: Co
       edit shard = chosen.column(number)[i]
       if shard == blank { shard = @draw_past_runs(key, shards[..number], taken, index) }
       shards[number] = shard
+      if most_runs is some(most) and taken.size + index.of_shard[shard].size > most { break }
       @take_runs(shards[..number + 1], edit taken, index)
     }
   }

@@ -6,20 +6,30 @@
 
 part of shards
 
-type Index = without_racks(RunIndex) | with_racks(GroupIndex)
+// Without racks, a layout is scattered if some shard has many runs, as it does if several were
+// raised in steps.
+type Index = compact(RunIndex) | scattered(RunIndex, GroupIndex) | racked(GroupIndex)
+
+// It's quicker to step over a key's runs than to search, if its shards have about this many each.
+const few_runs = 4
 
 type NeedsIndex {}
 
 fn Layout.index(self) -> Index {
   claim @has_index(result)
 
-  if @has_racks() { :with_racks(@index_groups()) } else { :without_racks(@index_runs()) }
+  if @has_racks() { return :racked(@index_groups()) }
+  runs = @index_runs()
+  if runs.of_shard.all(numbers => numbers.size <= few_runs) { return :compact(runs) }
+  :scattered(runs, @index_groups())
 }
 
 spec fn Layout.has_index(self, index: Index) -> Bool {
   match index {
-    :without_racks(runs) => not @has_racks() and @is_indexed_by(runs)
-    :with_racks(groups) => @has_group_index(groups)
+    :compact(runs) => not @has_racks() and @is_indexed_by(runs)
+    :scattered(runs, groups) =>
+      not @has_racks() and @is_indexed_by(runs) and @has_group_index(groups)
+    :racked(groups) => @has_group_index(groups)
   }
 }
 
@@ -52,7 +62,11 @@ fn Layout.top_up_by(self, index: Index, keys: [u64], edit chosen: Columns) {
   claim chosen.has_shape(keys.size, old chosen.copies) and @has_placed(keys, chosen)
 
   match index {
-    :without_racks(runs) => @draw_unused_shards(keys, runs, edit chosen)
-    :with_racks(groups) => @draw_open_shards(keys, groups, edit chosen)
+    :compact(runs) => @draw_unused_shards(keys, runs, most_runs: none, edit chosen)
+    :scattered(runs, groups) => {
+      @draw_unused_shards(keys, runs, most_runs: few_runs * (chosen.copies + 16), edit chosen)
+      @search_unused_shards(keys, groups, edit chosen)
+    }
+    :racked(groups) => @draw_open_shards(keys, groups, edit chosen)
   }
 }

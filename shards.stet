@@ -12,6 +12,7 @@ part bulk_racks
 part index
 part run_index
 part groups
+part search
 part rack_index
 part balance
 part moves

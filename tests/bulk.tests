@@ -1,5 +1,5 @@
 import shards { Layout, Rack, Shortage }
-import ./model { Change, Pick, RackChange }
+import ./model { Change, Pick, RackChange, Weight }
 
 fn expect_as_if_placed_alone(layout: Layout, keys: [u64], copies: Int) {
   placements = layout.place_all(keys, copies)
@@ -30,8 +30,43 @@ test "so are keys whose draws run out where each shard's slots are scattered" {
   expect_as_if_placed_alone(Layout.restore(6, owners), model.random_keys(4, 100), each(3, 4))
 }
 
+// The heavy shards take turns, so they have many runs, and the light ones come in among them.
+test "so are keys whose shards were raised in many steps" (
+  steps: [(Pick, Weight)],
+  has_racks: Bool,
+  seed: u8,
+  pick: Pick,
+) {
+  var layout = Layout(List.filled(12, 0))
+  for step in 0..60 {
+    for shard in 0..3 {
+      layout.set_weight(u32(shard), layout.weights[shard] + 1 + shard * shard)
+    }
+
+    if steps.get(step / 3) is some((shard, gain)) {
+      layout.set_weight(shard, layout.weights[shard] + gain.slots)
+    }
+  }
+
+  if has_racks {
+    for shard in 0..10 { layout.set_rack(u32(shard), u32(shard % 4)) }
+  }
+
+  expect_as_if_placed_alone(layout, model.random_keys(seed, 10), model.copies_for(layout, pick))
+}
+
 test "so are keys with more copies than there are draws" {
   expect_as_if_placed_alone(Layout(List.filled(70, 1)), model.random_keys(3, 35), each(64, 65, 70))
+}
+
+test "so are keys with that many, where some or all of the shards were raised in steps" {
+  var layout = Layout(List.filled(90, 2))
+  raised = each(3, 20, 90)
+  for weight in 3..=each(5, 30) {
+    for shard in 0..raised { layout.set_weight(u32(shard), weight) }
+  }
+
+  expect_as_if_placed_alone(layout, model.random_keys(8, 10), each(65, 90))
 }
 
 test "so are repeated keys" {
