@@ -67,9 +67,9 @@ pub fn Layout.place_all(self, keys: [u64], copies: Int = 1) -> Placements fails 
   size = batch_size(keys.size, copies)
   var left =
     List<Size>.filled_by(keys.size.ceil_div(size), number => keys.chunk_up_to(number, size).size)
-  @place_batches(keys, copies, size, none, edit left, edit shards)
+  @place_batches(keys, copies, size, Indexing.at_first(left.size), edit left, edit shards)
   if left.any(count => count > 0) {
-    @place_batches(keys, copies, size, @index(), edit left, edit shards)
+    @place_batches(keys, copies, size, :shared(@index()), edit left, edit shards)
   }
 
   proof batches_give_rows(self, keys, copies, size, left, shards, left.size)
@@ -103,20 +103,20 @@ fn Layout.place_batches(
   keys: [u64],
   copies: Size,
   size: Size,
-  shared: Index?,
+  indexing: Indexing,
   edit left: [Size],
   edit shards: [Shard],
 ) {
   proved require @has_room_for(copies),
-    @can_use(shared),
+    @can_use(indexing),
     @has_batches(keys, copies, size, left, shards)
   claim @has_batches(keys, copies, size, left, shards)
-  claim shared is none or every count in left { count == 0 }
+  claim indexing.may_stop() or every count in left { count == 0 }
 
   parallel.each_index(left.size, number => {
     edit rows = shards.chunk_up_to(number, size * copies)
     left[number] =
-      @place_batch(keys.chunk_up_to(number, size), left[number], copies, shared, edit rows)
+      @place_batch(keys.chunk_up_to(number, size), left[number], copies, indexing, edit rows)
   })
 }
 
@@ -127,11 +127,11 @@ fn Layout.place_batch(
   keys: [u64],
   left: Size,
   copies: Size,
-  shared: Index?,
+  indexing: Indexing,
   edit shards: [Shard],
 ) -> Size {
-  proved require @has_room_for(copies), @can_use(shared), @has_batch(keys, copies, left, shards)
-  claim @has_batch(keys, copies, result, shards) and (shared is none or result == 0)
+  proved require @has_room_for(copies), @can_use(indexing), @has_batch(keys, copies, left, shards)
+  claim @has_batch(keys, copies, result, shards) and (indexing.may_stop() or result == 0)
 
   var scratch = Scratch(), slots = Columns(), chosen = Columns()
   for start in keys.size - left..keys.size by block_size(copies) {
@@ -140,7 +140,7 @@ fn Layout.place_batch(
     block = keys[start..].first_items(block_size(copies))
     @draw_first_slots(block, copies, edit slots, edit scratch)
     @accept_first_slots(proof_only(block), slots, copies, edit chosen)
-    @draw_further(block, slots.copies, shared, edit chosen, edit scratch) catch NeedsIndex(_) {
+    @draw_further(block, slots.copies, indexing, edit chosen, edit scratch) catch NeedsIndex(_) {
       return keys.size - start
     }
 
@@ -225,14 +225,14 @@ fn Layout.draw_further(
   self,
   keys: [u64],
   draw: Size,
-  shared: Index?,
+  indexing: Indexing,
   edit chosen: Columns,
   edit scratch: Scratch,
 ) fails NeedsIndex {
   proved require @has_room_for(chosen.copies), chosen.key_count == keys.size, 1 <= draw <= max_draws
-  proved require @has_drawn(keys, chosen, draw, chosen.copies), @can_use(shared)
+  proved require @has_drawn(keys, chosen, draw, chosen.copies), @can_use(indexing)
   decreases max_draws - draw
-  claim succeeds or shared is none
+  claim succeeds or indexing.may_stop()
   claim if succeeds {
     chosen.has_shape(keys.size, old chosen.copies) and @has_placed(keys, chosen)
   }
@@ -261,9 +261,9 @@ fn Layout.draw_further(
     spec (before, offers) = (theirs, drawn)
     theirs.accept(edit drawn)
     proof draw_is_accepted(self, waiting, before, offers, theirs, draw)
-    @draw_further(waiting, draw + 1, shared, edit theirs, edit scratch)
+    @draw_further(waiting, draw + 1, indexing, edit theirs, edit scratch)
   } else {
-    @top_up(waiting, shared, edit theirs)
+    @top_up(waiting, indexing, edit theirs)
   }
 
   spec before_put_back = chosen

@@ -11,23 +11,23 @@ fn slow_to_index(has_racks: Bool) -> Layout {
 
 fn needs_index(layout: Layout, key: u64) -> Bool {
   var shards = [u32(0); 5]
-  layout.place_batch([key], 1, 5, none, edit shards) > 0
+  layout.place_batch([key], 1, 5, :only_if_quick, edit shards) > 0
 }
 
 // Whole blocks that need no index come before and after a few keys that do.
 fn keys_for(layout: Layout) -> List<u64> {
   few = List.filled_by(30, id => u64(id))
   easy = few.first_where(key => not needs_index(layout, key)) else panic("half the keys are")
-  List.filled(block_size(5), easy) + few + List.filled(2 * block_size(5), easy) + few
+  List.filled(block_size(5), easy) + few + List.filled(3 * block_size(5), easy) + few
 }
 
 test "a batch stops at the first block that needs an index, and goes on from there with one" {
   layout = slow_to_index(each(false, true))
   keys = keys_for(layout)
   var shards = List<Shard>.filled(keys.size * 5, 0)
-  left = layout.place_batch(keys, keys.size, 5, none, edit shards)
+  left = layout.place_batch(keys, keys.size, 5, :only_if_quick, edit shards)
   expect left == keys.size - block_size(5)
-  expect layout.place_batch(keys, left, 5, layout.index(), edit shards) == 0
+  expect layout.place_batch(keys, left, 5, :shared(layout.index()), edit shards) == 0
   expect shards == keys.flat_map(key => layout.place(key, 5))
   expect layout.place_all(keys, 5).shards == shards
 }
@@ -44,9 +44,11 @@ test "a plan that stops for an index has each key's own moves, whichever layout 
   }
 
   expect hard.plan_moves(other, keys, 5, 10).moves == expected
-  for batch in Change.between(hard, other).moves_of_batches(keys, 0, 5, keys.size) {
-    var moves = List.filled(keys.size, expected[0])
-    write_moves(batch.blocks, edit moves)
-    expect moves == expected
-  }
+
+  // Here the first of five batches has two blocks, and stops after one.
+  longer = keys + keys + keys[..block_size(5)]
+  batch = Change.between(hard, other).moves_of_batches(longer, 0, 5, 2 * block_size(5))[0]
+  var moves = List.filled(2 * block_size(5), expected[0])
+  write_moves(batch.blocks, edit moves)
+  expect moves == expected[..moves.size]
 }

@@ -312,7 +312,7 @@ fn write_moves(blocks: [BlockMoves], edit moves: [Move]) {
 // The moves of a batch's first `keys_done` keys.
 type BatchMoves { blocks: List<BlockMoves> = [], keys_done: Size = 0, is_finished: Bool = false }
 
-type Indexes { smaller: Index? = none, larger: Index? = none }
+type Indexings { smaller: Indexing, larger: Indexing }
 
 // Finds the moves of each batch of `size` keys.
 fn Change.moves_of_batches(
@@ -335,19 +335,21 @@ fn Change.moves_of_batches(
     )
   }
 
-  var found = parallel.filled_by(keys.size.ceil_div(size), number => {
+  count = keys.size.ceil_div(size)
+  at_first = Indexings { smaller: Indexing.at_first(count), larger: Indexing.at_first(count) }
+  var found = parallel.filled_by(count, number => {
     @moves_of_batch(
       keys.chunk_up_to(number, size),
       first_key + number * size,
       copies,
-      Indexes {},
+      at_first,
       BatchMoves {},
     )
   })
 
   if found.all(batch => batch.is_finished) { return found }
   (smaller, larger) = parallel.both_complete(() => @smaller.index(), () => @larger.index())
-  shared = Indexes { smaller, larger }
+  shared = Indexings { smaller: :shared(smaller), larger: :shared(larger) }
   found.parallel_each((number, edit batch) => {
     earlier = replace(edit batch, BatchMoves {})
     batch = @moves_of_batch(
@@ -371,13 +373,13 @@ fn Change.moves_of_batch(
   keys: [u64],
   first_key: Size,
   copies: Size,
-  shared: Indexes,
+  indexing: Indexings,
   take batch: BatchMoves,
 ) -> BatchMoves {
-  proved require @has_room_for(copies), first_key + keys.size <= 1 << 56, @can_use(shared)
+  proved require @has_room_for(copies), first_key + keys.size <= 1 << 56, @can_use(indexing)
   proved require @has_found(keys, first_key, copies, batch)
   claim @has_found(keys, first_key, copies, result)
-  claim result.is_finished or not shared.has_both()
+  claim result.is_finished or indexing.may_stop()
 
   var blocks = take batch.blocks, scratch = Scratch(), slots = Columns(), chosen = Columns()
   for start in batch.keys_done..keys.size by block_size(copies) {
@@ -392,7 +394,7 @@ fn Change.moves_of_batch(
       first_key + start,
       slots,
       chosen,
-      shared,
+      indexing,
       edit scratch,
     ) catch NeedsIndex(_) {
       return BatchMoves { blocks, keys_done: start }
@@ -413,7 +415,7 @@ fn Change.moves_of_block(
   first_key: Size,
   slots: Columns,
   chosen: Columns,
-  shared: Indexes,
+  indexing: Indexings,
   edit scratch: Scratch,
 ) -> BlockMoves fails NeedsIndex {
   spec copies = chosen.copies
@@ -421,8 +423,8 @@ fn Change.moves_of_block(
   proved require slots.has_shape(keys.size, min(copies, max_draws)), chosen.key_count == keys.size
   proved require @larger.are_draws(keys, slots, slots.copies),
     @larger.has_drawn(keys, chosen, slots.copies, copies)
-  proved require @can_use(shared)
-  claim succeeds or not shared.has_both()
+  proved require @can_use(indexing)
+  claim succeeds or indexing.may_stop()
   claim if succeeds {
     result.listed() == planned(@before(), @after(), keys, copies, first_key)
   }
@@ -438,9 +440,14 @@ fn Change.moves_of_block(
 
   suspects = picks.picked(keys, indexes)
   var in_larger = chosen.picked(indexes)
-  @larger.draw_further(suspects, slots.copies, shared.larger, edit in_larger, edit scratch)
-  in_smaller =
-    @place_in_smaller(suspects, slots.picked(indexes), chosen.copies, shared.smaller, edit scratch)
+  @larger.draw_further(suspects, slots.copies, indexing.larger, edit in_larger, edit scratch)
+  in_smaller = @place_in_smaller(
+    suspects,
+    slots.picked(indexes),
+    chosen.copies,
+    indexing.smaller,
+    edit scratch,
+  )
   proof rows_are_placements(@larger, suspects, in_larger)
   proof rows_are_placements(@smaller, suspects, in_smaller)
   (was, now) = if @is_growing { (in_smaller, in_larger) } else { (in_larger, in_smaller) }
@@ -503,12 +510,12 @@ fn Change.place_in_smaller(
   keys: [u64],
   take slots: Columns,
   copies: Size,
-  shared: Index?,
+  indexing: Indexing,
   edit scratch: Scratch,
 ) -> Columns fails NeedsIndex {
   proved require @has_room_for(copies), slots.has_shape(keys.size, min(copies, max_draws))
-  proved require @larger.are_draws(keys, slots, slots.copies), @smaller.can_use(shared)
-  claim succeeds or shared is none
+  proved require @larger.are_draws(keys, slots, slots.copies), @smaller.can_use(indexing)
+  claim succeeds or indexing.may_stop()
   claim if succeeds {
     result.has_shape(keys.size, copies) and @smaller.has_placed(keys, result)
   }
@@ -536,7 +543,7 @@ fn Change.place_in_smaller(
 
   var chosen = Columns()
   @smaller.accept_first_slots(proof_only(keys), slots, copies, edit chosen)
-  @smaller.draw_further(keys, slots.copies, shared, edit chosen, edit scratch)
+  @smaller.draw_further(keys, slots.copies, indexing, edit chosen, edit scratch)
   chosen
 }
 

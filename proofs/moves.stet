@@ -22,11 +22,11 @@ spec fn Change.has_found(
       == planned(@before(), @after(), keys[..batch.keys_done], copies, first_key)
 }
 
-spec fn Change.can_use(self, shared: Indexes) -> Bool {
-  @smaller.can_use(shared.smaller) and @larger.can_use(shared.larger)
+spec fn Change.can_use(self, indexing: Indexings) -> Bool {
+  @smaller.can_use(indexing.smaller) and @larger.can_use(indexing.larger)
 }
 
-spec fn Indexes.has_both(self) -> Bool { @smaller is not none and @larger is not none }
+spec fn Indexings.may_stop(self) -> Bool { @smaller.may_stop() or @larger.may_stop() }
 
 proof fn planned_joins(
   before: Layout,
