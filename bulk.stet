@@ -114,7 +114,29 @@ fn Layout.place_batches(
   claim indexing.may_stop() or every count in left { count == 0 }
 
   parallel.each_index(left.size, number => {
+    invariant every done in 0..number {
+      @has_batch(
+        part_of(keys, done, size),
+        copies,
+        left[done],
+        part_of(shards, done, size * copies),
+      ) and (indexing.may_stop() or left[done] == 0)
+    }
+
+    invariant left[number..] == (old left)[number..]
+    invariant shards[min(number * size * copies, shards.size)..]
+      == (old shards)[min(number * size * copies, shards.size)..]
+
+    prove keys.chunk_up_to(number, size) == part_of(keys, number, size)
     edit rows = shards.chunk_up_to(number, size * copies)
+    prove rows == part_of(old shards, number, size * copies)
+    prove left[number] == (old left)[number]
+    prove @has_batch(
+      part_of(keys, number, size),
+      copies,
+      (old left)[number],
+      part_of(old shards, number, size * copies),
+    )
     left[number] =
       @place_batch(keys.chunk_up_to(number, size), left[number], copies, indexing, edit rows)
   })
@@ -130,12 +152,15 @@ fn Layout.place_batch(
   indexing: Indexing,
   edit shards: [Shard],
 ) -> Size {
-  proved require @has_room_for(copies), @can_use(indexing), @has_batch(keys, copies, left, shards)
-  claim @has_batch(keys, copies, result, shards) and (indexing.may_stop() or result == 0)
+  require left <= keys.size
+  proved require @has_room_for(copies), @can_use(indexing), shards.size == keys.size * copies
+  spec began_well = @has_batch(keys, copies, left, old shards)
+  claim if began_well { @has_batch(keys, copies, result, shards) }
+  claim indexing.may_stop() or result == 0
 
   var scratch = Scratch(), slots = Columns(), chosen = Columns()
   for start in keys.size - left..keys.size by block_size(copies) {
-    invariant @has_rows(keys, copies, shards, min(start, keys.size))
+    invariant if began_well { @has_rows(keys, copies, shards, min(start, keys.size)) }
 
     block = keys[start..].first_items(block_size(copies))
     @draw_first_slots(block, copies, edit slots, edit scratch)
@@ -287,12 +312,34 @@ fn Layout.draw_unused_shards(
 
   var shards = List<Shard>.filled(chosen.copies, 0), taken = List<Int>()
   for i, key in keys {
+    invariant chosen.has_shape(keys.size, copies) and shards.size == copies
+    invariant every done in 0..i {
+      @is_begun(keys[done], chosen, done)
+        and (most_runs is not none or @is_placed(keys[done], chosen, done))
+    }
+
     invariant every later in i..keys.size {
       every n in 0..copies { chosen.at(n, later) == (old chosen).at(n, later) }
     }
 
     taken.clear()
     spec (before, wanted) = (chosen, placement(@owners, @racks, key, copies))
+    proof placement_is_spread(self, key, copies)
+    prove every n in 0..copies {
+      wanted[n] != blank and (before.at(n, i) == blank or before.at(n, i) == wanted[n])
+    } by {
+      next_copy(self, key, copies, n)
+    }
+
+    prove every n in 0..copies {
+      if before.at(n, i) == blank {
+        n >= after_draws(@owners, @racks, key, copies, max_draws).size
+          and before.at(copies - 1, i) == blank
+      }
+    } by {
+      next_copy(self, key, copies, n)
+    }
+
     for number in 0..chosen.copies {
       invariant chosen.has_shape(keys.size, copies)
         and shards.size == copies
@@ -312,6 +359,12 @@ fn Layout.draw_unused_shards(
       if most_runs is some(most) and taken.size + index.of_shard[shard].size > most { break }
       @take_runs(shards[..number + 1], edit taken, index)
     }
+
+    prove every n in 0..copies {
+      every other in 0..keys.size { other == i or chosen.at(n, other) == before.at(n, other) }
+    }
+
+    prove @is_begun(key, chosen, i)
   }
 }
 

@@ -29,14 +29,37 @@ fn Layout.index_groups(self) -> GroupIndex {
   var starts: List<Int> = [0], of_rack = Map<Int, Group>()
   var of_shard = List.filled(@weights.size, Group {})
   for number, run in @runs {
+    invariant starts.size == number + 1
+      and every n, start in starts { start == run_start(@runs, n) }
+    invariant @are_shard_groups(of_shard, run_start(@runs, number))
+    invariant @are_rack_groups(of_rack, run_start(@runs, number))
+
     (start, id) = (starts[number], @rack_ids[run.shard])
+    spec (had_shards, had_racks) = (of_shard, of_rack)
     of_shard[run.shard].add(start, run.slots)
     if id >= 0 { of_rack.get_or_insert(id, Group {}).add(start, run.slots) }
+    prove every shard, group in of_shard {
+      @is_group(group.runs, -1 - shard, start + run.slots)
+    } by {
+      run_joins_group(self, had_shards[shard].runs, group.runs, -1 - shard, number)
+    }
+
+    prove every other: Int {
+      if other >= 0 { @is_group(runs_in(of_rack, other), other, start + run.slots) }
+    } by {
+      if other >= 0 {
+        run_joins_group(self, runs_in(had_racks, other), runs_in(of_rack, other), other, number)
+      }
+    }
+
     starts.push(start + run.slots)
   }
 
+  spec (of_each_shard, of_each_rack) = (of_shard, of_rack)
   for edit group in of_shard { group.add_hints() }
+  prove every shard, group in of_shard { group.runs == of_each_shard[shard].runs }
   for _, edit group in of_rack { group.add_hints() }
+  prove every id: Int { runs_in(of_rack, id) == runs_in(of_each_rack, id) }
   GroupIndex { starts, of_shard, of_rack }
 }
 
@@ -47,6 +70,7 @@ fn GroupIndex.group(self, id: Int) -> read Group {
 
 fn Group.add(edit self, start: Int, slots: Size) {
   proved require every run in @runs { run.end() <= start }
+  claim has_run(old @runs, @runs, start, slots)
 
   earlier = Int(@runs.last()?.own else 0)
   @runs.push(GroupRun { own: u32(earlier + slots), others: u32(start - earlier) })

@@ -13,10 +13,30 @@ fn Layout.search_unused_shards(self, keys: [u64], index: GroupIndex, edit chosen
 
   var shards = List<Shard>.filled(chosen.copies, 0), is_chosen = List.filled(@weights.size, false)
   for i, key in keys {
+    invariant chosen.has_shape(keys.size, copies)
+      and shards.size == copies
+      and @marks(is_chosen, [])
+    invariant every done in 0..i { @is_placed(keys[done], chosen, done) }
+    invariant every later in i..keys.size {
+      every n in 0..copies { chosen.at(n, later) == (old chosen).at(n, later) }
+    }
+
+    prove @is_begun(key, chosen, i)
     if chosen.column(chosen.copies - 1)[i] != blank { continue }
     for number, edit shard in shards { shard = chosen.column(number)[i] }
     @search_for_missing(key, index, edit shards, edit is_chosen)
-    for number, shard in shards { chosen.column(number)[i] = shard }
+    spec before = chosen
+    for number, shard in shards {
+      invariant chosen.has_shape(keys.size, copies)
+      invariant every n in 0..copies {
+        every other in 0..keys.size {
+          chosen.at(n, other)
+            == if other == i and n < number { shards[n] } else { before.at(n, other) }
+        }
+      }
+
+      chosen.column(number)[i] = shard
+    }
   }
 }
 
@@ -28,9 +48,25 @@ fn Layout.search_for_missing(
   edit shards: [Shard],
   edit is_chosen: [Bool],
 ) {
+  proved require @has_room_for(shards.size),
+    not @has_racks(),
+    @has_group_index(index),
+    @marks(is_chosen, [])
+  spec wanted = placement(@owners, @racks, key, shards.size)
+  spec drawn = after_draws(@owners, @racks, key, shards.size, max_draws)
+  proved require every n, shard in shards {
+    if shard == blank { n >= drawn.size } else { shard == wanted[n] }
+  }
+
+  claim shards == wanted and @marks(is_chosen, [])
+
   var closed = List<read Group>()
   closed.reserve(shards.size)
   for number in 0..shards.size {
+    invariant shards[..number] == wanted[..number] and shards[number..] == (old shards)[number..]
+    invariant @marks(is_chosen, shards[..number]) and @are_groups_of(closed, shards[..number])
+
+    proof next_copy(self, key, shards.size, number)
     if shards[number] == blank {
       shards[number] = @search_past_groups(key, shards[..number], closed, is_chosen)
     }
@@ -39,7 +75,13 @@ fn Layout.search_for_missing(
     is_chosen[shards[number]] = true
   }
 
-  for shard in shards { is_chosen[shard] = false }
+  for number, shard in shards {
+    invariant is_chosen.size == @weights.size and every other, is_marked in is_chosen {
+      if is_marked { shards[number..].has(u32(other)) }
+    }
+
+    is_chosen[shard] = false
+  }
 }
 
 // `closed` has the chosen shards' groups.
@@ -50,8 +92,17 @@ fn Layout.search_past_groups(
   closed: [read Group],
   is_chosen: [Bool],
 ) -> Shard {
+  proved require has_slots(@owners), @can_extend(chosen), not @has_racks()
+  proved require @are_groups_of(closed, chosen), @marks(is_chosen, chosen)
+  claim result == last_resort(@owners, @racks, key, chosen)
+
+  proof unused_slots_add_up(self, chosen)
+  proof some_slot_is_unused(self, chosen)
+  proof unused_shards_are_open(self, chosen)
   unused_count = @owners.size - chosen.sum(shard => @weights[shard])
   target = jump.slot_of(seed_of(key, max_draws + chosen.size), unused_count)
+  prove target == drawn_slot(key, max_draws + chosen.size, unused_count)
+  prove last_resort(@owners, @racks, key, chosen) == unused_slots(@owners, chosen)[target]
 
   // Walking this far takes about as long as counting does.
   near = 4 * chosen.size + 8
@@ -59,11 +110,18 @@ fn Layout.search_past_groups(
   // The drawn slot is in `low..high`, and there are so many unused slots before each end.
   var low = 0, high: Int = @owners.size, before_low = 0, before_high = unused_count, tries = 0
   loop {
+    invariant 0 <= low < high <= @owners.size and before_low <= target < before_high
+    invariant before_low == @unused_before(chosen, low)
+      and before_high == @unused_before(chosen, high)
+
     // That's how far on it would be if those in between were evenly spaced.
     ahead = (target - before_low) * (high - low) / (before_high - before_low)
     if ahead < near {
       end = min(low + 2 * near, high)
-      for owner in @owners[low..end] {
+      for step, owner in @owners[low..end] {
+        invariant before_low == @unused_before(chosen, low + step) and before_low <= target
+
+        proof run_is_unused(@owners, chosen, low + step, Run { shard: owner, slots: 1 })
         before_low += Int(not is_chosen[owner])
         if before_low > target { return owner }
       }
@@ -76,6 +134,7 @@ fn Layout.search_past_groups(
     tries += 1
     should_halve = ahead < near or (tries > 4 and tries % 2 == 1)
     middle = if should_halve { (low + high) / 2 } else { low + ahead - near / 2 }
+    proof groups_count_used_slots(self, chosen, closed, middle)
     count = open_before(closed, middle)
     if count <= target {
       (low, before_low) = (middle, count)

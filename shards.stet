@@ -22,6 +22,7 @@ part proofs/racks
 part proofs/bulk
 part proofs/run_index
 part proofs/groups
+part proofs/search
 part proofs/rack_index
 part proofs/balance
 part proofs/change

@@ -69,6 +69,8 @@ spec fn Layout.has_rows(self, keys: [u64], copies: Int, shards: [Shard], count: 
 
 // All but the last `left` keys of a batch have their shards.
 spec fn Layout.has_batch(self, keys: [u64], copies: Int, left: Int, shards: [Shard]) -> Bool {
+  opaque
+
   0 <= left <= keys.size
     and shards.size == keys.size * copies
     and @has_rows(keys, copies, shards, keys.size - left)
@@ -112,6 +114,17 @@ proof fn batches_give_rows(
 
   if count > 0 {
     batches_give_rows(layout, keys, copies, size, left, shards, count - 1)
+    start = (count - 1) * size
+    (batch, rows) = (part_of(keys, count - 1, size), part_of(shards, count - 1, size * copies))
+    prove 0 <= start < keys.size and batch == keys[start..min(start + size, keys.size)]
+    prove rows == shards[start * copies..(start + batch.size) * copies]
+    prove layout.has_rows(batch, copies, rows, batch.size)
+    prove every i in start..start + batch.size {
+      every number in 0..copies {
+        keys[i] == batch[i - start]
+          and shards.get(i * copies + number) == rows.get((i - start) * copies + number)
+      }
+    }
   }
 }
 

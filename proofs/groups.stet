@@ -45,7 +45,76 @@ spec fn Layout.is_group(self, runs: [GroupRun], id: Int, count: Int) -> Bool {
 spec fn Layout.has_group_index(self, index: GroupIndex) -> Bool {
   index.starts.size == @runs.size + 1
     and (every number, start in index.starts { start == run_start(@runs, number) })
-    and index.of_shard.size == @weights.size
-    and (every shard, group in index.of_shard { @is_group(group.runs, -1 - shard, @owners.size) })
-    and every id, group in index.of_rack { @is_group(group.runs, id, @owners.size) }
+    and @are_shard_groups(index.of_shard, @owners.size)
+    and @are_rack_groups(index.of_rack, @owners.size)
+}
+
+spec fn Layout.are_shard_groups(self, groups: [Group], count: Int) -> Bool {
+  groups.size == @weights.size
+    and every shard, group in groups { @is_group(group.runs, -1 - shard, count) }
+}
+
+spec fn Layout.are_rack_groups(self, groups: Map<Int, Group>, count: Int) -> Bool {
+  every id: Int {
+    if id >= 0 { @is_group(runs_in(groups, id), id, count) }
+  }
+}
+
+spec fn runs_in(groups: Map<Int, Group>, id: Int) -> [GroupRun] {
+  if groups.get(id) is some(group) { group.runs } else { [] }
+}
+
+spec fn has_run(before: [GroupRun], after: [GroupRun], start: Int, slots: Int) -> Bool {
+  last = after.last() else return false
+  earlier = before.last()?.own else 0
+  after[..after.size - 1] == before
+    and last.own == earlier + slots
+    and last.others == start - earlier
+}
+
+proof fn group_gains_a_slot_at_a_time(layout: Layout, id: Int, from: Int, to: Int) {
+  require 0 <= from <= to <= layout.owners.size
+  decreases to - from
+
+  spec gain = layout.slots_in_group(id, to) - layout.slots_in_group(id, from)
+  claim 0 <= gain <= to - from
+  claim if every slot in from..to { is_in_group(layout.racks, layout.owners[slot], id) } {
+    gain == to - from
+  }
+
+  claim if every slot in from..to { not is_in_group(layout.racks, layout.owners[slot], id) } {
+    gain == 0
+  }
+
+  if from < to { group_gains_a_slot_at_a_time(layout, id, from, to - 1) }
+}
+
+proof fn run_joins_group(
+  layout: Layout,
+  before: [GroupRun],
+  after: [GroupRun],
+  id: Int,
+  number: Int,
+) {
+  require 0 <= number < layout.runs.size
+
+  spec (start, run) = (run_start(layout.runs, number), layout.runs[number])
+
+  require layout.is_group(before, id, start)
+  require if is_in_group(layout.racks, run.shard, id) {
+    has_run(before, after, start, run.slots)
+  } else {
+    after == before
+  }
+
+  claim layout.is_group(after, id, start + run.slots)
+
+  end = start + run.slots
+  group_gains_a_slot_at_a_time(layout, id, start, end)
+  prove every slot in 0..=layout.owners.size {
+    slots_until(after, slot) == layout.slots_in_group(id, min(slot, end))
+  } by {
+    group_gains_a_slot_at_a_time(layout, id, min(slot, start), max(start, min(slot, end)))
+    group_gains_a_slot_at_a_time(layout, id, 0, slot)
+  }
 }
