@@ -4,7 +4,7 @@
 - **What should whole keys do when one key has more moves than the wave limit?** The ticket doesn't say, and no plan can then keep both rule 4 and rule 10. It's refused with `wave_limit_too_low`, since a larger wave would break the limit, and a split key would be lost during a pause without anyone being told. That only happens if a key in the list really has that many moves, so a limit of at least the number of copies always works.
 
 ## Rules that must always hold
-1. A key is found where it was put: placing it in bulk gives the same shards as placing it alone.
+1. A key is found where it was put: however a layout came about, placing it in bulk gives the same shards as placing it alone.
 2. Adding slots moves a key's first copy only into a new slot, and racks never affect a first copy.
 3. A key gets all the copies that were asked for, and no two of them share a shard.
 4. No wave has more moves than the caller's limit.
@@ -18,6 +18,7 @@
 12. Without whole keys, every wave but the last is full, and planning does no work for whole keys.
 
 ## Other rules
+- However many steps a layout's weights were raised in, a bulk call with many keys takes at most about five times as long as if they had been set at once. `place` has no such bound.
 - A key's shards in a given layout never change from one version of the package to the next.
 - Asking for more copies keeps the shards that a key already had.
 - A drained shard keeps its number and its rack, and can be given weight again. It then gets new slots, and not the keys that it had.
