@@ -25,6 +25,13 @@ grep -x "hashed: \[2468, 2540, 2495, 2497\]" printed.txt
 run_example "## Racks"
 grep -x "rack 2 has weight 2 and 1000 copies" printed.txt
 grep "^0 of [1-9][0-9]* moves cross racks" printed.txt
+run_example "## Saving a layout"
+diff - printed.txt <<'END'
+whole: restored, with every key where it was
+without its last 10 owners: refused
+without its racks: refused
+with every rack blank: refused
+END
 run_example "## Pausing between waves"
 grep -x "after 2000 more moves, look for the first 2439 keys in the new layout" printed.txt
 
