@@ -32,6 +32,44 @@ without its last 10 owners: refused
 without its racks: refused
 with every rack blank: refused
 END
+
+# Whatever happens to a save, that example either gives back the same layout or refuses it.
+cat > src/main.tests <<'END'
+type Few = u8 where it < 4
+type Damage = cut(u8) | owner(u8, Few) | swap(u8, u8) | extra(Few) | rack(u8, Few?) | no_racks | count(u8)
+
+fn apply(edit save: Save, damage: Damage) {
+  (slots, shards) = (save.owners.size, save.racks.size)
+  match damage {
+    :cut(count) => save.owners.truncate(max(slots - count, 1))
+    :owner(slot, shard) => save.owners[slot % slots] = shard
+    :swap(a, b) => save.owners.swap(a % slots, b % slots)
+    :extra(shard) => save.owners.push(shard)
+    :rack(shard, rack) => if shards > 0 { save.racks[shard % shards] = rack.map(n => u32(n)) }
+    :no_racks => save.racks.clear()
+    :count(count) => save.shard_count = count
+  }
+}
+
+test "a save is restored just if it's as it was" (shards: [(Few, Few?)], damages: [Damage]) {
+  var layout = Layout([1])
+  for (weight, rack) in shards { _ = layout.add_shard(weight, rack.map(n => u32(n))) }
+
+  var save = save_of(layout)
+  for damage in damages { apply(edit save, damage) }
+
+  is_whole = save == save_of(layout)
+  restored = restore(save) catch _ {
+    expect not is_whole
+    return
+  }
+
+  expect is_whole and restored.owners == layout.owners and restored.racks == layout.racks
+}
+END
+stet test --thorough
+rm src/main.tests
+
 run_example "## Pausing between waves"
 grep -x "after 2000 more moves, look for the first 2439 keys in the new layout" printed.txt
 

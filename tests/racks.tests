@@ -1,4 +1,4 @@
-import shards { Layout, WrongRackCount }
+import shards { Layout, Rack, WrongRackCount }
 import tasks
 import ./model { three_racks }
 
@@ -55,3 +55,11 @@ test "it's refused before the layout fills the memory" {
 
 expect Layout.with_racks([1, -2], [0, 0]) fails shards.Problem(:negative_weight(-2))
 expect Layout.restore_with_racks(1, [1], [0]) fails shards.Problem(:unknown_shard(1))
+
+// Each is also a good save of some other layout. README.md shows how a caller can tell.
+test "a save that has lost its last owners or its racks is restored as another layout" {
+  racks = List<Rack?>.filled_by(100, shard => u32(shard % 5))
+  layout = Layout.with_racks(List.filled(100, 10), racks)
+  expect Layout.restore_with_racks(100, layout.owners[..990], racks).weights[99] == 0
+  expect Layout.restore(100, layout.owners).racks.all(rack => rack is none)
+}
