@@ -34,7 +34,7 @@ demo/main.stet is a longer example. Build it with `stet build demo/main.stet -o 
 | `layout.add_shard(weight, rack)` | Adds a shard, and returns its number. The rack can be left out. |
 | `layout.set_weight(shard, weight)` | Grows or shrinks a shard. A weight of 0 drains it. It keeps its rack. |
 | `layout.rack_of(shard)`, `layout.set_rack(shard, rack)` | Reads or changes a shard's rack. `none` clears it. |
-| `Layout.restore(shard_count, owners)` | Rebuilds a layout without racks from its saved `weights.size` and `owners`. The weights alone aren't enough. |
+| `Layout.restore(shard_count, owners)` | Rebuilds a layout without racks from its saved `weights.size` and `owners`. The weights alone aren't enough. It can't tell if a save is damaged, so see "Saving a layout". |
 | `Layout.restore_with_racks(shard_count, owners, racks)` | Does so with its saved `racks` too. |
 | `layout.place(key, copies)` | Returns one key's shards, with the first copy's first. |
 | `layout.place_all(keys, copies)` | Does so for many keys. Read the result with `shards_of(index)`. |
@@ -92,7 +92,67 @@ fn main() {
 ```
 **With few racks, a light one carries more than its share.** Spreading comes before weight, so above, rack 2 has half the weight of the others and as many copies. Only first copies follow the weights. Keep racks about equally heavy, and check the balance before you add a small one.
 
-Save a layout's `racks` with its `owners`. If it's restored without them, it looks for replicas in the wrong places. Changing racks moves replicas, so plan it like any other change. A key's moves stay within a rack where they can. Throughout a plan, a shard's rack is the one in the new layout, or in the old if the new lacks that shard.
+Changing racks moves replicas, so plan it like any other change. A key's moves stay within a rack where they can. Throughout a plan, a shard's rack is the one in the new layout, or in the old if the new lacks that shard.
+
+## Saving a layout
+Save a layout's `weights.size`, `owners` and `racks`. **Restoring can't tell if the owners were cut short or the racks were left out,** since what's left is a good save of some other layout. It then looks for keys in the wrong places: losing the last 10 of the 1,000 owners below does that to 35,502 of a million keys with three copies. So save a checksum too, and compare it with that of the layout that you get back.
+
+```stet
+import crc
+import json { Json }
+import storage/shards { Layout, Rack, Shard }
+
+data Save is Json { shard_count: Size, owners: List<Shard>, racks: List<Rack?>, checksum: u32 }
+data DamagedSave {}
+
+fn checksum_of(layout: Layout) -> u32 {
+  var bytes = List<u8>()
+  bytes.put_le32(u32(layout.weights.size))
+  for rack in layout.racks {
+    bytes.put_le64(if rack is some(number) { u64(number) + 1 } else { 0 })
+  }
+
+  for owner in layout.owners { bytes.put_le32(owner) }
+  crc.crc32(0, bytes)
+}
+
+fn save_of(layout: Layout) -> Save {
+  Save {
+    shard_count: layout.weights.size,
+    owners: layout.owners,
+    racks: layout.racks,
+    checksum: checksum_of(layout),
+  }
+}
+
+// Use this for a layout without racks too, whose racks are all none.
+fn restore(save: Save) -> Layout {
+  layout = Layout.restore_with_racks(save.shard_count, save.owners, save.racks)
+  if checksum_of(layout) != save.checksum { fail DamagedSave {} }
+  layout
+}
+
+fn main() {
+  layout =
+    Layout.with_racks(List.filled(100, 10), List<Rack?>.filled_by(100, shard => u32(shard % 5)))
+  stored = json.encode(save_of(layout))  // Keep this in a file or a database.
+
+  keys = List.filled_by(1_000_000, id => u64(id))
+  save = json.decode<Save>(stored)
+  if restore(save).place_all(keys, copies: 3).shards == layout.place_all(keys, copies: 3).shards {
+    Console.print("whole: restored, with every key where it was")
+  }
+
+  _ = restore(Save { ..save, owners: save.owners[..990] }) catch _ {
+    Console.print("without its last 10 owners: refused")
+  }
+
+  _ = restore(Save { ..save, racks: [] }) catch _ { Console.print("without its racks: refused") }
+  _ = restore(Save { ..save, racks: List.filled(100, none) }) catch _ {
+    Console.print("with every rack blank: refused")
+  }
+}
+```
 
 ## Pausing between waves
 A wave can end partway through a key's moves, and that key then matches neither layout until the next wave runs. If your team pauses between waves and has to find its keys meanwhile, ask for *whole keys*. After any wave, the keys up to that wave's last are then on exactly their new shards, and the rest are on exactly their old ones.
@@ -177,7 +237,7 @@ Layouts and balance:
 - A shard has the rack that it was last given, whatever happens to its weight. Setting a rack changes no other rack, and no weight or slot.
 - When a shard shrinks, every other shard keeps its slots, apart from any that are dropped from the end.
 - Raising a weight and putting it straight back restores every slot. Lowering it and putting it back may not, and nor may putting it back after another change.
-- A layout that's saved and restored has the same weights and racks, and places every key as before. If it has racks, that's only so with `restore_with_racks`.
+- A layout that's saved and restored whole has the same weights and racks, and places every key as before. If it has racks, that's only so with `restore_with_racks`.
 - A layout or a change is refused only for a negative weight, an unknown shard, too many slots or shards, or a list of racks that isn't one for each shard. A change that's refused leaves the layout as it was.
 - The balance's `loads` have each shard's weight, and its true numbers of first copies and of all copies. Its `racks` have each rack that a shard is in, once and in rising order, with the totals of its shards' loads.
 
@@ -199,6 +259,7 @@ Where the proofs stop:
 - Where draws run out, a call with many keys doesn't pay for a large layout's size over and over, and isn't far slower if the weights were raised in steps. That's tested on up to a million shards, and up to 250 steps.
 - On 3 racks and on 300, the bulk calls are at least twice as fast as one key at a time, even on one core.
 - With whole keys, making a plan and reading its waves isn't far slower than without, even with waves of three moves.
+- The example of saving refuses a save whose owners, racks or number of shards have changed. Its checksum would miss about one in four billion.
 - Another program can add the package, and release the examples above.
 
 ## What's checked at run time

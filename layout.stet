@@ -79,8 +79,9 @@ pub fn Layout.new(weights: [Int]) -> Layout fails Problem {
   layout
 }
 
-// Rebuilds a layout that has no racks from its `weights.size` and its `owners`, which are all that
-// need be saved.
+// Rebuilds a layout that has no racks from its `weights.size` and its `owners`. It can't tell if
+// the owners were cut short, or if the layout had racks, so save a checksum too, as README.md
+// shows.
 pub fn Layout.restore(shard_count: Size, owners: [Shard]) -> Layout fails Problem {
   claim succeeds
     == (shard_count <= u32.max_value()

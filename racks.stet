@@ -23,7 +23,8 @@ pub fn Layout.with_racks(weights: [Int], racks: [Rack?]) -> Layout fails Problem
   layout
 }
 
-// Rebuilds a layout from its `weights.size`, its `owners` and its `racks`.
+// Rebuilds a layout from its `weights.size`, its `owners` and its `racks`. Like `restore`, it can't
+// tell if the owners were cut short.
 pub fn Layout.restore_with_racks(shard_count: Size, owners: [Shard], racks: [Rack?]) -> Layout
     fails Problem | WrongRackCount {
   claim succeeds
