@@ -25,6 +25,8 @@ grep -x "hashed: \[2468, 2540, 2495, 2497\]" printed.txt
 run_example "## Racks"
 grep -x "rack 2 has weight 2 and 1000 copies" printed.txt
 grep "^0 of [1-9][0-9]* moves cross racks" printed.txt
+run_example "## Changing a layout"
+grep -x "29535 moves, of which 29535 are from shard 0 to shard 100" printed.txt
 run_example "## Saving a layout"
 diff - printed.txt <<'END'
 whole: restored, with every key where it was
