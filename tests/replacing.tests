@@ -1,0 +1,51 @@
+import shards { Layout, Rack, Shard }
+import ./model { Pick, RackChange }
+
+// The ticket's layout L.
+fn five_racks() -> Layout {
+  Layout.with_racks(List.filled(100, 10), List<Rack?>.filled_by(100, shard => u32(shard % 5)))
+}
+
+fn move_count(before: Layout, after: Layout) -> Size {
+  keys = List.filled_by(1_000_000, id => u64(id))
+  before.plan_moves(after, keys, copies: 3, wave_limit: 1000).moves.size
+}
+
+// The order that README.md recommends.
+fn replaced(before: Layout, shard: Shard) -> Layout {
+  var after = copy before
+  _ = after.add_shard(before.weights[shard], before.racks[shard])
+  after.set_weight(shard, 0)
+  after
+}
+
+test "adding a shard's like and then draining it moves just its own copies" (
+  changes: [RackChange],
+  seed: u8,
+  which: Pick,
+  pick: Pick,
+) {
+  before = model.racked_after(changes)
+  (shard, copies) = (u32(which % before.weights.size), model.copies_for(before, pick))
+  keys = model.random_keys(seed, 40)
+  moves = before.plan_moves(replaced(before, shard), keys, copies, 10).moves
+  expect moves.all(move => move.from == shard and move.to == before.weights.size)
+  expect moves.size == before.place_all(keys, copies).shards.count(holder => holder == shard)
+}
+
+test "draining first takes three times the moves" {
+  set_time_limit(120s)
+  var drained_first = five_racks()
+  drained_first.set_weight(0, 0)
+  _ = drained_first.add_shard(10, rack: 0)
+  expect move_count(five_racks(), replaced(five_racks(), 0)) == 29_535
+  expect move_count(five_racks(), drained_first) == 92_522
+}
+
+test "halving every weight moves most of the data" {
+  set_time_limit(120s)
+  var halved = five_racks()
+  for shard in 0..100 { halved.set_weight(u32(shard), 5) }
+
+  expect move_count(five_racks(), halved) == 2_359_500
+}
