@@ -94,6 +94,28 @@ fn main() {
 
 Changing racks moves replicas, so plan it like any other change. A key's moves stay within a rack where they can. Throughout a plan, a shard's rack is the one in the new layout, or in the old if the new lacks that shard.
 
+## Changing a layout
+**To replace a machine, add the new shard first, then drain the old one, and make one plan for both changes.** With the same weight and rack, the new shard takes over the old one's slots, so only the old one's copies move. If it's drained first, other shards trade slots too, and the plan below has 92,522 moves and not 29,535.
+
+```stet
+import storage/shards { Layout, Rack }
+
+fn main() {
+  keys = List.filled_by(1_000_000, id => u64(id))
+  before =
+    Layout.with_racks(List.filled(100, 10), List<Rack?>.filled_by(100, shard => u32(shard % 5)))
+
+  var after = copy before
+  added = after.add_shard(10, rack: 0)
+  after.set_weight(0, 0)
+
+  moves = before.plan_moves(after, keys, copies: 3, wave_limit: 1000).moves
+  direct = moves.count(move => move.from == 0 and move.to == added)
+  Console.print("{moves.size} moves, of which {direct} are from shard 0 to shard {added}")
+}
+```
+**Don't rescale weights that are in use,** up or down. No shard's share would change, but most of the data would move. Halving every weight above moves 2,359,500 of the three million copies.
+
 ## Saving a layout
 Save a layout's `weights.size`, `owners` and `racks`. **Restoring can't tell if the owners were cut short or the racks were left out,** since what's left is a good save of some other layout. It then looks for keys in the wrong places: losing the last 10 of the 1,000 owners below does that to 35,502 of a million keys with three copies. So save a checksum too, and compare it with that of the layout that you get back.
 
@@ -179,7 +201,7 @@ The plan has the same moves in the same order, with or without racks. A key's mo
 If one key has more moves than the limit, no wave can hold it, and the plan is refused with `wave_limit_too_low`. A limit of at least the number of copies is always enough.
 
 ## How keys are placed
-A shard of weight w owns w slots, and new slots go at the end. A slot takes four bytes, and there can be 2^31 - 1 of them, but fewer are faster and just as even, so prefer weights of 1 and 2 to 1,000 and 2,000.
+A shard of weight w owns w slots, and new slots go at the end. A slot takes four bytes, and there can be 2^31 - 1 of them, but fewer are faster and just as even, so for a new layout, prefer weights of 1 and 2 to 1,000 and 2,000. Once it holds data, keep to the scale that it has.
 
 A key's first copy goes to the slot that Lamping and Veach's algorithm gives it. For each replica, the key is drawn again with another seed, until it lands on an open shard. Of the shards with weight that it isn't on yet, those are the ones whose rack holds the fewest of its copies. After 64 draws, it draws among just the open shards' slots.
 
@@ -252,6 +274,7 @@ Where the proofs stop:
 - The hash is the paper's, and a key's shards never change between versions. They're compared with a separate slow model, and with answers that were worked out outside Stet.
 - For keys that are hashes, or ids that count up by 1, first copies follow the weights. Without racks, their replicas follow the weights of the shards that are left.
 - A shrink moves at most two slots' worth of first copies for each slot that's given up.
+- Adding a shard with another's weight and rack, and then draining that other, moves only the drained shard's copies.
 - The balance's lowest and highest loads and its deviation are right.
 - The built code agrees with the one-key version, with and without AVX-512, on keys that are made to fall on the edges of rounding. It also gives the recorded answers for millions of keys, on every core.
 - A bad layout or change is refused before memory is spent on it.

@@ -141,7 +141,8 @@ pub fn Layout.add_shard(edit self, weight: Int, rack: Rack? = none) -> Shard fai
 // Changes a shard's weight. A weight of 0 drains the shard, which keeps its number and its rack.
 //
 // If the weight rises, the only first copies that move are those that go to this shard. If it
-// falls, other shards trade some too, though on average no more than this one gives up.
+// falls, other shards trade some too, though on average no more than this one gives up. So to
+// replace a shard, add the new one before you drain the old.
 pub fn Layout.set_weight(edit self, shard: Shard, weight: Int) fails Problem {
   claim succeeds
     == (shard < old @weights.size
