@@ -1,7 +1,7 @@
 # Notes
 
 ## Open questions about the spec
-- **What should whole keys do when one key has more moves than the wave limit?** The ticket doesn't say, and no plan can then keep both rule 4 and rule 10. It's refused with `wave_limit_too_low`, since a larger wave would break the limit, and a split key would be lost during a pause without anyone being told. That only happens if a key in the list really has that many moves, so a limit of at least the number of copies always works.
+- **Does the bound on layouts that were raised in steps cover small batches?** It's taken to be for calls with many keys, as in the ticket's cases. If a key's draws run out, the call has to index the scattered slots first, which takes about 30 ms for a million steps, counting each shard's. So a batch of a hundred keys can take far more than five times as long as with the weights set at once. Only an index that's kept in the layout would avoid that, and it would cost every layout memory, and every change time.
 
 ## Rules that must always hold
 1. A key is found where it was put: however a layout came about, placing it in bulk gives the same shards as placing it alone.
@@ -16,6 +16,7 @@
 10. With whole keys, after any wave, each key is on exactly its old shards or exactly its new ones.
 11. Asking for whole keys changes only where the waves end. The plan has the same moves, in the same order.
 12. Without whole keys, every wave but the last is full, and planning does no work for whole keys.
+13. Asking for whole keys gets a plan refused, with `wave_limit_too_low`, just when a key in the list has more moves than the limit. So a limit of at least the number of copies always works.
 
 ## Other rules
 - However many steps a layout's weights were raised in, a bulk call with many keys takes at most about five times as long as if they had been set at once. `place` has no such bound.
