@@ -123,10 +123,6 @@ fn Layout.place_batches(
       ) and (indexing.may_stop() or left[done] == 0)
     }
 
-    invariant left[number..] == (old left)[number..]
-    invariant shards[min(number * size * copies, shards.size)..]
-      == (old shards)[min(number * size * copies, shards.size)..]
-
     prove keys.chunk_up_to(number, size) == part_of(keys, number, size)
     edit rows = shards.chunk_up_to(number, size * copies)
     prove rows == part_of(old shards, number, size * copies)
@@ -160,6 +156,7 @@ fn Layout.place_batch(
 
   var scratch = Scratch(), slots = Columns(), chosen = Columns()
   for start in keys.size - left..keys.size by block_size(copies) {
+    // The keys before this block have their shards, whether from this call or an earlier one.
     invariant if began_well { @has_rows(keys, copies, shards, min(start, keys.size)) }
 
     block = keys[start..].first_items(block_size(copies))
@@ -312,19 +309,12 @@ fn Layout.draw_unused_shards(
 
   var shards = List<Shard>.filled(chosen.copies, 0), taken = List<Int>()
   for i, key in keys {
-    invariant chosen.has_shape(keys.size, copies) and shards.size == copies
-    invariant every done in 0..i {
-      @is_begun(keys[done], chosen, done)
-        and (most_runs is not none or @is_placed(keys[done], chosen, done))
-    }
-
     invariant every later in i..keys.size {
       every n in 0..copies { chosen.at(n, later) == (old chosen).at(n, later) }
     }
 
     taken.clear()
     spec (before, wanted) = (chosen, placement(@owners, @racks, key, copies))
-    proof placement_is_spread(self, key, copies)
     prove every n in 0..copies {
       wanted[n] != blank and (before.at(n, i) == blank or before.at(n, i) == wanted[n])
     } by {

@@ -102,11 +102,7 @@ fn edges_between_keys(moves: [Move], wave_limit: Int) -> List<Size> fails Proble
 
     var end = start + wave_limit
     left_out = moves[end].key_index
-    while end > start and moves[end - 1].key_index == left_out {
-      invariant start <= end <= start + wave_limit and moves[end].key_index == left_out
-
-      end -= 1
-    }
+    while end > start and moves[end - 1].key_index == left_out { end -= 1 }
 
     proof run_is_counted(moves, end, start + wave_limit)
     if end == start { fail :wave_limit_too_low(wave_limit) }

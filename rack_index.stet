@@ -27,12 +27,7 @@ fn Layout.draw_past_racks(self, key: u64, chosen: [Shard], index: GroupIndex) ->
 
   var closed = List<read Group>()
   ids = @closed_groups(chosen)
-  for at, id in ids {
-    invariant closed.size == at
-      and every n in 0..at { @is_group(closed[n].runs, ids[n], @owners.size) }
-
-    closed.push(index.group(id))
-  }
+  for id in ids { closed.push(index.group(id)) }
 
   proof groups_count_closed_slots(self, chosen, ids, closed)
 

@@ -13,10 +13,6 @@ fn Layout.search_unused_shards(self, keys: [u64], index: GroupIndex, edit chosen
 
   var shards = List<Shard>.filled(chosen.copies, 0), is_chosen = List.filled(@weights.size, false)
   for i, key in keys {
-    invariant chosen.has_shape(keys.size, copies)
-      and shards.size == copies
-      and @marks(is_chosen, [])
-    invariant every done in 0..i { @is_placed(keys[done], chosen, done) }
     invariant every later in i..keys.size {
       every n in 0..copies { chosen.at(n, later) == (old chosen).at(n, later) }
     }
@@ -27,7 +23,6 @@ fn Layout.search_unused_shards(self, keys: [u64], index: GroupIndex, edit chosen
     @search_for_missing(key, index, edit shards, edit is_chosen)
     spec before = chosen
     for number, shard in shards {
-      invariant chosen.has_shape(keys.size, copies)
       invariant every n in 0..copies {
         every other in 0..keys.size {
           chosen.at(n, other)
@@ -64,6 +59,8 @@ fn Layout.search_for_missing(
   closed.reserve(shards.size)
   for number in 0..shards.size {
     invariant shards[..number] == wanted[..number] and shards[number..] == (old shards)[number..]
+
+    // The marks and the groups are those of just the shards so far.
     invariant @marks(is_chosen, shards[..number]) and @are_groups_of(closed, shards[..number])
 
     proof next_copy(self, key, shards.size, number)
@@ -97,7 +94,6 @@ fn Layout.search_past_groups(
   claim result == last_resort(@owners, @racks, key, chosen)
 
   proof unused_slots_add_up(self, chosen)
-  proof some_slot_is_unused(self, chosen)
   proof unused_shards_are_open(self, chosen)
   unused_count = @owners.size - chosen.sum(shard => @weights[shard])
   target = jump.slot_of(seed_of(key, max_draws + chosen.size), unused_count)

@@ -114,17 +114,8 @@ proof fn batches_give_rows(
 
   if count > 0 {
     batches_give_rows(layout, keys, copies, size, left, shards, count - 1)
-    start = (count - 1) * size
     (batch, rows) = (part_of(keys, count - 1, size), part_of(shards, count - 1, size * copies))
-    prove 0 <= start < keys.size and batch == keys[start..min(start + size, keys.size)]
-    prove rows == shards[start * copies..(start + batch.size) * copies]
     prove layout.has_rows(batch, copies, rows, batch.size)
-    prove every i in start..start + batch.size {
-      every number in 0..copies {
-        keys[i] == batch[i - start]
-          and shards.get(i * copies + number) == rows.get((i - start) * copies + number)
-      }
-    }
   }
 }
 
@@ -410,10 +401,6 @@ proof fn rows_are_spread(layout: Layout, keys: [u64], placements: Placements) {
 
   claim every i in 0..keys.size { layout.is_spread_over(placements.shards_of(i), copies) }
   claim every i in 0..keys.size { layout.is_spread_over_racks(placements.shards_of(i)) }
-
-  prove every i, key in keys {
-    placements.shards_of(i) == placement(layout.owners, layout.racks, key, copies)
-  }
 
   prove every i, key in keys {
     layout.is_spread_over(placements.shards_of(i), copies)

@@ -115,6 +115,5 @@ proof fn run_joins_group(
     slots_until(after, slot) == layout.slots_in_group(id, min(slot, end))
   } by {
     group_gains_a_slot_at_a_time(layout, id, min(slot, start), max(start, min(slot, end)))
-    group_gains_a_slot_at_a_time(layout, id, 0, slot)
   }
 }

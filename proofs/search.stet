@@ -25,8 +25,6 @@ proof fn groups_count_used_slots(layout: Layout, chosen: [Shard], groups: [read 
     == slot - layout.unused_before(chosen, slot)
 
   ids = chosen.map(shard => -1 - shard)
-  prove every n, shard in chosen { layout.closed_by(chosen, shard) == ids[n] }
   groups_count_closed_slots(layout, chosen, ids, groups)
   unused_shards_are_open(layout, chosen)
-  open_slots_are_unused(layout.owners, layout.racks, chosen, chosen, slot)
 }
