@@ -91,6 +91,7 @@ fn Layout.search_past_groups(
 ) -> Shard {
   proved require has_slots(@owners), @can_extend(chosen), not @has_racks()
   proved require @are_groups_of(closed, chosen), @marks(is_chosen, chosen)
+  claim terminates
   claim result == last_resort(@owners, @racks, key, chosen)
 
   proof unused_slots_add_up(self, chosen)
@@ -109,6 +110,7 @@ fn Layout.search_past_groups(
     invariant 0 <= low < high <= @owners.size and before_low <= target < before_high
     invariant before_low == @unused_before(chosen, low)
       and before_high == @unused_before(chosen, high)
+    decreases high - low
 
     // That's how far on it would be if those in between were evenly spaced.
     ahead = (target - before_low) * (high - low) / (before_high - before_low)
