@@ -205,7 +205,7 @@ A shard of weight w owns w slots, and new slots go at the end. A slot takes four
 
 A key's first copy goes to the slot that Lamping and Veach's algorithm gives it. For each replica, the key is drawn again with another seed, until it lands on an open shard. Of the shards with weight that it isn't on yet, those are the ones whose rack holds the fewest of its copies. After 64 draws, it draws among just the open shards' slots.
 
-Draws run out where a few shards have nearly all the weight, or a key has about 60 copies or more. With racks they also run out where a key needs a light rack, and with fewer copies: at about 35 on three racks, or 20 on twenty. Such a key takes from 0.2 to a few microseconds in bulk, but about 100 with 80 copies in racks. `place` walks through the whole layout for each copy that's left, which can take a millisecond for a key on 10,000 shards, and tens of milliseconds with 80 copies in racks. The bulk calls index the layout instead, and only if some key's draws run out. A large layout is indexed about once for each call, or for each 16 million keys of a plan. That takes around a tenth of a second for a million shards, however few the keys, so pass them many at a time. With nine copies on nine racks, a million keys on a million shards take 0.4 s to place and 0.7 s to plan, on four cores.
+Draws run out where a few shards have nearly all the weight, or a key has about 60 copies or more. With racks they also run out where a key needs a light rack, and with fewer copies: at about 35 on three racks, or 20 on twenty. Such a key takes from 0.2 to a few microseconds in bulk, but about 100 with 80 copies in racks. `place` walks through the whole layout for each copy that's left, which can take a millisecond for a key on 10,000 shards, and tens of milliseconds with 80 copies in racks. The bulk calls index the layout instead, and only if some key's draws run out. A large layout is indexed about once for each call, or for each 16 million keys of a plan. That takes around a tenth of a second for a million shards, however few the keys, so pass them many at a time. With nine copies on nine racks, a million keys on a million shards take about half a second to place and a second to plan, on four cores.
 
 Raising several shards' weights in small steps scatters their slots. Where draws run out, that makes the bulk calls up to about five times as slow, and their index takes as long as if each step of each shard were a shard. **`place` slows down in proportion to the steps.** On 10,000 shards in 14 racks that were raised in 100 steps, a key with 14 copies takes 3 ms alone and not 0.04 ms, while a million in bulk take about a second either way.
 

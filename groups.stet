@@ -101,19 +101,26 @@ inline fn Group.slots_before(self, slot: Int) -> Int {
   claim result == slots_until(@runs, slot)
 
   if @hints.is_empty() { return most_shown(@runs, slot) }
-  var at = Int(@hints[((slot - @first_slot) >> @shift).clamp(0, @hints.size - 1)])
-  if not @is_window_on(slot, at) {
-    at = @window_after(@runs.partition_point(run => run.end() < slot))
-  }
+  at = @hint_for(slot)
+  runs = @runs[at..at + window]
 
-  most_shown(@runs[at..][..window], slot)
+  // The window has to have the runs on both sides of `slot`, if there are any.
+  (first, last) = (runs[0], runs[window - 1])
+  starts_in_time = (slot - first.others >= first.own) | (at == 0)
+  ends_in_time = (slot - last.others <= last.own) | (at + window == @runs.size)
+  if starts_in_time & ends_in_time { return most_shown(runs, slot) }
+
+  found = @window_after(@runs.partition_point(run => run.end() < slot))
+  most_shown(@runs[found..found + window], slot)
 }
 
-// Says whether the window at `at` has the runs on both sides of `slot`.
-inline fn Group.is_window_on(self, slot: Int, at: Int) -> Bool {
-  runs = @runs[at..][..window]
-  ((at == 0) | (runs[0].end() <= slot))
-    & ((at + window == @runs.size) | (runs[window - 1].end() >= slot))
+inline fn Group.hint_for(self, slot: Int) -> Int {
+  Int(@hints[((slot - @first_slot) >> @shift).clamp(0, @hints.size - 1)])
+}
+
+// Starts to fetch what `slots_before` will read.
+inline fn Group.prefetch(self, slot: Int) {
+  if not @hints.is_empty() { @runs.prefetch(@hint_for(slot) + window / 2) }
 }
 
 // Each run shows that its group has at least so many slots before `slot`. For one of the two on

@@ -132,6 +132,8 @@ fn Layout.search_past_groups(
     tries += 1
     should_halve = ahead < near or (tries > 4 and tries % 2 == 1)
     middle = if should_halve { (low + high) / 2 } else { low + ahead - near / 2 }
+    for group in closed { group.prefetch(middle) }
+
     proof groups_count_used_slots(self, chosen, closed, middle)
     count = open_before(closed, middle)
     if count <= target {
