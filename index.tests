@@ -1,9 +1,11 @@
+import ./tests/samples { counting_keys }
+
 // Drained shards make a layout slow to index, though it has few slots. Some keys' draws miss its
 // light shard.
 fn slow_to_index(has_racks: Bool) -> Layout {
   var layout = Layout([20, 20, 20, 20, 1] + List.filled(50_000, 0))
   if has_racks {
-    for shard in 0..5 { layout.set_rack(u32(shard), u32(shard % 3)) }
+    samples.deal_into_racks(edit layout, shard_count: 5, rack_count: 3)
   }
 
   layout
@@ -16,7 +18,7 @@ fn needs_index(layout: Layout, key: u64) -> Bool {
 
 // Whole blocks that need no index come before and after a few keys that do.
 fn keys_for(layout: Layout) -> List<u64> {
-  few = List.filled_by(30, id => u64(id))
+  few = counting_keys(30)
   easy = few.first_where(key => not needs_index(layout, key)) else panic("half the keys are")
   List.filled(block_size(5), easy) + few + List.filled(3 * block_size(5), easy) + few
 }

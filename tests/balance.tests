@@ -1,5 +1,6 @@
 import shards { Layout, Load, RackLoad, Spread }
 import ./model { Change, Pick, RackChange }
+import ./samples { counting_keys, three_racks_of_two }
 
 test "the figures for a small case, worked out by hand" {
   // Key 0 never leaves slot 0. Its two copies are on both active shards, whose shares are 1/4 and
@@ -67,8 +68,8 @@ test "first copies follow the weights, even for keys that aren't random" {
   var layout = Layout([4, 9, 2, 7])
   layout.set_weight(1, 3)
   _ = layout.add_shard(4)
-  stride = each(u64(1), 1000, 1 << 32, 1 << 48)
-  spread = layout.place_all(List.filled_by(20_000, i => u64(i) * stride)).balance().first_copies
+  step = each(u64(1), 1000, 1 << 32, 1 << 48)
+  spread = layout.place_all(counting_keys(20_000, step)).balance().first_copies
   expect spread.lowest > 0.92 and spread.highest < 1.08
 }
 
@@ -89,7 +90,7 @@ test "every copy is counted once when the count is split between cores" {
 }
 
 fn rack_loads_of(layout: Layout) -> List<RackLoad> {
-  layout.place_all(List.filled_by(1000, id => u64(id)), 3).balance().racks
+  layout.place_all(counting_keys(1000), 3).balance().racks
 }
 
 test "with as many copies as racks, a light rack has as many as a heavy one" {
@@ -101,7 +102,7 @@ test "with as many copies as racks, a light rack has as many as a heavy one" {
 }
 
 test "a drained rack is listed, before and after a restore" {
-  var layout = model.three_racks()
+  var layout = three_racks_of_two()
   layout.set_weight(4, 0)
   layout.set_weight(5, 0)
   if each(false, true) {

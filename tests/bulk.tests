@@ -1,5 +1,6 @@
-import shards { Layout, Rack, Shortage }
+import shards { Layout, Shortage }
 import ./model { Change, Pick, RackChange, Weight }
+import ./samples
 
 fn expect_as_if_placed_alone(layout: Layout, keys: [u64], copies: Int) {
   placements = layout.place_all(keys, copies)
@@ -49,7 +50,7 @@ test "so are keys whose shards were raised in many steps" (
   }
 
   if has_racks {
-    for shard in 0..10 { layout.set_rack(u32(shard), u32(shard % 4)) }
+    samples.deal_into_racks(edit layout, shard_count: 10, rack_count: 4)
   }
 
   expect_as_if_placed_alone(layout, model.random_keys(seed, 10), model.copies_for(layout, pick))
@@ -99,11 +100,7 @@ test "so are keys whose draws miss a light rack, where each rack's slots are sca
 }
 
 test "so are keys in racks with more copies than there are draws" {
-  rack_count = each(1, 3, 40)
-  layout = Layout.with_racks(
-    List.filled(70, 1),
-    List<Rack?>.filled_by(70, shard => u32(shard % rack_count)),
-  )
+  layout = samples.layout_of(List.filled(70, 1), rack_count: each(1, 3, 40))
   expect_as_if_placed_alone(layout, model.random_keys(7, 3), each(65, 70))
 }
 

@@ -1,9 +1,6 @@
 import shards { Layout }
 import splitmix
-
-fn ids_with(step: u64, count: Size, first: u64 = 0) -> List<u64> {
-  List.filled_by(count, n => first +% u64(n) *% step)
-}
+import ./samples { counting_keys }
 
 fn hashed(ids: [u64]) -> List<u64> { ids.map(id => splitmix.mix(id)) }
 
@@ -12,20 +9,20 @@ fn loads_of(keys: [u64], shard_count: Size) -> List<Size> {
 }
 
 test "ids with step 625 stay where they were, and are even once they're hashed" {
-  ids = ids_with(625, 10_000)
+  ids = counting_keys(10_000, step: 625)
   expect loads_of(ids, 4) == [1, 5001, 2505, 2493]
   expect loads_of(hashed(ids), 4).all(load => (load - 2500).abs() <= 175)
 }
 
 test "so do a million with step 28,035" {
-  ids = ids_with(28_035, 1_000_000)
+  ids = counting_keys(1_000_000, step: 28_035)
   loads = loads_of(ids, 12)
   expect loads.min() == 52_583 and loads.max() == 105_243
   expect loads_of(hashed(ids), 12).all(load => (load * 12 - 1_000_000).abs() <= 20_000)
 }
 
 test "ids that aren't hashed can all land on one shard" {
-  expect loads_of(ids_with(1_364_891, 1_000_000), 12)[0] == 1_000_000
+  expect loads_of(counting_keys(1_000_000, step: 1_364_891), 12)[0] == 1_000_000
 }
 
 type Weight = u8 where it < 10
@@ -43,7 +40,7 @@ test "first copies follow the weights for ids that count up by 1, from any numbe
   first: u64,
   weights: [Weight; 5],
 ) {
-  expect_even(ids_with(1, 4000, first), weights)
+  expect_even(counting_keys(4000, first: first), weights)
 }
 
 // A step that's too wide would wrap around, and repeat its ids.
@@ -54,5 +51,5 @@ test "and for ids with any step, once they're hashed" (
   step: Step,
   weights: [Weight; 5],
 ) {
-  expect_even(hashed(ids_with(step, 4000, first)), weights)
+  expect_even(hashed(counting_keys(4000, step, first)), weights)
 }

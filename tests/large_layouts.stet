@@ -2,7 +2,8 @@
 // weights were raised in steps, where draws run out. test/large_layouts.sh runs it.
 
 import random
-import shards { Layout, Rack, Shard }
+import shards { Layout, Shard }
+import ./samples { counting_keys, layout_of }
 
 // The machine may be busy, so a layout that seems too slow is given a few more tries.
 const tries = 5
@@ -10,15 +11,6 @@ const tries = 5
 data Times { placing: Duration = forever, planning: Duration = forever }
 
 data TooSlow { what: Text, usual: Times, slow: Times }
-
-// Shard s is in rack s mod `racks`, unless that's 0.
-fn layout_of(weights: [Int], racks: Size) -> Layout {
-  Layout.with_racks(weights, List<Rack?>.filled_by(weights.size, shard => if racks > 0 {
-    u32(shard % racks)
-  } else {
-    none
-  }))
-}
 
 // Adds a shard that's like the last, in the first's rack.
 fn grown(before: Layout) -> Layout {
@@ -66,8 +58,6 @@ fn compare(what: Str, plain: Layout, hard: Layout, keys: [u64], copies: Int, fac
   fail TooSlow { what, usual, slow }
 }
 
-fn counted(count: Size) -> List<u64> { List.filled_by(count, id => u64(id)) }
-
 fn expect_moves(before: Layout, keys: [u64], copies: Int, expected: Size) {
   count = before.plan_moves(grown(before), keys, copies, wave_limit: 1000).moves.size
   if count != expected {
@@ -76,36 +66,36 @@ fn expect_moves(before: Layout, keys: [u64], copies: Int, expected: Size) {
 }
 
 fn check_million_shards() {
-  (layout, keys) = (layout_of(List.filled(1_000_000, 1), racks: 9), counted(1_000_000))
+  (layout, keys) = (layout_of(List.filled(1_000_000, 1), rack_count: 9), counting_keys(1_000_000))
   if layout.place_all(keys, 9).shards_of(446)
       != [62599, 758106, 550087, 294092, 648186, 273756, 145418, 961868, 457183] {
     panic("key 446 stays where it was")
   }
 
   expect_moves(layout, keys, 9, 18)
-  compare("a million shards", layout_of(List.filled(1000, 1), racks: 9), layout, keys, 9, 15)
+  compare("a million shards", layout_of(List.filled(1000, 1), rack_count: 9), layout, keys, 9, 15)
 }
 
 fn check_steps(
   shard_count: Size,
-  racks: Size,
+  rack_count: Size,
   key_count: Size,
   copies: Int,
   key_1_ends_on: [Shard],
   moves: Size,
 ) {
-  var layout = layout_of(List.filled(shard_count, 0), racks)
+  var layout = layout_of(List.filled(shard_count, 0), rack_count)
   for weight in 1..=100 {
     for shard in 0..shard_count { layout.set_weight(u32(shard), weight) }
   }
 
-  keys = counted(key_count)
+  keys = counting_keys(key_count)
   if layout.place_all(keys, copies).shards_of(1).last_items(key_1_ends_on.size) != key_1_ends_on {
     panic("key 1 stays where it was")
   }
 
   expect_moves(layout, keys, copies, moves)
-  at_once = layout_of(List.filled(shard_count, 100), racks)
+  at_once = layout_of(List.filled(shard_count, 100), rack_count)
   compare("{shard_count} shards in steps", at_once, layout, keys, copies, 5)
 }
 
@@ -185,7 +175,14 @@ fn rebuilt(at_once: Layout, history: History, seed: Int) -> Layout {
 fn check_history_hardly_matters(cause: Cause, history: History, seed: Int) {
   case = drawn_case(cause, seed, 1000)
   stepped = rebuilt(case.layout, history, seed)
-  compare("{cause}, {history}", case.layout, stepped, counted(case.key_count / 4), case.copies, 8)
+  compare(
+    "{cause}, {history}",
+    case.layout,
+    stepped,
+    counting_keys(case.key_count / 4),
+    case.copies,
+    8,
+  )
 }
 
 fn main() {
@@ -197,7 +194,7 @@ fn main() {
   check_million_shards()
   check_steps(
     1000,
-    racks: 0,
+    rack_count: 0,
     key_count: 100_000,
     copies: 80,
     key_1_ends_on: [712, 875, 292, 610, 246],
@@ -205,7 +202,7 @@ fn main() {
   )
   check_steps(
     10_000,
-    racks: 14,
+    rack_count: 14,
     key_count: 1_000_000,
     copies: 14,
     key_1_ends_on: [

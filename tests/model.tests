@@ -197,6 +197,3 @@ pub fn racked_after(changes: [RackChange]) -> Layout {
   if layout.active_shards == 0 { layout.set_weight(1, 1) }
   layout
 }
-
-// The ticket's layout A.
-pub fn three_racks() -> Layout { Layout.with_racks([1, 1, 1, 1, 1, 1], [0, 0, 1, 1, 2, 2]) }

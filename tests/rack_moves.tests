@@ -1,12 +1,11 @@
 import random
 import shards { Layout, Move }
-import ./model { Pick, RackChange, three_racks }
-
-const thousand_keys = List.filled_by(1000, id => u64(id))
+import ./model { Pick, RackChange }
+import ./samples { counting_keys, three_racks_of_two }
 
 test "giving shards racks is planned like any other change" {
-  before = Layout([1, 1, 1, 1, 1, 1])
-  moves = before.plan_moves(three_racks(), thousand_keys, 3, 100).moves
+  (before, keys) = (Layout([1, 1, 1, 1, 1, 1]), counting_keys(1000))
+  moves = before.plan_moves(three_racks_of_two(), keys, 3, 100).moves
   expect moves.size == 598
   expect moves[..3] == [
     Move { key_index: 3, from: 2, to: 1 },
@@ -14,23 +13,24 @@ test "giving shards racks is planned like any other change" {
     Move { key_index: 7, from: 1, to: 3 },
   ]
 
-  expect thousand_keys.all(key => before.place(key, 3)[0] == three_racks().place(key, 3)[0])
-  expect before.plan_moves(three_racks(), thousand_keys, 1, 100).moves.is_empty()
+  expect keys.all(key => before.place(key, 3)[0] == three_racks_of_two().place(key, 3)[0])
+  expect before.plan_moves(three_racks_of_two(), keys, 1, 100).moves.is_empty()
 }
 
 test "no move crosses racks when racks that are there grow" {
-  var after = three_racks()
+  (before, keys) = (three_racks_of_two(), counting_keys(1000))
+  var after = copy before
   _ = after.add_shard(1, rack: 0)
   _ = after.add_shard(1, rack: 1)
-  plan = three_racks().plan_moves(after, thousand_keys, 3, 100)
+  plan = before.plan_moves(after, keys, 3, 100)
   expect plan.moves.size == 890 and plan.wave_count() == 9
   expect plan.moves.all(move => after.racks[move.from] == after.racks[move.to])
-  expect three_racks().place(2, 3) == [3, 0, 5] and after.place(2, 3) == [6, 5, 2]
+  expect before.place(2, 3) == [3, 0, 5] and after.place(2, 3) == [6, 5, 2]
   expect plan.moves.filter(move => move.key_index == 2)
     == [Move { key_index: 2, from: 3, to: 2 }, Move { key_index: 2, from: 0, to: 6 }]
 
   // The new layout lacks shards 6 and 7, so their racks are those in the old.
-  undoing = after.plan_moves(three_racks(), thousand_keys, 3, 100).moves
+  undoing = after.plan_moves(before, keys, 3, 100).moves
   expect undoing.size == 890 and undoing.all(move => after.racks[move.from] == after.racks[move.to])
 }
 
@@ -62,7 +62,7 @@ test "a new rack takes a copy even from keys whose first draws didn't change" {
 
 test "a drained shard counts as being in the rack that the new layout gives it" {
   after = Layout.with_racks([0, 0, 1, 1, 1, 1, 1, 1], [each(1, none), 0, 1, 1, 2, 2, 0, 1])
-  expect_model_moves(three_racks(), after, model.random_keys(2, 100), 4)
+  expect_model_moves(three_racks_of_two(), after, model.random_keys(2, 100), 4)
 }
 
 test "no rack holds more copies partway through a plan than at its start or its end" (

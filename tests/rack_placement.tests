@@ -1,5 +1,6 @@
 import shards { Layout, Shard }
-import ./model { Change, Pick, RackChange, three_racks }
+import ./model { Change, Pick, RackChange }
+import ./samples { three_racks_of_two }
 
 fn expect_on(layout: Layout, key: u64, expected: [Shard]) {
   expect layout.place(key, expected.size) == expected
@@ -8,9 +9,9 @@ fn expect_on(layout: Layout, key: u64, expected: [Shard]) {
 
 test "a key's copies go round the racks" {
   expect_on(Layout([1, 1, 1, 1, 1, 1]), 3, [3, 4, 2])
-  expect_on(three_racks(), 3, [3, 4, 1])
-  expect_on(three_racks(), 3, [3, 4, 1, 5, 0, 2])
-  expect three_racks().place(3, 7) fails :too_few_shards(_)
+  expect_on(three_racks_of_two(), 3, [3, 4, 1])
+  expect_on(three_racks_of_two(), 3, [3, 4, 1, 5, 0, 2])
+  expect three_racks_of_two().place(3, 7) fails :too_few_shards(_)
 }
 
 test "a rack that's full is passed over, and a shard without one is a rack of its own" {
@@ -27,7 +28,7 @@ test "a rack that no draw lands in still gets its copies" {
 }
 
 test "a drained rack gets nothing, before and after a restore" {
-  var layout = three_racks()
+  var layout = three_racks_of_two()
   layout.set_weight(4, 0)
   layout.set_weight(5, 0)
   expect_on(layout, 42, [2, 0, 1])

@@ -1,6 +1,6 @@
 import shards { Layout, Rack, WrongRackCount }
 import tasks
-import ./model { three_racks }
+import ./samples { five_racks_of_twenty, three_racks_of_two }
 
 test "a rack can be given, read, changed and cleared" {
   var layout = Layout.with_racks([1, 2], [u32.max_value(), none])
@@ -16,27 +16,27 @@ test "a rack can be given, read, changed and cleared" {
 }
 
 test "reweighting or draining keeps a shard's rack" {
-  var layout = three_racks()
+  var layout = three_racks_of_two()
   layout.set_weight(3, each(0, 5))
-  expect layout.racks == three_racks().racks
+  expect layout.racks == three_racks_of_two().racks
 }
 
 test "racks are restored with a layout, and an old save has none" {
-  saved = three_racks()
+  saved = three_racks_of_two()
   expect Layout.restore_with_racks(6, saved.owners, saved.racks).racks == saved.racks
   expect Layout.restore(6, saved.owners).racks == [none, none, none, none, none, none]
 }
 
 test "an unknown shard is refused, and changes nothing" {
-  var layout = three_racks()
+  var layout = three_racks_of_two()
   expect layout.set_rack(6, 1) fails :unknown_shard(6)
   expect layout.rack_of(6) fails :unknown_shard(6)
   expect layout.add_shard(-1, rack: 1) fails :negative_weight(-1)
-  expect layout.racks == three_racks().racks and layout.owners == three_racks().owners
+  expect layout.racks == three_racks_of_two().racks and layout.owners == three_racks_of_two().owners
 }
 
 test "a list of racks that isn't one for each shard is refused" {
-  racks = List<shards.Rack?>.filled(each(0, 5, 7), 1)
+  racks = List<Rack?>.filled(each(0, 5, 7), 1)
   expect Layout.with_racks([1, 1, 1, 1, 1, 1], racks) fails WrongRackCount { shards: 6, .. }
   expect Layout.restore_with_racks(6, [0, 1, 2, 3, 4, 5], racks) fails WrongRackCount {
     shards: 6,
@@ -58,8 +58,7 @@ expect Layout.restore_with_racks(1, [1], [0]) fails shards.Problem(:unknown_shar
 
 // Each is also a good save of some other layout. README.md shows how a caller can tell.
 test "a save that has lost its last owners or its racks is restored as another layout" {
-  racks = List<Rack?>.filled_by(100, shard => u32(shard % 5))
-  layout = Layout.with_racks(List.filled(100, 10), racks)
-  expect Layout.restore_with_racks(100, layout.owners[..990], racks).weights[99] == 0
+  layout = five_racks_of_twenty()
+  expect Layout.restore_with_racks(100, layout.owners[..990], layout.racks).weights[99] == 0
   expect Layout.restore(100, layout.owners).racks.all(rack => rack is none)
 }

@@ -1,13 +1,9 @@
-import shards { Layout, Rack, Shard }
+import shards { Layout, Shard }
 import ./model { Pick, RackChange }
-
-// The ticket's layout L.
-fn five_racks() -> Layout {
-  Layout.with_racks(List.filled(100, 10), List<Rack?>.filled_by(100, shard => u32(shard % 5)))
-}
+import ./samples { counting_keys, five_racks_of_twenty }
 
 fn move_count(before: Layout, after: Layout) -> Size {
-  keys = List.filled_by(1_000_000, id => u64(id))
+  keys = counting_keys(1_000_000)
   before.plan_moves(after, keys, copies: 3, wave_limit: 1000).moves.size
 }
 
@@ -35,17 +31,17 @@ test "adding a shard's like and then draining it moves just its own copies" (
 
 test "draining first takes three times the moves" {
   set_time_limit(120s)
-  var drained_first = five_racks()
+  var drained_first = five_racks_of_twenty()
   drained_first.set_weight(0, 0)
   _ = drained_first.add_shard(10, rack: 0)
-  expect move_count(five_racks(), replaced(five_racks(), 0)) == 29_535
-  expect move_count(five_racks(), drained_first) == 92_522
+  expect move_count(five_racks_of_twenty(), replaced(five_racks_of_twenty(), 0)) == 29_535
+  expect move_count(five_racks_of_twenty(), drained_first) == 92_522
 }
 
 test "halving every weight moves most of the data" {
   set_time_limit(120s)
-  var halved = five_racks()
+  var halved = five_racks_of_twenty()
   for shard in 0..100 { halved.set_weight(u32(shard), 5) }
 
-  expect move_count(five_racks(), halved) == 2_359_500
+  expect move_count(five_racks_of_twenty(), halved) == 2_359_500
 }

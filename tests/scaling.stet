@@ -3,6 +3,7 @@
 // test/scaling.sh runs it.
 
 import shards { Layout }
+import ./samples { counting_keys, layout_of }
 
 data TooSlow {
   heavy: Size,
@@ -17,17 +18,12 @@ data NoFaster { racks: Size, in_bulk: Duration, one_at_a_time: Duration }
 data WholeKeysTooSlow { wave_limit: Int, plain: Duration, whole: Duration }
 
 // Draws run out if there are many copies, or if the heavy shards leave little for the others.
-fn layout_of(heavy: Size, light: Size, racks: Size) -> Layout {
-  var layout = Layout(List.filled(heavy, 400_000) + List.filled(light, 1))
-  if racks > 0 {
-    for shard in 0..heavy + light { layout.set_rack(u32(shard), u32(shard % racks)) }
-  }
-
-  layout
+fn weights_of(heavy: Size, light: Size) -> List<Int> {
+  List.filled(heavy, 400_000) + List.filled(light, 1)
 }
 
 fn time_review(before: Layout, copies: Int) -> Duration {
-  keys = List.filled_by(200_000 / copies, id => u64(id))
+  keys = counting_keys(200_000 / copies)
   var after = copy before
   after.set_weight(5, 0)
 
@@ -44,8 +40,8 @@ fn time_review(before: Layout, copies: Int) -> Duration {
 }
 
 fn compare(heavy: Size, racks: Size, copies: Int) {
-  with_few_shards = time_review(layout_of(heavy, 200, racks), copies)
-  with_many = time_review(layout_of(heavy, 20_000, racks), copies)
+  with_few_shards = time_review(layout_of(weights_of(heavy, 200), racks), copies)
+  with_many = time_review(layout_of(weights_of(heavy, 20_000), racks), copies)
 
   // More shards take a few more hops. The rest of the allowance is for a busy machine.
   if with_many > with_few_shards * 8 + 200ms {
@@ -56,7 +52,7 @@ fn compare(heavy: Size, racks: Size, copies: Int) {
 // A review places each key once for the balance, and twice for the plan. In bulk that's several
 // times as fast even on one core, and the rest of the allowance is for a busy machine.
 fn compare_with_one_at_a_time(racks: Size) {
-  (layout, copies) = (layout_of(0, 1200, racks), 3)
+  (layout, copies) = (layout_of(List.filled(1200, 1), racks), 3)
   start = Clock.monotonic()
   for _ in 0..3 {
     for id in 0..200_000 / copies { _ = layout.place(u64(id), copies) }
@@ -69,7 +65,7 @@ fn compare_with_one_at_a_time(racks: Size) {
 
 // Plans three million moves, and reads the waves from last to first.
 fn time_waves(wave_limit: Int, whole_keys: Bool) -> Duration {
-  keys = List.filled_by(2_000_000, id => u64(id))
+  keys = counting_keys(2_000_000)
   (before, after) = (Layout(List.filled(4, 1)), Layout(List.filled(8, 1)))
 
   var best = forever

@@ -1,17 +1,18 @@
 import shards { Layout, Move, Plan, Problem, Shortage }
 import ./model { Change, Pick, RackChange }
+import ./samples { counting_keys, three_racks_of_two }
 
-// The ticket's layouts.
-fn a() -> Layout { model.three_racks() }
-
-fn b() -> Layout {
-  Layout.with_racks(List.filled(8, 1), [0, 0, 1, 1, 2, 2, 0, 1])
+// A plan for adding a shard to two of three racks.
+fn plan_in_racks(keys: [u64], wave_limit: Int, whole_keys: Bool = true) -> Plan {
+  after = Layout.with_racks(List.filled(8, 1), [0, 0, 1, 1, 2, 2, 0, 1])
+  three_racks_of_two().plan_moves(after, keys, copies: 3, wave_limit, whole_keys)
 }
 
-fn c() -> Layout { Layout(List.filled(4, 1)) }
-fn d() -> Layout { Layout(List.filled(8, 1)) }
-
-fn ids(count: Size) -> List<u64> { List.filled_by(count, id => u64(id)) }
+// A plan for going from four shards to eight, with no racks.
+fn plan_to_double(keys: [u64], copies: Int, wave_limit: Int, whole_keys: Bool = true) -> Plan {
+  Layout(List.filled(4, 1))
+    .plan_moves(Layout(List.filled(8, 1)), keys, copies, wave_limit, whole_keys)
+}
 
 fn waves_of(plan: Plan) -> List<List<Move>> {
   List.filled_by(plan.wave_count(), number => copy plan.wave(number))
@@ -20,16 +21,16 @@ fn waves_of(plan: Plan) -> List<List<Move>> {
 fn sizes_of(plan: Plan) -> List<Int> { waves_of(plan).map(wave => wave.size) }
 
 test "a wave ends early instead of splitting a key, but only if that's asked for" {
-  plan = a().plan_moves(b(), ids(10), 3, 4, whole_keys: true)
+  plan = plan_in_racks(counting_keys(10), 4)
   expect waves_of(plan).map(wave => wave.map(move => Int(move.key_index)))
     == [[0, 1, 1], [2, 2, 4, 6], [7, 7, 8, 9]]
   expect plan.wave(1)[..2]
     == [Move { key_index: 2, from: 3, to: 2 }, Move { key_index: 2, from: 0, to: 6 }]
-  expect sizes_of(a().plan_moves(b(), ids(10), 3, 4)) == [4, 4, 3]
+  expect sizes_of(plan_in_racks(counting_keys(10), 4, whole_keys: false)) == [4, 4, 3]
 }
 
 test "any wave may be a little short" {
-  plan = a().plan_moves(b(), ids(1000), 3, 100, whole_keys: true)
+  plan = plan_in_racks(counting_keys(1000), 100)
   expect sizes_of(plan) == [100, 100, 99, 99, 99, 100, 100, 99, 94]
   expect waves_of(plan).map(wave => Int(wave[0].key_index))
     == [0, 116, 219, 325, 434, 544, 658, 784, 890]
@@ -37,11 +38,11 @@ test "any wave may be a little short" {
 
 test "one wave is enough if the limit is at least the number of moves" {
   limit = each(890, Int.max_value())
-  expect sizes_of(a().plan_moves(b(), ids(1000), 3, limit, whole_keys: true)) == [890]
+  expect sizes_of(plan_in_racks(counting_keys(1000), limit)) == [890]
 }
 
 test "keys are kept whole without racks too" {
-  plan = c().plan_moves(d(), ids(10), 3, 4, whole_keys: true)
+  plan = plan_to_double(counting_keys(10), 3, 4)
   expect sizes_of(plan) == [3, 3, 4, 4, 3]
   expect plan.wave(4) == [
     Move { key_index: 9, from: 2, to: 7 },
@@ -51,47 +52,45 @@ test "keys are kept whole without racks too" {
 }
 
 test "whole keys can take more waves" {
-  plan = c().plan_moves(d(), ids(1000), 3, 10, whole_keys: true)
+  plan = plan_to_double(counting_keys(1000), 3, 10)
   expect plan.moves.size == 1491 and plan.wave_count() == 156
-  expect c().plan_moves(d(), ids(1000), 3, 10).wave_count() == 150
+  expect plan_to_double(counting_keys(1000), 3, 10, whole_keys: false).wave_count() == 150
 }
 
 test "with one copy, whole keys make no difference" {
-  plan = c().plan_moves(d(), ids(1000), 1, 100, whole_keys: each(true, false))
+  plan = plan_to_double(counting_keys(1000), 1, 100, whole_keys: each(true, false))
   expect sizes_of(plan) == [100, 100, 100, 100, 100, 10]
 }
 
 test "a key that's listed three times is three records" {
-  expect sizes_of(a().plan_moves(b(), [2, 2, 2], 3, 4, whole_keys: true)) == [4, 2]
-  expect sizes_of(a().plan_moves(b(), [2, 2, 2], 3, 3, whole_keys: true)) == [2, 2, 2]
+  expect sizes_of(plan_in_racks([2, 2, 2], 4)) == [4, 2]
+  expect sizes_of(plan_in_racks([2, 2, 2], 3)) == [2, 2, 2]
 }
 
 test "a plan with nothing to move has no waves" {
-  expect a().plan_moves(a(), ids(1000), 3, 100, whole_keys: true).wave_count() == 0
-  expect a().plan_moves(b(), [], 3, 100, whole_keys: true).wave_count() == 0
+  layout = three_racks_of_two()
+  expect layout.plan_moves(layout, counting_keys(1000), 3, 100, whole_keys: true).wave_count() == 0
+  expect plan_in_racks([], 100).wave_count() == 0
 }
 
-// From C to D, key 9 has three moves, and the keys before it have one or two.
+// Key 9 has three moves, and the keys before it have one or two.
 test "a plan is refused if any key has more moves than a wave can hold" {
   keys: List<u64> = each([9], [9, 0, 1], [0, 9, 1], [0, 1, 9])
-  expect c().plan_moves(d(), keys, 3, 2, whole_keys: true) fails :wave_limit_too_low(2)
+  expect plan_to_double(keys, 3, 2) fails :wave_limit_too_low(2)
   expect "{Problem.wave_limit_too_low(2)}"
     == "with whole keys, a wave needs room for all of a key's moves, but the limit is 2"
 }
 
 test "a limit under the number of copies is enough if every key's moves fit" {
-  expect sizes_of(c().plan_moves(d(), ids(9), 3, 2, whole_keys: true)) == [2, 1, 2, 1, 2, 2, 2, 2]
+  expect sizes_of(plan_to_double(counting_keys(9), 3, 2)) == [2, 1, 2, 1, 2, 2, 2, 2]
 }
 
 test "what's refused without whole keys is refused with them" {
-  expect c().plan_moves(d(), [], 3, 0, whole_keys: true) fails :wave_limit_too_low(0)
+  expect plan_to_double([], 3, 0) fails :wave_limit_too_low(0)
   expect "{Problem.wave_limit_too_low(0)}"
     == "a wave needs room for at least one move, but the limit is 0"
-  expect c().plan_moves(d(), [7], 0, 1, whole_keys: true) fails :no_copies
-  expect c().plan_moves(d(), [7], 5, 1, whole_keys: true) fails :too_few_shards(Shortage {
-    copies: 5,
-    active_shards: 4,
-  })
+  expect plan_to_double([7], 0, 1) fails :no_copies
+  expect plan_to_double([7], 5, 1) fails :too_few_shards(Shortage { copies: 5, active_shards: 4 })
 }
 
 // Compares the waves with the model's. Then it carries them out on a pretend cluster, and looks for
