@@ -145,3 +145,22 @@ test "each numbered rack has its shards' totals, in rising order" (
 
   expect balance.racks == expected
 }
+
+test "the balance is for the layout as it was when the keys were placed" {
+  var layout = Layout.with_racks([1, 3], [0, 1])
+  placements = layout.place_all(counting_keys(1000))
+  layout.set_weight(0, 5)
+  layout.set_rack(1, 9)
+  _ = layout.add_shard(1)
+
+  balance = placements.balance()
+  expect balance.loads == [
+    Load { weight: 1, first_copies: 253, all_copies: 253 },
+    Load { weight: 3, first_copies: 747, all_copies: 747 },
+  ]
+
+  expect balance.racks == [
+    RackLoad { rack: 0, weight: 1, first_copies: 253, all_copies: 253 },
+    RackLoad { rack: 1, weight: 3, first_copies: 747, all_copies: 747 },
+  ]
+}

@@ -1,5 +1,6 @@
-import shards { Layout, Shortage }
+import shards { Layout, Move, Shortage }
 import ./model { Change, Pick }
+import ./samples { counting_keys }
 
 // Carries the plan out on a pretend cluster, and checks each move as it's made.
 fn expect_sound_plan(before: Layout, after: Layout, keys: [u64], copies: Int, wave_limit: Int) {
@@ -124,4 +125,38 @@ test "a plan is refused if a wave could hold nothing, or either layout is too sm
   expect one.plan_moves(two, [7], 0, 1) fails :no_copies
   expect one.plan_moves(two, [7], 2, 1) fails :too_few_shards(shortage)
   expect two.plan_moves(one, [7], 2, 1) fails :too_few_shards(shortage)
+}
+
+test "giving a drained shard its weight back doesn't undo the drain" {
+  before = Layout([1, 1, 1])
+  var after = copy before
+  after.set_weight(0, 0)
+  after.set_weight(0, 1)
+  expect after.owners == [2, 1, 0]
+  moves = before.plan_moves(after, counting_keys(1000), 1, 100).moves
+  expect moves.size == 673 and moves.all(move => (move.from, move.to) is (0, 2) | (2, 0))
+}
+
+// Its keys' draws run out, the heavy shards' slots are scattered, and both calls stop for an index.
+test "a large layout with two shards that were raised in steps gives its recorded answers" {
+  set_time_limit(120s)
+  var before = Layout(List.filled(100_000, 1))
+  for _ in 0..100 {
+    for shard in [u32(0), 1] { before.set_weight(shard, before.weights[shard] + 10_000) }
+  }
+
+  keys = counting_keys(12_000)
+  expect before.place_all(keys, 5).shards_of(3) == [1, 0, 30_164, 99_886, 90_228]
+
+  var grown = copy before
+  added = grown.add_shard(1000)
+  moves = before.plan_moves(grown, keys, 5, 100).moves
+  expect moves.size == 440
+  expect moves[0] == Move { key_index: 3, from: 90_228, to: 100_000 }
+  expect moves[439] == Move { key_index: 11_956, from: 14_149, to: 14_148 }
+
+  var drained = copy grown
+  drained.set_weight(added, 0)
+  expect grown.plan_moves(drained, keys, 5, 100).moves
+    == moves.map(move => Move { ..move, from: move.to, to: move.from })
 }

@@ -1,5 +1,5 @@
 import random
-import shards { Layout, Move }
+import shards { Layout, Move, RackLoad }
 import ./model { Pick, RackChange }
 import ./samples { counting_keys, three_racks_of_two }
 
@@ -90,4 +90,29 @@ test "no rack holds more copies partway through a plan than at its start or its 
   }
 
   for i, held in holders { expect held.sorted() == now[i].sorted() }
+}
+
+test "a key's first copy can change with no move in the plan" {
+  before = samples.layout_of(List.filled(12, 1), rack_count: 3)
+  var after = copy before
+  after.set_weight(0, 2)
+  expect before.place(206, 3) == [11, 7, 0] and after.place(206, 3) == [0, 7, 11]
+  plan = before.plan_moves(after, [206], 3, 10)
+  expect plan.moves.is_empty() and plan.wave_count() == 0
+}
+
+test "a drained shard's rack shows in the balance, and changes no placement" {
+  (plain, keys) = (Layout([1000, 1, 2, 0, 1]), counting_keys(1000))
+  expect plain.place(1, 4) == [0, 4, 1, 2]
+
+  var racked = copy plain
+  racked.set_rack(3, 7)
+  expected = keys.flat_map(key => plain.place(key, 4))
+  placements = racked.place_all(keys, 4)
+  expect keys.flat_map(key => racked.place(key, 4)) == expected and placements.shards == expected
+  expect plain.plan_moves(racked, keys, 4, 10).moves.is_empty()
+  expect placements.balance().racks == [RackLoad { rack: 7 }]
+
+  racked.set_rack(3, none)
+  expect racked.place_all(keys, 4).balance().racks.is_empty()
 }
