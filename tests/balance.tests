@@ -1,5 +1,5 @@
 import shards { Layout, Load, RackLoad, Spread }
-import ./model { Change, Pick, RackChange }
+import ./generated { Pick, RackChange, WeightChange }
 import ./samples { counting_keys, three_racks_of_two }
 
 test "the figures for a small case, worked out by hand" {
@@ -22,10 +22,10 @@ test "no keys are perfectly balanced" {
   expect balance.all_copies == Spread { lowest: 1.0, highest: 1.0, deviation: 0.0 }
 }
 
-test "every copy is counted once" (changes: [Change], seed: u8, count: u8, pick: Pick) {
-  layout = model.layout_after(changes)
-  copies = model.copies_for(layout, pick)
-  keys = model.random_keys(seed, count % 40)
+test "every copy is counted once" (changes: [WeightChange], seed: u8, count: u8, pick: Pick) {
+  layout = generated.layout_after(changes)
+  copies = generated.copies_for(layout, pick)
+  keys = generated.random_keys(seed, count % 40)
   placed = keys.map(key => layout.place(key, copies))
   loads = layout.place_all(keys, copies).balance().loads
   expect loads.map(load => load.weight) == layout.weights
@@ -49,15 +49,15 @@ fn expect_spread(spread: Spread, loads: [Load], held: fn(Load) -> Size) {
 }
 
 test "the figures compare each active shard with its share" (
-  changes: [Change],
+  changes: [WeightChange],
   seed: u8,
   count: u8,
   pick: Pick,
 ) {
-  layout = model.layout_after(changes)
+  layout = generated.layout_after(changes)
   balance = layout.place_all(
-    model.random_keys(seed, 1 + count % 40),
-    model.copies_for(layout, pick),
+    generated.random_keys(seed, 1 + count % 40),
+    generated.copies_for(layout, pick),
   ).balance()
   expect_spread(balance.first_copies, balance.loads, load => load.first_copies)
   expect_spread(balance.all_copies, balance.loads, load => load.all_copies)
@@ -74,14 +74,15 @@ test "first copies follow the weights, even for keys that aren't random" {
 }
 
 test "replicas follow the weights of the other shards, even when draws run out" {
-  loads = Layout([1, each(60, 5000), 3]).place_all(model.random_keys(3, 2000), 2).balance().loads
+  loads =
+    Layout([1, each(60, 5000), 3]).place_all(generated.random_keys(3, 2000), 2).balance().loads
   share = F64(loads[2].all_copies) / F64(loads[0].all_copies + loads[2].all_copies)
   expect share.is_near(0.75, 0.03)
 }
 
 test "every copy is counted once when the count is split between cores" {
   copies = each(1, 2, 3, 4)
-  placements = Layout([3, 1, 0, 4, 2]).place_all(model.random_keys(5, 140_001 / copies), copies)
+  placements = Layout([3, 1, 0, 4, 2]).place_all(generated.random_keys(5, 140_001 / copies), copies)
   firsts = List.filled_by(placements.key_count(), i => placements.shards_of(i)[0])
   for shard, load in placements.balance().loads {
     expect load.first_copies == firsts.count(holder => holder == shard)
@@ -126,8 +127,9 @@ test "each numbered rack has its shards' totals, in rising order" (
   seed: u8,
   pick: Pick,
 ) {
-  layout = model.racked_after(changes)
-  balance = layout.place_all(model.random_keys(seed, 20), model.copies_for(layout, pick)).balance()
+  layout = generated.racked_after(changes)
+  balance =
+    layout.place_all(generated.random_keys(seed, 20), generated.copies_for(layout, pick)).balance()
   var expected = List<RackLoad>()
   for rack in [0, 1, 2, u32.max_value()] {
     loads = List

@@ -1,5 +1,6 @@
 import shards { Layout, Shortage }
-import ./model { Change, Pick, RackChange, Weight }
+import ./generated { Pick, RackChange, Weight, WeightChange }
+import ./model
 import ./samples
 
 fn expect_as_if_placed_alone(layout: Layout, keys: [u64], copies: Int) {
@@ -8,27 +9,32 @@ fn expect_as_if_placed_alone(layout: Layout, keys: [u64], copies: Int) {
   for i, key in keys { expect placements.shards_of(i) == layout.place(key, copies) }
 }
 
-test "keys in bulk go where the model says" (changes: [Change], seed: u8, count: u8, pick: Pick) {
-  layout = model.layout_after(changes)
-  copies = model.copies_for(layout, pick)
-  keys = model.random_keys(seed, count)
+test "keys in bulk go where the model says" (
+  changes: [WeightChange],
+  seed: u8,
+  count: u8,
+  pick: Pick,
+) {
+  layout = generated.layout_after(changes)
+  copies = generated.copies_for(layout, pick)
+  keys = generated.random_keys(seed, count)
   expected = keys.flat_map(key => model.place(layout.owners, key, copies))
   expect layout.place_all(keys, copies).shards == expected
 }
 
 test "keys on each side of a block's edge are placed as they would be alone" {
-  keys = model.random_keys(1, each(0, 1, 4095, 4096, 4097, 8191, 8192, 8193, 8300))
+  keys = generated.random_keys(1, each(0, 1, 4095, 4096, 4097, 8191, 8192, 8193, 8300))
   expect_as_if_placed_alone(Layout([5, 1, 0, 9, 3, 3]), keys, each(1, 3, 5))
 }
 
 test "so are keys whose draws run out" {
-  expect_as_if_placed_alone(Layout([1, 300, 2, 0, 1, 1]), model.random_keys(2, 200), each(2, 5))
+  expect_as_if_placed_alone(Layout([1, 300, 2, 0, 1, 1]), generated.random_keys(2, 200), each(2, 5))
 }
 
 test "so are keys whose draws run out where each shard's slots are scattered" {
   owners =
     List.filled_by(1500, slot => u32(if slot % 150 == 0 { 2 + slot % 4 } else { slot / 7 % 2 }))
-  expect_as_if_placed_alone(Layout.restore(6, owners), model.random_keys(4, 100), each(3, 4))
+  expect_as_if_placed_alone(Layout.restore(6, owners), generated.random_keys(4, 100), each(3, 4))
 }
 
 // The heavy shards take turns, so they have many runs, and the light ones come in among them.
@@ -53,11 +59,19 @@ test "so are keys whose shards were raised in many steps" (
     samples.deal_into_racks(edit layout, shard_count: 10, rack_count: 4)
   }
 
-  expect_as_if_placed_alone(layout, model.random_keys(seed, 10), model.copies_for(layout, pick))
+  expect_as_if_placed_alone(
+    layout,
+    generated.random_keys(seed, 10),
+    generated.copies_for(layout, pick),
+  )
 }
 
 test "so are keys with more copies than there are draws" {
-  expect_as_if_placed_alone(Layout(List.filled(70, 1)), model.random_keys(3, 35), each(64, 65, 70))
+  expect_as_if_placed_alone(
+    Layout(List.filled(70, 1)),
+    generated.random_keys(3, 35),
+    each(64, 65, 70),
+  )
 }
 
 test "so are keys with that many, where some or all of the shards were raised in steps" {
@@ -67,7 +81,7 @@ test "so are keys with that many, where some or all of the shards were raised in
     for shard in 0..raised { layout.set_weight(u32(shard), weight) }
   }
 
-  expect_as_if_placed_alone(layout, model.random_keys(8, 10), each(65, 90))
+  expect_as_if_placed_alone(layout, generated.random_keys(8, 10), each(65, 90))
 }
 
 test "so are repeated keys" {
@@ -80,28 +94,28 @@ test "keys in racks go where the model says" (
   count: u8,
   pick: Pick,
 ) {
-  layout = model.racked_after(changes)
-  copies = model.copies_for(layout, pick)
-  keys = model.random_keys(seed, count % 40)
+  layout = generated.racked_after(changes)
+  copies = generated.copies_for(layout, pick)
+  keys = generated.random_keys(seed, count % 40)
   expected = keys.flat_map(key => model.place_in_racks(layout, key, copies))
   expect layout.place_all(keys, copies).shards == expected
 }
 
 test "keys in racks are placed as they would be alone, in more than one block" {
   layout = Layout.with_racks([5, 1, 0, 9, 3, 3], [8, 8, 2, none, 0, 0])
-  expect_as_if_placed_alone(layout, model.random_keys(5, 8300), each(2, 3))
+  expect_as_if_placed_alone(layout, generated.random_keys(5, 8300), each(2, 3))
 }
 
 test "so are keys whose draws miss a light rack, where each rack's slots are scattered" {
   owners =
     List.filled_by(1500, slot => u32(if slot % 170 == 0 { 4 + slot % 3 } else { slot / 7 % 4 }))
   layout = Layout.restore_with_racks(7, owners, [0, 1, 0, 1, 2, none, 2])
-  expect_as_if_placed_alone(layout, model.random_keys(6, 60), each(3, 4, 7))
+  expect_as_if_placed_alone(layout, generated.random_keys(6, 60), each(3, 4, 7))
 }
 
 test "so are keys in racks with more copies than there are draws" {
   layout = samples.layout_of(List.filled(70, 1), rack_count: each(1, 3, 40))
-  expect_as_if_placed_alone(layout, model.random_keys(7, 3), each(65, 70))
+  expect_as_if_placed_alone(layout, generated.random_keys(7, 3), each(65, 70))
 }
 
 expect Layout([1]).place_all([], 0) fails :no_copies

@@ -1,6 +1,5 @@
-// A slow, plain version of placement, which shares no code with the package, and inputs for tests.
+// A slow, plain version of placement and plans, which shares no code with the package.
 
-import random
 import shards { Layout, Move, Rack, Shard }
 
 // The paper's own code, line for line.
@@ -54,7 +53,7 @@ pub fn free_shards(layout: Layout, chosen: [Shard]) -> List<Shard> {
     .filter(shard => layout.weights[shard] > 0 and not chosen.has(shard))
 }
 
-// `place` above is from before there were racks, and stays to show that they changed nothing else.
+// `place` above knows nothing of racks, so that it checks layouts without them a second way.
 pub fn place_in_racks(layout: Layout, key: u64, copies: Int) -> List<Shard> {
   owners = layout.owners
   var chosen: List<Shard> = [owners[jump(key, owners.size)]], draw = 1
@@ -131,69 +130,4 @@ pub fn whole_key_waves(all: [Move], key_count: Size, wave_limit: Int) -> List<Li
   }
 
   waves
-}
-
-pub fn random_keys(seed: u8, count: Size) -> List<u64> {
-  var rng = random.new(seed)
-  List.filled_by(count, _ => (u64(rng.below(1 << 32)) << 32) | u64(rng.below(1 << 32)))
-}
-
-// The heavy weight makes draws run out.
-pub table Weight | slots: Int {
-  drained        | 0
-  tiny           | 1
-  small          | 3
-  medium         | 10
-  heavy          | 700
-}
-
-pub type Pick = u8 where it < 12
-pub type Change = add(Weight) | set(Pick, Weight)
-
-pub fn apply(edit layout: Layout, changes: [Change]) {
-  for change in changes {
-    match change {
-      :add(weight) => _ = layout.add_shard(weight.slots)
-      :set(pick, weight) => layout.set_weight(u32(pick % layout.weights.size), weight.slots)
-    }
-  }
-}
-
-// Returns a layout that has been through the changes, and has at least one active shard.
-pub fn layout_after(changes: [Change]) -> Layout {
-  var layout = Layout([2, 1, 4])
-  apply(edit layout, changes)
-  if layout.active_shards == 0 { layout.set_weight(1, 1) }
-  layout
-}
-
-pub fn copies_for(layout: Layout, pick: Pick) -> Int { 1 + pick % layout.active_shards }
-
-pub type RackName = no_rack | zero | one | two | highest
-
-fn rack_named(name: RackName) -> Rack? {
-  match name {
-    :no_rack => none
-    :zero => 0
-    :one => 1
-    :two => 2
-    :highest => u32.max_value()
-  }
-}
-
-pub type RackChange = add(Weight, RackName) | set(Pick, Weight) | rack(Pick, RackName)
-
-// The same as `layout_after`, with racks.
-pub fn racked_after(changes: [RackChange]) -> Layout {
-  var layout = Layout.with_racks([2, 1, 4, 1, 3], [0, 1, 0, 1, 0])
-  for change in changes {
-    match change {
-      :add(weight, name) => _ = layout.add_shard(weight.slots, rack_named(name))
-      :set(pick, weight) => layout.set_weight(u32(pick % layout.weights.size), weight.slots)
-      :rack(pick, name) => layout.set_rack(u32(pick % layout.weights.size), rack_named(name))
-    }
-  }
-
-  if layout.active_shards == 0 { layout.set_weight(1, 1) }
-  layout
 }

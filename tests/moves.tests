@@ -1,5 +1,6 @@
 import shards { Layout, Move, Shortage }
-import ./model { Change, Pick }
+import ./generated { Pick, WeightChange }
+import ./model
 import ./samples { counting_keys }
 
 // Carries the plan out on a pretend cluster, and checks each move as it's made.
@@ -28,27 +29,27 @@ fn expect_sound_plan(before: Layout, after: Layout, keys: [u64], copies: Int, wa
 }
 
 test "a plan takes every key to its new shards, in the fewest moves" (
-  earlier: [Change],
-  changes: [Change],
+  earlier: [WeightChange],
+  changes: [WeightChange],
   seed: u8,
   pick: Pick,
   limit: u8,
 ) {
-  before = model.layout_after(earlier)
-  after = model.layout_after(earlier + changes)
-  copies = min(model.copies_for(before, pick), after.active_shards)
-  expect_sound_plan(before, after, model.random_keys(seed, 70), copies, Int(limit) + 1)
+  before = generated.layout_after(earlier)
+  after = generated.layout_after(earlier + changes)
+  copies = min(generated.copies_for(before, pick), after.active_shards)
+  expect_sound_plan(before, after, generated.random_keys(seed, 70), copies, Int(limit) + 1)
 }
 
 test "so does a plan of several blocks, whether capacity grows or shrinks" {
   before = Layout([6, 3, 5, 4])
   var after = copy before
   after.set_weight(each(u32(1), 3), each(0, 8))
-  expect_sound_plan(before, after, model.random_keys(4, 8300), each(1, 3), 500)
+  expect_sound_plan(before, after, generated.random_keys(4, 8300), each(1, 3), 500)
 }
 
 test "so does a plan between layouts that have nothing in common" {
-  keys = model.random_keys(5, 300)
+  keys = generated.random_keys(5, 300)
   expect_sound_plan(
     Layout([1, 2, 3]),
     Layout([0, 0, 0, 2, 2, 2]),
@@ -62,22 +63,22 @@ test "so does a plan for keys whose draws run out before they reach a slot that 
   before = Layout([2000, 1, 1])
   var after = copy before
   _ = after.add_shard(1)
-  keys = model.random_keys(9, 100)
+  keys = generated.random_keys(9, 100)
   expect_sound_plan(before, after, keys, 2, 10)
   expect_sound_plan(after, before, keys, 2, 10)
 }
 
 test "a plan has the model's moves, in the model's order" (
-  earlier: [Change],
-  changes: [Change],
+  earlier: [WeightChange],
+  changes: [WeightChange],
   seed: u8,
   count: u8,
   pick: Pick,
 ) {
-  before = model.layout_after(earlier)
-  after = model.layout_after(earlier + changes)
-  copies = min(model.copies_for(before, pick), after.active_shards)
-  keys = model.random_keys(seed, count)
+  before = generated.layout_after(earlier)
+  after = generated.layout_after(earlier + changes)
+  copies = min(generated.copies_for(before, pick), after.active_shards)
+  keys = generated.random_keys(seed, count)
   expected = model.moves(before.owners, after.owners, keys, copies)
   expect before.plan_moves(after, keys, copies, 10).moves == expected
 }
@@ -92,14 +93,14 @@ test "so does a plan for the capacity review's middle cluster, or for more copie
   }
 
   (count, copies) = each((4200, 3), (8, 66))
-  keys = model.random_keys(10, count)
+  keys = generated.random_keys(10, count)
   expected = model.moves(before.owners, after.owners, keys, copies)
   expect before.plan_moves(after, keys, copies, 10).moves == expected
 }
 
 test "a plan with nothing to move has no waves" {
   layout = Layout([1, 2, 3])
-  expect layout.plan_moves(layout, model.random_keys(6, 100), 2, 10).wave_count() == 0
+  expect layout.plan_moves(layout, generated.random_keys(6, 100), 2, 10).wave_count() == 0
   expect layout.plan_moves(Layout([1, 1]), [], 2, 10).wave_count() == 0
 }
 
@@ -107,7 +108,7 @@ test "a new shard with a tenth of the weight takes a tenth of the keys, and noth
   before = Layout([5, 10, 3])
   var after = copy before
   added = after.add_shard(2)
-  moves = before.plan_moves(after, model.random_keys(7, 10_000), 1, 100).moves
+  moves = before.plan_moves(after, generated.random_keys(7, 10_000), 1, 100).moves
   expect moves.all(move => move.to == added) and 900 < moves.size < 1100
 }
 
@@ -115,7 +116,7 @@ test "draining a shard with a tenth of the weight moves at most a fifth of the k
   before = Layout([2, 5, 10, 3])
   var after = copy before
   after.set_weight(0, 0)
-  expect before.plan_moves(after, model.random_keys(8, 10_000), 1, 100).moves.size < 2000
+  expect before.plan_moves(after, generated.random_keys(8, 10_000), 1, 100).moves.size < 2000
 }
 
 test "a plan is refused if a wave could hold nothing, or either layout is too small" {

@@ -1,5 +1,6 @@
 import shards { Layout, Shortage }
-import ./model { Change, Pick, Weight }
+import ./generated { Pick, Weight, WeightChange }
+import ./model
 
 // Users' data is stored by these answers, which come from a version written outside Stet.
 test "placements never change" {
@@ -18,9 +19,9 @@ expect Layout([1, 1]).place(7, 0) fails :no_copies
 expect Layout([]).place(7) fails :too_few_shards(Shortage { copies: 1, active_shards: 0 })
 expect Layout([1, 0, 1]).place(7, 3) fails :too_few_shards(Shortage { copies: 3, active_shards: 2 })
 
-test "a key goes where the model says" (changes: [Change], key: u64, pick: Pick) {
-  layout = model.layout_after(changes)
-  copies = model.copies_for(layout, pick)
+test "a key goes where the model says" (changes: [WeightChange], key: u64, pick: Pick) {
+  layout = generated.layout_after(changes)
+  copies = generated.copies_for(layout, pick)
   chosen = layout.place(key, copies)
   expect chosen == model.place(layout.owners, key, copies)
   expect chosen.all(shard => layout.weights[shard] > 0)
@@ -34,14 +35,14 @@ test "a key can be on every shard, even if there are more shards than draws" {
 }
 
 test "a first copy only moves to the shard that was added" (
-  changes: [Change],
+  changes: [WeightChange],
   weight: Weight,
   seed: u8,
 ) {
-  before = model.layout_after(changes)
+  before = generated.layout_after(changes)
   var after = copy before
   added = after.add_shard(weight.slots)
-  for key in model.random_keys(seed, 20) {
+  for key in generated.random_keys(seed, 20) {
     expect after.place(key) == before.place(key) or after.place(key) == [added]
   }
 }

@@ -1,6 +1,7 @@
 import random
 import shards { Layout, Move, RackLoad }
-import ./model { Pick, RackChange }
+import ./generated { Pick, RackChange }
+import ./model
 import ./samples { counting_keys, three_racks_of_two }
 
 test "giving shards racks is planned like any other change" {
@@ -47,9 +48,9 @@ test "a plan has the model's moves, in the model's order" (
   seed: u8,
   pick: Pick,
 ) {
-  (before, after) = (model.racked_after(earlier), model.racked_after(earlier + changes))
-  copies = min(model.copies_for(before, pick), after.active_shards)
-  expect_model_moves(before, after, model.random_keys(seed, 20), copies)
+  (before, after) = (generated.racked_after(earlier), generated.racked_after(earlier + changes))
+  copies = min(generated.copies_for(before, pick), after.active_shards)
+  expect_model_moves(before, after, generated.random_keys(seed, 20), copies)
 }
 
 // With only two racks, three draws that land in them can all be accepted.
@@ -57,12 +58,12 @@ test "a new rack takes a copy even from keys whose first draws didn't change" {
   before = Layout.with_racks([3, 3, 3, 3], [0, 0, 1, 1])
   var after = copy before
   _ = after.add_shard(1, rack: each(2, none))
-  expect_model_moves(before, after, model.random_keys(1, 100), 3)
+  expect_model_moves(before, after, generated.random_keys(1, 100), 3)
 }
 
 test "a drained shard counts as being in the rack that the new layout gives it" {
   after = Layout.with_racks([0, 0, 1, 1, 1, 1, 1, 1], [each(1, none), 0, 1, 1, 2, 2, 0, 1])
-  expect_model_moves(three_racks_of_two(), after, model.random_keys(2, 100), 4)
+  expect_model_moves(three_racks_of_two(), after, generated.random_keys(2, 100), 4)
 }
 
 test "no rack holds more copies partway through a plan than at its start or its end" (
@@ -71,9 +72,9 @@ test "no rack holds more copies partway through a plan than at its start or its 
   seed: u8,
   pick: Pick,
 ) {
-  (before, after) = (model.racked_after(earlier), model.racked_after(later))
-  copies = min(model.copies_for(before, pick), after.active_shards)
-  (keys, racks) = (model.random_keys(seed, 20), model.racks_in_plan(before, after))
+  (before, after) = (generated.racked_after(earlier), generated.racked_after(later))
+  copies = min(generated.copies_for(before, pick), after.active_shards)
+  (keys, racks) = (generated.random_keys(seed, 20), model.racks_in_plan(before, after))
   var moves = copy before.plan_moves(after, keys, copies, 1).moves, rng = random.new(seed)
   rng.shuffle(edit moves)
 

@@ -1,5 +1,6 @@
 import shards { Layout, Shard }
-import ./model { Change, Pick, RackChange }
+import ./generated { Pick, RackChange, WeightChange }
+import ./model
 import ./samples { three_racks_of_two }
 
 fn expect_on(layout: Layout, key: u64, expected: [Shard]) {
@@ -36,8 +37,8 @@ test "a drained rack gets nothing, before and after a restore" {
 }
 
 test "a key goes where the model says" (changes: [RackChange], key: u64, pick: Pick) {
-  layout = model.racked_after(changes)
-  copies = model.copies_for(layout, pick)
+  layout = generated.racked_after(changes)
+  copies = generated.copies_for(layout, pick)
   chosen = model.place_in_racks(layout, key, copies)
   for fewer in 1..=copies { expect_on(layout, key, chosen[..fewer]) }
   expect_on(
@@ -53,17 +54,17 @@ test "no rack holds two more copies than one with a free shard" (
   key: u64,
   pick: Pick,
 ) {
-  layout = model.racked_after(changes)
-  chosen = layout.place(key, model.copies_for(layout, pick))
+  layout = generated.racked_after(changes)
+  chosen = layout.place(key, generated.copies_for(layout, pick))
   for free in model.free_shards(layout, chosen) {
     limit = model.copies_in_rack(layout.racks, chosen, free) + 1
     expect chosen.all(shard => model.copies_in_rack(layout.racks, chosen, shard) <= limit)
   }
 }
 
-test "a rack for each shard is the same as none" (changes: [Change], key: u64, pick: Pick) {
-  var layout = model.layout_after(changes)
-  expected = model.place(layout.owners, key, model.copies_for(layout, pick))
+test "a rack for each shard is the same as none" (changes: [WeightChange], key: u64, pick: Pick) {
+  var layout = generated.layout_after(changes)
+  expected = model.place(layout.owners, key, generated.copies_for(layout, pick))
   for shard in 0..layout.weights.size { layout.set_rack(u32(shard), u32(shard)) }
   expect_on(layout, key, expected)
 }

@@ -1,5 +1,5 @@
 import shards { Layout, Shard }
-import ./model { Pick, RackChange }
+import ./generated { Pick, RackChange }
 import ./samples { counting_keys, five_racks_of_twenty }
 
 fn move_count(before: Layout, after: Layout) -> Size {
@@ -21,9 +21,9 @@ test "adding a shard's like and then draining it moves just its own copies" (
   which: Pick,
   pick: Pick,
 ) {
-  before = model.racked_after(changes)
-  (shard, copies) = (u32(which % before.weights.size), model.copies_for(before, pick))
-  keys = model.random_keys(seed, 40)
+  before = generated.racked_after(changes)
+  (shard, copies) = (u32(which % before.weights.size), generated.copies_for(before, pick))
+  keys = generated.random_keys(seed, 40)
   moves = before.plan_moves(replaced(before, shard), keys, copies, 10).moves
   expect moves.all(move => move.from == shard and move.to == before.weights.size)
   expect moves.size == before.place_all(keys, copies).shards.count(holder => holder == shard)

@@ -1,5 +1,6 @@
 import shards { Layout, Move, Plan, Problem, Shortage }
-import ./model { Change, Pick, RackChange }
+import ./generated { Pick, RackChange, WeightChange }
+import ./model
 import ./samples { counting_keys, three_racks_of_two }
 
 // A plan for adding a shard to two of three racks.
@@ -96,7 +97,7 @@ test "what's refused without whole keys is refused with them" {
 // Compares the waves with the model's. Then it carries them out on a pretend cluster, and looks for
 // every key at each pause, as README.md says to.
 fn expect_whole_keys(before: Layout, after: Layout, keys: [u64], pick: Pick, wave_limit: Int) {
-  copies = min(model.copies_for(before, pick), after.active_shards)
+  copies = min(generated.copies_for(before, pick), after.active_shards)
   moves = before.plan_moves(after, keys, copies, wave_limit).moves
   expected = model.whole_key_waves(moves, keys.size, wave_limit) else {
     expect before.plan_moves(
@@ -131,14 +132,14 @@ fn expect_whole_keys(before: Layout, after: Layout, keys: [u64], pick: Pick, wav
 }
 
 test "at each pause, the keys so far are on their new shards and the rest on their old" (
-  earlier: [Change],
-  later: [Change],
+  earlier: [WeightChange],
+  later: [WeightChange],
   seed: u8,
   pick: Pick,
   limit: Pick,
 ) {
-  (before, after) = (model.layout_after(earlier), model.layout_after(later))
-  expect_whole_keys(before, after, model.random_keys(seed, 30), pick, Int(limit) + 1)
+  (before, after) = (generated.layout_after(earlier), generated.layout_after(later))
+  expect_whole_keys(before, after, generated.random_keys(seed, 30), pick, Int(limit) + 1)
 }
 
 test "so are they with racks" (
@@ -148,6 +149,6 @@ test "so are they with racks" (
   pick: Pick,
   limit: Pick,
 ) {
-  (before, after) = (model.racked_after(earlier), model.racked_after(later))
-  expect_whole_keys(before, after, model.random_keys(seed, 30), pick, Int(limit) + 1)
+  (before, after) = (generated.racked_after(earlier), generated.racked_after(later))
+  expect_whole_keys(before, after, generated.random_keys(seed, 30), pick, Int(limit) + 1)
 }
