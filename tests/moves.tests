@@ -1,4 +1,5 @@
 import shards { Layout, Move, Shortage }
+import ./cluster { Cluster }
 import ./generated { Pick, WeightChange }
 import ./model
 import ./samples { counting_keys }
@@ -6,26 +7,24 @@ import ./samples { counting_keys }
 // Carries the plan out on a pretend cluster, and checks each move as it's made.
 fn expect_sound_plan(before: Layout, after: Layout, keys: [u64], copies: Int, wave_limit: Int) {
   plan = before.plan_moves(after, keys, copies, wave_limit)
-  var holders = keys.map(key => before.place(key, copies))
-  wanted = keys.map(key => after.place(key, copies))
+  var pretend = Cluster(before, keys, copies)
+  wanted = Cluster(after, keys, copies)
 
   var missing = 0
-  for i, chosen in wanted { missing += chosen.count(shard => not holders[i].has(shard)) }
+  for i, chosen in wanted.holders {
+    missing += chosen.count(shard => not pretend.holders[i].has(shard))
+  }
+
   expect plan.moves.size == missing
 
   for number in 0..plan.wave_count() {
     wave = plan.wave(number)
     expect wave.size == wave_limit
       or (number == plan.wave_count() - 1 and 0 < wave.size < wave_limit)
-    for move in wave {
-      edit held = holders[move.key_index]
-      expect not held.has(move.to)
-      at = held.find(move.from) else panic("a copy was moved from a shard that doesn't hold it")
-      held[at] = move.to
-    }
+    for move in wave { pretend.carry_out(move) }
   }
 
-  for i, held in holders { expect held.sorted() == wanted[i].sorted() }
+  expect pretend == wanted
 }
 
 test "a plan takes every key to its new shards, in the fewest moves" (

@@ -1,5 +1,6 @@
 import random
 import shards { Layout, Move, RackLoad }
+import ./cluster { Cluster }
 import ./generated { Pick, RackChange }
 import ./model
 import ./samples { counting_keys, three_racks_of_two }
@@ -78,19 +79,17 @@ test "no rack holds more copies partway through a plan than at its start or its 
   var moves = copy before.plan_moves(after, keys, copies, 1).moves, rng = random.new(seed)
   rng.shuffle(edit moves)
 
-  (was, now) =
-    (keys.map(key => before.place(key, copies)), keys.map(key => after.place(key, copies)))
-  var holders = copy was
+  (was, now) = (Cluster(before, keys, copies), Cluster(after, keys, copies))
+  var pretend = copy was
   for move in moves {
-    edit held = holders[move.key_index]
-    held[held.find(move.from) else panic("a copy was moved from a shard that doesn't hold it")] =
-      move.to
-    at_start = model.copies_in_rack(racks, was[move.key_index], move.to)
-    at_end = model.copies_in_rack(racks, now[move.key_index], move.to)
-    expect model.copies_in_rack(racks, held, move.to) <= max(at_start, at_end)
+    pretend.carry_out(move)
+    at_start = model.copies_in_rack(racks, was.holders[move.key_index], move.to)
+    at_end = model.copies_in_rack(racks, now.holders[move.key_index], move.to)
+    held = model.copies_in_rack(racks, pretend.holders[move.key_index], move.to)
+    expect held <= max(at_start, at_end)
   }
 
-  for i, held in holders { expect held.sorted() == now[i].sorted() }
+  expect pretend == now
 }
 
 test "a key's first copy can change with no move in the plan" {

@@ -1,4 +1,5 @@
 import shards { Layout, Move, Plan, Problem, Shortage }
+import ./cluster { Cluster }
 import ./generated { Pick, RackChange, WeightChange }
 import ./model
 import ./samples { counting_keys, three_racks_of_two }
@@ -113,22 +114,16 @@ fn expect_whole_keys(before: Layout, after: Layout, keys: [u64], pick: Pick, wav
   plan = before.plan_moves(after, keys, copies, wave_limit, whole_keys: true)
   expect plan.moves == moves and waves_of(plan) == expected
 
-  was = keys.map(key => before.place(key, copies).sorted())
-  now = keys.map(key => after.place(key, copies).sorted())
-  var holders = copy was
+  (was, now) = (Cluster(before, keys, copies), Cluster(after, keys, copies))
+  var pretend = copy was
   for wave in waves_of(plan) {
-    for move in wave {
-      edit held = holders[move.key_index]
-      at = held.find(move.from) else panic("a copy was moved from a shard that doesn't hold it")
-      held[at] = move.to
-      held.sort()
-    }
+    for move in wave { pretend.carry_out(move) }
 
     done = wave[wave.size - 1].key_index + 1
-    expect holders == now[..done] + was[done..]
+    expect pretend.holders == now.holders[..done] + was.holders[done..]
   }
 
-  expect holders == now
+  expect pretend == now
 }
 
 test "at each pause, the keys so far are on their new shards and the rest on their old" (
