@@ -4,13 +4,9 @@
 import random
 import shards { Layout, Shard }
 import ./samples { counting_keys, layout_of }
-
-// The machine may be busy, so a layout that seems too slow is given a few more tries.
-const tries = 5
+import ./timing
 
 data Times { placing: Duration = forever, planning: Duration = forever }
-
-data TooSlow { what: Text, usual: Times, slow: Times }
 
 // Adds a shard that's like the last, in the first's rack.
 fn grown(before: Layout) -> Layout {
@@ -43,19 +39,19 @@ fn Times.plus(self, other: Times) -> Times {
   Times { placing: @placing + other.placing, planning: @planning + other.planning }
 }
 
-fn Times.are_within(self, factor: Int, usual: Times) -> Bool {
-  @placing <= usual.placing * factor and @planning <= usual.planning * factor
+fn Times.check_within(self, factor: Int, usual: Times, what: Str) {
+  timing.compare("placing, {what}", @placing, limit: usual.placing * factor)
+  timing.compare("planning, {what}", @planning, limit: usual.planning * factor)
 }
 
-fn compare(what: Str, plain: Layout, hard: Layout, keys: [u64], copies: Int, factor: Int) {
+// Both calls take at most `factor` times as long on the hard layout as on the plain one.
+fn check_slowdown(what: Str, plain: Layout, hard: Layout, keys: [u64], copies: Int, factor: Int) {
   var usual = Times {}, slow = Times {}
-  for _ in 0..tries {
+  timing.with_retries(() => {
     usual.improve(plain, keys, copies)
     slow.improve(hard, keys, copies)
-    if slow.are_within(factor, usual) { return }
-  }
-
-  fail TooSlow { what, usual, slow }
+    slow.check_within(factor, usual, what)
+  })
 }
 
 fn expect_moves(before: Layout, keys: [u64], copies: Int, expected: Size) {
@@ -73,7 +69,14 @@ fn check_million_shards() {
   }
 
   expect_moves(layout, keys, 9, 18)
-  compare("a million shards", layout_of(List.filled(1000, 1), rack_count: 9), layout, keys, 9, 15)
+  check_slowdown(
+    "a million shards",
+    layout_of(List.filled(1000, 1), rack_count: 9),
+    layout,
+    keys,
+    9,
+    15,
+  )
 }
 
 fn check_steps(
@@ -96,7 +99,7 @@ fn check_steps(
 
   expect_moves(layout, keys, copies, moves)
   at_once = layout_of(List.filled(shard_count, 100), rack_count)
-  compare("{shard_count} shards in steps", at_once, layout, keys, copies, 5)
+  check_slowdown("{shard_count} shards in steps", at_once, layout, keys, copies, 5)
 }
 
 // The ways in which draws run out.
@@ -139,14 +142,12 @@ fn check_size_is_paid_once(cause: Cause, seed: Int) {
   // The keys repeat, since each new one misses the cache more often on a large layout.
   keys = List.filled_by(small.key_count, id => u64(id % 200))
   var usual = Times {}, few = Times {}, slow = Times {}
-  for _ in 0..tries {
+  timing.with_retries(() => {
     usual.improve(small.layout, keys, small.copies)
     few.improve(large.layout, keys[..2000], large.copies)
     slow.improve(large.layout, keys, large.copies)
-    if slow.are_within(3, usual.plus(few)) { return }
-  }
-
-  fail TooSlow { what: "{cause} with seed {seed}", usual: usual.plus(few), slow }
+    slow.check_within(3, usual.plus(few), "{cause} with seed {seed}")
+  })
 }
 
 type History = in_turn | shuffled | tenth_by_tenth | from_halfway
@@ -175,7 +176,7 @@ fn rebuilt(at_once: Layout, history: History, seed: Int) -> Layout {
 fn check_history_hardly_matters(cause: Cause, history: History, seed: Int) {
   case = drawn_case(cause, seed, 1000)
   stepped = rebuilt(case.layout, history, seed)
-  compare(
+  check_slowdown(
     "{cause}, {history}",
     case.layout,
     stepped,

@@ -4,18 +4,7 @@
 
 import shards { Layout }
 import ./samples { counting_keys, layout_of }
-
-data TooSlow {
-  heavy: Size,
-  racks: Size,
-  copies: Int,
-  with_few_shards: Duration,
-  with_many: Duration,
-}
-
-data NoFaster { racks: Size, in_bulk: Duration, one_at_a_time: Duration }
-
-data WholeKeysTooSlow { wave_limit: Int, plain: Duration, whole: Duration }
+import ./timing
 
 // Draws run out if there are many copies, or if the heavy shards leave little for the others.
 fn weights_of(heavy: Size, light: Size) -> List<Int> {
@@ -39,14 +28,13 @@ fn time_review(before: Layout, copies: Int) -> Duration {
   best
 }
 
-fn compare(heavy: Size, racks: Size, copies: Int) {
+fn compare_with_few_shards(heavy: Size, racks: Size, copies: Int) {
   with_few_shards = time_review(layout_of(weights_of(heavy, 200), racks), copies)
   with_many = time_review(layout_of(weights_of(heavy, 20_000), racks), copies)
 
   // More shards take a few more hops. The rest of the allowance is for a busy machine.
-  if with_many > with_few_shards * 8 + 200ms {
-    fail TooSlow { heavy, racks, copies, with_few_shards, with_many }
-  }
+  what = "20,000 shards and {heavy} heavy ones, in {racks} racks, with {copies} copies"
+  timing.compare(what, with_many, limit: with_few_shards * 8 + 200ms)
 }
 
 // A review places each key once for the balance, and twice for the plan. In bulk that's several
@@ -59,8 +47,7 @@ fn compare_with_one_at_a_time(racks: Size) {
   }
 
   one_at_a_time = Clock.monotonic() - start
-  in_bulk = time_review(layout, copies)
-  if in_bulk * 2 > one_at_a_time { fail NoFaster { racks, in_bulk, one_at_a_time } }
+  timing.compare("in bulk, in {racks} racks", time_review(layout, copies), limit: one_at_a_time / 2)
 }
 
 // Plans three million moves, and reads the waves from last to first.
@@ -92,7 +79,7 @@ fn time_waves(wave_limit: Int, whole_keys: Bool) -> Duration {
 fn compare_with_plain_waves(wave_limit: Int) {
   plain = time_waves(wave_limit, whole_keys: false)
   whole = time_waves(wave_limit, whole_keys: true)
-  if whole > plain * 2 + 200ms { fail WholeKeysTooSlow { wave_limit, plain, whole } }
+  timing.compare("whole keys, in waves of {wave_limit}", whole, limit: plain * 2 + 200ms)
 }
 
 fn main() {
@@ -100,10 +87,10 @@ fn main() {
   for racks in [3, 300] { compare_with_one_at_a_time(racks) }
 
   for heavy in 0..=2 {
-    for copies in [1, 3, 16, 64, 80] { compare(heavy, racks: 0, copies) }
+    for copies in [1, 3, 16, 64, 80] { compare_with_few_shards(heavy, racks: 0, copies) }
     for copies in [3, 7] {
-      compare(heavy, racks: 3, copies)
-      compare(heavy, racks: 300, copies)
+      compare_with_few_shards(heavy, racks: 3, copies)
+      compare_with_few_shards(heavy, racks: 300, copies)
     }
   }
 
