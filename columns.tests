@@ -27,7 +27,7 @@ test "a draw fills a key's first blank, unless the key is on that shard or has n
   expect chosen.interleaved() == [1, 7, blank, 1, 2, 7, 1, 2, blank, 1, 2, 3]
 }
 
-test "so does a draw that's in the next column" {
+test "a draw that's in the next column fills a key's first blank, unless the key is on that shard" {
   var chosen = columns_of([[1, blank, 7], [1, 2, 7], [1, 2, 1]])
   chosen.accept_column(2)
   expect chosen.interleaved() == [1, 7, blank, 1, 2, 7, 1, 2, blank]

@@ -63,8 +63,9 @@ test "the figures compare each active shard with its share" (
   expect_spread(balance.all_copies, balance.loads, load => load.all_copies)
 }
 
-// The lightest shard's share is 2,000 keys, so 8% is over three standard deviations.
-test "first copies follow the weights, even for keys that aren't random" {
+// The lightest shard's share is 2,000 keys, so 8% is over three standard deviations. The wider
+// steps just happen to spread well here. Others don't, as keys.tests shows.
+test "first copies follow the weights on one layout, for ids with steps of 1, 1,000, 2^32 and 2^48" {
   var layout = Layout([4, 9, 2, 7])
   layout.set_weight(1, 3)
   _ = layout.add_shard(4)

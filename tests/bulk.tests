@@ -27,18 +27,18 @@ test "keys on each side of a block's edge are placed as they would be alone" {
   expect_as_if_placed_alone(Layout([5, 1, 0, 9, 3, 3]), keys, each(1, 3, 5))
 }
 
-test "so are keys whose draws run out" {
+test "keys whose draws run out are placed as they would be alone" {
   expect_as_if_placed_alone(Layout([1, 300, 2, 0, 1, 1]), generated.random_keys(2, 200), each(2, 5))
 }
 
-test "so are keys whose draws run out where each shard's slots are scattered" {
+test "keys whose draws run out on scattered slots are placed as they would be alone" {
   owners =
     List.filled_by(1500, slot => u32(if slot % 150 == 0 { 2 + slot % 4 } else { slot / 7 % 2 }))
   expect_as_if_placed_alone(Layout.restore(6, owners), generated.random_keys(4, 100), each(3, 4))
 }
 
 // The heavy shards take turns, so they have many runs, and the light ones come in among them.
-test "so are keys whose shards were raised in many steps" (
+test "keys whose shards were raised in many steps are placed as they would be alone" (
   steps: [(Pick, Weight)],
   has_racks: Bool,
   seed: u8,
@@ -66,7 +66,7 @@ test "so are keys whose shards were raised in many steps" (
   )
 }
 
-test "so are keys with more copies than there are draws" {
+test "keys with more copies than draws are placed as they would be alone" {
   expect_as_if_placed_alone(
     Layout(List.filled(70, 1)),
     generated.random_keys(3, 35),
@@ -74,7 +74,7 @@ test "so are keys with more copies than there are draws" {
   )
 }
 
-test "so are keys with that many, where some or all of the shards were raised in steps" {
+test "keys with more copies than draws, on shards raised in steps, are placed as if alone" {
   var layout = Layout(List.filled(90, 2))
   raised = each(3, 20, 90)
   for weight in 3..=each(5, 30) {
@@ -84,7 +84,7 @@ test "so are keys with that many, where some or all of the shards were raised in
   expect_as_if_placed_alone(layout, generated.random_keys(8, 10), each(65, 90))
 }
 
-test "so are repeated keys" {
+test "repeated keys are placed as they would be alone" {
   expect_as_if_placed_alone(Layout([1, 2, 3]), List.filled(70, each(u64(0), u64.max_value())), 3)
 }
 
@@ -106,14 +106,14 @@ test "keys in racks are placed as they would be alone, in more than one block" {
   expect_as_if_placed_alone(layout, generated.random_keys(5, 8300), each(2, 3))
 }
 
-test "so are keys whose draws miss a light rack, where each rack's slots are scattered" {
+test "keys whose draws miss a light rack, on scattered slots, are placed as they would be alone" {
   owners =
     List.filled_by(1500, slot => u32(if slot % 170 == 0 { 4 + slot % 3 } else { slot / 7 % 4 }))
   layout = Layout.restore_with_racks(7, owners, [0, 1, 0, 1, 2, none, 2])
   expect_as_if_placed_alone(layout, generated.random_keys(6, 60), each(3, 4, 7))
 }
 
-test "so are keys in racks with more copies than there are draws" {
+test "keys in racks with more copies than draws are placed as they would be alone" {
   layout = samples.layout_of(List.filled(70, 1), rack_count: each(1, 3, 40))
   expect_as_if_placed_alone(layout, generated.random_keys(7, 3), each(65, 70))
 }

@@ -14,7 +14,7 @@ test "ids with step 625 stay where they were, and are even once they're hashed" 
   expect loads_of(hashed(ids), 4).all(load => (load - 2500).abs() <= 175)
 }
 
-test "so do a million with step 28,035" {
+test "a million ids with step 28,035 stay where they were, and are even once they're hashed" {
   ids = counting_keys(1_000_000, step: 28_035)
   loads = loads_of(ids, 12)
   expect loads.min() == 52_583 and loads.max() == 105_243
@@ -46,7 +46,7 @@ test "first copies follow the weights for ids that count up by 1, from any numbe
 // A step that's too wide would wrap around, and repeat its ids.
 type Step = u64 where 1 <= it <= u64.max_value() / 4000
 
-test "and for ids with any step, once they're hashed" (
+test "first copies follow the weights for ids with any step, once they're hashed" (
   first: u64,
   step: Step,
   weights: [Weight; 5],

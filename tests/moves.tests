@@ -40,14 +40,14 @@ test "a plan takes every key to its new shards, in the fewest moves" (
   expect_sound_plan(before, after, generated.random_keys(seed, 70), copies, Int(limit) + 1)
 }
 
-test "so does a plan of several blocks, whether capacity grows or shrinks" {
+test "a plan of several blocks makes just the needed moves, whether capacity grows or shrinks" {
   before = Layout([6, 3, 5, 4])
   var after = copy before
   after.set_weight(each(u32(1), 3), each(0, 8))
   expect_sound_plan(before, after, generated.random_keys(4, 8300), each(1, 3), 500)
 }
 
-test "so does a plan between layouts that have nothing in common" {
+test "a plan between layouts that have nothing in common makes just the needed moves" {
   keys = generated.random_keys(5, 300)
   expect_sound_plan(
     Layout([1, 2, 3]),
@@ -58,7 +58,7 @@ test "so does a plan between layouts that have nothing in common" {
   )
 }
 
-test "so does a plan for keys whose draws run out before they reach a slot that changed" {
+test "a plan makes just the needed moves if draws run out before they reach a slot that changed" {
   before = Layout([2000, 1, 1])
   var after = copy before
   _ = after.add_shard(1)
@@ -82,7 +82,7 @@ test "a plan has the model's moves, in the model's order" (
   expect before.plan_moves(after, keys, copies, 10).moves == expected
 }
 
-test "so does a plan for the capacity review's middle cluster, or for more copies than draws" {
+test "a plan on 200 shards has the model's moves, with three copies or more copies than draws" {
   before = Layout(List.filled_by(200, i => 4 + 4 * (i % 4)))
   var after = copy before
   if each(true, false) {

@@ -44,7 +44,7 @@ test "a list of racks that isn't one for each shard is refused" {
   }
 }
 
-test "it's refused before the layout fills the memory" {
+test "a wrong number of racks is refused before the layout fills the memory" {
   limits = tasks.Limits { memory: 64 << 20 }
   expect tasks.isolated(limits, () => Layout.with_racks([1 << 30], [])) fails WrongRackCount(_)
   expect tasks.isolated(

@@ -137,7 +137,7 @@ test "at each pause, the keys so far are on their new shards and the rest on the
   expect_whole_keys(before, after, generated.random_keys(seed, 30), pick, Int(limit) + 1)
 }
 
-test "so are they with racks" (
+test "with racks, at each pause, every key is on exactly its new shards or its old" (
   earlier: [RackChange],
   later: [RackChange],
   seed: u8,
