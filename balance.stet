@@ -193,7 +193,7 @@ inline fn count_each(shards: [Shard], copies: Int, edit first_copies: [Int], edi
     first_copies[shards[at]] += 1
     for number in 1..copies {
       invariant every shard, count in first_copies {
-        count + replicas[shard] == slots_owned(shards[..at + number], shard)
+        count + replicas[shard] == times_listed(shards[..at + number], shard)
       }
 
       replicas[shards[at + number]] += 1

@@ -137,7 +137,7 @@ inline fn most_shown(runs: [GroupRun], slot: Int) -> Int {
 fn GroupRun.end(self) -> Int { Int(@own) + @others }
 
 // How many of the slots before `slot` are in none of these groups, which mustn't overlap.
-inline fn open_before(closed: [read Group], slot: Int) -> Int {
+inline fn open_before_slot(closed: [read Group], slot: Int) -> Int {
   claim result == slot - closed.sum(group => slots_until(group.runs, slot))
 
   slot - closed.sum(group => group.slots_before(slot))

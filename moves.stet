@@ -82,7 +82,7 @@ pub fn Layout.plan_moves(
   after.check_copies(copies)
 
   moves = Change.between(self, after).moves(keys, copies, keys_in_stage)
-  proof planned_moves_are_sorted(self, after, keys, copies)
+  proof planned_moves_are_in_order(self, after, keys, copies)
   wave_edges = if whole_keys { edges_between_keys(moves, wave_limit) } else { [] }
   Plan { moves, wave_limit, whole_keys, wave_edges }
 }
@@ -104,7 +104,7 @@ fn edges_between_keys(moves: [Move], wave_limit: Int) -> List<Size> fails Proble
     left_out = moves[end].key_index
     while end > start and moves[end - 1].key_index == left_out { end -= 1 }
 
-    proof run_is_counted(moves, end, start + wave_limit)
+    proof key_has_every_move_between(moves, end, start + wave_limit)
     if end == start { fail :wave_limit_too_low(wave_limit) }
     edges.push(end)
     start = end
@@ -244,7 +244,7 @@ fn Change.add_stage(
     @planned(keys, copies, 0, edges[number + 1])
       == @planned(keys, copies, 0, edges[number]) + all_moves(batch.blocks)
   } by {
-    plans_join(self, keys, copies, 0, edges[number], edges[number + 1])
+    adjacent_key_ranges_join(self, keys, copies, 0, edges[number], edges[number + 1])
   }
 
   var bounds: List<Int> = [written], count = written
@@ -397,7 +397,14 @@ fn Change.moves_of_batch(
     }
 
     blocks.push(moves)
-    proof planned_joins(@before(), @after(), keys[..start + block.size], copies, first_key, start)
+    proof plan_splits_at_any_key(
+      @before(),
+      @after(),
+      keys[..start + block.size],
+      copies,
+      first_key,
+      start,
+    )
   }
 
   BatchMoves { blocks, keys_done: keys.size, is_finished: true }

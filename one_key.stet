@@ -1,10 +1,11 @@
-// Places one key in the plain way. This file defines where a key belongs, so an edit that changes
-// an answer would lose the data that users have already placed.
+// Places one key in the plain way, with no vectors and no index. It's proved to follow
+// placement.stet, and is kept apart from the bulk calls so that it can check them.
 
 part of shards
 
 // A draw is wasted if it lands on a shard that isn't open. Where a few shards or racks have
-// nearly all the weight, that could go on for millions of draws.
+// nearly all the weight, that could go on for millions of draws. Keys' shards depend on this limit,
+// so it mustn't change.
 const max_draws = 64
 
 // Returns the shards for a key's copies, with the first copy's shard first. Asking for more copies
@@ -112,7 +113,7 @@ fn Layout.draw_open_shard(self, key: u64, chosen: [Shard]) -> Shard {
   round = @rack_sizes.round_of(chosen.size)
   var open_count = 0
   for number, run in @runs {
-    invariant open_count == @open_before(chosen, number)
+    invariant open_count == @open_before_run(chosen, number)
 
     proof run_is_open(self, chosen, number)
     if @can_take(chosen, round, run.shard) { open_count += run.slots }
@@ -122,7 +123,7 @@ fn Layout.draw_open_shard(self, key: u64, chosen: [Shard]) -> Shard {
   var to_skip: Int = jump.slot_of(seed_of(key, max_draws + chosen.size), open_count)
   spec target = drawn_slot(key, max_draws + chosen.size, open_count)
   for number, run in @runs {
-    invariant to_skip >= 0 and to_skip == target - @open_before(chosen, number)
+    invariant to_skip >= 0 and to_skip == target - @open_before_run(chosen, number)
 
     proof run_is_open(self, chosen, number)
     if not @can_take(chosen, round, run.shard) { continue }
@@ -151,7 +152,7 @@ fn Layout.copies_in_rack(self, chosen: [Shard], shard: Shard) -> Size {
 }
 
 // The first draw uses the key itself, as the paper does. The others use SplitMix64's outputs for
-// it.
+// it. Keys' shards depend on this formula, so it mustn't change.
 inline fn seed_of(key: u64, draw: Size) -> u64 {
   var mixed = key +% u64(draw) *% 0x9e37_79b9_7f4a_7c15
   mixed = (mixed ^ (mixed >> 30)) *% 0xbf58_476d_1ce4_e5b9

@@ -1,6 +1,10 @@
-// Says where a key belongs and how it moves, in the terms that claims use. None of this is ever
-// run. It only depends on the slots' owners and the shards' racks, so a layout that's restored from
-// those places every key as before.
+// Defines where a key belongs and how it moves, so an edit that changes an answer would lose the
+// data that users have already placed. That goes for `seed_of` and `max_draws` too, which it shares
+// with the code.
+//
+// None of this is ever run, but `place` and the bulk calls are proved to follow it. It only depends
+// on the slots' owners and the shards' racks, so a layout that's restored from those places every
+// key as before.
 
 part of shards
 
@@ -123,6 +127,8 @@ pub spec fn are_in_different_racks(racks: [Rack?], chosen: [Shard]) -> Bool {
     }
   }
 }
+
+spec fn times_listed(shards: [Shard], shard: Int) -> Int { shards.count(listed => listed == shard) }
 
 spec fn all_different(chosen: [Shard]) -> Bool {
   every later in 0..chosen.size {

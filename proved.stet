@@ -318,7 +318,7 @@ pub proof fn no_key_is_half_moved_at_a_pause(
 
   if 1 <= copies <= min(before.active_shards, after.active_shards) {
     shards.planned_moves_are_needed(before, after, keys, copies, index, shard)
-    shards.planned_moves_are_sorted(before, after, keys, copies)
+    shards.planned_moves_are_in_order(before, after, keys, copies)
     shards.pause_has_all_or_none(shards.planned(before, after, keys, copies, 0), index, shard)
   }
 }

@@ -32,15 +32,19 @@ fn Layout.draw_past_racks(self, key: u64, chosen: [Shard], index: GroupIndex) ->
   proof groups_count_closed_slots(self, chosen, ids, closed)
 
   proof some_slot_is_open(self, chosen)
-  open_count = open_before(closed, @owners.size)
+  open_count = open_before_slot(closed, @owners.size)
   target = jump.slot_of(seed_of(key, max_draws + chosen.size), open_count)
   var low = 0, high: Int = @runs.size
   while high - low > 1 {
     invariant 0 <= low < high <= @runs.size
-    invariant @open_before(chosen, low) <= target < @open_before(chosen, high)
+    invariant @open_before_run(chosen, low) <= target < @open_before_run(chosen, high)
 
     middle = (low + high) / 2
-    if open_before(closed, index.starts[middle]) <= target { low = middle } else { high = middle }
+    if open_before_slot(closed, index.starts[middle]) <= target {
+      low = middle
+    } else {
+      high = middle
+    }
   }
 
   proof run_is_open(self, chosen, low)

@@ -135,7 +135,7 @@ fn Layout.search_past_groups(
     for group in closed { group.prefetch(middle) }
 
     proof groups_count_used_slots(self, chosen, closed, middle)
-    count = open_before(closed, middle)
+    count = open_before_slot(closed, middle)
     if count <= target {
       (low, before_low) = (middle, count)
     } else {

@@ -14,7 +14,7 @@ spec fn are_counts(
     and replicas.size == first_copies.size
     and every shard, count in first_copies {
       count == first_copies_on(shards, copies, keys, shard)
-        and count + replicas[shard] == slots_owned(shards[..keys * copies], shard)
+        and count + replicas[shard] == times_listed(shards[..keys * copies], shard)
     }
 }
 

@@ -28,7 +28,7 @@ spec fn Change.can_use(self, indexing: Indexings) -> Bool {
 
 spec fn Indexings.may_stop(self) -> Bool { @smaller.may_stop() or @larger.may_stop() }
 
-proof fn planned_joins(
+proof fn plan_splits_at_any_key(
   before: Layout,
   after: Layout,
   keys: [u64],
@@ -43,11 +43,18 @@ proof fn planned_joins(
       + planned(before, after, keys[middle..], copies, first_key + middle)
 
   if middle < keys.size {
-    planned_joins(before, after, keys[..keys.size - 1], copies, first_key, middle)
+    plan_splits_at_any_key(before, after, keys[..keys.size - 1], copies, first_key, middle)
   }
 }
 
-proof fn plans_join(change: Change, keys: [u64], copies: Int, start: Int, middle: Int, end: Int) {
+proof fn adjacent_key_ranges_join(
+  change: Change,
+  keys: [u64],
+  copies: Int,
+  start: Int,
+  middle: Int,
+  end: Int,
+) {
   require change.has_room_for(copies), 0 <= start <= middle <= end <= keys.size
   claim change.planned(keys, copies, start, end)
     == change.planned(keys, copies, start, middle) + change.planned(keys, copies, middle, end)
@@ -307,7 +314,7 @@ proof fn leaves_as_many_as_it_joins(was: [Shard], now: [Shard]) {
 proof fn is_there_once(shards: [Shard], shard: Shard) {
   require all_different(shards)
   decreases shards.size
-  claim slots_owned(shards, shard) == Int(shards.has(shard))
+  claim times_listed(shards, shard) == Int(shards.has(shard))
 
   if shards.size > 0 { is_there_once(shards[..shards.size - 1], shard) }
 }
@@ -407,17 +414,31 @@ pub spec fn times_joined(moves: [Move], index: Int, shard: Shard) -> Int {
   moves.count(move => move.key_index == index and move.to == shard)
 }
 
+spec fn is_in_key_order(moves: [Move]) -> Bool {
+  every later in 0..moves.size {
+    every earlier in 0..later { moves[earlier].key_index <= moves[later].key_index }
+  }
+}
+
 pub proof fn planned_moves_are_in_order(before: Layout, after: Layout, keys: [u64], copies: Int) {
   require has_slots(before.owners), has_slots(after.owners)
   decreases keys.size
 
   spec moves = planned(before, after, keys, copies, 0)
   claim every move in moves { move.key_index < keys.size }
-  claim every n in 1..moves.size { moves[n - 1].key_index <= moves[n].key_index }
+  claim is_in_key_order(moves)
 
   if keys.size > 0 {
     planned_moves_are_in_order(before, after, keys[..keys.size - 1], copies)
   }
+}
+
+// Use the lemma above. This name only stays because it's public, so a user's proof may cite it.
+pub proof fn planned_moves_are_sorted(before: Layout, after: Layout, keys: [u64], copies: Int) {
+  require has_slots(before.owners), has_slots(after.owners)
+  claim is_in_key_order(planned(before, after, keys, copies, 0))
+
+  planned_moves_are_in_order(before, after, keys, copies)
 }
 
 pub proof fn planned_moves_are_needed(
@@ -472,8 +493,8 @@ proof fn moves_are_counted(
   }
 
   decreases moves.size
-  claim times_left(moves, index, shard) == slots_owned(left, shard)
-  claim times_joined(moves, index, shard) == slots_owned(joined, shard)
+  claim times_left(moves, index, shard) == times_listed(left, shard)
+  claim times_joined(moves, index, shard) == times_listed(joined, shard)
 
   n = moves.size - 1
   if n >= 0 {
@@ -484,7 +505,7 @@ proof fn moves_are_counted(
 proof fn is_left_once(was: [Shard], now: [Shard], shard: Shard) {
   require all_different(was)
   decreases was.size
-  claim slots_owned(without(was, now), shard) == Int(was.has(shard) and not now.has(shard))
+  claim times_listed(without(was, now), shard) == Int(was.has(shard) and not now.has(shard))
 
   if was.size > 0 { is_left_once(was[..was.size - 1], now, shard) }
 }

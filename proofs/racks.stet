@@ -10,7 +10,7 @@ spec fn Layout.can_extend(self, chosen: [Shard]) -> Bool {
 }
 
 // How many slots of open shards there are before run `number`.
-spec fn Layout.open_before(self, chosen: [Shard], number: Int) -> Int {
+spec fn Layout.open_before_run(self, chosen: [Shard], number: Int) -> Int {
   require 0 <= number <= @runs.size
 
   open_among(@owners, @racks, chosen, run_start(@runs, number)).size
@@ -27,7 +27,7 @@ proof fn run_is_open(layout: Layout, chosen: [Shard], number: Int) {
   spec run = layout.runs[number]
   spec open = open_slots(layout.owners, layout.racks, chosen)
   spec (before, after) =
-    (layout.open_before(chosen, number), layout.open_before(chosen, number + 1))
+    (layout.open_before_run(chosen, number), layout.open_before_run(chosen, number + 1))
   claim after
     == before + if is_open(layout.owners, layout.racks, chosen, run.shard) { run.slots } else { 0 }
   claim after <= open.size and every at in before..after { open[at] == run.shard }

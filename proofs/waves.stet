@@ -2,25 +2,8 @@
 
 part of shards
 
-spec fn is_in_key_order(moves: [Move]) -> Bool {
-  every later in 0..moves.size {
-    every earlier in 0..later { moves[earlier].key_index <= moves[later].key_index }
-  }
-}
-
-pub proof fn planned_moves_are_sorted(before: Layout, after: Layout, keys: [u64], copies: Int) {
-  require has_slots(before.owners), has_slots(after.owners)
-  decreases keys.size
-  claim is_in_key_order(planned(before, after, keys, copies, 0))
-
-  if keys.size > 0 {
-    planned_moves_are_sorted(before, after, keys[..keys.size - 1], copies)
-    planned_moves_are_in_order(before, after, keys[..keys.size - 1], copies)
-  }
-}
-
 // If two moves are for the same key, so are those between them.
-proof fn run_is_counted(moves: [Move], first: Int, last: Int) {
+proof fn key_has_every_move_between(moves: [Move], first: Int, last: Int) {
   require is_in_key_order(moves), 0 <= first <= last < moves.size
   require moves[first].key_index == moves[last].key_index
 
