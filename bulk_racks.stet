@@ -29,7 +29,7 @@ simd fn Layout.blank_crowded(self, chosen: Columns, width: Size, edit drawn: [Sh
 
 // Does that for the n keys from `at` on.
 inline fn blank_in_row<n>(
-  rack_ids: [Int],
+  rack_ids: [RackId],
   rounds: [Int],
   chosen: Columns,
   at: Size,
@@ -46,9 +46,9 @@ inline fn blank_in_row<n>(
       }
   }
 
-  var shards = [u32(0); n], ids = [0; n]
+  var shards = [u32(0); n], drawn_racks = [0; n]
   for k in 0..n { shards[k] = drawn[k] }
-  for k in 0..n { ids[k] = rack_ids[Int(shards[k])] }
+  for k in 0..n { drawn_racks[k] = rack_ids[Int(shards[k])] }
 
   // For each key, this is the round of its next copy, less its copies in the rack that it drew.
   var leeway = [0; n]
@@ -59,14 +59,14 @@ inline fn blank_in_row<n>(
 
     column = chosen.column(number)[at..at + n]
     step = rounds[number + 1] - rounds[number]
-    var held = [u32(0); n], held_ids = [0; n]
+    var held = [u32(0); n], held_racks = [0; n]
     for k in 0..n {
       held[k] = if column[k] == blank { 0 } else { column[k] }
     }
 
-    for k in 0..n { held_ids[k] = rack_ids[Int(held[k])] }
+    for k in 0..n { held_racks[k] = rack_ids[Int(held[k])] }
     for k in 0..n {
-      leeway[k] += if column[k] == blank { 0 } else { step - Int(held_ids[k] == ids[k]) }
+      leeway[k] += if column[k] == blank { 0 } else { step - Int(held_racks[k] == drawn_racks[k]) }
     }
   }
 

@@ -3,8 +3,12 @@
 
 part of shards
 
+// A numbered rack's group goes by the rack's number, and a shard's by its `id_on_its_own`, even if
+// it's in a rack. So a RackId is also the GroupId of that rack.
+type GroupId = Int
+
 // `starts` has where each of a layout's runs starts, and then where the last one ends.
-type GroupIndex { starts: List<Int>, of_shard: List<Group>, of_rack: Map<Int, Group> }
+type GroupIndex { starts: List<Int>, of_shard: List<Group>, of_rack: Map<RackId, Group> }
 
 type Group {
   // Each of the group's runs, in order.
@@ -26,7 +30,7 @@ const window = 4
 fn Layout.index_groups(self) -> GroupIndex {
   claim @has_group_index(result)
 
-  var starts: List<Int> = [0], of_rack = Map<Int, Group>()
+  var starts: List<Int> = [0], of_rack = Map<RackId, Group>()
   var of_shard = List.filled(@weights.size, Group {})
   for number, run in @runs {
     invariant starts.size == number + 1
@@ -34,17 +38,17 @@ fn Layout.index_groups(self) -> GroupIndex {
     invariant @are_shard_groups(of_shard, run_start(@runs, number))
     invariant @are_rack_groups(of_rack, run_start(@runs, number))
 
-    (start, id) = (starts[number], @rack_ids[run.shard])
+    (start, rack) = (starts[number], @rack_ids[run.shard])
     spec (had_shards, had_racks) = (of_shard, of_rack)
     of_shard[run.shard].add(start, run.slots)
-    if id >= 0 { of_rack.get_or_insert(id, Group {}).add(start, run.slots) }
+    if rack >= 0 { of_rack.get_or_insert(rack, Group {}).add(start, run.slots) }
     prove every shard, group in of_shard {
-      @is_group(group.runs, -1 - shard, start + run.slots)
+      @is_group(group.runs, id_on_its_own(u32(shard)), start + run.slots)
     } by {
-      run_joins_group(self, had_shards[shard].runs, group.runs, -1 - shard, number)
+      run_joins_group(self, had_shards[shard].runs, group.runs, id_on_its_own(u32(shard)), number)
     }
 
-    prove every other: Int {
+    prove every other: RackId {
       if other >= 0 { @is_group(runs_in(of_rack, other), other, start + run.slots) }
     } by {
       if other >= 0 {
@@ -59,13 +63,13 @@ fn Layout.index_groups(self) -> GroupIndex {
   for edit group in of_shard { group.add_hints() }
   prove every shard, group in of_shard { group.runs == of_each_shard[shard].runs }
   for _, edit group in of_rack { group.add_hints() }
-  prove every id: Int { runs_in(of_rack, id) == runs_in(of_each_rack, id) }
+  prove every rack: RackId { runs_in(of_rack, rack) == runs_in(of_each_rack, rack) }
   GroupIndex { starts, of_shard, of_rack }
 }
 
-fn GroupIndex.group(self, id: Int) -> read Group {
-  if id < 0 { return @of_shard[-1 - id] }
-  @of_rack.get(id) else panic("a chosen shard's rack has a run")
+fn GroupIndex.group(self, group_id: GroupId) -> read Group {
+  if group_id < 0 { return @of_shard[shard_on_its_own(group_id)] }
+  @of_rack.get(group_id) else panic("a chosen shard's rack has a run")
 }
 
 fn Group.add(edit self, start: Int, slots: Size) {

@@ -18,7 +18,7 @@ pub type Layout {
   // What placing a key needs to know about `racks`, so that it needn't go through them.
   rack_sizes: RackSizes = RackSizes {},
   // The same as `racks`, in a form that SIMD lanes can compare.
-  rack_ids: List<Int> = [],
+  rack_ids: List<RackId> = [],
 } where owners.size <= max_slots
   claim @active_shards == @weights.count(weight => weight > 0)
   claim @weights.size <= u32.max_value() and every owner in @owners { owner < @weights.size }

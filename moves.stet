@@ -130,7 +130,7 @@ type Change {
   keeps_racks: Bool,
   // Each shard's rack throughout the plan. It's empty if the new layout has no racks, since no move
   // can then stay within one.
-  rack_ids: List<Int>,
+  rack_ids: List<RackId>,
 }
   claim @smaller.owners.size <= @larger.owners.size
   claim only_differ_in(@smaller.owners, @larger.owners, @first_changed, @end_changed)

@@ -4,21 +4,21 @@
 
 part of shards
 
-// The ids of some groups that have each closed shard once. A rack is closed if it has had its copy
+// Returns some groups that have each closed shard once. A rack is closed if it has had its copy
 // in this round, and otherwise just the key's own shards in it are.
-fn Layout.closed_groups(self, chosen: [Shard]) -> List<Int> {
+fn Layout.closed_groups(self, chosen: [Shard]) -> List<GroupId> {
   proved require @can_extend(chosen)
   claim @are_closed_groups(result, chosen, chosen.size)
 
   round = @rack_sizes.round_of(chosen.size)
-  var ids = List<Int>()
+  var group_ids = List<GroupId>()
   for shard in chosen {
-    ids.push_unique(
+    group_ids.push_unique(
       if @copies_in_rack(chosen, shard) > round { @rack_ids[shard] } else { id_on_its_own(shard) }
     )
   }
 
-  ids
+  group_ids
 }
 
 fn Layout.draw_past_racks(self, key: u64, chosen: [Shard], index: GroupIndex) -> Shard {
@@ -26,10 +26,10 @@ fn Layout.draw_past_racks(self, key: u64, chosen: [Shard], index: GroupIndex) ->
   claim result == last_resort(@owners, @racks, key, chosen)
 
   var closed = List<read Group>()
-  ids = @closed_groups(chosen)
-  for id in ids { closed.push(index.group(id)) }
+  group_ids = @closed_groups(chosen)
+  for group_id in group_ids { closed.push(index.group(group_id)) }
 
-  proof groups_count_closed_slots(self, chosen, ids, closed)
+  proof groups_count_closed_slots(self, chosen, group_ids, closed)
 
   proof some_slot_is_open(self, chosen)
   open_count = open_before_slot(closed, @owners.size)

@@ -79,16 +79,22 @@ fn check_rack_count(racks: [Rack?], shards: Size) fails WrongRackCount {
 
 fn Layout.has_racks(self) -> Bool { @rack_sizes.shards_with_racks > 0 }
 
-// Two shards have the same id just if they're in the same rack.
-fn id_of_rack(rack: Rack?, shard: Shard) -> Int {
+// Two shards have the same one just if they're in the same rack. It's the rack's number, or else
+// the shard's `id_on_its_own`.
+type RackId = Int
+
+fn id_of_rack(rack: Rack?, shard: Shard) -> RackId {
   if rack is some(number) { number } else { id_on_its_own(shard) }
 }
 
+// It's negative, so that it can't be taken for a rack's number.
 fn id_on_its_own(shard: Shard) -> Int { -1 - Int(shard) }
 
-spec fn are_ids_of(ids: [Int], racks: [Rack?]) -> Bool {
-  ids.size == racks.size <= u32.max_value()
-    and every shard, id in ids { id == rack_id(racks, u32(shard)) }
+fn shard_on_its_own(id: Int) -> Int { -1 - id }
+
+spec fn are_ids_of(rack_ids: [RackId], racks: [Rack?]) -> Bool {
+  rack_ids.size == racks.size <= u32.max_value()
+    and every shard, id in rack_ids { id == rack_id(racks, u32(shard)) }
 }
 
 type RackSizes {

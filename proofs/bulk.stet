@@ -136,7 +136,7 @@ proof fn what_is_passed_on(
 
 // The round of the next copy of the key at `index`, less its copies in the same rack as `shard`.
 spec fn leeway_of(
-  rack_ids: [Int],
+  rack_ids: [RackId],
   rounds: [Int],
   chosen: Columns,
   index: Int,

@@ -32,7 +32,7 @@ spec fn paired_rows(
 }
 
 spec fn are_on_their_own(racks: [Rack?], shards: [Shard]) -> Bool {
-  every shard in shards { rack_id(racks, shard) == -1 - shard }
+  every shard in shards { rack_id(racks, shard) == id_on_its_own(shard) }
 }
 
 spec fn joins_no_rack(racks: [Rack?], now: Columns) -> Bool {

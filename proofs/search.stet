@@ -8,8 +8,9 @@ spec fn Layout.marks(self, is_chosen: [Bool], chosen: [Shard]) -> Bool {
 }
 
 spec fn Layout.are_groups_of(self, groups: [read Group], chosen: [Shard]) -> Bool {
-  groups.size == chosen.size
-    and every n, shard in chosen { @is_group(groups[n].runs, -1 - shard, @owners.size) }
+  groups.size == chosen.size and every n, shard in chosen {
+    @is_group(groups[n].runs, id_on_its_own(shard), @owners.size)
+  }
 }
 
 spec fn Layout.unused_before(self, chosen: [Shard], slot: Int) -> Int {
@@ -24,7 +25,7 @@ proof fn groups_count_used_slots(layout: Layout, chosen: [Shard], groups: [read 
   claim groups.sum(group => slots_until(group.runs, slot))
     == slot - layout.unused_before(chosen, slot)
 
-  ids = chosen.map(shard => -1 - shard)
-  groups_count_closed_slots(layout, chosen, ids, groups)
+  group_ids = chosen.map(shard => id_on_its_own(shard))
+  groups_count_closed_slots(layout, chosen, group_ids, groups)
   unused_shards_are_open(layout, chosen)
 }
