@@ -15,8 +15,12 @@ part groups
 part search
 part rack_index
 part balance
-part moves
-part pairing
+part plan
+part planning/change
+part planning/stages
+part planning/batches
+part planning/blocks
+part planning/pairing
 part proofs/placement
 part proofs/racks
 part proofs/bulk

@@ -1,5 +1,5 @@
 import tasks
-import ./tests/samples { counting_keys }
+import ../tests/samples { counting_keys }
 
 // The plan's list is sized from its first moves, so these keys are made to mislead it.
 test "a plan is the same in any number of stages, wherever its moves are" {
@@ -25,15 +25,4 @@ test "a small plan fits in a small memory, even if all its moves come first" {
   })
 
   expect count == 4096
-}
-
-type Few = u8 where it < 3
-
-test "the range of changed slots is the shortest that has them all" (a: [Few], b: [Few]) {
-  smaller = a.map(shard => u32(shard))
-  larger = (b + a).map(shard => u32(shard))
-  changed = List.filled_by(smaller.size, slot => slot).filter(slot => smaller[slot] != larger[slot])
-  expected = (changed.first() else 0, (changed.last() else -1) + 1)
-  (first, end) = changed_slots(Layout.restore(3, smaller), Layout.restore(3, larger))
-  expect first == expected.0 and end == expected.1
 }
