@@ -31,6 +31,17 @@ pub fn Columns.reshape(edit self, key_count: Size, copies: Size) {
 
 pub fn Columns.column(self, number: Size) -> edit [u32] { @items.chunk(number, @key_count) }
 
+// Gives all of each key's copies the same item.
+pub fn Columns.fill_columns(edit self, items: [u32]) {
+  proved require items.size == @key_count
+  claim @has_shape(old @key_count, old @copies)
+  claim every number in 0..@copies {
+    every i, item in items { @at(number, i) == item }
+  }
+
+  for number in 0..@copies { @column(number).copy_from(items) }
+}
+
 // Returns the columns of just the keys at these indexes.
 pub fn Columns.picked(self, indexes: [u32]) -> Columns {
   claim result.has_shape(indexes.size, @copies)

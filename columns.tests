@@ -20,6 +20,12 @@ test "each key's items come out in turn, for any number of copies" {
   expect columns_of(rows).interleaved() == rows.flatten()
 }
 
+test "filling the columns gives each key its own item for every copy" {
+  var filled = columns_of([[1, 2, 3], [4, 5, 6]])
+  filled.fill_columns([7, 8])
+  expect filled.interleaved() == [7, 7, 7, 8, 8, 8]
+}
+
 test "a draw fills a key's first blank, unless the key is on that shard or has no blank" {
   var chosen = columns_of([[1, blank, blank], [1, 2, blank], [1, 2, blank], [1, 2, 3]])
   var drawn: List<u32> = [7, 7, 2, 7]

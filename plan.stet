@@ -9,6 +9,10 @@ part of shards
 // Moves one copy of the key that's at `key_index` in the list that the plan was made for.
 pub data Move { key_index: Size, from: Shard, to: Shard }
 
+// A move's `key_index` is a Size, so the proofs have to show that each index is under this. No list
+// of keys comes near it.
+const key_index_limit = Size.largest()
+
 // No move depends on another, since a key never goes to a shard that it was on, or leaves one that
 // it will be on. They're in the keys' order, so a wave is spread over the shards as its keys are.
 pub type Plan {

@@ -16,7 +16,7 @@ fn Change.moves_of_batches(
   size: Size,
 ) -> List<BatchMoves> {
   require size > 0
-  proved require @has_room_for(copies), first_key + keys.size <= 1 << 56
+  proved require @has_room_for(copies), first_key + keys.size <= key_index_limit
   claim result.size == keys.size.ceil_div(size)
   claim every number, batch in result {
     all_moves(batch.blocks) == planned(
@@ -69,7 +69,7 @@ fn Change.moves_of_batch(
   indexing: Indexings,
   take batch: BatchMoves,
 ) -> BatchMoves {
-  proved require @has_room_for(copies), first_key + keys.size <= 1 << 56, @can_use(indexing)
+  proved require @has_room_for(copies), first_key + keys.size <= key_index_limit, @can_use(indexing)
   proved require @has_found(keys, first_key, copies, batch)
   claim @has_found(keys, first_key, copies, result)
   claim result.is_finished or indexing.may_stop()

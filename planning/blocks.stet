@@ -18,7 +18,7 @@ fn Change.moves_of_block(
   edit scratch: Scratch,
 ) -> BlockMoves fails NeedsIndex {
   spec copies = chosen.copies
-  proved require @has_room_for(copies), first_key + keys.size <= 1 << 56
+  proved require @has_room_for(copies), first_key + keys.size <= key_index_limit
   proved require slots.has_shape(keys.size, min(copies, max_draws)), chosen.key_count == keys.size
   proved require @larger.are_draws(keys, slots, slots.copies),
     @larger.has_drawn(keys, chosen, slots.copies, copies)
@@ -145,12 +145,16 @@ fn moves_between(
   proved require was.key_count == indexes.size, now.has_shape(was.key_count, was.copies)
   proved require has_whole_rows(was),
     has_whole_rows(now),
-    every index in indexes { first_key + index < 1 << 56 }
+    every index in indexes { first_key + index < key_index_limit }
   claim result.listed() == moves_of_rows(was, now, first_key, indexes)
-  claim every index in result.key_indexes { result.first_key + index < 1 << 56 }
+  claim every index in result.key_indexes { result.first_key + index < key_index_limit }
 
+  // Once the shards that a key keeps are blanked, just those that it leaves or joins remain.
   spec (had, has) = (was, now)
   columns.blank_shared(edit was, edit now)
+
+  // Moves are in the keys' order, so each list is picked from columns that have been turned into a
+  // row for each key. The three lists take turns with `rows`, to save memory.
   var rows = List<u32>.filled(was.key_count * was.copies, 0)
   now.interleave(edit rows)
   joining = picks.all_but(rows, blank)
@@ -164,15 +168,11 @@ fn moves_between(
   proof unshared_are_marked(had, has, was, rows, leaving)
   spec was_rows = rows
 
-  for number in 0..was.copies {
-    invariant every done in 0..number {
-      every i, index in indexes { was.at(done, i) == index }
-    }
-
-    was.column(number).copy_from(indexes)
-  }
-
-  was.interleave(edit rows)
+  // With a key's index in place of each of its shards, `leaving` picks it once for each move. `was`
+  // has the right shape for that, and isn't needed any more.
+  var labels = take was
+  labels.fill_columns(indexes)
+  labels.interleave(edit rows)
   key_indexes = leaving.of(rows)
   proof lists_stay_in_step(had, has, first_key, indexes, leaving, was_rows, joining, now_rows, rows)
   BlockMoves { first_key, key_indexes, from, to }

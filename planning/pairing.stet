@@ -5,7 +5,7 @@ part of shards
 // Changes where the moves go, for each key that has more than one.
 fn Change.keep_within_racks(self, edit moves: BlockMoves) {
   proved require not @rack_ids.is_empty(),
-    every index in moves.key_indexes { moves.first_key + index < 1 << 56 }
+    every index in moves.key_indexes { moves.first_key + index < key_index_limit }
   claim moves.listed() == each_key_paired(@racks(), (old moves).listed())
 
   count = moves.key_indexes.size

@@ -336,7 +336,7 @@ proof fn lists_stay_in_step(
     labels.size == was_rows.size
   require has_whole_rows(was),
     has_whole_rows(now),
-    every index in indexes { first_key + index < 1 << 56 }
+    every index in indexes { first_key + index < key_index_limit }
   require marks_unshared(leaving, was_rows, was, now), marks_unshared(joining, now_rows, now, was)
   require every number in 0..was.copies {
     every i, index in indexes { labels[i * was.copies + number] == index }
@@ -351,7 +351,7 @@ proof fn lists_stay_in_step(
   claim key_indexes.size == from.size
     and to.size == from.size
     and zipped(first_key, key_indexes, from, to) == moves_of_rows(was, now, first_key, indexes)
-  claim every index in key_indexes { first_key + index < 1 << 56 }
+  claim every index in key_indexes { first_key + index < key_index_limit }
 
   if indexes.last() is some(index) {
     n = indexes.size - 1
@@ -400,7 +400,7 @@ proof fn zip_adds_key(
   require key_indexes.size == from.size,
     to.size == from.size,
     left.size == joined.size,
-    first_key + index < 1 << 56
+    first_key + index < key_index_limit
 
   claim zipped(first_key, key_indexes + left.map(_ => index), from + left, to + joined)
     == zipped(first_key, key_indexes, from, to) + moves_of_key(first_key + index, was, now)

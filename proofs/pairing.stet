@@ -149,7 +149,7 @@ proof fn next_key_is_paired(
   spec indexes = original.key_indexes
 
   require before.is_paired_until(original, racks, start), start < end <= indexes.size
-  require every index in indexes { original.first_key + index < 1 << 56 }
+  require every index in indexes { original.first_key + index < key_index_limit }
   require every n in start..end { indexes[n] == indexes[start] }
   require end == indexes.size or indexes[end] != indexes[start]
   require after.first_key == before.first_key,
