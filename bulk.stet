@@ -65,14 +65,14 @@ pub fn Layout.place_all(self, keys: [u64], copies: Int = 1) -> Placements fails 
 
   var shards = List<Shard>.filled(keys.size * copies, 0)
   size = batch_size(keys.size, copies)
-  var left =
-    List<Size>.filled_by(keys.size.ceil_div(size), number => keys.chunk_up_to(number, size).size)
-  @place_batches(keys, copies, size, Indexing.at_first(left.size), edit left, edit shards)
-  if left.any(count => count > 0) {
-    @place_batches(keys, copies, size, :shared(@index()), edit left, edit shards)
-  }
-
-  proof batches_give_rows(self, keys, copies, size, left, shards, left.size)
+  run_batches(
+    keys,
+    size,
+    () => @index(),
+    (indexing, edit keys_done) => {
+      @place_batches(keys, copies, size, indexing, edit keys_done, edit shards)
+    },
+  )
 
   placements = Placements {
     copies,
@@ -97,65 +97,70 @@ type Scratch { estimator: Estimator, seeds: List<u64> }
 
 fn Scratch.new() -> Scratch { Scratch { estimator: Estimator(), seeds: [] } }
 
-// Goes on with each batch of `size` keys. `left` says how many keys each has still to place.
+// Makes one of `run_batches`'s passes.
 fn Layout.place_batches(
   self,
   keys: [u64],
   copies: Size,
   size: Size,
-  indexing: Indexing,
-  edit left: [Size],
+  indexing: Indexing<Index>,
+  edit keys_done: [Size],
   edit shards: [Shard],
 ) {
   proved require @has_room_for(copies),
     @can_use(indexing),
-    @has_batches(keys, copies, size, left, shards)
-  claim @has_batches(keys, copies, size, left, shards)
-  claim indexing.may_stop() or every count in left { count == 0 }
+    @has_batches(keys, copies, size, keys_done, shards)
+  claim @has_batches(keys, copies, size, keys_done, shards)
+  claim indexing.may_stop() or are_all_done(keys, size, keys_done)
+  claim if are_all_done(keys, size, keys_done) { @has_rows(keys, copies, shards, keys.size) }
 
-  parallel.each_index(left.size, number => {
-    invariant every done in 0..number {
+  parallel.each_index(keys_done.size, number => {
+    invariant every earlier in 0..number {
       @has_batch(
-        part_of(keys, done, size),
+        part_of(keys, earlier, size),
         copies,
-        left[done],
-        part_of(shards, done, size * copies),
-      ) and (indexing.may_stop() or left[done] == 0)
+        keys_done[earlier],
+        part_of(shards, earlier, size * copies),
+      ) and (indexing.may_stop() or keys_done[earlier] == part_of(keys, earlier, size).size)
     }
 
-    prove keys.chunk_up_to(number, size) == part_of(keys, number, size)
+    batch = keys.chunk_up_to(number, size)
+    prove batch == part_of(keys, number, size)
     edit rows = shards.chunk_up_to(number, size * copies)
     prove rows == part_of(old shards, number, size * copies)
-    prove left[number] == (old left)[number]
+    prove keys_done[number] == (old keys_done)[number]
     prove @has_batch(
       part_of(keys, number, size),
       copies,
-      (old left)[number],
+      (old keys_done)[number],
       part_of(old shards, number, size * copies),
     )
-    left[number] =
-      @place_batch(keys.chunk_up_to(number, size), left[number], copies, indexing, edit rows)
+    keys_done[number] = @place_batch(batch, keys_done[number], copies, indexing, edit rows)
   })
+
+  proof if are_all_done(keys, size, keys_done) {
+    batches_give_rows(self, keys, copies, size, keys_done, shards, keys_done.size)
+  }
 }
 
-// Places the last `left` keys, and returns how many are still left if it stops for want of an
-// index.
+// Places the keys after the first `keys_done`, until it needs an index. Returns how many are done
+// then.
 fn Layout.place_batch(
   self,
   keys: [u64],
-  left: Size,
+  keys_done: Size,
   copies: Size,
-  indexing: Indexing,
+  indexing: Indexing<Index>,
   edit shards: [Shard],
 ) -> Size {
-  require left <= keys.size
+  require keys_done <= keys.size
   proved require @has_room_for(copies), @can_use(indexing), shards.size == keys.size * copies
-  spec began_well = @has_batch(keys, copies, left, old shards)
+  spec began_well = @has_batch(keys, copies, keys_done, old shards)
   claim if began_well { @has_batch(keys, copies, result, shards) }
-  claim indexing.may_stop() or result == 0
+  claim indexing.may_stop() or result == keys.size
 
   var scratch = Scratch(), slots = Columns(), chosen = Columns()
-  for start in keys.size - left..keys.size by block_size(copies) {
+  for start in keys_done..keys.size by block_size(copies) {
     // The keys before this block have their shards, whether from this call or an earlier one.
     invariant if began_well { @has_rows(keys, copies, shards, min(start, keys.size)) }
 
@@ -163,7 +168,7 @@ fn Layout.place_batch(
     @draw_first_slots(block, copies, edit slots, edit scratch)
     @accept_first_slots(proof_only(block), slots, copies, edit chosen)
     @draw_further(block, slots.copies, indexing, edit chosen, edit scratch) catch NeedsIndex(_) {
-      return keys.size - start
+      return start
     }
 
     chosen.interleave(edit shards[start * copies..(start + block.size) * copies])
@@ -175,7 +180,7 @@ fn Layout.place_batch(
     )
   }
 
-  0
+  keys.size
 }
 
 // Makes the draws that every key needs, which is one for each copy.
@@ -247,7 +252,7 @@ fn Layout.draw_further(
   self,
   keys: [u64],
   draw: Size,
-  indexing: Indexing,
+  indexing: Indexing<Index>,
   edit chosen: Columns,
   edit scratch: Scratch,
 ) fails NeedsIndex {

@@ -1,9 +1,4 @@
-// Decides when the bulk calls index a layout, which they need to where a key's draws run out.
-//
-// An index takes time and memory for the whole layout, and most calls need none. So a call starts
-// without one. If a batch needs one, it stops, and the call then makes a single index for all such
-// batches to go on with. That wastes a block's draws, so a small call or layout is indexed on the
-// spot.
+// Gives keys the copies that are still missing when their draws have run out.
 
 part of shards
 
@@ -13,18 +8,6 @@ type Index = compact(RunIndex) | scattered(RunIndex, GroupIndex) | racked(GroupI
 
 // It's quicker to step over a key's runs than to search, if its shards have about this many each.
 const few_runs = 4
-
-// What a block does if it needs an index.
-type Indexing = on_the_spot | only_if_quick | shared(Index)
-
-type NeedsIndex {}
-
-// A few batches run side by side, so their indexes take no longer than one would.
-fn Indexing.at_first(batch_count: Int) -> Indexing {
-  if batch_count <= 4 { :on_the_spot } else { :only_if_quick }
-}
-
-spec fn Indexing.may_stop(self) -> Bool { self is :only_if_quick }
 
 fn Layout.index(self) -> Index {
   claim @has_index(result)
@@ -42,29 +25,6 @@ spec fn Layout.has_index(self, index: Index) -> Bool {
       not @has_racks() and @is_indexed_by(runs) and @has_group_index(groups)
     :racked(groups) => @has_group_index(groups)
   }
-}
-
-spec fn Layout.can_use(self, indexing: Indexing) -> Bool {
-  if indexing is :shared(index) { @has_index(index) } else { true }
-}
-
-// Says whether an index takes about as long as the draws that would be wasted by stopping, or less.
-fn Layout.is_quick_to_index(self, waiting_keys: Size) -> Bool {
-  max(@runs.size, @weights.size) / 32 <= 1024 + waiting_keys
-}
-
-// Gives the keys the copies that are still missing when their draws have run out.
-fn Layout.top_up(self, keys: [u64], indexing: Indexing, edit chosen: Columns) fails NeedsIndex {
-  proved require @has_room_for(chosen.copies), chosen.key_count == keys.size, @can_use(indexing)
-  proved require @has_drawn(keys, chosen, max_draws, chosen.copies)
-  claim succeeds or indexing.may_stop()
-  claim if succeeds {
-    chosen.has_shape(keys.size, old chosen.copies) and @has_placed(keys, chosen)
-  }
-
-  if indexing is :shared(index) { return @top_up_by(index, keys, edit chosen) }
-  if indexing is :only_if_quick and not @is_quick_to_index(keys.size) { fail NeedsIndex {} }
-  @top_up_by(@index(), keys, edit chosen)
 }
 
 fn Layout.top_up_by(self, index: Index, keys: [u64], edit chosen: Columns) {

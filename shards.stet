@@ -9,6 +9,7 @@ part placement
 part one_key
 part bulk
 part bulk_racks
+part indexing
 part index
 part run_index
 part groups

@@ -2,24 +2,45 @@
 
 part of shards
 
-// The moves of a batch's first `keys_done` keys.
-type BatchMoves { blocks: List<BlockMoves> = [], keys_done: Size = 0, is_finished: Bool = false }
+// What a plan's batches share, if any of them stops for an index.
+type ChangeIndex { smaller: Index, larger: Index }
 
-type Indexings { smaller: Indexing, larger: Indexing }
+fn Change.index(self) -> ChangeIndex {
+  claim @smaller.has_index(result.smaller) and @larger.has_index(result.larger)
 
-// Finds the moves of each batch of `size` keys.
+  (smaller, larger) = parallel.both_complete(() => @smaller.index(), () => @larger.index())
+  ChangeIndex { smaller, larger }
+}
+
+fn indexing_of_smaller(indexing: Indexing<ChangeIndex>) -> Indexing<Index> {
+  match indexing {
+    :on_the_spot => :on_the_spot
+    :only_if_quick => :only_if_quick
+    :shared(both) => :shared(both.smaller)
+  }
+}
+
+fn indexing_of_larger(indexing: Indexing<ChangeIndex>) -> Indexing<Index> {
+  match indexing {
+    :on_the_spot => :on_the_spot
+    :only_if_quick => :only_if_quick
+    :shared(both) => :shared(both.larger)
+  }
+}
+
+// Finds the moves of each batch of `size` keys, a block at a time.
 fn Change.moves_of_batches(
   self,
   keys: [u64],
   first_key: Size,
   copies: Size,
   size: Size,
-) -> List<BatchMoves> {
+) -> List<List<BlockMoves>> {
   require size > 0
   proved require @has_room_for(copies), first_key + keys.size <= key_index_limit
   claim result.size == keys.size.ceil_div(size)
   claim every number, batch in result {
-    all_moves(batch.blocks) == planned(
+    all_moves(batch) == planned(
       @before(),
       @after(),
       part_of(keys, number, size),
@@ -28,54 +49,64 @@ fn Change.moves_of_batches(
     )
   }
 
-  count = keys.size.ceil_div(size)
-  at_first = Indexings { smaller: Indexing.at_first(count), larger: Indexing.at_first(count) }
-  var found = parallel.filled_by(count, number => {
-    @moves_of_batch(
-      keys.chunk_up_to(number, size),
-      first_key + number * size,
-      copies,
-      at_first,
-      BatchMoves {},
-    )
-  })
-
-  if found.all(batch => batch.is_finished) { return found }
-  (smaller, larger) = parallel.both_complete(() => @smaller.index(), () => @larger.index())
-  shared = Indexings { smaller: :shared(smaller), larger: :shared(larger) }
-  found.parallel_each((number, edit batch) => {
-    earlier = replace(edit batch, BatchMoves {})
-    batch = @moves_of_batch(
-      keys.chunk_up_to(number, size),
-      first_key + number * size,
-      copies,
-      shared,
-      earlier,
-    )
-  })
+  var found = List.filled(keys.size.ceil_div(size), List<BlockMoves>())
+  run_batches(
+    keys,
+    size,
+    () => @index(),
+    (indexing, edit keys_done) => {
+      @plan_batches(keys, first_key, copies, size, indexing, edit keys_done, edit found)
+    },
+  )
 
   found
 }
 
-// Goes on from where `batch` got to, until it's finished or needs an index.
-//
-// A draw that lands in a slot that both layouts have lands in the same one if there are fewer
-// slots. So every key makes its first draws in the larger layout, and most need no more than that.
-fn Change.moves_of_batch(
+// Makes one of `run_batches`'s passes.
+fn Change.plan_batches(
   self,
   keys: [u64],
   first_key: Size,
   copies: Size,
-  indexing: Indexings,
-  take batch: BatchMoves,
-) -> BatchMoves {
+  size: Size,
+  indexing: Indexing<ChangeIndex>,
+  edit keys_done: [Size],
+  edit found: [List<BlockMoves>],
+) {
   proved require @has_room_for(copies), first_key + keys.size <= key_index_limit, @can_use(indexing)
-  proved require @has_found(keys, first_key, copies, batch)
-  claim @has_found(keys, first_key, copies, result)
-  claim result.is_finished or indexing.may_stop()
+  proved require @has_batches(keys, first_key, copies, size, keys_done, found)
+  claim @has_batches(keys, first_key, copies, size, keys_done, found)
+  claim indexing.may_stop() or are_all_done(keys, size, keys_done)
 
-  var blocks = take batch.blocks, scratch = Scratch(), slots = Columns(), chosen = Columns()
-  for start in batch.keys_done..keys.size by block_size(copies) {
+  parallel.each_index(keys_done.size, number => {
+    (batch, first) = (keys.chunk_up_to(number, size), first_key + number * size)
+    prove batch == part_of(keys, number, size)
+    keys_done[number] =
+      @plan_batch(batch, keys_done[number], first, copies, indexing, edit found[number])
+  })
+}
+
+// Adds the moves of the keys after the first `keys_done`, until it needs an index. Returns how many
+// keys are done then.
+//
+// A draw that lands in a slot that both layouts have lands in the same one if there are fewer
+// slots. So every key makes its first draws in the larger layout, and most need no more than that.
+fn Change.plan_batch(
+  self,
+  keys: [u64],
+  keys_done: Size,
+  first_key: Size,
+  copies: Size,
+  indexing: Indexing<ChangeIndex>,
+  edit blocks: List<BlockMoves>,
+) -> Size {
+  proved require @has_room_for(copies), first_key + keys.size <= key_index_limit, @can_use(indexing)
+  proved require @has_batch(keys, first_key, copies, keys_done, blocks)
+  claim @has_batch(keys, first_key, copies, result, blocks)
+  claim indexing.may_stop() or result == keys.size
+
+  var scratch = Scratch(), slots = Columns(), chosen = Columns()
+  for start in keys_done..keys.size by block_size(copies) {
     invariant all_moves(blocks)
       == planned(@before(), @after(), keys[..min(start, keys.size)], copies, first_key)
 
@@ -90,7 +121,7 @@ fn Change.moves_of_batch(
       indexing,
       edit scratch,
     ) catch NeedsIndex(_) {
-      return BatchMoves { blocks, keys_done: start }
+      return start
     }
 
     blocks.push(moves)
@@ -104,5 +135,5 @@ fn Change.moves_of_batch(
     )
   }
 
-  BatchMoves { blocks, keys_done: keys.size, is_finished: true }
+  keys.size
 }

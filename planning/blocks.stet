@@ -14,7 +14,7 @@ fn Change.moves_of_block(
   first_key: Size,
   slots: Columns,
   chosen: Columns,
-  indexing: Indexings,
+  indexing: Indexing<ChangeIndex>,
   edit scratch: Scratch,
 ) -> BlockMoves fails NeedsIndex {
   spec copies = chosen.copies
@@ -39,12 +39,18 @@ fn Change.moves_of_block(
 
   suspects = picks.picked(keys, indexes)
   var in_larger = chosen.picked(indexes)
-  @larger.draw_further(suspects, slots.copies, indexing.larger, edit in_larger, edit scratch)
+  @larger.draw_further(
+    suspects,
+    slots.copies,
+    indexing_of_larger(indexing),
+    edit in_larger,
+    edit scratch,
+  )
   in_smaller = @place_in_smaller(
     suspects,
     slots.picked(indexes),
     chosen.copies,
-    indexing.smaller,
+    indexing_of_smaller(indexing),
     edit scratch,
   )
   proof rows_are_placements(@larger, suspects, in_larger)
@@ -97,7 +103,7 @@ fn Change.place_in_smaller(
   keys: [u64],
   take slots: Columns,
   copies: Size,
-  indexing: Indexing,
+  indexing: Indexing<Index>,
   edit scratch: Scratch,
 ) -> Columns fails NeedsIndex {
   proved require @has_room_for(copies), slots.has_shape(keys.size, min(copies, max_draws))

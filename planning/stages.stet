@@ -48,12 +48,12 @@ fn Change.add_stage(
 
   spec edges = batch_edges(start, end, size)
   prove every number, batch in found {
-    all_moves(batch.blocks) == @planned(keys, copies, edges[number], edges[number + 1])
+    all_moves(batch) == @planned(keys, copies, edges[number], edges[number + 1])
   }
 
   prove every number, batch in found {
     @planned(keys, copies, 0, edges[number + 1])
-      == @planned(keys, copies, 0, edges[number]) + all_moves(batch.blocks)
+      == @planned(keys, copies, 0, edges[number]) + all_moves(batch)
   } by {
     adjacent_key_ranges_join(self, keys, copies, 0, edges[number], edges[number + 1])
   }
@@ -63,7 +63,7 @@ fn Change.add_stage(
     invariant bounds.size == number + 1 and bounds[number] == count and written <= count
     invariant every n, bound in bounds { bound == @planned(keys, copies, 0, edges[n]).size }
 
-    count += batch.blocks.sum(block => block.from.size)
+    count += batch.sum(block => block.from.size)
     bounds.push(count)
   }
 
@@ -72,7 +72,7 @@ fn Change.add_stage(
     invariant 0 <= bounds[number] <= moves.size
       and moves[..bounds[number]] == @planned(keys, copies, 0, edges[number])
 
-    write_moves(found[number].blocks, edit part)
+    write_moves(found[number], edit part)
   })
 
   count

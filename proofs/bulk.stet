@@ -67,13 +67,13 @@ spec fn Layout.has_rows(self, keys: [u64], copies: Int, shards: [Shard], count: 
   }
 }
 
-// All but the last `left` keys of a batch have their shards.
-spec fn Layout.has_batch(self, keys: [u64], copies: Int, left: Int, shards: [Shard]) -> Bool {
+// The first `keys_done` keys of a batch have their shards.
+spec fn Layout.has_batch(self, keys: [u64], copies: Int, keys_done: Int, shards: [Shard]) -> Bool {
   opaque
 
-  0 <= left <= keys.size
+  0 <= keys_done <= keys.size
     and shards.size == keys.size * copies
-    and @has_rows(keys, copies, shards, keys.size - left)
+    and @has_rows(keys, copies, shards, keys_done)
 }
 
 spec fn Layout.has_batches(
@@ -81,16 +81,20 @@ spec fn Layout.has_batches(
   keys: [u64],
   copies: Int,
   size: Int,
-  left: [Size],
+  keys_done: [Size],
   shards: [Shard],
 ) -> Bool {
   size > 0
     and copies > 0
     and shards.size == keys.size * copies
-    and left.size == (keys.size + size - 1) / size
-    and every number, count in left {
+    and keys_done.size == (keys.size + size - 1) / size
+    and every number, count in keys_done {
       @has_batch(part_of(keys, number, size), copies, count, part_of(shards, number, size * copies))
     }
+}
+
+spec fn are_all_done(keys: [u64], size: Int, keys_done: [Size]) -> Bool {
+  every number, done in keys_done { done == part_of(keys, number, size).size }
 }
 
 spec fn part_of<T: Exact>(items: [T], number: Int, size: Int) -> [T] {
@@ -103,17 +107,17 @@ proof fn batches_give_rows(
   keys: [u64],
   copies: Int,
   size: Int,
-  left: [Size],
+  keys_done: [Size],
   shards: [Shard],
   count: Int,
 ) {
-  require has_slots(layout.owners), layout.has_batches(keys, copies, size, left, shards)
-  require 0 <= count <= left.size, every waiting in left { waiting == 0 }
+  require has_slots(layout.owners), layout.has_batches(keys, copies, size, keys_done, shards)
+  require 0 <= count <= keys_done.size, are_all_done(keys, size, keys_done)
   decreases count
   claim layout.has_rows(keys, copies, shards, min(count * size, keys.size))
 
   if count > 0 {
-    batches_give_rows(layout, keys, copies, size, left, shards, count - 1)
+    batches_give_rows(layout, keys, copies, size, keys_done, shards, count - 1)
     (batch, rows) = (part_of(keys, count - 1, size), part_of(shards, count - 1, size * copies))
     prove layout.has_rows(batch, copies, rows, batch.size)
   }

@@ -8,25 +8,50 @@ spec fn Change.planned(self, keys: [u64], copies: Int, start: Int, end: Int) -> 
   planned(@before(), @after(), keys[start..end], copies, start)
 }
 
-spec fn Change.has_found(
+// These blocks have the moves of a batch's first `keys_done` keys.
+spec fn Change.has_batch(
   self,
   keys: [u64],
   first_key: Int,
   copies: Int,
-  batch: BatchMoves,
+  keys_done: Int,
+  blocks: [BlockMoves],
 ) -> Bool {
   @has_room_for(copies)
-    and batch.keys_done <= keys.size
-    and (batch.keys_done == keys.size or not batch.is_finished)
-    and all_moves(batch.blocks)
-      == planned(@before(), @after(), keys[..batch.keys_done], copies, first_key)
+    and 0 <= keys_done <= keys.size
+    and all_moves(blocks) == planned(@before(), @after(), keys[..keys_done], copies, first_key)
 }
 
-spec fn Change.can_use(self, indexing: Indexings) -> Bool {
-  @smaller.can_use(indexing.smaller) and @larger.can_use(indexing.larger)
+spec fn Change.has_batches(
+  self,
+  keys: [u64],
+  first_key: Int,
+  copies: Int,
+  size: Int,
+  keys_done: [Size],
+  found: [List<BlockMoves>],
+) -> Bool {
+  size > 0
+    and keys_done.size == (keys.size + size - 1) / size
+    and found.size == keys_done.size
+    and every number, done in keys_done {
+      @has_batch(
+        part_of(keys, number, size),
+        first_key + number * size,
+        copies,
+        done,
+        found[number],
+      )
+    }
 }
 
-spec fn Indexings.may_stop(self) -> Bool { @smaller.may_stop() or @larger.may_stop() }
+spec fn Change.can_use(self, indexing: Indexing<ChangeIndex>) -> Bool {
+  if indexing is :shared(both) {
+    @smaller.has_index(both.smaller) and @larger.has_index(both.larger)
+  } else {
+    true
+  }
+}
 
 proof fn plan_splits_at_any_key(
   before: Layout,

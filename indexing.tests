@@ -13,7 +13,7 @@ fn slow_to_index(has_racks: Bool) -> Layout {
 
 fn needs_index(layout: Layout, key: u64) -> Bool {
   var shards = [u32(0); 5]
-  layout.place_batch([key], 1, 5, :only_if_quick, edit shards) > 0
+  layout.place_batch([key], 0, 5, :only_if_quick, edit shards) == 0
 }
 
 // Whole blocks that need no index come before and after a few keys that do.
@@ -27,9 +27,10 @@ test "a batch stops at the first block that needs an index, and goes on from the
   layout = slow_to_index(each(false, true))
   keys = keys_for(layout)
   var shards = List<Shard>.filled(keys.size * 5, 0)
-  left = layout.place_batch(keys, keys.size, 5, :only_if_quick, edit shards)
-  expect left == keys.size - block_size(5)
-  expect layout.place_batch(keys, left, 5, :shared(layout.index()), edit shards) == 0
+  keys_done = layout.place_batch(keys, 0, 5, :only_if_quick, edit shards)
+  expect keys_done == block_size(5)
+  index = layout.index()
+  expect layout.place_batch(keys, keys_done, 5, :shared(index), edit shards) == keys.size
   expect shards == keys.flat_map(key => layout.place(key, 5))
   expect layout.place_all(keys, 5).shards == shards
 }
@@ -51,6 +52,6 @@ test "a plan that stops for an index has each key's own moves, whichever layout 
   longer = keys + keys + keys[..block_size(5)]
   batch = Change.between(hard, other).moves_of_batches(longer, 0, 5, 2 * block_size(5))[0]
   var moves = List.filled(2 * block_size(5), expected[0])
-  write_moves(batch.blocks, edit moves)
+  write_moves(batch, edit moves)
   expect moves == expected[..moves.size]
 }
