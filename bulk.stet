@@ -349,7 +349,10 @@ fn Layout.draw_unused_shards(
 
       proof next_copy(self, key, copies, number)
       edit shard = chosen.column(number)[i]
-      if shard == blank { shard = @draw_past_runs(key, shards[..number], taken, index) }
+      if shard == blank {
+        shard = @draw_by_stepping(key, shards[..number], taken, index)
+      }
+
       shards[number] = shard
       if most_runs is some(most) and taken.size + index.of_shard[shard].size > most { break }
       @take_runs(shards[..number + 1], edit taken, index)

@@ -101,7 +101,7 @@ fn Layout.draw_open_shards(self, keys: [u64], index: GroupIndex, edit chosen: Co
 
       proof next_copy(self, key, copies, number)
       edit shard = chosen.column(number)[i]
-      if shard == blank { shard = @draw_past_racks(key, shards[..number], index) }
+      if shard == blank { shard = @draw_by_bisecting(key, shards[..number], index) }
       shards[number] = shard
     }
   }

@@ -10,11 +10,11 @@ part one_key
 part bulk
 part bulk_racks
 part indexing
-part index
-part run_index
-part groups
-part search
-part rack_index
+part last_resort
+part last_resort/stepping
+part last_resort/searching
+part last_resort/bisecting
+part last_resort/groups
 part balance
 part plan
 part planning/change
@@ -25,10 +25,10 @@ part planning/pairing
 part proofs/placement
 part proofs/racks
 part proofs/bulk
-part proofs/run_index
+part proofs/stepping
+part proofs/searching
+part proofs/bisecting
 part proofs/groups
-part proofs/search
-part proofs/rack_index
 part proofs/balance
 part proofs/change
 part proofs/moves

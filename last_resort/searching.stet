@@ -1,6 +1,5 @@
-// Makes the last resort's draw for the bulk calls, where there are no racks and a key's shards have
-// too many runs to step over. This counts their slots before a guessed one, and walks on from
-// there.
+// Finds the last resort's slot by guessing where it is, counting the unused slots before the guess,
+// and walking on from there.
 
 part of shards
 
@@ -65,7 +64,7 @@ fn Layout.search_for_missing(
 
     proof next_copy(self, key, shards.size, number)
     if shards[number] == blank {
-      shards[number] = @search_past_groups(key, shards[..number], closed, is_chosen)
+      shards[number] = @draw_by_searching(key, shards[..number], closed, is_chosen)
     }
 
     closed.push(index.of_shard[shards[number]])
@@ -82,7 +81,7 @@ fn Layout.search_for_missing(
 }
 
 // `closed` has the chosen shards' groups.
-fn Layout.search_past_groups(
+fn Layout.draw_by_searching(
   self,
   key: u64,
   chosen: [Shard],

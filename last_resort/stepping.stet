@@ -1,5 +1,4 @@
-// Makes the last resort's draw for the bulk calls. Where `draw_unused_shard` walks through all of a
-// layout's runs, this only steps over those of the shards that the key is on.
+// Finds the last resort's slot by stepping over the runs of the shards that the key is on.
 
 part of shards
 
@@ -26,7 +25,13 @@ fn Layout.index_runs(self) -> RunIndex {
 }
 
 // `taken` has the numbers of the chosen shards' runs, in order.
-fn Layout.draw_past_runs(self, key: u64, chosen: [Shard], taken: [Int], index: RunIndex) -> Shard {
+fn Layout.draw_by_stepping(
+  self,
+  key: u64,
+  chosen: [Shard],
+  taken: [Int],
+  index: RunIndex,
+) -> Shard {
   proved require has_slots(@owners), chosen.size < @active_shards, not @has_racks()
   proved require @is_spread_over(chosen, chosen.size)
   proved require @is_indexed_by(index), are_runs_on(taken, @runs, chosen)

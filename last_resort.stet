@@ -1,4 +1,20 @@
-// Gives keys the copies that are still missing when their draws have run out.
+// Gives keys in bulk the copies that are still missing when their draws have run out.
+//
+// The last resort draws a number n, and takes the nth of the slots whose shards are open. `place`
+// finds that slot by walking through all the layout's runs, which is too slow for many keys. The
+// bulk calls have three ways to find it with an index. They give the same answer, and each has a
+// file in last_resort/.
+//
+// - Stepping is for layouts without racks, where the only closed shards are the key's own. It steps
+//   over just their runs. That's the quickest way, since a shard usually has only one.
+// - Searching takes over if those shards have many runs, as they do if they were raised in steps.
+//   It counts their slots before a guessed one, which takes about as long however many runs there
+//   are, and then walks a short way.
+// - Bisecting is for layouts with racks. A closed rack may have most of the runs, so it can neither
+//   step over them nor count on a short walk. It counts open slots in a binary search of the runs.
+//
+// The last two do their counting with last_resort/groups.stet. indexing.stet decides when the index
+// is made.
 
 part of shards
 

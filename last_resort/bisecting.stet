@@ -1,6 +1,4 @@
-// Makes the last resort's draw for the bulk calls, where there are racks. A closed rack may have
-// most of the layout's runs, so this doesn't step over them. It finds the drawn run by binary
-// search.
+// Finds the last resort's slot where there are racks, by a binary search of the layout's runs.
 
 part of shards
 
@@ -21,7 +19,7 @@ fn Layout.closed_groups(self, chosen: [Shard]) -> List<GroupId> {
   group_ids
 }
 
-fn Layout.draw_past_racks(self, key: u64, chosen: [Shard], index: GroupIndex) -> Shard {
+fn Layout.draw_by_bisecting(self, key: u64, chosen: [Shard], index: GroupIndex) -> Shard {
   proved require has_slots(@owners), @can_extend(chosen), @has_group_index(index)
   claim result == last_resort(@owners, @racks, key, chosen)
 
