@@ -302,12 +302,14 @@ fn Layout.draw_further(
 fn Layout.draw_unused_shards(
   self,
   keys: [u64],
+  run_starts: [Int],
   index: RunIndex,
   most_runs: Int?,
   edit chosen: Columns,
 ) {
   proved require @has_room_for(chosen.copies), chosen.key_count == keys.size, not @has_racks()
   proved require @has_drawn(keys, chosen, max_draws, chosen.copies), @is_indexed_by(index)
+  proved require @are_run_starts(run_starts)
   spec copies = old chosen.copies
   claim chosen.has_shape(keys.size, copies) and @has_begun(keys, chosen)
   claim if most_runs is none { @has_placed(keys, chosen) }
@@ -350,7 +352,7 @@ fn Layout.draw_unused_shards(
       proof next_copy(self, key, copies, number)
       edit shard = chosen.column(number)[i]
       if shard == blank {
-        shard = @draw_by_stepping(key, shards[..number], taken, index)
+        shard = @draw_by_stepping(key, shards[..number], taken, run_starts)
       }
 
       shards[number] = shard

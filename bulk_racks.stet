@@ -75,9 +75,16 @@ inline fn blank_in_row<n>(
   }
 }
 
-fn Layout.draw_open_shards(self, keys: [u64], index: GroupIndex, edit chosen: Columns) {
+fn Layout.draw_open_shards(
+  self,
+  keys: [u64],
+  run_starts: [Int],
+  index: GroupIndex,
+  edit chosen: Columns,
+) {
   proved require @has_room_for(chosen.copies), chosen.key_count == keys.size
   proved require @has_drawn(keys, chosen, max_draws, chosen.copies), @has_group_index(index)
+  proved require @are_run_starts(run_starts)
   spec copies = old chosen.copies
   claim chosen.has_shape(keys.size, copies) and @has_placed(keys, chosen)
 
@@ -101,7 +108,10 @@ fn Layout.draw_open_shards(self, keys: [u64], index: GroupIndex, edit chosen: Co
 
       proof next_copy(self, key, copies, number)
       edit shard = chosen.column(number)[i]
-      if shard == blank { shard = @draw_by_bisecting(key, shards[..number], index) }
+      if shard == blank {
+        shard = @draw_by_bisecting(key, shards[..number], run_starts, index)
+      }
+
       shards[number] = shard
     }
   }

@@ -18,15 +18,42 @@
 
 part of shards
 
-// Without racks, a layout is scattered if some shard has many runs, as it does if several were
-// raised in steps.
-type Index = compact(RunIndex) | scattered(RunIndex, GroupIndex) | racked(GroupIndex)
+type Index {
+  // Where each of the layout's runs starts.
+  run_starts: List<Int>,
+  tables: Tables,
+}
+
+// What else the layout's ways need. One without racks is scattered if some shard has more than a
+// few runs.
+type Tables = compact(RunIndex) | scattered(RunIndex, GroupIndex) | racked(GroupIndex)
 
 // It's quicker to step over a key's runs than to search, if its shards have about this many each.
 const few_runs = 4
 
 fn Layout.index(self) -> Index {
   claim @has_index(result)
+
+  Index { run_starts: @run_starts(), tables: @tables() }
+}
+
+fn Layout.run_starts(self) -> List<Int> {
+  claim @are_run_starts(result)
+
+  var starts = List<Int>(), start = 0
+  starts.reserve(@runs.size)
+  for number, run in @runs {
+    invariant start == run_start(@runs, number) and starts.size == number
+
+    starts.push(start)
+    start += run.slots
+  }
+
+  starts
+}
+
+fn Layout.tables(self) -> Tables {
+  claim @has_tables(result)
 
   if @has_racks() { return :racked(@index_groups()) }
   runs = @index_runs()
@@ -35,7 +62,15 @@ fn Layout.index(self) -> Index {
 }
 
 spec fn Layout.has_index(self, index: Index) -> Bool {
-  match index {
+  @are_run_starts(index.run_starts) and @has_tables(index.tables)
+}
+
+spec fn Layout.are_run_starts(self, starts: [Int]) -> Bool {
+  starts.size == @runs.size and every number, start in starts { start == run_start(@runs, number) }
+}
+
+spec fn Layout.has_tables(self, tables: Tables) -> Bool {
+  match tables {
     :compact(runs) => not @has_racks() and @is_indexed_by(runs)
     :scattered(runs, groups) =>
       not @has_racks() and @is_indexed_by(runs) and @has_group_index(groups)
@@ -48,12 +83,19 @@ fn Layout.top_up_by(self, index: Index, keys: [u64], edit chosen: Columns) {
   proved require @has_drawn(keys, chosen, max_draws, chosen.copies)
   claim chosen.has_shape(keys.size, old chosen.copies) and @has_placed(keys, chosen)
 
-  match index {
-    :compact(runs) => @draw_unused_shards(keys, runs, most_runs: none, edit chosen)
+  match index.tables {
+    :compact(runs) =>
+      @draw_unused_shards(keys, index.run_starts, runs, most_runs: none, edit chosen)
     :scattered(runs, groups) => {
-      @draw_unused_shards(keys, runs, most_runs: few_runs * (chosen.copies + 16), edit chosen)
+      @draw_unused_shards(
+        keys,
+        index.run_starts,
+        runs,
+        most_runs: few_runs * (chosen.copies + 16),
+        edit chosen,
+      )
       @search_unused_shards(keys, groups, edit chosen)
     }
-    :racked(groups) => @draw_open_shards(keys, groups, edit chosen)
+    :racked(groups) => @draw_open_shards(keys, index.run_starts, groups, edit chosen)
   }
 }

@@ -19,8 +19,15 @@ fn Layout.closed_groups(self, chosen: [Shard]) -> List<GroupId> {
   group_ids
 }
 
-fn Layout.draw_by_bisecting(self, key: u64, chosen: [Shard], index: GroupIndex) -> Shard {
+fn Layout.draw_by_bisecting(
+  self,
+  key: u64,
+  chosen: [Shard],
+  run_starts: [Int],
+  index: GroupIndex,
+) -> Shard {
   proved require has_slots(@owners), @can_extend(chosen), @has_group_index(index)
+  proved require @are_run_starts(run_starts)
   claim result == last_resort(@owners, @racks, key, chosen)
 
   var closed = List<read Group>()
@@ -38,7 +45,7 @@ fn Layout.draw_by_bisecting(self, key: u64, chosen: [Shard], index: GroupIndex) 
     invariant @open_before_run(chosen, low) <= target < @open_before_run(chosen, high)
 
     middle = (low + high) / 2
-    if open_before_slot(closed, index.starts[middle]) <= target {
+    if open_before_slot(closed, run_starts[middle]) <= target {
       low = middle
     } else {
       high = middle

@@ -7,8 +7,7 @@ part of shards
 // it's in a rack. So a RackId is also the GroupId of that rack.
 type GroupId = Int
 
-// `starts` has where each of a layout's runs starts, and then where the last one ends.
-type GroupIndex { starts: List<Int>, of_shard: List<Group>, of_rack: Map<RackId, Group> }
+type GroupIndex { of_shard: List<Group>, of_rack: Map<RackId, Group> }
 
 type Group {
   // Each of the group's runs, in order.
@@ -30,15 +29,14 @@ const window = 4
 fn Layout.index_groups(self) -> GroupIndex {
   claim @has_group_index(result)
 
-  var starts: List<Int> = [0], of_rack = Map<RackId, Group>()
+  var start = 0, of_rack = Map<RackId, Group>()
   var of_shard = List.filled(@weights.size, Group {})
   for number, run in @runs {
-    invariant starts.size == number + 1
-      and every n, start in starts { start == run_start(@runs, n) }
+    invariant start == run_start(@runs, number)
     invariant @are_shard_groups(of_shard, run_start(@runs, number))
     invariant @are_rack_groups(of_rack, run_start(@runs, number))
 
-    (start, rack) = (starts[number], @rack_ids[run.shard])
+    rack = @rack_ids[run.shard]
     spec (had_shards, had_racks) = (of_shard, of_rack)
     of_shard[run.shard].add(start, run.slots)
     if rack >= 0 { of_rack.get_or_insert(rack, Group {}).add(start, run.slots) }
@@ -56,7 +54,7 @@ fn Layout.index_groups(self) -> GroupIndex {
       }
     }
 
-    starts.push(start + run.slots)
+    start += run.slots
   }
 
   spec (of_each_shard, of_each_rack) = (of_shard, of_rack)
@@ -64,7 +62,7 @@ fn Layout.index_groups(self) -> GroupIndex {
   prove every shard, group in of_shard { group.runs == of_each_shard[shard].runs }
   for _, edit group in of_rack { group.add_hints() }
   prove every rack: RackId { runs_in(of_rack, rack) == runs_in(of_each_rack, rack) }
-  GroupIndex { starts, of_shard, of_rack }
+  GroupIndex { of_shard, of_rack }
 }
 
 fn GroupIndex.group(self, group_id: GroupId) -> read Group {

@@ -2,26 +2,22 @@
 
 part of shards
 
-// Where each of a layout's runs starts, and the numbers of each shard's runs.
-type RunIndex { starts: List<Int>, of_shard: List<List<Int>> }
+// The numbers of each shard's runs.
+type RunIndex { of_shard: List<List<Int>> }
 
 fn Layout.index_runs(self) -> RunIndex {
   claim @is_indexed_by(result)
 
-  var starts = List<Int>(), of_shard = List.filled(@weights.size, List<Int>()), start = 0
+  var of_shard = List.filled(@weights.size, List<Int>())
   for number, run in @runs {
-    invariant start == run_start(@runs, number) and starts.size == number
-
     // Each shard's list has just its own runs so far, in order.
     invariant of_shard.size == @weights.size
       and every shard, numbers in of_shard { are_runs_on(numbers, @runs[..number], [u32(shard)]) }
 
-    starts.push(start)
     of_shard[run.shard].push(number)
-    start += run.slots
   }
 
-  RunIndex { starts, of_shard }
+  RunIndex { of_shard }
 }
 
 // `taken` has the numbers of the chosen shards' runs, in order.
@@ -30,11 +26,11 @@ fn Layout.draw_by_stepping(
   key: u64,
   chosen: [Shard],
   taken: [Int],
-  index: RunIndex,
+  run_starts: [Int],
 ) -> Shard {
   proved require has_slots(@owners), chosen.size < @active_shards, not @has_racks()
   proved require @is_spread_over(chosen, chosen.size)
-  proved require @is_indexed_by(index), are_runs_on(taken, @runs, chosen)
+  proved require @are_run_starts(run_starts), are_runs_on(taken, @runs, chosen)
   claim result == last_resort(@owners, @racks, key, chosen)
 
   proof unused_slots_add_up(self, chosen)
@@ -48,7 +44,7 @@ fn Layout.draw_by_stepping(
     invariant @is_counted_past(chosen, run_after(taken, at), target, slot)
 
     proof gap_is_unused(self, chosen, run_after(taken, at), number)
-    if index.starts[number] > slot {
+    if run_starts[number] > slot {
       proof gap_has_drawn_slot(self, chosen, run_after(taken, at), number, target, slot)
       return @owners[slot]
     }

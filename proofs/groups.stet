@@ -43,10 +43,7 @@ spec fn Layout.is_group(self, runs: [GroupRun], group_id: GroupId, count: Int) -
 }
 
 spec fn Layout.has_group_index(self, index: GroupIndex) -> Bool {
-  index.starts.size == @runs.size + 1
-    and (every number, start in index.starts { start == run_start(@runs, number) })
-    and @are_shard_groups(index.of_shard, @owners.size)
-    and @are_rack_groups(index.of_rack, @owners.size)
+  @are_shard_groups(index.of_shard, @owners.size) and @are_rack_groups(index.of_rack, @owners.size)
 }
 
 spec fn Layout.are_shard_groups(self, groups: [Group], count: Int) -> Bool {

@@ -35,9 +35,7 @@ spec fn are_runs_on(numbers: [Int], runs: [Run], shards: [Shard]) -> Bool {
 }
 
 spec fn Layout.is_indexed_by(self, index: RunIndex) -> Bool {
-  index.starts.size == @runs.size
-    and (every number, start in index.starts { start == run_start(@runs, number) })
-    and index.of_shard.size == @weights.size
+  index.of_shard.size == @weights.size
     and every shard, numbers in index.of_shard { are_runs_on(numbers, @runs, [u32(shard)]) }
 }
 
