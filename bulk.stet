@@ -298,76 +298,6 @@ fn Layout.draw_further(
   proof all_are_put_back(self, keys, before_put_back, waiting, theirs, indexes, chosen)
 }
 
-// A key is left unfinished once its shards have more than `most_runs` runs.
-fn Layout.draw_unused_shards(
-  self,
-  keys: [u64],
-  run_starts: [Int],
-  index: RunIndex,
-  most_runs: Int?,
-  edit chosen: Columns,
-) {
-  proved require @has_room_for(chosen.copies), chosen.key_count == keys.size, not @has_racks()
-  proved require @has_drawn(keys, chosen, max_draws, chosen.copies), @is_indexed_by(index)
-  proved require @are_run_starts(run_starts)
-  spec copies = old chosen.copies
-  claim chosen.has_shape(keys.size, copies) and @has_begun(keys, chosen)
-  claim if most_runs is none { @has_placed(keys, chosen) }
-
-  var shards = List<Shard>.filled(chosen.copies, 0), taken = List<Int>()
-  for i, key in keys {
-    invariant every later in i..keys.size {
-      every n in 0..copies { chosen.at(n, later) == (old chosen).at(n, later) }
-    }
-
-    taken.clear()
-    spec (before, wanted) = (chosen, placement(@owners, @racks, key, copies))
-    prove every n in 0..copies {
-      wanted[n] != blank and (before.at(n, i) == blank or before.at(n, i) == wanted[n])
-    } by {
-      next_copy(self, key, copies, n)
-    }
-
-    prove every n in 0..copies {
-      if before.at(n, i) == blank {
-        n >= after_draws(@owners, @racks, key, copies, max_draws).size
-          and before.at(copies - 1, i) == blank
-      }
-    } by {
-      next_copy(self, key, copies, n)
-    }
-
-    for number in 0..chosen.copies {
-      invariant chosen.has_shape(keys.size, copies)
-        and shards.size == copies
-        and shards[..number] == wanted[..number]
-      invariant are_runs_on(taken, @runs, shards[..number])
-      invariant every n in 0..copies {
-        every other in 0..keys.size {
-          chosen.at(n, other)
-            == if other == i and n < number { wanted[n] } else { before.at(n, other) }
-        }
-      }
-
-      proof next_copy(self, key, copies, number)
-      edit shard = chosen.column(number)[i]
-      if shard == blank {
-        shard = @draw_by_stepping(key, shards[..number], taken, run_starts)
-      }
-
-      shards[number] = shard
-      if most_runs is some(most) and taken.size + index.of_shard[shard].size > most { break }
-      @take_runs(shards[..number + 1], edit taken, index)
-    }
-
-    prove every n in 0..copies {
-      every other in 0..keys.size { other == i or chosen.at(n, other) == before.at(n, other) }
-    }
-
-    prove @is_begun(key, chosen, i)
-  }
-}
-
 fn Layout.draw_slots(self, keys: [u64], draw: Size, edit slots: [u32], edit scratch: Scratch) {
   proved require has_slots(@owners)
   claim slots.size == keys.size

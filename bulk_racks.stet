@@ -74,45 +74,3 @@ inline fn blank_in_row<n>(
     drawn[k] = if leeway[k] < 0 { blank } else { shards[k] }
   }
 }
-
-fn Layout.draw_open_shards(
-  self,
-  keys: [u64],
-  run_starts: [Int],
-  index: GroupIndex,
-  edit chosen: Columns,
-) {
-  proved require @has_room_for(chosen.copies), chosen.key_count == keys.size
-  proved require @has_drawn(keys, chosen, max_draws, chosen.copies), @has_group_index(index)
-  proved require @are_run_starts(run_starts)
-  spec copies = old chosen.copies
-  claim chosen.has_shape(keys.size, copies) and @has_placed(keys, chosen)
-
-  var shards = List<Shard>.filled(chosen.copies, 0)
-  for i, key in keys {
-    invariant every later in i..keys.size {
-      every n in 0..copies { chosen.at(n, later) == (old chosen).at(n, later) }
-    }
-
-    spec (before, wanted) = (chosen, placement(@owners, @racks, key, copies))
-    for number in 0..chosen.copies {
-      invariant chosen.has_shape(keys.size, copies)
-        and shards.size == copies
-        and shards[..number] == wanted[..number]
-      invariant every n in 0..copies {
-        every other in 0..keys.size {
-          chosen.at(n, other)
-            == if other == i and n < number { wanted[n] } else { before.at(n, other) }
-        }
-      }
-
-      proof next_copy(self, key, copies, number)
-      edit shard = chosen.column(number)[i]
-      if shard == blank {
-        shard = @draw_by_bisecting(key, shards[..number], run_starts, index)
-      }
-
-      shards[number] = shard
-    }
-  }
-}

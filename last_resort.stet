@@ -31,6 +31,10 @@ type Tables = compact(RunIndex) | scattered(RunIndex, GroupIndex) | racked(Group
 // It's quicker to step over a key's runs than to search, if its shards have about this many each.
 const few_runs = 4
 
+// A search also has to guess and walk, however few shards the key is on. That's counted as this
+// many more shards, so that a key with few copies doesn't search too soon.
+const search_overhead = 16
+
 fn Layout.index(self) -> Index {
   claim @has_index(result)
 
@@ -81,21 +85,72 @@ spec fn Layout.has_tables(self, tables: Tables) -> Bool {
 fn Layout.top_up_by(self, index: Index, keys: [u64], edit chosen: Columns) {
   proved require @has_room_for(chosen.copies), chosen.key_count == keys.size, @has_index(index)
   proved require @has_drawn(keys, chosen, max_draws, chosen.copies)
-  claim chosen.has_shape(keys.size, old chosen.copies) and @has_placed(keys, chosen)
+  spec copies = old chosen.copies
+  claim chosen.has_shape(keys.size, copies) and @has_placed(keys, chosen)
+
+  var shards = List<Shard>.filled(chosen.copies, 0), taken = TakenRuns {}, marked = MarkedShards {}
+  for i, key in keys {
+    invariant every later in i..keys.size {
+      every n in 0..copies { chosen.at(n, later) == (old chosen).at(n, later) }
+    }
+
+    // Stepping and searching each keep track of the key's shards, and catch up when they're used.
+    taken.clear()
+    marked.clear()
+    spec (before, wanted) = (chosen, placement(@owners, @racks, key, copies))
+    for number in 0..chosen.copies {
+      invariant chosen.has_shape(keys.size, copies)
+        and shards.size == copies
+        and shards[..number] == wanted[..number]
+      invariant taken.is_start_of(self, shards[..number])
+        and marked.is_start_of(self, shards[..number])
+      invariant every n in 0..copies {
+        every other in 0..keys.size {
+          chosen.at(n, other)
+            == if other == i and n < number { wanted[n] } else { before.at(n, other) }
+        }
+      }
+
+      proof next_copy(self, key, copies, number)
+      edit shard = chosen.column(number)[i]
+      if shard == blank {
+        shard =
+          @draw_last_resort(key, shards[..number], shards.size, index, edit taken, edit marked)
+      }
+
+      shards[number] = shard
+    }
+  }
+}
+
+// Chooses the way to find a key's next shard.
+fn Layout.draw_last_resort(
+  self,
+  key: u64,
+  chosen: [Shard],
+  copies: Size,
+  index: Index,
+  edit taken: TakenRuns,
+  edit marked: MarkedShards,
+) -> Shard {
+  from index
+
+  proved require has_slots(@owners), @can_extend(chosen), @has_index(index)
+  proved require taken.is_start_of(self, chosen), marked.is_start_of(self, chosen)
+  claim result == last_resort(@owners, @racks, key, chosen)
+  claim taken.is_start_of(self, chosen) and marked.is_start_of(self, chosen)
 
   match index.tables {
-    :compact(runs) =>
-      @draw_unused_shards(keys, index.run_starts, runs, most_runs: none, edit chosen)
+    :compact(runs) => @draw_by_stepping(key, chosen, index.run_starts, runs, edit taken)
     :scattered(runs, groups) => {
-      @draw_unused_shards(
-        keys,
-        index.run_starts,
-        runs,
-        most_runs: few_runs * (chosen.copies + 16),
-        edit chosen,
-      )
-      @search_unused_shards(keys, groups, edit chosen)
+      // A key only gains runs, so once it has searched there's no need to count them again.
+      has_searched = not marked.shards.is_empty()
+      if has_searched or taken.count_for(chosen, runs) > few_runs * (copies + search_overhead) {
+        @draw_by_searching(key, chosen, groups, edit marked)
+      } else {
+        @draw_by_stepping(key, chosen, index.run_starts, runs, edit taken)
+      }
     }
-    :racked(groups) => @draw_open_shards(keys, index.run_starts, groups, edit chosen)
+    :racked(groups) => @draw_by_bisecting(key, chosen, index.run_starts, groups)
   }
 }

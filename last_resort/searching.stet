@@ -3,85 +3,70 @@
 
 part of shards
 
-// Finishes the keys that `draw_unused_shards` has left.
-fn Layout.search_unused_shards(self, keys: [u64], index: GroupIndex, edit chosen: Columns) {
-  proved require @has_room_for(chosen.copies), chosen.key_count == keys.size, not @has_racks()
-  proved require @has_begun(keys, chosen), @has_group_index(index)
-  spec copies = old chosen.copies
-  claim chosen.has_shape(keys.size, copies) and @has_placed(keys, chosen)
+// A key's first few shards. Each has its group, for counting, and a mark, for walking. The marks
+// take no memory until a key searches.
+type MarkedShards {
+  shards: List<Shard> = [],
+  groups: List<read Group> = [],
+  is_chosen: List<Bool> = [],
+}
+  claim every shard in @shards { shard < @is_chosen.size }
+  claim every shard, is_marked in @is_chosen { is_marked == (times_listed(@shards, shard) > 0) }
 
-  var shards = List<Shard>.filled(chosen.copies, 0), is_chosen = List.filled(@weights.size, false)
-  for i, key in keys {
-    invariant every later in i..keys.size {
-      every n in 0..copies { chosen.at(n, later) == (old chosen).at(n, later) }
+fn MarkedShards.clear(edit self) {
+  claim @shards.is_empty() and @groups.is_empty()
+
+  for number, shard in @shards {
+    invariant @is_chosen.size == old @is_chosen.size and every other, is_marked in @is_chosen {
+      if is_marked { times_listed(@shards[number..], other) > 0 }
     }
 
-    prove @is_begun(key, chosen, i)
-    if chosen.column(chosen.copies - 1)[i] != blank { continue }
-    for number, edit shard in shards { shard = chosen.column(number)[i] }
-    @search_for_missing(key, index, edit shards, edit is_chosen)
-    spec before = chosen
-    for number, shard in shards {
-      invariant every n in 0..copies {
-        every other in 0..keys.size {
-          chosen.at(n, other)
-            == if other == i and n < number { shards[n] } else { before.at(n, other) }
-        }
-      }
+    @is_chosen[shard] = false
+  }
 
-      chosen.column(number)[i] = shard
-    }
+  @shards.clear()
+  @groups.clear()
+}
+
+// Adds those of the chosen shards that it doesn't have yet.
+fn MarkedShards.catch_up(edit self, chosen: [Shard], index: GroupIndex) {
+  from index
+
+  proved require @shards.is_prefix_of(chosen), @groups.size == @shards.size
+  proved require every shard in chosen { shard < index.of_shard.size }
+  claim @shards == chosen and @groups.size == chosen.size and @is_chosen.size >= index.of_shard.size
+  claim every n, group in @groups {
+    group.runs
+      == if n < old @groups.size { (old @groups)[n].runs } else { index.of_shard[chosen[n]].runs }
+  }
+
+  @is_chosen.grow_to(index.of_shard.size, false)
+  for shard in chosen[@shards.size..] {
+    @shards.push(shard)
+    @groups.push(index.of_shard[shard])
+    @is_chosen[shard] = true
   }
 }
 
-// Fills in one key's blanks. `is_chosen` is working memory, which is false for every shard.
-fn Layout.search_for_missing(
+fn Layout.draw_by_searching(
   self,
   key: u64,
+  chosen: [Shard],
   index: GroupIndex,
-  edit shards: [Shard],
-  edit is_chosen: [Bool],
-) {
-  proved require @has_room_for(shards.size),
-    not @has_racks(),
-    @has_group_index(index),
-    @marks(is_chosen, [])
-  spec wanted = placement(@owners, @racks, key, shards.size)
-  spec drawn = after_draws(@owners, @racks, key, shards.size, max_draws)
-  proved require every n, shard in shards {
-    if shard == blank { n >= drawn.size } else { shard == wanted[n] }
-  }
+  edit marked: MarkedShards,
+) -> Shard {
+  from index
 
-  claim shards == wanted and @marks(is_chosen, [])
+  proved require has_slots(@owners), @can_extend(chosen), not @has_racks()
+  proved require @has_group_index(index), marked.is_start_of(self, chosen)
+  claim result == last_resort(@owners, @racks, key, chosen) and marked.is_start_of(self, chosen)
 
-  var closed = List<read Group>()
-  closed.reserve(shards.size)
-  for number in 0..shards.size {
-    invariant shards[..number] == wanted[..number] and shards[number..] == (old shards)[number..]
-
-    // The marks and the groups are those of just the shards so far.
-    invariant @marks(is_chosen, shards[..number]) and @are_groups_of(closed, shards[..number])
-
-    proof next_copy(self, key, shards.size, number)
-    if shards[number] == blank {
-      shards[number] = @draw_by_searching(key, shards[..number], closed, is_chosen)
-    }
-
-    closed.push(index.of_shard[shards[number]])
-    is_chosen[shards[number]] = true
-  }
-
-  for number, shard in shards {
-    invariant is_chosen.size == @weights.size and every other, is_marked in is_chosen {
-      if is_marked { shards[number..].has(u32(other)) }
-    }
-
-    is_chosen[shard] = false
-  }
+  marked.catch_up(chosen, index)
+  @search_past_groups(key, chosen, marked.groups, marked.is_chosen[..@weights.size])
 }
 
 // `closed` has the chosen shards' groups.
-fn Layout.draw_by_searching(
+fn Layout.search_past_groups(
   self,
   key: u64,
   chosen: [Shard],

@@ -20,8 +20,38 @@ fn Layout.index_runs(self) -> RunIndex {
   RunIndex { of_shard }
 }
 
-// `taken` has the numbers of the chosen shards' runs, in order.
+// The numbers of the runs of a key's first `shard_count` shards, in order.
+type TakenRuns { numbers: List<Int> = [], shard_count: Size = 0 }
+
+fn TakenRuns.clear(edit self) {
+  @numbers.clear()
+  @shard_count = 0
+}
+
+// How many runs there would be once it had caught up with the chosen shards.
+fn TakenRuns.count_for(self, chosen: [Shard], index: RunIndex) -> Int {
+  @numbers.size + chosen[@shard_count..].sum(shard => index.of_shard[shard].size)
+}
+
 fn Layout.draw_by_stepping(
+  self,
+  key: u64,
+  chosen: [Shard],
+  run_starts: [Int],
+  index: RunIndex,
+  edit taken: TakenRuns,
+) -> Shard {
+  proved require has_slots(@owners), chosen.size < @active_shards, not @has_racks()
+  proved require @is_spread_over(chosen, chosen.size), taken.is_start_of(self, chosen)
+  proved require @are_run_starts(run_starts), @is_indexed_by(index)
+  claim result == last_resort(@owners, @racks, key, chosen) and taken.is_start_of(self, chosen)
+
+  @take_runs(chosen, index, edit taken)
+  @draw_past_runs(key, chosen, taken.numbers, run_starts)
+}
+
+// `taken` has the numbers of the chosen shards' runs, in order.
+fn Layout.draw_past_runs(
   self,
   key: u64,
   chosen: [Shard],
@@ -58,13 +88,19 @@ fn Layout.draw_by_stepping(
   @owners[slot]
 }
 
-// Adds the runs of the shard that was chosen last to `taken`.
-fn Layout.take_runs(self, chosen: [Shard], edit taken: List<Int>, index: RunIndex) {
-  proved require chosen.size > 0, @is_spread_over(chosen, chosen.size), @is_indexed_by(index)
-  proved require are_runs_on(taken, @runs, chosen[..chosen.size - 1])
-  claim are_runs_on(taken, @runs, chosen)
+// Adds the runs of the chosen shards that `taken` doesn't have yet.
+fn Layout.take_runs(self, chosen: [Shard], index: RunIndex, edit taken: TakenRuns) {
+  proved require @is_spread_over(chosen, chosen.size), @is_indexed_by(index)
+  proved require taken.is_start_of(self, chosen)
+  claim taken.shard_count == chosen.size and are_runs_on(taken.numbers, @runs, chosen)
 
-  merge_in(edit taken, index.of_shard[chosen[chosen.size - 1]])
+  for at in taken.shard_count..chosen.size {
+    invariant are_runs_on(taken.numbers, @runs, chosen[..at])
+
+    merge_in(edit taken.numbers, index.of_shard[chosen[at]])
+  }
+
+  taken.shard_count = chosen.size
 }
 
 // Adds some new numbers to a list, and keeps it in order. It's filled in from its end.

@@ -42,22 +42,6 @@ spec fn Layout.has_placed(self, keys: [u64], chosen: Columns) -> Bool {
   every i, key in keys { @is_placed(key, chosen, i) }
 }
 
-// The key has each of its shards, or else blanks for the last few, which its draws didn't give.
-spec fn Layout.is_begun(self, key: u64, chosen: Columns, index: Int) -> Bool {
-  has_slots(@owners) and every number in 0..chosen.copies {
-    if chosen.at(number, index) == blank {
-      chosen.at(chosen.copies - 1, index) == blank
-        and number >= after_draws(@owners, @racks, key, chosen.copies, max_draws).size
-    } else {
-      chosen.at(number, index) == placement(@owners, @racks, key, chosen.copies)[number]
-    }
-  }
-}
-
-spec fn Layout.has_begun(self, keys: [u64], chosen: Columns) -> Bool {
-  every i, key in keys { @is_begun(key, chosen, i) }
-}
-
 // The first `count` keys' shards are in `shards`, one key after another.
 spec fn Layout.has_rows(self, keys: [u64], copies: Int, shards: [Shard], count: Int) -> Bool {
   has_slots(@owners) and count <= keys.size and every i in 0..count {

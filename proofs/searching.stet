@@ -13,6 +13,11 @@ spec fn Layout.are_groups_of(self, groups: [read Group], chosen: [Shard]) -> Boo
   }
 }
 
+// It has the first few of the chosen shards, and their groups.
+spec fn MarkedShards.is_start_of(self, layout: Layout, chosen: [Shard]) -> Bool {
+  @shards.is_prefix_of(chosen) and layout.are_groups_of(@groups, @shards)
+}
+
 spec fn Layout.unused_before(self, chosen: [Shard], slot: Int) -> Int {
   require 0 <= slot <= @owners.size
 

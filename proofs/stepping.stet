@@ -39,6 +39,11 @@ spec fn Layout.is_indexed_by(self, index: RunIndex) -> Bool {
     and every shard, numbers in index.of_shard { are_runs_on(numbers, @runs, [u32(shard)]) }
 }
 
+// It has the runs of the first few of the chosen shards.
+spec fn TakenRuns.is_start_of(self, layout: Layout, chosen: [Shard]) -> Bool {
+  @shard_count <= chosen.size and are_runs_on(@numbers, layout.runs, chosen[..@shard_count])
+}
+
 // The run that follows the first `count` that are taken.
 spec fn run_after(taken: [Int], count: Int) -> Int {
   require 0 <= count <= taken.size
