@@ -102,6 +102,8 @@ fn Layout.top_up_by(self, index: Index, keys: [u64], edit chosen: Columns) {
       invariant chosen.has_shape(keys.size, copies)
         and shards.size == copies
         and shards[..number] == wanted[..number]
+
+      // Either may be behind, but neither has a shard that the key isn't on.
       invariant taken.is_start_of(self, shards[..number])
         and marked.is_start_of(self, shards[..number])
       invariant every n in 0..copies {

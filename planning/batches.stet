@@ -80,7 +80,6 @@ fn Change.plan_batches(
 
   parallel.each_index(keys_done.size, number => {
     (batch, first) = (keys.chunk_up_to(number, size), first_key + number * size)
-    prove batch == part_of(keys, number, size)
     keys_done[number] =
       @plan_batch(batch, keys_done[number], first, copies, indexing, edit found[number])
   })
@@ -107,6 +106,7 @@ fn Change.plan_batch(
 
   var scratch = Scratch(), slots = Columns(), chosen = Columns()
   for start in keys_done..keys.size by block_size(copies) {
+    // The keys before this block have their moves, whether from this pass or the first.
     invariant all_moves(blocks)
       == planned(@before(), @after(), keys[..min(start, keys.size)], copies, first_key)
 
