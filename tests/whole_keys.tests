@@ -147,3 +147,29 @@ test "with racks, at each pause, every key is on exactly its new shards or its o
   (before, after) = (generated.racked_after(earlier), generated.racked_after(later))
   expect_whole_keys(before, after, generated.random_keys(seed, 30), pick, Int(limit) + 1)
 }
+
+test "with sorted, distinct keys, a wave's last key tells which layout to look in at a pause" (
+  earlier: [RackChange],
+  later: [RackChange],
+  seed: u8,
+  pick: Pick,
+  spare_room: Pick,
+) {
+  (before, after) = (generated.racked_after(earlier), generated.racked_after(later))
+  copies = min(generated.copies_for(before, pick), after.active_shards)
+  var keys = generated.random_keys(seed, 20).sorted()
+  keys.dedup()
+
+  var pretend = Cluster(before, keys, copies)
+  for wave in waves_of(
+    before.plan_moves(after, keys, copies, copies + spare_room, whole_keys: true)
+  ) {
+    for move in wave { pretend.carry_out(move) }
+
+    last_moved = keys[wave[wave.size - 1].key_index]
+    for i, key in keys {
+      layout = if key <= last_moved { after } else { before }
+      expect pretend.holders[i] == layout.place(key, copies).sorted()
+    }
+  }
+}
