@@ -20,5 +20,4 @@
 - An empty list of racks is still a list, so a save that has no racks is restored by giving none at all.
 - The wave limit is for the whole wave, so one shard may bear all of a wave, and several copies of one key may move in the same wave.
 - A key's moves are in the order of the shards that it leaves.
-- A plan has no move for two copies that only trade ranks, even if one becomes the first copy.
 - A draw among just the open shards' slots counts them in slot order.

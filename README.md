@@ -1,7 +1,14 @@
 # shards
-A Stet package that assigns millions of keys to weighted shards by jump consistent hashing, and plans the moves that are needed when capacity changes. It spreads a key's copies over racks, if the shards have them. It runs one key in each SIMD lane, on every core.
+This Stet package is for storage systems that spread their records over many machines, called *shards*. It tells you which shards should hold each record's copies, with more going to the shards that have more *weight*. When you add, resize or drain a shard, it plans which copies have to move, in *waves* whose size you limit. It works on millions of keys at a time, and leaves the moving to you.
 
-Add it to a program with `stet add PATH/TO/THIS/FOLDER storage/shards`.
+## Getting started
+Make a program, and add the package to it:
+```sh
+stet new trial tool empty
+cd trial
+stet add PATH/TO/THIS/FOLDER storage/shards
+```
+Put this in src/main.stet. It places two copies of a million keys on a *layout* of four shards, and then plans the moves for adding a fifth.
 
 ```stet
 import storage/shards { Layout }
@@ -11,8 +18,9 @@ fn main() {
   before = Layout([4, 4, 4, 6])  // Shards 0 to 3, and their weights.
 
   placements = before.place_all(keys, copies: 2)
+  fullest = placements.balance().first_copies.highest
   Console.print("key 42 is on {placements.shards_of(42)}")
-  Console.print("the fullest shard has {placements.balance().first_copies.highest.to_fixed(4)} of its share")
+  Console.print("the fullest shard has {fullest.to_fixed(4)} of its share")
 
   // Change a copy of the layout. A new one made from new weights could move far more keys.
   var after = copy before
@@ -21,31 +29,46 @@ fn main() {
   plan = before.plan_moves(after, keys, copies: 2, wave_limit: 150_000)
   for number in 0..plan.wave_count() {
     wave = plan.wave(number)
-    Console.print("{wave.size} moves, such as key {keys[wave[0].key_index]} from {wave[0].from} to {wave[0].to}")
+    move = wave[0]
+    Console.print("{wave.size} moves, such as key {keys[move.key_index]} from {move.from} to {move.to}")
   }
 }
 ```
-demo/main.stet is a longer example. Build it with `stet build demo/main.stet -o tmp/demo`, and run `tmp/demo`.
+`stet run src/main.stet` prints this:
+```text
+key 42 is on [0, 3]
+the fullest shard has 1.0004 of its share
+150000 moves, such as key 2 from 0 to 4
+150000 moves, such as key 296607 from 0 to 4
+150000 moves, such as key 592036 from 2 to 4
+56901 moves, such as key 888090 from 1 to 4
+```
+demo/main.stet is a longer example, which `stet run demo/main.stet` runs from this folder.
 
+## How keys are placed
+A *slot* is one equal share of the keys. A shard of weight w *owns* w slots, and new slots go at the end of the layout. A *draw* picks a slot for a key by Lamping and Veach's jump consistent hashing. It looks random, but always gives the same answer, and adding slots only ever changes it to a new slot.
+
+A key's *first copy* goes to the owner of its first draw. Its other copies are its *replicas*. For each of those, the key is drawn again until it lands on an *open* shard, which is one with weight that it isn't on yet. With racks, only those whose rack holds the fewest of the key's copies are open. After 64 draws in all, a key's draws have *run out*, and each missing replica is drawn among just the open shards' slots.
+
+A slot takes four bytes, and there can be 2^31 - 1 of them. Fewer are faster and just as even, so for a new layout, prefer weights of 1 and 2 to 1,000 and 2,000.
+
+## The calls
 | Call | What it does |
 |-|-|
-| `Layout(weights)` | Makes a layout, with shards numbered from 0. |
-| `Layout.with_racks(weights, racks)` | Does so with a rack, or `none`, for each shard. |
+| `Layout(weights)`, `Layout.with_racks(weights, racks)` | Makes a layout, with shards numbered from 0. |
 | `layout.add_shard(weight, rack)` | Adds a shard, and returns its number. The rack can be left out. |
-| `layout.set_weight(shard, weight)` | Grows or shrinks a shard. A weight of 0 drains it. It keeps its rack. |
+| `layout.set_weight(shard, weight)` | Grows or shrinks a shard. A weight of 0 drains it. |
 | `layout.rack_of(shard)`, `layout.set_rack(shard, rack)` | Reads or changes a shard's rack. `none` clears it. |
-| `Layout.restore(shard_count, owners)` | Rebuilds a layout without racks from its saved `weights.size` and `owners`. The weights alone aren't enough. It can't tell if a save is damaged, so see "Saving a layout". |
-| `Layout.restore_with_racks(shard_count, owners, racks)` | Does so with its saved `racks` too. |
+| `Layout.restore(shard_count, owners)`, `Layout.restore_with_racks(shard_count, owners, racks)` | Rebuilds a saved layout. See "Saving a layout". |
 | `layout.place(key, copies)` | Returns one key's shards, with the first copy's first. |
 | `layout.place_all(keys, copies)` | Does so for many keys. Read the result with `shards_of(index)`. |
-| `placements.balance()` | Counts each shard's copies, and gives the lowest and highest load and the deviation, against its share by weight. Its `racks` has each numbered rack's weight, first copies and all copies. |
-| `before.plan_moves(after, keys, copies, wave_limit)` | Plans the moves between any two layouts. Read the result with `wave_count()` and `wave(number)`. |
-| `before.plan_moves(after, keys, copies, wave_limit, whole_keys: true)` | Does so with all of a key's moves in one wave. |
+| `placements.balance()` | Counts each shard's and each rack's copies, and gives the lowest and highest load and the deviation, against a shard's share by weight. |
+| `before.plan_moves(after, keys, copies, wave_limit, whole_keys)` | Plans the moves between any two layouts. Read the result with `wave_count()` and `wave(number)`. `whole_keys` can be left out. |
 
-A bad weight, shard, number of copies or wave limit fails with a `Problem`, and changes nothing. A list of racks that isn't one for each shard fails with `WrongRackCount`.
+`place_all` and `plan_moves` are the *bulk calls*. A bad weight, shard, number of copies or wave limit fails with a `Problem`, and a list of racks that isn't one for each shard fails with `WrongRackCount`. Neither changes anything. `shards_of` and `wave` panic if they're given an index that doesn't exist.
 
 ## Keys
-A key is a u64. **Ids that count up by 1 can be used as they are, and all others must be hashed first.** Nothing is promised about how evenly those others spread without a hash, and it can be as bad as can be. With step 625, 10,000 ids leave one of four equal shards with a single key. With step 1,364,891, a million ids all land on the first of 12.
+A key is a u64. **Ids that count up by 1 can be used as they are, and all others must be hashed first.** Without a hash, those others can spread very badly. With step 625, 10,000 ids leave one of four equal shards with a single key. With step 1,364,891, a million ids all land on the first of 12.
 
 ```stet
 import splitmix
@@ -70,7 +93,7 @@ For a name or a longer id, use `xxh.xxh64(bytes, 0)`. Someone who can choose ids
 Choose the hash before you store anything, and use it whenever you place a key, look for one or plan. Data that was placed without a hash is only found without one, and starting to hash or changing the hash moves most of it.
 
 ## Racks
-A rack is any u32, and a shard without one counts as a rack of its own. With enough racks, no two of a key's copies share one. With more copies than racks, they go round the racks as evenly as the shards allow.
+A *rack* is a set of shards that can fail together. Its number is any u32, and a shard without one counts as a rack of its own. With enough racks, no two of a key's copies share one. With more copies than racks, they go round the racks as evenly as the shards allow.
 
 ```stet
 import storage/shards { Layout }
@@ -90,7 +113,7 @@ fn main() {
   Console.print("{crossing} of {plan.moves.size} moves cross racks")
 }
 ```
-**With few racks, a light one carries more than its share.** Spreading comes before weight, so above, rack 2 has half the weight of the others and as many copies. Only first copies follow the weights. Keep racks about equally heavy, and check the balance before you add a small one.
+**With few racks, a light one carries more than its share.** Spreading comes before weight, so above, rack 2 has half the weight of the others and as many copies. Only first copies follow the weights. Keep racks about equally heavy, and check the balance before you add a small one, or a shard without one.
 
 Changing racks moves replicas, so plan it like any other change. A key's moves stay within a rack where they can. Throughout a plan, a shard's rack is the one in the new layout, or in the old if the new lacks that shard.
 
@@ -116,8 +139,15 @@ fn main() {
 ```
 **Don't rescale weights that are in use,** up or down. No shard's share would change, but most of the data would move. Halving every weight above moves 2,359,500 of the three million copies.
 
+**A key's first copy can change with no move in the plan.** A plan lists only data that moves, so it has nothing for a key that goes from shards 11, 7 and 0 to shards 0, 7 and 11. If you treat the first copy specially, ask the new layout which it is.
+
+Some changes move more than the fewest copies possible:
+- When slots are added, some replicas move between the old shards too. In the first example, that's 5% of the moves.
+- Each slot that a shard gives up moves up to two slots' worth of first copies, because jump hashing can only drop its last slots. For a shard with most of the weight, that's far more than its load falls by. Draining a shard can move several times as many copies as it held.
+- Keys with over about 60 copies move more than they need to, and so can others whose draws run out. Adding a shard to 1,000 moves 9 times the fewest possible with 80 copies, and 30 times with 150.
+
 ## Saving a layout
-Save a layout's `weights.size`, `owners` and `racks`. **Restoring can't tell if the owners were cut short or the racks were left out,** since what's left is a good save of some other layout. It then looks for keys in the wrong places: losing the last 10 of the 1,000 owners below does that to 35,502 of a million keys with three copies. So save a checksum too, and compare it with that of the layout that you get back.
+Save a layout's `weights.size`, `owners` and `racks`, since the weights alone aren't enough. **Restoring can't tell if the owners were cut short or the racks were left out,** because what's left is a good save of some other layout. It then looks for keys in the wrong places: losing the last 10 of the 1,000 owners below does that to 35,502 of a million keys with three copies. So save a checksum too, and compare it with that of the layout that you get back.
 
 ```stet
 import crc
@@ -177,7 +207,9 @@ fn main() {
 ```
 
 ## Pausing between waves
-A wave can end partway through a key's moves, and that key then matches neither layout until the next wave runs. If your team pauses between waves and has to find its keys meanwhile, ask for *whole keys*. After any wave, the keys up to that wave's last are then on exactly their new shards, and the rest are on exactly their old ones.
+A wave can end partway through a key's moves, and that key then matches neither layout until the next wave runs. If you have to find your keys during a pause, ask for *whole keys*. After any wave, the keys in the list up to that wave's last are then on exactly their new shards, and the rest are on exactly their old ones.
+
+If the list is sorted and has no key twice, one comparison tells you where to look. A key that's no greater than the wave's last is in the new layout, and any other is in the old. If you hash your ids, sort the hashes.
 
 ```stet
 import storage/shards { Layout }
@@ -191,30 +223,17 @@ fn main() {
   plan = before.plan_moves(after, keys, copies: 3, wave_limit: 2000, whole_keys: true)
   for number in 0..plan.wave_count() {
     wave = plan.wave(number)
-    done = wave[wave.size - 1].key_index + 1
-    Console.print("after {wave.size} more moves, look for the first {done} keys in the new layout")
+    last = keys[wave[wave.size - 1].key_index]
+    Console.print("after {wave.size} more moves, look for keys up to {last} in the new layout")
   }
 }
 ```
-The plan has the same moves in the same order, with or without racks. A key's moves join the current wave if there's room for all of them, and otherwise start the next. So any wave may be a little short, and there may be more waves. A key that's listed twice counts as two records, which may be in different waves.
+The plan has the same moves in the same order. A key's moves join the current wave if there's room for all of them, and otherwise start the next. So any wave may be a little short, and there may be more waves. A key that's listed twice counts as two records, which may be in different waves.
 
-If one key has more moves than the limit, no wave can hold it, and the plan is refused with `wave_limit_too_low`. A limit of at least the number of copies is always enough.
-
-## How keys are placed
-A shard of weight w owns w slots, and new slots go at the end. A slot takes four bytes, and there can be 2^31 - 1 of them, but fewer are faster and just as even, so for a new layout, prefer weights of 1 and 2 to 1,000 and 2,000. Once it holds data, keep to the scale that it has.
-
-A key's first copy goes to the slot that Lamping and Veach's algorithm gives it. For each replica, the key is drawn again with another seed, until it lands on an open shard. Of the shards with weight that it isn't on yet, those are the ones whose rack holds the fewest of its copies. After 64 draws, it draws among just the open shards' slots.
-
-Draws run out where a few shards have nearly all the weight, or a key has about 60 copies or more. With racks they also run out where a key needs a light rack, and with fewer copies: at about 35 on three racks, or 20 on twenty. Such a key takes from 0.2 to a few microseconds in bulk, but about 100 with 80 copies in racks. `place` walks through the whole layout for each copy that's left, which can take a millisecond for a key on 10,000 shards, and tens of milliseconds with 80 copies in racks. The bulk calls index the layout instead, and only if some key's draws run out. A large layout is indexed about once for each call, or for each 16 million keys of a plan. That takes around a tenth of a second for a million shards, however few the keys, so pass them many at a time. With nine copies on nine racks, a million keys on a million shards take about half a second to place and a second to plan, on four cores.
-
-Raising several shards' weights in small steps scatters their slots. Where draws run out, that makes the bulk calls up to about five times as slow, and their index takes as long as if each step of each shard were a shard. **`place` slows down in proportion to the steps.** On 10,000 shards in 14 racks that were raised in 100 steps, a key with 14 copies takes 3 ms alone and not 0.04 ms, while a million in bulk take about a second either way.
-
-Keys with over about 60 copies move more than they need to, and so can others whose draws run out. Adding a shard to 1,000 moves 9 times the fewest possible with 80 copies, and 30 times with 150.
-
-When slots are added, first copies only move into them, but some replicas move between the old shards too. In the first example, that's 5% of the moves. Each slot that a shard gives up moves up to two slots' worth of first copies, because jump hashing can only drop its last slots. For a shard with most of the weight, that's far more than its load falls by.
+If one key has more moves than the limit, the plan is refused with `wave_limit_too_low`. A limit of at least the number of copies is always enough.
 
 ## Speed
-These are nanoseconds for each of ten million keys, at best of a few runs on a 2.7 GHz Xeon with AVX-512. The plan is for a tenth more shards. With only AVX2, the bulk calls take about twice as long. To measure your own machine, build with `stet build bench/main.stet -o tmp/bench`, and run `tmp/bench`.
+The bulk calls run one key in each SIMD lane, on every core. The table gives nanoseconds for each of ten million keys, at best of a few runs on a 2.7 GHz Xeon with AVX-512. The plan is for a tenth more shards. With only AVX2, the bulk calls take about twice as long. To measure your own machine, build with `stet build bench/main.stet -o tmp/bench`, and run `tmp/bench`.
 
 | Slots | Copies | One at a time | In bulk, one core | In bulk, four cores | A plan, four cores |
 |-:|-:|-:|-:|-:|-:|
@@ -224,66 +243,66 @@ These are nanoseconds for each of ten million keys, at best of a few runs on a 2
 | 100,000 | 3 | 189 | 17 | 4.3 | 5.9 |
 | 2,000,000 | 3 | 283 | 51 | 12 | 16 |
 
-With three copies, 300 racks make the bulk calls about a tenth slower. Three racks take nearly twice the draws, and make `place` twice as slow, `place_all` three times and a plan five times. In bulk, keys are then still placed about 25 times as fast as one at a time, on four cores.
+With three copies, 300 racks make the bulk calls about a tenth slower. Three racks make `place` twice as slow, `place_all` three times and a plan five times. Whole keys add under a tenth to a plan's time with a wave limit of 100 or more, and about half with waves of a few moves.
 
-Whole keys add under a tenth to the time that a plan takes, with a wave limit of 100 or more. With waves of just a few moves, they can add about half. Reading a wave takes the same time whichever it is.
+Placements take 4 bytes for each copy. A plan takes 16 for each move, and with whole keys 8 for each wave. bench/review.stet places and plans for 140 million keys on three clusters, in a little over 2 seconds and 1.9 GiB.
 
-bench/review.stet times a whole capacity review: placements, balance figures and two plans for 100 million keys on 200 shards, and for 20 million on 12 and on 2,000. It takes a little over 2 seconds on those four cores, and 1.9 GiB, which is nearly all the keys and their placements. Placements take 4 bytes for each copy, and a plan takes 16 for each move, and with whole keys 8 for each wave.
+Each shrink goes through all the slots, at 2 or 3 ms for a million. So shrinking every one of 10,000 shards of weight 100 takes 20 seconds.
 
-Each shrink goes through all the slots, at about 2 or 3 ms for a million. So shrinking every one of 10,000 shards of weight 100 takes 20 seconds.
+**Keys are much slower if their draws run out.** That happens where a few shards have nearly all the weight, a key needs a light rack, or a key has about 60 copies or more. With racks they run out at fewer copies: about 35 on three racks, or 20 on twenty.
+- In bulk, such a key takes from 0.2 to a few microseconds, but about 100 with 80 copies in racks.
+- `place` walks through the whole layout for each missing copy. That can take a millisecond for a key on 10,000 shards, and tens of milliseconds with 80 copies in racks.
+- The bulk calls index the layout instead, about once for each call, or for each 16 million keys of a plan. That takes around a tenth of a second for a million shards, however few the keys, so **pass keys many at a time.** With nine copies on nine racks, a million keys on a million shards take about half a second to place and a second to plan.
+- Raising several shards' weights in small steps scatters their slots. However many steps there were, a bulk call with many keys takes at most about five times as long. A small call can take far more, since its index costs as much as if each step of each shard were a shard.
+- **`place` slows down in proportion to those steps.** On 10,000 shards in 14 racks that were raised in 100 steps, a key with 14 copies takes 3 ms alone and not 0.04 ms. A million in bulk take about a second either way.
 
 ## What's proved
-`stet prove --list-claims` lists the claims. placement.stet says where a key belongs and how it moves, and proved.stet has the rules that span several calls.
+Stet's compiler proves these statements for every input. `stet prove --list-claims` lists the claims behind them. placement.stet defines where a key belongs and how it moves, and proved.stet has the rules that span several calls.
 
-Placing keys:
-- `place_all` gives every key the same shards as `place`, in the same order. That covers the vector code, and the rounding of its single-precision estimates.
+About placing keys:
+- `place_all` gives every key the same shards as `place`, in the same order. That covers the vector code and its rounding.
 - Both give a key as many copies as were asked for, all on different shards, and none on a shard of weight 0. They refuse only if that's less than one copy, or more than there are shards with any weight.
-- With either call, adding slots moves a first copy only into a new slot. So after a shard is added or grown, a first copy either stays or goes to that shard.
+- After a shard is added or grown, a first copy either stays or goes to a new slot, which is that shard's. Racks never affect a first copy.
 - Asking for more copies keeps the shards that a key already had.
-- With either call, no two of a key's copies share a rack, if at least as many racks have weight as there are copies. With fewer racks, one only holds two more of the copies than another if the key is already on all of that other's shards that have weight.
-- Racks never affect the first copy.
-- Without racks, every placement and plan is what it was before there were racks. proofs/no_racks.stet keeps those definitions.
+- No two of a key's copies share a rack, if at least as many racks have weight as there are copies. With fewer racks, one only holds two more of the copies than another if the key is already on all of that other's shards that have weight.
+- Without racks, placements and plans follow the simpler definitions in proofs/no_racks.stet, by which earlier versions stored data.
 
-Plans:
-- A plan takes each key off every shard that no longer holds it, and onto every shard that newly does, once each. It has no other moves, and they're in the keys' order. So it leaves each key on exactly its new shards, and no copy leaves a shard that the new layout also gives that key.
+About plans:
+- A plan takes each key off every shard that no longer holds it, and onto every shard that newly does, once each. It has no other moves, and they're in the keys' order.
 - Each shard that a key leaves, in order, is paired with the first unpaired shard that it joins in the same rack, and those left over are paired in order.
 - Whichever of a plan's moves have been made, no rack holds more of a key's copies than the larger of its counts before and after the plan. If a shard's rack changes, all those counts go by its new rack.
 - A plan is refused only if the wave limit is under 1, or either layout would refuse that many copies, or whole keys were asked for and some key has more moves than the limit. No key has more moves than copies.
-- Every wave has at least one move, and no more than the caller's limit. The waves hold each of the plan's moves once, in order. Without whole keys, all but the last are full, so there are as few as the limit allows.
-- With whole keys, after any wave, the keys in the list up to that wave's last are on exactly their new shards, and the rest are on exactly their old ones. A wave only ends if it has no room for all of the next key's moves.
-- A plan has the same moves in the same order with whole keys as without.
+- Every wave has at least one move, and no more than the limit. The waves hold each of the plan's moves once, in order. Without whole keys, all but the last are full.
+- With whole keys, the moves are the same, and after any wave, the keys in the list up to that wave's last are on exactly their new shards, and the rest on their old. A wave only ends early if it has no room for all of the next key's moves.
 - While a plan is made, its list of moves is never more than eight times as long as it needs to be. The rest of the memory that planning uses isn't covered.
 
-Layouts and balance:
+About layouts and balance:
 - A layout has the weights that it was given, and a shard owns as many slots as its weight. A new layout's slots are in the shards' order, so the same weights always place a key the same way.
 - A shard has the rack that it was last given, whatever happens to its weight. Setting a rack changes no other rack, and no weight or slot.
 - When a shard shrinks, every other shard keeps its slots, apart from any that are dropped from the end.
 - Raising a weight and putting it straight back restores every slot. Lowering it and putting it back may not, and nor may putting it back after another change.
 - A layout that's saved and restored whole has the same weights and racks, and places every key as before. If it has racks, that's only so with `restore_with_racks`.
-- A layout or a change is refused only for a negative weight, an unknown shard, too many slots or shards, or a list of racks that isn't one for each shard. A change that's refused leaves the layout as it was.
+- A layout or a change is refused only for a negative weight, an unknown shard, too many slots or shards, or a wrong number of racks. A change that's refused leaves the layout as it was.
 - The balance's `loads` have each shard's weight, and its true numbers of first copies and of all copies. Its `racks` have each rack that a shard is in, once and in rising order, with the totals of its shards' loads.
 
-Where the proofs stop:
+The proofs have these limits:
 - They're about calls that return. `place` is proved always to return or refuse, and `wave` not to panic if that wave exists. For the other calls, that's only tested.
-- They don't limit how many replicas a change moves, or how many first copies a shrink does. Draining a shard can move several times as many copies as it held.
-- The claims and the code share the formulas for one hop and for a replica's seed, and the limit of 64 draws, so a mistake in those would pass the proofs.
-- They trust the compiler's vector instructions and Stet's parallel loops.
-- The bound on rounding uses the fact that F32 arithmetic is exact on certain whole numbers. The build establishes that by trying each of them, about a million, so it costs nothing at run time.
+- They don't limit how many replicas a change moves, or how many first copies a shrink does.
+- The claims and the code share the formulas for one step of the hash and for a replica's seed, and the limit of 64 draws, so a mistake in those would pass the proofs.
+- They trust the compiler's vector instructions and Stet's parallel loops. One fact about rounding is established by trying each of its million or so cases at build time.
 
 ## What's only tested
+`stet test --scripts` runs the tests in tests/ and beside the code, and then the scripts in test/, which check built programs.
 - The hash is the paper's, and a key's shards never change between versions. They're compared with a separate slow model, and with answers that were worked out outside Stet.
 - For keys that are hashes, or ids that count up by 1, first copies follow the weights. Without racks, their replicas follow the weights of the shards that are left.
 - A shrink moves at most two slots' worth of first copies for each slot that's given up.
 - Adding a shard with another's weight and rack, and then draining that other, moves only the drained shard's copies.
+- With sorted, distinct keys, a wave's last key tells which layout to look in.
 - The balance's lowest and highest loads and its deviation are right.
-- The built code agrees with the one-key version, with and without AVX-512, on keys that are made to fall on the edges of rounding. It also gives the recorded answers for millions of keys, on every core.
+- The built code agrees with `place`, with and without AVX-512, on keys at the edges of rounding. It gives the recorded answers for millions of keys, on every core.
 - A bad layout or change is refused before memory is spent on it.
 - The bulk calls aren't much slower on 20,000 shards than on 200, even where draws run out. With racks that's tested for up to 7 copies.
-- Where draws run out, a call with many keys doesn't pay for a large layout's size over and over, and isn't far slower if the weights were raised in steps. That's tested on up to a million shards, and up to 250 steps.
-- On 3 racks and on 300, the bulk calls are at least twice as fast as one key at a time, even on one core.
-- With whole keys, making a plan and reading its waves isn't far slower than without, even with waves of three moves.
+- Where draws run out, a call with many keys pays only once for a layout's size, and isn't far slower if the weights were raised in steps. That's tested on up to a million shards and 250 steps.
+- On 3 racks and on 300, the bulk calls are at least twice as fast as one key at a time. Whole keys don't make a plan far slower, even with waves of three moves.
 - The example of saving refuses a save whose owners, racks or number of shards have changed. Its checksum would miss about one in four billion.
-- Another program can add the package, and release the examples above.
-
-## What's checked at run time
-`shards_of` and `wave` panic if they're given an index that doesn't exist.
+- Another program can add the package and release the examples above, and the first prints what's shown.

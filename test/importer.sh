@@ -17,8 +17,9 @@ run_example() {
   out/main > printed.txt
 }
 
-run_example "# shards"
+run_example "## Getting started"
 grep -x "key 42 is on \[0, 3\]" printed.txt
+awk '/^```/ { inside = /text/; next } inside' "$package/README.md" | diff - printed.txt
 run_example "## Keys"
 grep -x "as they are: \[1, 5001, 2505, 2493\]" printed.txt
 grep -x "hashed: \[2468, 2540, 2495, 2497\]" printed.txt
@@ -73,7 +74,7 @@ stet test --thorough
 rm src/main.tests
 
 run_example "## Pausing between waves"
-grep -x "after 2000 more moves, look for the first 2439 keys in the new layout" printed.txt
+grep -x "after 2000 more moves, look for keys up to 2438 in the new layout" printed.txt
 
 # It can compare plans too, though they have a private field.
 cat > src/main.stet <<'END'
