@@ -192,6 +192,9 @@ proof fn starts_on_course(lane: Lane, key: u64, start: Int, from: u32, slots: Sl
     prove identical(counted_from_one(from), F32(Int(from) + 1))
     unfold lane.starts_at(from)
     unfold destination(key, start, from, slots)
+
+    // Without this, the search for a proof is so long that a user's release may give up on it.
+    if from < slots { order_is_exact(Int(from) + 1, slots) }
   }
 }
 
