@@ -12,12 +12,13 @@
 9. Asking for whole keys changes only where the waves end, so that after any wave, each key is on exactly its old shards or exactly its new ones. It gets a plan refused, with `wave_limit_too_low`, just when a key in the list has more moves than the limit.
 
 ## Other rules
+- A new layout's slots are in the shards' order. When a shard shrinks, every other shard keeps its slots, apart from any that are dropped from the end.
 - A drained shard keeps its number, and can be given weight again. It then gets new slots, and not the keys that it had.
 - A drained shard is still in the layout. A plan goes by the rack that it has in the new layout, even if that's none, and the balance lists its rack.
-- Shards without a rack are in none of the balance's figures for racks.
+- The balance lists each numbered rack once, in rising order. Shards without a rack are in none of those figures.
 - With no keys, the balance reports every shard as having exactly its share.
 - A key that's listed twice counts twice in the balance.
 - An empty list of racks is still a list, so a save that has no racks is restored by giving none at all.
 - The wave limit is for the whole wave, so one shard may bear all of a wave, and several copies of one key may move in the same wave.
-- A key's moves are in the order of the shards that it leaves.
+- Each shard that a key leaves, in order, is paired with the first unpaired shard that it joins in the same rack, and those left over are paired in order. The key's moves are in the order of the shards that it leaves.
 - A draw among just the open shards' slots counts them in slot order.

@@ -57,7 +57,7 @@ A slot takes four bytes, and there can be 2^31 - 1 of them. Fewer are faster and
 |-|-|
 | `Layout(weights)`, `Layout.with_racks(weights, racks)` | Makes a layout, with shards numbered from 0. |
 | `layout.add_shard(weight, rack)` | Adds a shard, and returns its number. The rack can be left out. |
-| `layout.set_weight(shard, weight)` | Grows or shrinks a shard. A weight of 0 drains it. |
+| `layout.set_weight(shard, weight)` | Grows or shrinks a shard, which keeps its rack. A weight of 0 drains it. |
 | `layout.rack_of(shard)`, `layout.set_rack(shard, rack)` | Reads or changes a shard's rack. `none` clears it. |
 | `Layout.restore(shard_count, owners)`, `Layout.restore_with_racks(shard_count, owners, racks)` | Rebuilds a saved layout. See "Saving a layout". |
 | `layout.place(key, copies)` | Returns one key's shards, with the first copy's first. |
@@ -65,7 +65,7 @@ A slot takes four bytes, and there can be 2^31 - 1 of them. Fewer are faster and
 | `placements.balance()` | Counts each shard's and each rack's copies, and gives the lowest and highest load and the deviation, against a shard's share by weight. |
 | `before.plan_moves(after, keys, copies, wave_limit, whole_keys)` | Plans the moves between any two layouts. Read the result with `wave_count()` and `wave(number)`. `whole_keys` can be left out. |
 
-`place_all` and `plan_moves` are the *bulk calls*. A bad weight, shard, number of copies or wave limit fails with a `Problem`, and a list of racks that isn't one for each shard fails with `WrongRackCount`. Neither changes anything. `shards_of` and `wave` panic if they're given an index that doesn't exist.
+`place_all` and `plan_moves` are the *bulk calls*. A bad weight, shard, number of copies or wave limit fails with a `Problem`, and a list of racks that isn't one for each shard fails with `WrongRackCount`. `shards_of` and `wave` panic if they're given an index that doesn't exist.
 
 ## Keys
 A key is a u64. **Ids that count up by 1 can be used as they are, and all others must be hashed first.** Without a hash, those others can spread very badly. With step 625, 10,000 ids leave one of four equal shards with a single key. With step 1,364,891, a million ids all land on the first of 12.
@@ -257,52 +257,37 @@ Each shrink goes through all the slots, at 2 or 3 ms for a million. So shrinking
 - **`place` slows down in proportion to those steps.** On 10,000 shards in 14 racks that were raised in 100 steps, a key with 14 copies takes 3 ms alone and not 0.04 ms. A million in bulk take about a second either way.
 
 ## What's proved
-Stet's compiler proves these statements for every input. `stet prove --list-claims` lists the claims behind them. placement.stet defines where a key belongs and how it moves, and proved.stet has the rules that span several calls.
+Stet's compiler proves these statements for every input. `stet prove --list-claims` lists the exact claims.
 
-About placing keys:
-- `place_all` gives every key the same shards as `place`, in the same order. That covers the vector code and its rounding.
-- Both give a key as many copies as were asked for, all on different shards, and none on a shard of weight 0. They refuse only if that's less than one copy, or more than there are shards with any weight.
-- After a shard is added or grown, a first copy either stays or goes to a new slot, which is that shard's. Racks never affect a first copy.
-- Asking for more copies keeps the shards that a key already had.
-- No two of a key's copies share a rack, if at least as many racks have weight as there are copies. With fewer racks, one only holds two more of the copies than another if the key is already on all of that other's shards that have weight.
-- Without racks, placements and plans follow the simpler definitions in proofs/no_racks.stet, by which earlier versions stored data.
-
-About plans:
-- A plan takes each key off every shard that no longer holds it, and onto every shard that newly does, once each. It has no other moves, and they're in the keys' order.
-- Each shard that a key leaves, in order, is paired with the first unpaired shard that it joins in the same rack, and those left over are paired in order.
-- Whichever of a plan's moves have been made, no rack holds more of a key's copies than the larger of its counts before and after the plan. If a shard's rack changes, all those counts go by its new rack.
-- A plan is refused only if the wave limit is under 1, or either layout would refuse that many copies, or whole keys were asked for and some key has more moves than the limit. No key has more moves than copies.
-- Every wave has at least one move, and no more than the limit. The waves hold each of the plan's moves once, in order. Without whole keys, all but the last are full.
-- With whole keys, the moves are the same, and after any wave, the keys in the list up to that wave's last are on exactly their new shards, and the rest on their old. A wave only ends early if it has no room for all of the next key's moves.
-- While a plan is made, its list of moves is never more than eight times as long as it needs to be. The rest of the memory that planning uses isn't covered.
-
-About layouts and balance:
-- A layout has the weights that it was given, and a shard owns as many slots as its weight. A new layout's slots are in the shards' order, so the same weights always place a key the same way.
-- A shard has the rack that it was last given, whatever happens to its weight. Setting a rack changes no other rack, and no weight or slot.
-- When a shard shrinks, every other shard keeps its slots, apart from any that are dropped from the end.
+- `place_all` gives every key the same shards as `place`, in the same order.
+- A key gets as many copies as were asked for, on different shards, and none on a shard of weight 0. Asking for more copies keeps the shards that it had.
+- Adding or growing a shard moves a first copy only to that shard, and racks never affect a first copy.
+- With enough racks, no two of a key's copies share one. With fewer, a rack only holds two more than another if the key is on all of that other's shards that have weight.
+- A plan moves just the copies that have to move, once each and in the keys' order, and keeps them within a rack where it can. Partway through, no rack holds more of a key's copies than the larger of its counts before and after.
+- The waves hold each move once, in order. None is empty or over the limit, and without whole keys, all but the last are full. Whole keys work as "Pausing between waves" says, by a key's place in the list.
+- A plan's list of moves is never over eight times as long as it needs to be. Its other memory isn't covered.
+- A layout has the weights and racks that it was last given, and new layouts with the same ones place keys alike.
 - Raising a weight and putting it straight back restores every slot. Lowering it and putting it back may not, and nor may putting it back after another change.
-- A layout that's saved and restored whole has the same weights and racks, and places every key as before. If it has racks, that's only so with `restore_with_racks`.
-- A layout or a change is refused only for a negative weight, an unknown shard, too many slots or shards, or a wrong number of racks. A change that's refused leaves the layout as it was.
-- The balance's `loads` have each shard's weight, and its true numbers of first copies and of all copies. Its `racks` have each rack that a shard is in, once and in rising order, with the totals of its shards' loads.
+- A layout that's saved and restored whole places every key as before. If it has racks, that takes `restore_with_racks`.
+- Without racks, placements and plans are those that versions before racks gave.
+- The balance has each shard's and each numbered rack's true weight and numbers of copies.
+- A call is refused only for a negative weight, an unknown shard, too many slots or shards, a wrong number of racks, too low a wave limit, no copies, or more copies than shards with weight. A refused change leaves the layout as it was.
 
 The proofs have these limits:
 - They're about calls that return. `place` is proved always to return or refuse, and `wave` not to panic if that wave exists. For the other calls, that's only tested.
 - They don't limit how many replicas a change moves, or how many first copies a shrink does.
-- The claims and the code share the formulas for one step of the hash and for a replica's seed, and the limit of 64 draws, so a mistake in those would pass the proofs.
-- They trust the compiler's vector instructions and Stet's parallel loops. One fact about rounding is established by trying each of its million or so cases at build time.
+- The claims and the code share the hash's formulas and the limit of 64 draws, so a mistake in those would pass the proofs.
+- They trust the compiler's vector instructions and Stet's parallel loops. One fact about rounding is checked by trying all its cases at build time.
 
 ## What's only tested
 `stet test --scripts` runs the tests in tests/ and beside the code, and then the scripts in test/, which check built programs.
-- The hash is the paper's, and a key's shards never change between versions. They're compared with a separate slow model, and with answers that were worked out outside Stet.
-- For keys that are hashes, or ids that count up by 1, first copies follow the weights. Without racks, their replicas follow the weights of the shards that are left.
-- A shrink moves at most two slots' worth of first copies for each slot that's given up.
-- Adding a shard with another's weight and rack, and then draining that other, moves only the drained shard's copies.
+
+- The hash is the paper's, and a key's shards never change between versions. They're compared with a slow model, and with answers from outside Stet.
+- For hashes, or ids that count up by 1, first copies follow the weights. Without racks, replicas follow the weights of the shards that are left.
+- A shrink moves at most two slots' worth of first copies for each slot, and replacing a machine as above moves only its own copies.
 - With sorted, distinct keys, a wave's last key tells which layout to look in.
 - The balance's lowest and highest loads and its deviation are right.
-- The built code agrees with `place`, with and without AVX-512, on keys at the edges of rounding. It gives the recorded answers for millions of keys, on every core.
+- The built code agrees with `place`, with and without AVX-512, and gives the recorded answers for millions of keys.
 - A bad layout or change is refused before memory is spent on it.
-- The bulk calls aren't much slower on 20,000 shards than on 200, even where draws run out. With racks that's tested for up to 7 copies.
-- Where draws run out, a call with many keys pays only once for a layout's size, and isn't far slower if the weights were raised in steps. That's tested on up to a million shards and 250 steps.
-- On 3 racks and on 300, the bulk calls are at least twice as fast as one key at a time. Whole keys don't make a plan far slower, even with waves of three moves.
-- The example of saving refuses a save whose owners, racks or number of shards have changed. Its checksum would miss about one in four billion.
-- Another program can add the package and release the examples above, and the first prints what's shown.
+- The bulk calls are at least twice as fast as `place` on 3 racks and on 300. They aren't far slower with whole keys. Where draws run out, they pay only once for a layout's size, and aren't far slower if its weights were raised in steps. That's tested on up to a million shards, 250 steps, and 80 copies, or 14 with racks.
+- Another program can release the examples above, and the first prints what's shown. The example of saving refuses a damaged save, though its checksum would miss about one in four billion.
