@@ -257,7 +257,7 @@ Each shrink goes through all the slots, at 2 or 3 ms for a million. So shrinking
 - **`place` slows down in proportion to those steps.** On 10,000 shards in 14 racks that were raised in 100 steps, a key with 14 copies takes 3 ms alone and not 0.04 ms. A million in bulk take about a second either way.
 
 ## What's proved
-Stet's compiler proves these statements for every input. `stet prove --list-claims` lists the exact claims.
+Stet's compiler proves these statements for every input. `stet prove --list-claims` lists the exact claims, and placement.stet defines where a key belongs and how it moves.
 
 - `place_all` gives every key the same shards as `place`, in the same order.
 - A key gets as many copies as were asked for, on different shards, and none on a shard of weight 0. Asking for more copies keeps the shards that it had.
