@@ -33,7 +33,7 @@ pub fn Columns.column(self, number: Size) -> edit [u32] { @items.chunk(number, @
 
 // Gives all of each key's copies the same item.
 pub fn Columns.fill_columns(edit self, items: [u32]) {
-  proved require items.size == @key_count
+  require items.size == @key_count
   claim @has_shape(old @key_count, old @copies)
   claim every number in 0..@copies {
     every i, item in items { @at(number, i) == item }

@@ -14,6 +14,8 @@ run_example() {
   test -s src/main.stet || { echo "README.md has no example under $1"; exit 1; }
   stet release > release.txt 2>&1 || { cat release.txt; exit 1; }
   if grep "isn't proved" release.txt; then exit 1; fi
+  # A `proved require` on a pub function would make each user's release spend minutes on our proofs.
+  if grep "^Proved  *[0-9]* claims" release.txt; then exit 1; fi
   out/main > printed.txt
 }
 
