@@ -20,12 +20,13 @@ fn Layout.index_runs(self) -> RunIndex {
   RunIndex { of_shard }
 }
 
-// The numbers of the runs of a key's first `shard_count` shards, in order.
-type TakenRuns { numbers: List<Int> = [], shard_count: Size = 0 }
+// The numbers of the runs of a key's first `shard_count` shards, in order, and how many slots they
+// have between them.
+type TakenRuns { numbers: List<Int> = [], shard_count: Size = 0, slots: Int = 0 }
 
 fn TakenRuns.clear(edit self) {
   @numbers.clear()
-  @shard_count = 0
+  (@shard_count, @slots) = (0, 0)
 }
 
 // How many runs there would be once it had caught up with the chosen shards.
@@ -47,7 +48,7 @@ fn Layout.draw_by_stepping(
   claim result == last_resort(@owners, @racks, key, chosen) and taken.is_start_of(self, chosen)
 
   @take_runs(chosen, index, edit taken)
-  @draw_past_runs(key, chosen, taken.numbers, run_starts)
+  @draw_past_runs(key, chosen, taken.numbers, @owners.size - taken.slots, run_starts)
 }
 
 // `taken` has the numbers of the chosen shards' runs, in order.
@@ -56,17 +57,18 @@ fn Layout.draw_past_runs(
   key: u64,
   chosen: [Shard],
   taken: [Int],
+  unused_count: Int,
   run_starts: [Int],
 ) -> Shard {
   proved require has_slots(@owners), chosen.size < @active_shards, not @has_racks()
   proved require @is_spread_over(chosen, chosen.size)
   proved require @are_run_starts(run_starts), are_runs_on(taken, @runs, chosen)
+  proved require unused_count == @owners.size - @weight_of(chosen)
   claim result == last_resort(@owners, @racks, key, chosen)
 
   proof unused_slots_add_up(self, chosen)
   proof some_slot_is_unused(self, chosen)
   proof unused_shards_are_open(self, chosen)
-  unused_count = @owners.size - chosen.sum(shard => @weights[shard])
   var slot: Int = jump.slot_of(seed_of(key, max_draws + chosen.size), unused_count)
   spec target = drawn_slot(key, max_draws + chosen.size, unused_count)
   for at, number in taken {
@@ -92,12 +94,14 @@ fn Layout.draw_past_runs(
 fn Layout.take_runs(self, chosen: [Shard], index: RunIndex, edit taken: TakenRuns) {
   proved require @is_spread_over(chosen, chosen.size), @is_indexed_by(index)
   proved require taken.is_start_of(self, chosen)
-  claim taken.shard_count == chosen.size and are_runs_on(taken.numbers, @runs, chosen)
+  claim taken.shard_count == chosen.size and taken.is_start_of(self, chosen)
 
   for at in taken.shard_count..chosen.size {
     invariant are_runs_on(taken.numbers, @runs, chosen[..at])
+    invariant taken.slots == @weight_of(chosen[..at])
 
     merge_in(edit taken.numbers, index.of_shard[chosen[at]])
+    taken.slots += @weights[chosen[at]]
   }
 
   taken.shard_count = chosen.size

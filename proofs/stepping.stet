@@ -41,7 +41,13 @@ spec fn Layout.is_indexed_by(self, index: RunIndex) -> Bool {
 
 // It has the runs of the first few of the chosen shards.
 spec fn TakenRuns.is_start_of(self, layout: Layout, chosen: [Shard]) -> Bool {
-  @shard_count <= chosen.size and are_runs_on(@numbers, layout.runs, chosen[..@shard_count])
+  @shard_count <= chosen.size
+    and are_runs_on(@numbers, layout.runs, chosen[..@shard_count])
+    and @slots == layout.weight_of(chosen[..@shard_count])
+}
+
+spec fn Layout.weight_of(self, shards: [Shard]) -> Int {
+  shards.sum(shard => @weights.get(shard) else 0)
 }
 
 // The run that follows the first `count` that are taken.
